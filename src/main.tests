@@ -1,0 +1,84 @@
+// These tests run the real server on a simulated network, disk and clock. Each starts on
+// 2027-03-01, just after 09:00 UTC.
+import json
+import server/access_test { Customer }
+import server/request_search
+import server/scenarios { Reply, TestClient, anonymous, as_user }
+
+fn with_server(scene: fn()) {
+  scenarios.run(main, settings: ["CURATOR_NAME=head", "CURATOR_PASSWORD=head password"], scene)
+}
+
+fn sign_up(name: Str) -> TestClient {
+  as_user(name).with_login(anonymous().post("/join", "name={name}&password={name}+password", :form))
+}
+
+fn log_in(name: Str) -> TestClient {
+  as_user(name)
+    .with_login(anonymous().post("/login", "name={name}&password={name}+password", :form))
+}
+
+fn is_refused(reply: Reply, status: Int, code: Str) -> Bool {
+  reply.status() == status and reply.text_at("error") == code
+}
+
+// A variety that needs 20 plants and 50 meters, and whose seed lasts 365 days.
+fn variety_json(name: Str, reserve: Int) -> Text {
+  json.object()
+    .put("name", name)
+    .put("min_plants", 20)
+    .put("min_isolation_meters", 50)
+    .put("viable_days", 365)
+    .put("reserve_packets", reserve)
+    .finish()
+}
+
+// Returns the variety's path.
+fn add_variety(curator: TestClient, reserve: Int, name: Str = "Kale") -> Text {
+  "/varieties/{curator.post("/varieties", variety_json(name, reserve)).text_at("id")}"
+}
+
+test "only a curator adds a variety, under a name of its own" with scenarios {
+  with_server(() => {
+    (head, kale) = (log_in("head"), variety_json("Kale", 5))
+    expect anonymous().post("/varieties", kale).status() == 401
+    expect sign_up("ann").post("/varieties", kale).status() == 403
+
+    added = head.post("/varieties", kale)
+    expect added.status() == 201 and added.int_at("reserve_packets") == 5
+    expect is_refused(head.post("/varieties", variety_json(" KALE", 1)), 409, "name_taken")
+  })
+}
+
+test "a variety needs every standard, each within its range" with scenarios {
+  with_server(() => {
+    (head, kale) = (log_in("head"), variety_json("Kale", 5))
+    for (good, bad) in [
+      ("Kale", " "),
+      (":20", ":0"),
+      (":50", ":-1"),
+      (":365", ":0"),
+      (":5}", ":-1}"),
+      (`,"reserve_packets":5`, ""),
+    ] {
+      expect head.post("/varieties", kale.replace(good, bad)).status() == 400
+    }
+  })
+}
+
+// The next tests find each route by themselves. If one can't make a request work, send it here.
+fn set_up_customer(name: Str) -> Customer {
+  (member, spare, head) = (sign_up(name), log_in(name), log_in("head"))
+  _ = add_variety(head, 1, "Kale {access_test.names.find(name) else panic("unknown customer")}")
+  Customer {
+    people: [member],
+    staff: [head],
+    staff_only: ["POST /varieties"],
+    leavers: [(spare, spare.new_request("POST", "/logout", ""))],
+  }
+}
+
+// This fails if a generated request breaks a rule in state.stet, causes a panic or gets a 500.
+test "no sequence of requests breaks a rule" (seed: request_search.Seed) with scenarios {
+  request_search.run(with_server, seed, set_up_customer)
+}

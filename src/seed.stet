@@ -1,0 +1,24 @@
+// The measures that the library works in, and what curators set for each variety. The upper bounds
+// are only there to keep nonsense out.
+import json { Json }
+
+pub type Packets = Int where 0 <= it <= 1_000_000
+pub type Plants = Int where 0 <= it <= 1_000_000
+pub type SomePlants = Plants where it >= 1
+pub type Days = Int where 1 <= it <= 1_000_000
+
+pub type Hundredths = Decimal(2)
+pub type Meters = Hundredths where 0 <= it <= 1_000_000
+
+pub type Name = Text
+  where 1 <= it.char_count() <= 200 and not it.is_blank(), "must be 1 to 200 characters"
+
+pub data Variety {
+  name: Name,
+  min_plants: SomePlants,
+  min_isolation_meters: Meters,
+  viable_days: Days,
+  reserve_packets: Packets,
+}
+
+pub Variety is Json
