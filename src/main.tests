@@ -66,6 +66,34 @@ test "a variety needs every standard, each within its range" with scenarios {
   })
 }
 
+test "members page through the varieties by name" with scenarios {
+  with_server(() => {
+    (head, ann) = (log_in("head"), sign_up("ann"))
+    for name in ["Leek", "bean", "Kale"] { _ = add_variety(head, 5, name) }
+    first = ann.get("/varieties?limit=2")
+    expect first.text_at("items.0.name") == "bean" and first.text_at("items.1.name") == "Kale"
+    last = ann.get("/varieties?limit=2&from={first.text_at("next")}")
+    expect last.text_at("items.0.name") == "Leek" and last.json_at("next") == "null"
+    expect ann.get("/varieties/missing").status() == 404
+    expect anonymous().get("/varieties").status() == 401
+  })
+}
+
+test "a curator changes some standards, and the rest stay" with scenarios {
+  with_server(() => {
+    (head, ann) = (log_in("head"), sign_up("ann"))
+    (kale, leek) = (add_variety(head, 5), add_variety(head, 5, "Leek"))
+    expect ann.patch(kale, `{"reserve_packets":0}`).status() == 403
+    expect head.patch(kale, `{"min_plants":0}`).status() == 400
+    expect is_refused(head.patch(leek, `{"name":"kale"}`), 409, "name_taken")
+    expect head.patch(kale, `{"min_isolation_meters":2.5}`).status() == 200
+
+    shown = ann.get(kale)
+    expect shown.json_at("min_isolation_meters") == "2.50"
+    expect shown.int_at("min_plants") == 20 and shown.int_at("reserve_packets") == 5
+  })
+}
+
 // The next tests find each route by themselves. If one can't make a request work, send it here.
 fn set_up_customer(name: Str) -> Customer {
   (member, spare, head) = (sign_up(name), log_in(name), log_in("head"))
@@ -73,9 +101,15 @@ fn set_up_customer(name: Str) -> Customer {
   Customer {
     people: [member],
     staff: [head],
-    staff_only: ["POST /varieties"],
+    staff_only: ["POST /varieties", "PATCH /varieties/:id"],
     leavers: [(spare, spare.new_request("POST", "/logout", ""))],
   }
+}
+
+test "each route keeps members apart" with scenarios {
+  set_time_limit(5m)
+  catalog: List<access_test.Exception> = [:shared("GET /varieties"), :shared("GET /varieties/:id")]
+  access_test.run(with_server, set_up_customer, catalog)
 }
 
 // This fails if a generated request breaks a rule in state.stet, causes a panic or gets a 500.

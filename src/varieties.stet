@@ -2,21 +2,56 @@
 import error
 import format
 import json { Json }
-import server/http { Created, Request, Response, Staff }
+import server/http { Created, Request, Response, SignedIn, Staff }
 import server/verbs { Verbs }
+import ./paging { Page, Wanted }
 import ./seed { Variety }
 import ./state { database, State }
 
-pub fn add_routes(edit router: http.Router<Text>) { router.write("POST /varieties", add) }
+pub fn add_routes(edit router: http.Router<Text>) {
+  router.read("GET /varieties", list)
+  router.read("GET /varieties/:id", show)
+
+  // allow(mass-assignment): a curator sets every field of a variety.
+  router.write("POST /varieties", add)
+
+  router.write("PATCH /varieties/:id", amend)
+}
 
 data VarietyView is Json { id: Text, variety: format.Flat<Variety> }
+
+fn view(id: Str, variety: Variety) -> VarietyView {
+  VarietyView { id, variety: format.Flat(variety) }
+}
+
+fn list(_: SignedIn<Text>, request: Request, wanted: Wanted) -> Page<VarietyView> {
+  database.read(request, state => {
+    by_name = state.varieties.all_by(it => it.name)
+    page = by_name.page(wanted.from, wanted.limit, (id, variety) => view(id, variety))
+    Page { items: page.items, next: page.next }
+  })
+}
+
+fn show(_: SignedIn<Text>, request: Request, id: Str) -> VarietyView {
+  database.read(request, state => view(id, error.found(state.varieties.get(id))))
+}
 
 fn add(caller: Staff<Text>, request: Request, variety: Variety) -> Response {
   database.write(request, caller, (state, tx) => {
     id = tx.new_id()
     check_name_is_free(state, id, variety)
     state.varieties.insert(id, variety)
-    Created(VarietyView { id, variety: format.Flat(variety) }).respond()
+    Created(view(id, variety)).respond()
+  })
+}
+
+fn amend(caller: Staff<Text>, request: Request, id: Str, patch: http.Patch<Variety>) -> Response {
+  database.write(request, caller, (state, _) => {
+    // allow(mass-assignment): a curator may change every field of a variety.
+    variety = patch.applied_to(error.found(state.varieties.get(id)))
+    check_name_is_free(state, id, variety)
+    state.varieties.put(id, variety)
+    http.json_of(200, view(id, variety))
   })
 }
 
