@@ -12,7 +12,7 @@ import server/config
 import server/http
 import server/members
 import server/saved_state
-import ./access
+import ./access { Role }
 import ./accounts
 import ./state { database }
 import ./varieties
@@ -31,12 +31,16 @@ fn main() {
   system.private_file_modes()  // so that this machine's other users can't read what it saves
   host = settings.host("HOST") else "127.0.0.1"
   port = settings.port("PORT") else 8080
-  http_config = http.Config { max_body: 65_536, logged_params: ["id"], staff_role: access.curator }
+  http_config = http.Config {
+    max_body: 65_536,
+    logged_params: ["id"],
+    staff_role: Role.curator.rank,
+  }
 
   // Check the settings first, since opening the data may upgrade it, and that can't be undone.
   http_config.validate(host)
   with saved_state.Store = database.open() {
-    members.add_admin_from_env("CURATOR_NAME", "CURATOR_PASSWORD", database, access.head_curator)
+    members.add_admin_from_env("CURATOR_NAME", "CURATOR_PASSWORD", database, Role.head_curator.rank)
     cores.each(config.core_count(port), _ => {
       http.serve(
         host,

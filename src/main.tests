@@ -18,6 +18,15 @@ fn log_in(name: Str) -> TestClient {
     .with_login(anonymous().post("/login", "name={name}&password={name}+password", :form))
 }
 
+fn member_id(curator: TestClient, name: Str) -> Text {
+  list = curator.get("/members")
+  for at in 0..list.int_at("items.size") {
+    if list.text_at("items.{at}.name") == name { return list.text_at("items.{at}.id") }
+  }
+
+  panic("nobody has that name")
+}
+
 fn is_refused(reply: Reply, status: Int, code: Str) -> Bool {
   reply.status() == status and reply.text_at("error") == code
 }
@@ -94,6 +103,26 @@ test "a curator changes some standards, and the rest stay" with scenarios {
   })
 }
 
+test "curators appoint curators, and only the head curator dismisses one" with scenarios {
+  with_server(() => {
+    (head, ann, bo) = (log_in("head"), sign_up("ann"), sign_up("bo"))
+    ann_role = "/members/{member_id(head, "ann")}/role"
+    bo_role = "/members/{member_id(head, "bo")}/role"
+    expect ann.get("/members").status() == 403
+    expect ann.put(ann_role, `{"role":"curator"}`).status() == 403
+    expect head.put("/members/missing/role", `{"role":"curator"}`).status() == 404
+
+    expect head.put(ann_role, `{"role":"curator"}`).text_at("role") == "curator"
+    expect ann.put(bo_role, `{"role":"head_curator"}`).status() == 403
+    expect ann.put(bo_role, `{"role":"curator"}`).status() == 200
+    expect bo.post("/varieties", variety_json("Kale", 5)).status() == 201
+
+    expect ann.put(bo_role, `{"role":"member"}`).status() == 403
+    expect head.put(bo_role, `{"role":"member"}`).status() == 200
+    expect bo.post("/varieties", variety_json("Leek", 5)).status() == 403
+  })
+}
+
 // The next tests find each route by themselves. If one can't make a request work, send it here.
 fn set_up_customer(name: Str) -> Customer {
   (member, spare, head) = (sign_up(name), log_in(name), log_in("head"))
@@ -101,7 +130,7 @@ fn set_up_customer(name: Str) -> Customer {
   Customer {
     people: [member],
     staff: [head],
-    staff_only: ["POST /varieties", "PATCH /varieties/:id"],
+    staff_only: ["POST /varieties", "PATCH /varieties/:id", "/members/*"],
     leavers: [(spare, spare.new_request("POST", "/logout", ""))],
   }
 }

@@ -28,7 +28,7 @@ pub State is saved_state.Stored {
   fn rules(before: State, after: State, edit tx: Tx) {
     // A new table won't compile until it's listed here.
     State { varieties } = after
-    by_curator = tx.role >= access.curator
+    by_curator = access.is_curator(tx.role)
 
     set_by_curator =
       varieties.all_changes(before.varieties, (_, _, now) => by_curator and now is not none)

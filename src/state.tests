@@ -19,7 +19,7 @@ fn library() -> State {
 // user "cora" is a curator.
 fn broken_by(user: Str, make_edit: fn(edit State)) -> Text {
   before = library()
-  role = if user == "cora" { access.curator } else { 0 }
+  role = if user == "cora" { access.Role.curator.rank } else { 0 }
   var after = copy before, tx = saved_state.fake_tx(user, Moment.epoch(), role)
   make_edit(edit after)
   saved_state.run_rules(before, after, edit tx)
