@@ -2,7 +2,8 @@
 // and access.stet says who may do what.
 //
 // What must never happen, and what stops it:
-// - A member sets a variety's standards. `State.rules` refuses that, whichever route tries.
+// - A member sets a variety's standards, or brings in seed from outside.
+//   `State.rules` refuses that, whichever route tries.
 
 import cores
 import settings
@@ -14,12 +15,14 @@ import server/members
 import server/saved_state
 import ./access { Role }
 import ./accounts
+import ./lots
 import ./state { database }
 import ./varieties
 
 fn add_routes(edit router: http.Router<Text>) {
   accounts.add_routes(edit router)
   varieties.add_routes(edit router)
+  lots.add_routes(edit router)
   router.health("/healthz", () => true)
 }
 

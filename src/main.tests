@@ -3,7 +3,7 @@
 import json
 import server/access_test { Customer }
 import server/request_search
-import server/scenarios { Reply, TestClient, anonymous, as_user }
+import server/scenarios { Reply, TestClient, anonymous, as_user, move_clock }
 
 fn with_server(scene: fn()) {
   scenarios.run(main, settings: ["CURATOR_NAME=head", "CURATOR_PASSWORD=head password"], scene)
@@ -45,6 +45,24 @@ fn variety_json(name: Str, reserve: Int) -> Text {
 // Returns the variety's path.
 fn add_variety(curator: TestClient, reserve: Int, name: Str = "Kale") -> Text {
   "/varieties/{curator.post("/varieties", variety_json(name, reserve)).text_at("id")}"
+}
+
+fn lot_json(packets: Int, harvested_on: Str) -> Text {
+  json.object()
+    .put("packets", packets)
+    .put("harvested_on", harvested_on)
+    .put("source", "a gift")
+    .finish()
+}
+
+// Returns the lot's id.
+fn add_lot(
+  curator: TestClient,
+  variety: Str,
+  packets: Int,
+  harvested_on: Str = "2026-09-01",
+) -> Text {
+  curator.post("{variety}/lots", lot_json(packets, harvested_on)).text_at("id")
 }
 
 test "only a curator adds a variety, under a name of its own" with scenarios {
@@ -123,21 +141,67 @@ test "curators appoint curators, and only the head curator dismisses one" with s
   })
 }
 
+test "only a curator brings in a lot, and not from a future harvest" with scenarios {
+  with_server(() => {
+    (head, ann) = (log_in("head"), sign_up("ann"))
+    lots = "{add_variety(head, 5)}/lots"
+    expect ann.post(lots, lot_json(8, "2027-03-01")).status() == 403
+    expect head.post(lots, lot_json(0, "2027-03-01")).status() == 400
+    expect is_refused(head.post(lots, lot_json(8, "2027-03-02")), 400, "bad_harvest_date")
+    expect head.post("/varieties/missing/lots", lot_json(8, "2027-03-01")).status() == 404
+
+    added = head.post(lots, lot_json(8, "2027-03-01"))
+    expect added.status() == 201 and added.text_at("expires_on") == "2028-02-29"
+    expect added.json_at("origin") == `{"type":"outside","source":"a gift"}`
+    expect ann.get("/lots/{added.text_at("id")}").body == added.body
+    expect ann.get(lots).json_at("items") == "[{added.body}]"
+  })
+}
+
+test "a lot expires at midnight, by the variety's current viability" with scenarios {
+  with_server(() => {
+    head = log_in("head")
+    kale = add_variety(head, 5)
+    lot = add_lot(head, kale, 8, "2026-03-02")
+    _ = add_lot(head, add_variety(head, 5, "Leek"), 100)
+    move_clock(14h + 58m)
+    expect head.get(kale).int_at("viable_packets") == 8
+
+    move_clock(2m)
+    expect head.get(kale).int_at("viable_packets") == 0
+      and head.get(kale).int_at("expired_packets") == 8
+    expect head.get("/lots/{lot}").json_at("is_viable") == "false"
+    expect head.patch(kale, `{"viable_days":366}`).int_at("viable_packets") == 8
+  })
+}
+
 // The next tests find each route by themselves. If one can't make a request work, send it here.
 fn set_up_customer(name: Str) -> Customer {
   (member, spare, head) = (sign_up(name), log_in(name), log_in("head"))
-  _ = add_variety(head, 1, "Kale {access_test.names.find(name) else panic("unknown customer")}")
+  variety =
+    add_variety(head, 1, "Kale {access_test.names.find(name) else panic("unknown customer")}")
+  _ = add_lot(head, variety, 6)
   Customer {
     people: [member],
     staff: [head],
-    staff_only: ["POST /varieties", "PATCH /varieties/:id", "/members/*"],
+    staff_only: [
+      "POST /varieties",
+      "PATCH /varieties/:id",
+      "POST /varieties/:id/lots",
+      "/members/*",
+    ],
     leavers: [(spare, spare.new_request("POST", "/logout", ""))],
   }
 }
 
 test "each route keeps members apart" with scenarios {
   set_time_limit(5m)
-  catalog: List<access_test.Exception> = [:shared("GET /varieties"), :shared("GET /varieties/:id")]
+  catalog: List<access_test.Exception> = [
+    :shared("GET /varieties"),
+    :shared("GET /varieties/:id"),
+    :shared("GET /varieties/:id/lots"),
+    :shared("GET /lots/*"),
+  ]
   access_test.run(with_server, set_up_customer, catalog)
 }
 

@@ -3,6 +3,7 @@
 import json { Json }
 
 pub type Packets = Int where 0 <= it <= 1_000_000
+pub type SomePackets = Packets where it >= 1
 pub type Plants = Int where 0 <= it <= 1_000_000
 pub type SomePlants = Plants where it >= 1
 pub type Days = Int where 1 <= it <= 1_000_000

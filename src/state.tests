@@ -9,9 +9,19 @@ const kale = Variety {
   reserve_packets: 5,
 }
 
+const today = Date.of(2027, 3, 1) else panic("that's a date")
+
+const gift = Lot {
+  variety: "kale",
+  origin: :outside(Outside { source: "a gift" }),
+  harvested_on: today,
+  received: 8,
+}
+
 fn library() -> State {
   var state = State {}
   state.varieties.put("kale", kale)
+  state.lots.put("gift", gift)
   state
 }
 
@@ -20,7 +30,7 @@ fn library() -> State {
 fn broken_by(user: Str, make_edit: fn(edit State)) -> Text {
   before = library()
   role = if user == "cora" { access.Role.curator.rank } else { 0 }
-  var after = copy before, tx = saved_state.fake_tx(user, Moment.epoch(), role)
+  var after = copy before, tx = saved_state.fake_tx(user, today.start_of_day(), role)
   make_edit(edit after)
   saved_state.run_rules(before, after, edit tx)
   if tx.broken_rule is some(broken) { "{broken.text()}" } else { "" }
@@ -34,4 +44,21 @@ test "only a curator adds or changes a variety, and none is removed" {
   expect broken_by("ann", state => state.varieties.put("leek", Variety { ..kale, name: "Leek" }))
     == rule
   expect broken_by("cora", state => state.varieties.remove("kale")) == rule
+}
+
+fn days_from_now(days: Int) -> Date { today.plus_days(days) else panic("that's a date") }
+
+test "a lot's history is never changed or removed" {
+  rule = "a lot's history is never changed or removed"
+  expect broken_by("cora", state => state.lots.remove("gift")) == rule
+  expect broken_by("cora", state => state.lots.put("gift", Lot { ..gift, received: 9 })) == rule
+}
+
+test "only a curator brings in seed, of a known variety and a past harvest" {
+  rule = "only approved seed joins the stock"
+  expect broken_by("cora", state => state.lots.put("new", gift)) == ""
+  expect broken_by("ann", state => state.lots.put("new", gift)) == rule
+  for bad in [Lot { ..gift, variety: "leek" }, Lot { ..gift, harvested_on: days_from_now(1) }] {
+    expect broken_by("cora", state => state.lots.put("new", bad)) == rule
+  }
 }

@@ -2,6 +2,7 @@
 import error
 import format
 import json { Json }
+import time
 import server/http { Created, Request, Response, SignedIn, Staff }
 import server/verbs { Verbs }
 import ./paging { Page, Wanted }
@@ -18,22 +19,35 @@ pub fn add_routes(edit router: http.Router<Text>) {
   router.write("PATCH /varieties/:id", amend)
 }
 
-data VarietyView is Json { id: Text, variety: format.Flat<Variety> }
+data VarietyView is Json {
+  id: Text,
+  variety: format.Flat<Variety>,
+  viable_packets: Int,
+  expired_packets: Int,
+}
 
-fn view(id: Str, variety: Variety) -> VarietyView {
-  VarietyView { id, variety: format.Flat(variety) }
+fn view(state: State, id: Str, variety: Variety, now: Moment) -> VarietyView {
+  shelf = state.shelf(id, variety, time.date(now))
+  VarietyView {
+    id,
+    variety: format.Flat(variety),
+    viable_packets: shelf.viable_packets(),
+    expired_packets: shelf.expired_packets(),
+  }
 }
 
 fn list(_: SignedIn<Text>, request: Request, wanted: Wanted) -> Page<VarietyView> {
+  now = Clock.now()
   database.read(request, state => {
     by_name = state.varieties.all_by(it => it.name)
-    page = by_name.page(wanted.from, wanted.limit, (id, variety) => view(id, variety))
+    page = by_name.page(wanted.from, wanted.limit, (id, variety) => view(state, id, variety, now))
     Page { items: page.items, next: page.next }
   })
 }
 
 fn show(_: SignedIn<Text>, request: Request, id: Str) -> VarietyView {
-  database.read(request, state => view(id, error.found(state.varieties.get(id))))
+  now = Clock.now()
+  database.read(request, state => view(state, id, error.found(state.varieties.get(id)), now))
 }
 
 fn add(caller: Staff<Text>, request: Request, variety: Variety) -> Response {
@@ -41,17 +55,17 @@ fn add(caller: Staff<Text>, request: Request, variety: Variety) -> Response {
     id = tx.new_id()
     check_name_is_free(state, id, variety)
     state.varieties.insert(id, variety)
-    Created(view(id, variety)).respond()
+    Created(view(state, id, variety, tx.now)).respond()
   })
 }
 
 fn amend(caller: Staff<Text>, request: Request, id: Str, patch: http.Patch<Variety>) -> Response {
-  database.write(request, caller, (state, _) => {
+  database.write(request, caller, (state, tx) => {
     // allow(mass-assignment): a curator may change every field of a variety.
     variety = patch.applied_to(error.found(state.varieties.get(id)))
     check_name_is_free(state, id, variety)
     state.varieties.put(id, variety)
-    http.json_of(200, view(id, variety))
+    http.json_of(200, view(state, id, variety, tx.now))
   })
 }
 

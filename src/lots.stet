@@ -1,0 +1,82 @@
+// The routes for seed lots.
+import error
+import json { Json }
+import time { Date }
+import server/http { Created, Request, Response, SignedIn, Staff }
+import server/verbs { Verbs }
+import ./paging { Page, Wanted }
+import ./seed { Name, SomePackets }
+import ./state { database, Lot, Origin, Outside, State }
+import ./stock
+
+pub fn add_routes(edit router: http.Router<Text>) {
+  router.read("GET /varieties/:id/lots", list)
+  router.write("POST /varieties/:id/lots", add)
+  router.read("GET /lots/:id", show)
+}
+
+data LotView is Json {
+  id: Text,
+  variety: Text,
+  origin: Origin,
+  harvested_on: Date,
+  expires_on: Date,
+  is_viable: Bool,
+  packets_received: Int,
+  packets_left: Int,
+}
+
+fn view(state: State, id: Str, lot: Lot, today: Date) -> LotView {
+  variety = state.varieties.get(lot.variety) else panic("a lot's variety is never removed")
+  LotView {
+    id,
+    variety: lot.variety,
+    origin: lot.origin,
+    harvested_on: lot.harvested_on,
+    expires_on: stock.expires_on(variety, lot.harvested_on),
+    is_viable: stock.is_viable(variety, lot.harvested_on, today),
+    packets_received: lot.received,
+    packets_left: lot.left(),
+  }
+}
+
+fn list(_: SignedIn<Text>, request: Request, id: Str, wanted: Wanted) -> Page<LotView> {
+  today = time.date(Clock.now())
+  database.read(request, state => {
+    _ = error.found(state.varieties.get(id))
+    lots = state.lots.all_with_key(it => it.variety, id)
+    page = lots.page(wanted.from, wanted.limit, (lot_id, lot) => view(state, lot_id, lot, today))
+    Page { items: page.items, next: page.next }
+  })
+}
+
+fn show(_: SignedIn<Text>, request: Request, id: Str) -> LotView {
+  today = time.date(Clock.now())
+  database.read(request, state => view(state, id, error.found(state.lots.get(id)), today))
+}
+
+data NewLot is Json { packets: SomePackets, harvested_on: Date, source: Name }
+
+// Brings in seed from outside the library, such as a gift or a purchase.
+fn add(caller: Staff<Text>, request: Request, id: Str, new: NewLot) -> Response {
+  database.write(request, caller, (state, tx) => {
+    _ = error.found(state.varieties.get(id))
+    today = time.date(tx.now)
+    error.check(
+      new.harvested_on <= today,
+      "The harvest can't be after today, in UTC.",
+      code: "bad_harvest_date",
+    )
+
+    lot_id = tx.new_id()
+    lot = Lot {
+      variety: id,
+      origin: :outside(Outside { source: new.source }),
+      harvested_on: new.harvested_on,
+      received: new.packets,
+    }
+
+    state.lots.insert(lot_id, lot)
+    Created(view(state, lot_id, lot, today)).respond()
+  })
+}
