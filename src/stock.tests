@@ -25,3 +25,34 @@ test "viable and expired packets are counted apart" {
   expect mixed.viable_packets() == 6 and mixed.expired_packets() == 30
   expect shelf([]).viable_packets() == 0
 }
+
+fn lent_from(lots: [(Int, Packets)], packets: SomePackets, reserve: ReserveUse = :keep) -> Text? {
+  shelf(lots).lot_to_lend(packets, reserve)?.lot
+}
+
+test "the oldest viable lot that can fill the loan goes first" {
+  lots: List<(Int, Packets)> = [(18, 9), (10, 9), (12, 2), (15, 4)]
+  expect lent_from(lots, 2) == "12" and lent_from(lots, 3) == "15"
+  expect lent_from(lots, 5) is none and lent_from([], 1, :release) is none
+}
+
+test "of lots from one day, the first to arrive goes first, and all count toward the reserve" {
+  twins = Shelf {
+    ..shelf([]),
+    holdings: ["first", "second"].map(lot => Holding { lot, harvested_on: march(15), packets: 4 }),
+  }
+
+  expect twins.lot_to_lend(3, :keep)?.lot == "first" and twins.lot_to_lend(4, :keep) is none
+}
+
+test "expired seed doesn't count toward the reserve, and isn't released" {
+  expect lent_from([(10, 100), (15, 6)], 1) == "15"
+  expect lent_from([(10, 100), (15, 6)], 2) is none
+  expect lent_from([(10, 100), (15, 6)], 6, :release) == "15"
+  expect lent_from([(10, 100)], 1, :release) is none
+}
+
+test "a large loan can't leave a reserve of seed that's about to expire" {
+  expect lent_from([(11, 5), (20, 10)], 10) is none
+  expect lent_from([(11, 5), (20, 10)], 10, :release) == "20"
+}
