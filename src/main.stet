@@ -2,6 +2,10 @@
 // and access.stet says who may do what.
 //
 // What must never happen, and what stops it:
+// - A member takes from the reserve, or is lent expired seed. `Shelf.lot_to_lend` has claims
+//   against both, and `State.rules` refuses them, whichever route tries.
+// - A packet is lent twice. A Lot can't have lent more than it received, and `State.rules` makes
+//   that count follow its loans.
 // - A member sets a variety's standards, or brings in seed from outside.
 //   `State.rules` refuses that, whichever route tries.
 
@@ -12,17 +16,23 @@ import server/auth
 import server/config
 import server/http
 import server/members
+import server/private_rows
 import server/saved_state
 import ./access { Role }
 import ./accounts
+import ./loans
 import ./lots
-import ./state { database }
+import ./state { database, State }
 import ./varieties
+
+// These are the only ways to look inside a saved loan.
+claim never uses private_rows.read_as except [State.rules]
 
 fn add_routes(edit router: http.Router<Text>) {
   accounts.add_routes(edit router)
   varieties.add_routes(edit router)
   lots.add_routes(edit router)
+  loans.add_routes(edit router)
   router.health("/healthz", () => true)
 }
 

@@ -1,6 +1,7 @@
 // These tests run the real server on a simulated network, disk and clock. Each starts on
 // 2027-03-01, just after 09:00 UTC.
 import json
+import tasks
 import server/access_test { Customer }
 import server/request_search
 import server/scenarios { Reply, TestClient, anonymous, as_user, move_clock }
@@ -63,6 +64,10 @@ fn add_lot(
   harvested_on: Str = "2026-09-01",
 ) -> Text {
   curator.post("{variety}/lots", lot_json(packets, harvested_on)).text_at("id")
+}
+
+fn borrow(member: TestClient, variety: Str, packets: Int) -> Reply {
+  member.post("{variety}/loans", json.object().put("packets", packets).finish())
 }
 
 test "only a curator adds a variety, under a name of its own" with scenarios {
@@ -175,12 +180,48 @@ test "a lot expires at midnight, by the variety's current viability" with scenar
   })
 }
 
+test "a member borrows the oldest viable seed, down to the reserve" with scenarios {
+  with_server(() => {
+    (head, ann) = (log_in("head"), sign_up("ann"))
+    kale = add_variety(head, 5)
+    _ = add_lot(head, kale, 100, "2026-03-01")  // It expired today.
+    (fresh, older) = (add_lot(head, kale, 7, "2026-10-01"), add_lot(head, kale, 2, "2026-08-01"))
+    expect borrow(ann, kale, 0).status() == 400
+      and borrow(ann, "/varieties/missing", 1).status() == 404
+    expect is_refused(borrow(ann, kale, 10), 409, "not_enough_seed")
+    expect is_refused(borrow(ann, kale, 5), 409, "reserve")
+    expect is_refused(borrow(ann, kale, 4), 409, "no_single_lot")
+
+    expect borrow(ann, kale, 2).text_at("lot") == older
+      and borrow(ann, kale, 2).text_at("lot") == fresh
+    expect is_refused(borrow(ann, kale, 1), 409, "reserve")
+    expect is_refused(borrow(head, kale, 1), 409, "reserve")
+    expect ann.get(kale).int_at("viable_packets") == 5
+    expect ann.get("/lots/{fresh}").int_at("packets_left") == 5
+  })
+}
+
+test "members who borrow at the same moment can't dip into the reserve between them"
+    with scenarios {
+  with_server(() => {
+    head = log_in("head")
+    kale = add_variety(head, 5)
+    for packets in [2, 8] { _ = add_lot(head, kale, packets) }
+    gardeners = ["ann", "bo", "cy", "di"].map(name => sign_up(name))
+    replies = simulate(only: [], () => tasks.map_index(4, i => borrow(gardeners[i], kale, 2)))
+    expect replies.count(reply => reply.status() == 201) == 2
+    expect replies.count(reply => is_refused(reply, 409, "reserve")) == 2
+    expect head.get(kale).int_at("viable_packets") == 6
+  })
+}
+
 // The next tests find each route by themselves. If one can't make a request work, send it here.
 fn set_up_customer(name: Str) -> Customer {
   (member, spare, head) = (sign_up(name), log_in(name), log_in("head"))
   variety =
     add_variety(head, 1, "Kale {access_test.names.find(name) else panic("unknown customer")}")
   _ = add_lot(head, variety, 6)
+  _ = borrow(member, variety, 1)
   Customer {
     people: [member],
     staff: [head],
@@ -201,6 +242,8 @@ test "each route keeps members apart" with scenarios {
     :shared("GET /varieties/:id"),
     :shared("GET /varieties/:id/lots"),
     :shared("GET /lots/*"),
+    :shared_input("POST /varieties/:id/loans", "id"),
+    :shared_table("lots"),
   ]
   access_test.run(with_server, set_up_customer, catalog)
 }

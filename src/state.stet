@@ -2,6 +2,7 @@
 import json { Json }
 import time { Date }
 import unicode
+import server/private_rows { Private }
 import server/saved_state { Tx }
 import server/store
 import ./access
@@ -22,9 +23,15 @@ pub data Outside { source: Name }
 pub Origin is Json { tag = :member("type") }
 
 // Seed of one variety, from one harvest.
-pub data Lot { variety: Text, origin: Origin, harvested_on: Date, received: SomePackets }
+pub data Lot {
+  variety: Text,
+  origin: Origin,
+  harvested_on: Date,
+  received: SomePackets,
+  lent: Packets = 0,
+} where lent <= received
 
-pub fn Lot.left(self) -> Packets { @received }
+pub fn Lot.left(self) -> Packets { @received - @lent }
 
 // Both are by the variety's id. `on_shelf` leaves out the lots that are used up.
 pub data LotIndexes { variety: store.Index<Text>, on_shelf: store.Index<Text> }
@@ -36,9 +43,19 @@ pub LotIndexes is store.Indexes<Text, Lot> {
   }
 }
 
+// It's stored as a Private row, whose owner is the borrower.
+pub data Loan { variety: Text, lot: Text, packets: SomePackets, lent_on: Date }
+
+pub data LoanIndexes { member: store.Index<Text> }
+
+pub LoanIndexes is store.Indexes<Text, Private<Loan>> {
+  fn add_keys(edit self, _id: Text, stored: Private<Loan>) { @member.add(stored.owner) }
+}
+
 pub type State {
   pub varieties: store.Table<Text, Variety, store.InMemory, VarietyIndexes> = store.Table(),
   pub lots: store.Table<Text, Lot, store.InMemory, LotIndexes> = store.Table(),
+  pub loans: store.Table<Text, Private<Loan>, store.InMemory, LoanIndexes> = store.Table(),
 }
 
 pub State is store.Tables
@@ -47,6 +64,14 @@ pub const database = saved_state.Database<State>.new()
 
 // The holdings are in the order that their lots arrived.
 pub fn State.shelf(self, variety_id: Str, variety: Variety, today: Date) -> Shelf {
+  claim result.variety == variety and result.today == today
+  claim every held in result.holdings {
+    @lots.row(held.lot) is some(lot)
+      and lot.variety == variety_id
+      and lot.harvested_on == held.harvested_on
+      and lot.left() == held.packets
+  }
+
   var holdings = List<Holding>()
   for row in @lots.all_with_key(it => it.on_shelf, variety_id) {
     lot = row.value()
@@ -61,8 +86,8 @@ pub State is saved_state.Stored {
 
   fn rules(before: State, after: State, edit tx: Tx) {
     // A new table won't compile until it's listed here.
-    State { varieties, lots } = after
-    by_curator = access.is_curator(tx.role)
+    State { varieties, lots, loans } = after
+    (by_curator, today) = (access.is_curator(tx.role), time.date(tx.now))
 
     set_by_curator =
       varieties.all_changes(before.varieties, (_, _, now) => by_curator and now is not none)
@@ -70,16 +95,85 @@ pub State is saved_state.Stored {
       tx.keeps_rule("only a curator adds or changes a variety, and none is removed", set_by_curator)
     proved require kept_standards
 
-    is_fixed = lots.all_old_rows(before.lots, _ => false)
-    kept_history = tx.keeps_rule("a lot's history is never changed or removed", is_fixed)
-    proved require kept_history
-
-    may_join = lots.all_changes(before.lots, (_, was, now) => {
-      (none, some(lot)) = (was, now) else return true
-      varieties.has(lot.variety) and lot.harvested_on <= time.date(tx.now) and by_curator
+    lots_follow = lots.all_changes(before.lots, (_, was, now) => {
+      earlier = was else return true
+      now is some(lot) and lot.follows(earlier)
     })
 
-    kept_stock_pure = tx.keeps_rule("only approved seed joins the stock", may_join)
+    kept_lots = tx.keeps_rule("a lot's history is never changed or removed", lots_follow)
+    proved require kept_lots
+
+    is_approved = lots.all_changes(before.lots, (_, was, now) => {
+      (none, some(lot)) = (was, now) else return true
+      varieties.has(lot.variety) and lot.harvested_on <= today and by_curator
+    })
+
+    kept_stock_pure = tx.keeps_rule("only approved seed joins the stock", is_approved)
     proved require kept_stock_pure
+
+    // This counts the shelf again, as it will be saved.
+    leaves_reserve = lots.all_changes(before.lots, (_, was, now) => {
+      (some(earlier), some(lot)) = (was, now) else return true
+      if by_curator or lot.left() >= earlier.left() { return true }
+      variety = varieties.get(lot.variety) else return false
+      after.shelf(lot.variety, variety, today).viable_packets() >= variety.reserve_packets
+    })
+
+    tx.guard_rule("only a curator takes from the reserve", leaves_reserve)
+
+    is_fair_loan = loans.all_changes(before.loans, (_, was, now) => {
+      (none, some(stored)) = (was, now) else return true
+      stored.owner == tx.user_id and after.is_of_viable_seed(loan_in(stored), today)
+    })
+
+    kept_viable = tx.keeps_rule("a loan is of viable seed, to the member who asked", is_fair_loan)
+    proved require kept_viable
+
+    loans_follow = loans.all_old_rows(before.loans, _ => false)
+    kept_loans = tx.keeps_rule("a loan is never changed or removed", loans_follow)
+    proved require kept_loans
+
+    adds_up = loans.totals_match(
+      before.loans,
+      key: stored => loan_in(stored).lot,
+      amount: stored => loan_in(stored).packets,
+      totals: lots,
+      totals_before: before.lots,
+      total: lot => lot.lent,
+    )
+
+    tx.guard_rule("the packets lent from a lot are those of its loans", adds_up)
+
+    // This bounds all that a member can store.
+    within_quota = loans.all_new_values(
+      before.loans,
+      stored => stored.owner,
+      member => loans.count_by(it => it.member, member) <= 10_000,
+    )
+    tx.guard_rule(
+      "a member has at most 10,000 loans",
+      within_quota,
+      message: "A member can have at most 10,000 loans on record.",
+    )
   }
+}
+
+// Whether all that has happened to the lot since `earlier` is that packets have left it.
+fn Lot.follows(self, earlier: Lot) -> Bool {
+  @variety == earlier.variety
+    and @origin == earlier.origin
+    and @harvested_on == earlier.harvested_on
+    and @received == earlier.received
+    and @lent >= earlier.lent
+}
+
+fn State.is_of_viable_seed(self, loan: Loan, today: Date) -> Bool {
+  lot = @lots.get(loan.lot) else return false
+  variety = @varieties.get(loan.variety) else return false
+  lot.variety == loan.variety and stock.is_viable(variety, lot.harvested_on, today)
+}
+
+// The rules read every member's loans. A claim in main.stet keeps other code from calling this.
+fn loan_in(stored: Private<Loan>) -> read Loan {
+  stored.read(private_rows.read_as(stored.owner)) else panic("a row's owner can read it")
 }

@@ -18,10 +18,13 @@ const gift = Lot {
   received: 8,
 }
 
+// Ann has borrowed one packet, which leaves two to spare.
 fn library() -> State {
   var state = State {}
   state.varieties.put("kale", kale)
   state.lots.put("gift", gift)
+  state.lots.put("expired", Lot { ..gift, harvested_on: days_from_now(-365) })
+  lend(edit state, "ann", 1)
   state
 }
 
@@ -51,7 +54,9 @@ fn days_from_now(days: Int) -> Date { today.plus_days(days) else panic("that's a
 test "a lot's history is never changed or removed" {
   rule = "a lot's history is never changed or removed"
   expect broken_by("cora", state => state.lots.remove("gift")) == rule
-  expect broken_by("cora", state => state.lots.put("gift", Lot { ..gift, received: 9 })) == rule
+  expect broken_by("cora", state => state.lots.put("gift", Lot { ..gift, received: 9, lent: 1 }))
+    == rule
+  expect broken_by("cora", state => state.lots.put("gift", Lot { ..gift, lent: 0 })) == rule
 }
 
 test "only a curator brings in seed, of a known variety and a past harvest" {
@@ -61,4 +66,46 @@ test "only a curator brings in seed, of a known variety and a past harvest" {
   for bad in [Lot { ..gift, variety: "leek" }, Lot { ..gift, harvested_on: days_from_now(1) }] {
     expect broken_by("cora", state => state.lots.put("new", bad)) == rule
   }
+}
+
+fn lend(edit state: State, member: Str, packets: SomePackets, lot: Str = "gift") {
+  _ = state.lots.update(lot, row => { row.lent += packets })
+  loan = Loan { variety: "kale", lot, packets, lent_on: today }
+  state.loans.insert("loan {state.loans.size()}", Private(member, loan))
+}
+
+test "only a curator takes from the reserve" {
+  expect broken_by("ann", state => lend(edit state, "ann", 2)) == ""
+  expect broken_by("ann", state => lend(edit state, "ann", 3))
+    == "only a curator takes from the reserve"
+  expect broken_by("cora", state => lend(edit state, "cora", 3)) == ""
+}
+
+test "a loan is of viable seed, to the member who asked" {
+  rule = "a loan is of viable seed, to the member who asked"
+  expect broken_by("cora", state => lend(edit state, "cora", 1, "expired")) == rule
+  expect broken_by("ann", state => lend(edit state, "bo", 1)) == rule
+}
+
+test "a loan is never changed or removed" {
+  expect broken_by("cora", state => state.loans.remove("loan 0"))
+    == "a loan is never changed or removed"
+}
+
+test "the packets lent from a lot are those of its loans" {
+  rule = "the packets lent from a lot are those of its loans"
+  expect broken_by("ann", state => state.lots.put("gift", Lot { ..gift, lent: 2 })) == rule
+  loan = Private("ann", Loan { variety: "kale", lot: "gift", packets: 1, lent_on: today })
+  expect broken_by("ann", state => state.loans.put("free", loan)) == rule
+}
+
+fn lend_many(edit state: State, loans: Int) {
+  state.lots.put("big", Lot { ..gift, received: 20_000 })
+  for _ in 0..loans { lend(edit state, "cora", 1, "big") }
+}
+
+test "a member has at most 10,000 loans" {
+  expect broken_by("cora", state => lend_many(edit state, 10_000)) == ""
+  expect broken_by("cora", state => lend_many(edit state, 10_001))
+    == "A member can have at most 10,000 loans on record."
 }

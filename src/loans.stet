@@ -1,0 +1,71 @@
+// The routes for borrowing seed.
+import error
+import json { Json }
+import time { Date }
+import server/http { Created, Request, Response, SignedIn }
+import server/private_rows { Private }
+import server/saved_state { Tx }
+import server/verbs { Verbs }
+import ./seed { SomePackets }
+import ./state { database, Loan, State }
+import ./stock { Shelf }
+
+pub fn add_routes(edit router: http.Router<Text>) {
+  router.write("POST /varieties/:id/loans", borrow)
+}
+
+data LoanView { id: Text, member: Text, variety: Text, lot: Text, packets: Int, lent_on: Date }
+LoanView is Json
+
+fn view(id: Str, member: Str, loan: Loan) -> LoanView {
+  LoanView {
+    id,
+    member,
+    variety: loan.variety,
+    lot: loan.lot,
+    packets: loan.packets,
+    lent_on: loan.lent_on,
+  }
+}
+
+data NewLoan is Json { packets: SomePackets }
+
+fn borrow(caller: SignedIn<Text>, request: Request, id: Str, new: NewLoan) -> Response {
+  database.write(request, caller, (state, tx) => {
+    Created(lend(edit state, edit tx, id, new.packets)).respond()
+  })
+}
+
+// The shelf is counted in the same change that takes from it, and changes run one at a time. So
+// each of several borrowers sees what the others have taken.
+fn lend(edit state: State, edit tx: Tx, variety_id: Str, packets: SomePackets) -> LoanView {
+  variety = error.found(state.varieties.get(variety_id))
+  shelf = state.shelf(variety_id, variety, time.date(tx.now))
+  held = shelf.lot_to_lend(packets, :keep) else fail refusal(shelf, packets)
+  var lot = state.lots.get(held.lot) else panic("every holding is a lot's")
+  lot.lent += packets
+  state.lots.put(held.lot, lot)
+
+  id = tx.new_id()
+  loan = Loan { variety: variety_id, lot: held.lot, packets, lent_on: shelf.today }
+  state.loans.insert(id, Private(tx.user_id, loan))
+  view(id, tx.user_id, loan)
+}
+
+// Says why no lot could be lent.
+fn refusal(shelf: Shelf, packets: Int) -> error.Error {
+  (viable, reserve) = (shelf.viable_packets(), shelf.variety.reserve_packets)
+  if viable < packets {
+    error.conflict("The viable packets in stock number {viable}.", code: "not_enough_seed")
+  } else if viable - packets < reserve {
+    error.conflict(
+      "The reserve is {reserve} and the viable stock is {viable}. Only a curator can release the reserve.",
+      code: "reserve",
+    )
+  } else {
+    error.conflict(
+      "A loan comes from one lot, and no lot can spare that many packets. Ask for fewer at a time.",
+      code: "no_single_lot",
+    )
+  }
+}
