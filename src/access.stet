@@ -1,5 +1,8 @@
 // Who may do what.
 import json { Json }
+import server/http { SignedIn }
+import server/private_rows { Private }
+import ./state { Loan }
 
 // A higher rank includes the lower ones. The head curator is named in the server's settings.
 pub table Role | rank: Int {
@@ -15,3 +18,10 @@ pub fn Role.of_rank(rank: Int) -> Role {
 }
 
 pub fn is_curator(rank: Int) -> Bool { rank >= Role.curator.rank }
+
+// Returns none if the caller may not see this loan.
+pub fn read_loan(caller: SignedIn<Text>, stored: Private<Loan>) -> Loan? {
+  claim (result is not none) == (caller.id == stored.owner or caller.role >= Role.curator.rank)
+
+  stored.read(private_rows.read_as(if is_curator(caller.role) { stored.owner } else { caller.id }))
+}

@@ -6,12 +6,16 @@ import server/http { Created, Request, Response, SignedIn }
 import server/private_rows { Private }
 import server/saved_state { Tx }
 import server/verbs { Verbs }
+import ./access
+import ./paging { Page, Wanted }
 import ./seed { SomePackets }
 import ./state { database, Loan, State }
 import ./stock { Shelf }
 
 pub fn add_routes(edit router: http.Router<Text>) {
   router.write("POST /varieties/:id/loans", borrow)
+  router.read("GET /loans", list)
+  router.read("GET /loans/:id", show)
 }
 
 data LoanView { id: Text, member: Text, variety: Text, lot: Text, packets: Int, lent_on: Date }
@@ -26,6 +30,34 @@ fn view(id: Str, member: Str, loan: Loan) -> LoanView {
     packets: loan.packets,
     lent_on: loan.lent_on,
   }
+}
+
+// Newest first. A member gets their own loans, and a curator gets everyone's.
+fn list(caller: SignedIn<Text>, request: Request, wanted: Wanted) -> Page<LoanView> {
+  database.read(request, state => {
+    page = if access.is_curator(caller.role) {
+      state.loans.all()
+        .reversed()
+        .page(wanted.from, wanted.limit, (id, stored) => view_for(caller, id, stored))
+    } else {
+      own = state.loans.all_with_key(it => it.member, caller.id)
+      own.reversed().page(wanted.from, wanted.limit, (id, stored) => view_for(caller, id, stored))
+    }
+
+    Page { items: page.items, next: page.next }
+  })
+}
+
+// Another member's loan gets 404, as if it didn't exist.
+fn show(caller: SignedIn<Text>, request: Request, id: Str) -> LoanView {
+  database.read(
+    request,
+    state => error.found(view_for(caller, id, error.found(state.loans.get(id)))),
+  )
+}
+
+fn view_for(caller: SignedIn<Text>, id: Str, stored: Private<Loan>) -> LoanView? {
+  view(id, stored.owner, try access.read_loan(caller, stored))
 }
 
 data NewLoan is Json { packets: SomePackets }

@@ -6,6 +6,7 @@
 //   against both, and `State.rules` refuses them, whichever route tries.
 // - A packet is lent twice. A Lot can't have lent more than it received, and `State.rules` makes
 //   that count follow its loans.
+// - A member sees another's loan. The claim below, and those in access.stet, rule that out.
 // - A member sets a variety's standards, or brings in seed from outside.
 //   `State.rules` refuses that, whichever route tries.
 
@@ -26,7 +27,7 @@ import ./state { database, State }
 import ./varieties
 
 // These are the only ways to look inside a saved loan.
-claim never uses private_rows.read_as except [State.rules]
+claim never uses private_rows.read_as except [access.read_loan, State.rules]
 
 fn add_routes(edit router: http.Router<Text>) {
   accounts.add_routes(edit router)

@@ -215,6 +215,20 @@ test "members who borrow at the same moment can't dip into the reserve between t
   })
 }
 
+test "a loan is shown to its borrower and to curators, and to nobody else" with scenarios {
+  with_server(() => {
+    (head, ann, bo) = (log_in("head"), sign_up("ann"), sign_up("bo"))
+    kale = add_variety(head, 5)
+    _ = add_lot(head, kale, 9)
+    (anns, bos) = (borrow(ann, kale, 1), borrow(bo, kale, 2))
+    path = "/loans/{anns.text_at("id")}"
+    expect ann.get(path).body == anns.body and head.get(path).body == anns.body
+    expect bo.get(path).status() == 404
+    expect bo.get("/loans").json_at("items") == "[{bos.body}]"
+    expect head.get("/loans").json_at("items") == "[{bos.body},{anns.body}]"
+  })
+}
+
 // The next tests find each route by themselves. If one can't make a request work, send it here.
 fn set_up_customer(name: Str) -> Customer {
   (member, spare, head) = (sign_up(name), log_in(name), log_in("head"))
