@@ -2,7 +2,7 @@
 import error
 import json { Json }
 import time { Date }
-import server/http { Created, Request, Response, SignedIn }
+import server/http { Created, Request, Response, SignedIn, Staff }
 import server/private_rows { Private }
 import server/saved_state { Tx }
 import server/verbs { Verbs }
@@ -10,15 +10,25 @@ import ./access
 import ./paging { Page, Wanted }
 import ./seed { SomePackets }
 import ./state { database, Loan, State }
-import ./stock { Shelf }
+import ./stock { ReserveUse, Shelf }
 
 pub fn add_routes(edit router: http.Router<Text>) {
   router.write("POST /varieties/:id/loans", borrow)
+  router.write("POST /varieties/:id/releases", release)
   router.read("GET /loans", list)
   router.read("GET /loans/:id", show)
 }
 
-data LoanView { id: Text, member: Text, variety: Text, lot: Text, packets: Int, lent_on: Date }
+data LoanView {
+  id: Text,
+  member: Text,
+  variety: Text,
+  lot: Text,
+  packets: Int,
+  lent_on: Date,
+  released_by: Text?,
+}
+
 LoanView is Json
 
 fn view(id: Str, member: Str, loan: Loan) -> LoanView {
@@ -29,6 +39,7 @@ fn view(id: Str, member: Str, loan: Loan) -> LoanView {
     lot: loan.lot,
     packets: loan.packets,
     lent_on: loan.lent_on,
+    released_by: loan.released_by,
   }
 }
 
@@ -62,34 +73,57 @@ fn view_for(caller: SignedIn<Text>, id: Str, stored: Private<Loan>) -> LoanView?
 
 data NewLoan is Json { packets: SomePackets }
 
+// This keeps the reserve even from a curator, so that nobody takes it by accident.
 fn borrow(caller: SignedIn<Text>, request: Request, id: Str, new: NewLoan) -> Response {
   database.write(request, caller, (state, tx) => {
-    Created(lend(edit state, edit tx, id, new.packets)).respond()
+    Created(lend(edit state, edit tx, copy tx.user_id, id, new.packets, :keep)).respond()
+  })
+}
+
+data Release is Json { member: Text, packets: SomePackets }
+
+// A loan that may take from the reserve, to the member whom the curator trusts to grow it.
+fn release(caller: Staff<Text>, request: Request, id: Str, new: Release) -> Response {
+  database.write(request, caller, (state, tx) => {
+    error.check(
+      tx.members.get(new.member) is not none,
+      "No member has that id.",
+      code: "unknown_member",
+    )
+    Created(lend(edit state, edit tx, new.member, id, new.packets, :release)).respond()
   })
 }
 
 // The shelf is counted in the same change that takes from it, and changes run one at a time. So
 // each of several borrowers sees what the others have taken.
-fn lend(edit state: State, edit tx: Tx, variety_id: Str, packets: SomePackets) -> LoanView {
+fn lend(
+  edit state: State,
+  edit tx: Tx,
+  member: Str,
+  variety_id: Str,
+  packets: SomePackets,
+  reserve: ReserveUse,
+) -> LoanView {
   variety = error.found(state.varieties.get(variety_id))
   shelf = state.shelf(variety_id, variety, time.date(tx.now))
-  held = shelf.lot_to_lend(packets, :keep) else fail refusal(shelf, packets)
+  held = shelf.lot_to_lend(packets, reserve) else fail refusal(shelf, packets, reserve)
   var lot = state.lots.get(held.lot) else panic("every holding is a lot's")
   lot.lent += packets
   state.lots.put(held.lot, lot)
 
   id = tx.new_id()
-  loan = Loan { variety: variety_id, lot: held.lot, packets, lent_on: shelf.today }
-  state.loans.insert(id, Private(tx.user_id, loan))
-  view(id, tx.user_id, loan)
+  released_by: Text? = if reserve is :release { tx.user_id } else { none }
+  loan = Loan { variety: variety_id, lot: held.lot, packets, lent_on: shelf.today, released_by }
+  state.loans.insert(id, Private(member, loan))
+  view(id, member, loan)
 }
 
 // Says why no lot could be lent.
-fn refusal(shelf: Shelf, packets: Int) -> error.Error {
+fn refusal(shelf: Shelf, packets: Int, reserve_use: ReserveUse) -> error.Error {
   (viable, reserve) = (shelf.viable_packets(), shelf.variety.reserve_packets)
   if viable < packets {
     error.conflict("The viable packets in stock number {viable}.", code: "not_enough_seed")
-  } else if viable - packets < reserve {
+  } else if reserve_use is :keep and viable - packets < reserve {
     error.conflict(
       "The reserve is {reserve} and the viable stock is {viable}. Only a curator can release the reserve.",
       code: "reserve",

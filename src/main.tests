@@ -70,6 +70,13 @@ fn borrow(member: TestClient, variety: Str, packets: Int) -> Reply {
   member.post("{variety}/loans", json.object().put("packets", packets).finish())
 }
 
+fn release(curator: TestClient, variety: Str, member: Str, packets: Int) -> Reply {
+  curator.post(
+    "{variety}/releases",
+    json.object().put("member", member).put("packets", packets).finish(),
+  )
+}
+
 test "only a curator adds a variety, under a name of its own" with scenarios {
   with_server(() => {
     (head, kale) = (log_in("head"), variety_json("Kale", 5))
@@ -229,6 +236,23 @@ test "a loan is shown to its borrower and to curators, and to nobody else" with 
   })
 }
 
+test "only a curator releases the reserve, and the loan says who did" with scenarios {
+  with_server(() => {
+    (head, ann) = (log_in("head"), sign_up("ann"))
+    (kale, ann_id) = (add_variety(head, 5), member_id(head, "ann"))
+    _ = add_lot(head, kale, 100, "2026-03-01")
+    for packets in [4, 1] { _ = add_lot(head, kale, packets) }
+    expect release(ann, kale, ann_id, 1).status() == 403
+    expect is_refused(release(head, kale, "missing", 1), 400, "unknown_member")
+    expect is_refused(release(head, kale, ann_id, 6), 409, "not_enough_seed")
+    expect is_refused(release(head, kale, ann_id, 5), 409, "no_single_lot")
+
+    for packets in [4, 1] { expect release(head, kale, ann_id, packets).status() == 201 }
+    expect ann.get("/loans").text_at("items.0.released_by") == member_id(head, "head")
+    expect ann.get(kale).int_at("viable_packets") == 0
+  })
+}
+
 // The next tests find each route by themselves. If one can't make a request work, send it here.
 fn set_up_customer(name: Str) -> Customer {
   (member, spare, head) = (sign_up(name), log_in(name), log_in("head"))
@@ -236,6 +260,7 @@ fn set_up_customer(name: Str) -> Customer {
     add_variety(head, 1, "Kale {access_test.names.find(name) else panic("unknown customer")}")
   _ = add_lot(head, variety, 6)
   _ = borrow(member, variety, 1)
+  _ = release(head, variety, member_id(head, name), 1)
   Customer {
     people: [member],
     staff: [head],
@@ -243,6 +268,7 @@ fn set_up_customer(name: Str) -> Customer {
       "POST /varieties",
       "PATCH /varieties/:id",
       "POST /varieties/:id/lots",
+      "POST /varieties/:id/releases",
       "/members/*",
     ],
     leavers: [(spare, spare.new_request("POST", "/logout", ""))],

@@ -44,7 +44,13 @@ pub LotIndexes is store.Indexes<Text, Lot> {
 }
 
 // It's stored as a Private row, whose owner is the borrower.
-pub data Loan { variety: Text, lot: Text, packets: SomePackets, lent_on: Date }
+pub data Loan {
+  variety: Text,
+  lot: Text,
+  packets: SomePackets,
+  lent_on: Date,
+  released_by: Text? = none,  // The curator who let it take from the reserve.
+}
 
 pub data LoanIndexes { member: store.Index<Text> }
 
@@ -123,10 +129,18 @@ pub State is saved_state.Stored {
 
     is_fair_loan = loans.all_changes(before.loans, (_, was, now) => {
       (none, some(stored)) = (was, now) else return true
-      stored.owner == tx.user_id and after.is_of_viable_seed(loan_in(stored), today)
+      loan = loan_in(stored)
+      is_allowed = if loan.released_by is some(curator) {
+        by_curator and curator == tx.user_id
+      } else {
+        stored.owner == tx.user_id
+      }
+
+      is_allowed and after.is_of_viable_seed(loan, today)
     })
 
-    kept_viable = tx.keeps_rule("a loan is of viable seed, to the member who asked", is_fair_loan)
+    kept_viable =
+      tx.keeps_rule("a loan is of viable seed, asked for or released by a curator", is_fair_loan)
     proved require kept_viable
 
     loans_follow = loans.all_old_rows(before.loans, _ => false)

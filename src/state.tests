@@ -68,9 +68,15 @@ test "only a curator brings in seed, of a known variety and a past harvest" {
   }
 }
 
-fn lend(edit state: State, member: Str, packets: SomePackets, lot: Str = "gift") {
+fn lend(
+  edit state: State,
+  member: Str,
+  packets: SomePackets,
+  lot: Str = "gift",
+  released_by: Text? = none,
+) {
   _ = state.lots.update(lot, row => { row.lent += packets })
-  loan = Loan { variety: "kale", lot, packets, lent_on: today }
+  loan = Loan { variety: "kale", lot, packets, lent_on: today, released_by }
   state.loans.insert("loan {state.loans.size()}", Private(member, loan))
 }
 
@@ -81,10 +87,13 @@ test "only a curator takes from the reserve" {
   expect broken_by("cora", state => lend(edit state, "cora", 3)) == ""
 }
 
-test "a loan is of viable seed, to the member who asked" {
-  rule = "a loan is of viable seed, to the member who asked"
+test "a loan is of viable seed, asked for or released by a curator" {
+  rule = "a loan is of viable seed, asked for or released by a curator"
   expect broken_by("cora", state => lend(edit state, "cora", 1, "expired")) == rule
   expect broken_by("ann", state => lend(edit state, "bo", 1)) == rule
+  expect broken_by("cora", state => lend(edit state, "bo", 1, released_by: "cora")) == ""
+  expect broken_by("cora", state => lend(edit state, "bo", 1, released_by: "di")) == rule
+  expect broken_by("ann", state => lend(edit state, "bo", 1, released_by: "ann")) == rule
 }
 
 test "a loan is never changed or removed" {
