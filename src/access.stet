@@ -2,6 +2,7 @@
 import json { Json }
 import server/http { SignedIn }
 import server/private_rows { Private }
+import server/saved_state { Tx }
 import ./state { Loan }
 
 // A higher rank includes the lower ones. The head curator is named in the server's settings.
@@ -24,4 +25,11 @@ pub fn read_loan(caller: SignedIn<Text>, stored: Private<Loan>) -> Loan? {
   claim (result is not none) == (caller.id == stored.owner or caller.role >= Role.curator.rank)
 
   stored.read(private_rows.read_as(if is_curator(caller.role) { stored.owner } else { caller.id }))
+}
+
+// Returns none unless the change is made for the borrower. Only they can report how it was grown.
+pub fn own_loan(tx: Tx, stored: Private<Loan>) -> Loan? {
+  claim (result is not none) == (tx.user_id == stored.owner)
+
+  stored.read(private_rows.read_as(tx.user_id))
 }

@@ -7,9 +7,10 @@ import server/private_rows { Private }
 import server/saved_state { Tx }
 import server/verbs { Verbs }
 import ./access
+import ./growing { Report }
 import ./paging { Page, Wanted }
 import ./seed { SomePackets }
-import ./state { database, Loan, State }
+import ./state { database, Loan, Return, State }
 import ./stock { ReserveUse, Shelf }
 
 pub fn add_routes(edit router: http.Router<Text>) {
@@ -19,7 +20,7 @@ pub fn add_routes(edit router: http.Router<Text>) {
   router.read("GET /loans/:id", show)
 }
 
-data LoanView {
+pub data LoanView {
   id: Text,
   member: Text,
   variety: Text,
@@ -27,11 +28,18 @@ data LoanView {
   packets: Int,
   lent_on: Date,
   released_by: Text?,
+  status: Status,
+  returned: ReturnView?,
 }
 
-LoanView is Json
+pub LoanView is Json
 
-fn view(id: Str, member: Str, loan: Loan) -> LoanView {
+pub type Status = out | accepted | rejected
+
+pub data ReturnView { on: Date, report: Report, new_lot: Text? = none, reasons: List<Reason> = [] }
+pub data Reason { code: Text, message: Text }
+
+pub fn view(id: Str, member: Str, loan: Loan) -> LoanView {
   LoanView {
     id,
     member,
@@ -40,6 +48,27 @@ fn view(id: Str, member: Str, loan: Loan) -> LoanView {
     packets: loan.packets,
     lent_on: loan.lent_on,
     released_by: loan.released_by,
+    status: match loan.returned?.verdict {
+      none => :out
+      some(:accepted(_)) => :accepted
+      some(:rejected(_)) => :rejected
+    },
+    returned: loan.returned.map(returned => return_view(returned)),
+  }
+}
+
+fn return_view(returned: Return) -> ReturnView {
+  Return { on, report, verdict } = returned
+  match verdict {
+    :accepted(lot) => ReturnView { on, report, new_lot: lot }
+    :rejected(shortfalls) => ReturnView {
+      on,
+      report,
+      reasons: shortfalls.map(shortfall => {
+        (code, message) = shortfall.explain()
+        Reason { code, message }
+      }),
+    }
   }
 }
 

@@ -4,6 +4,8 @@
 // What must never happen, and what stops it:
 // - A member takes from the reserve, or is lent expired seed. `Shelf.lot_to_lend` has claims
 //   against both, and `State.rules` refuses them, whichever route tries.
+// - Badly grown seed joins the stock, or a return joins it twice or without its parent.
+//   `State.rules` refuses a member's lot unless it comes from a report that meets both minimums.
 // - A packet is lent twice. A Lot can't have lent more than it received, and `State.rules` makes
 //   that count follow its loans.
 // - A member sees another's loan. The claim below, and those in access.stet, rule that out.
@@ -23,17 +25,19 @@ import ./access { Role }
 import ./accounts
 import ./loans
 import ./lots
+import ./returns
 import ./state { database, State }
 import ./varieties
 
 // These are the only ways to look inside a saved loan.
-claim never uses private_rows.read_as except [access.read_loan, State.rules]
+claim never uses private_rows.read_as except [access.read_loan, access.own_loan, State.rules]
 
 fn add_routes(edit router: http.Router<Text>) {
   accounts.add_routes(edit router)
   varieties.add_routes(edit router)
   lots.add_routes(edit router)
   loans.add_routes(edit router)
+  returns.add_routes(edit router)
   router.health("/healthz", () => true)
 }
 

@@ -77,6 +77,13 @@ fn release(curator: TestClient, variety: Str, member: Str, packets: Int) -> Repl
   )
 }
 
+// Borrows one packet, and returns the loan's path.
+fn new_loan(member: TestClient, variety: Str) -> Text {
+  "/loans/{borrow(member, variety, 1).text_at("id")}"
+}
+
+const well_grown = `{"packets":4,"harvested_on":"2027-03-01","plants":20,"isolation_meters":50}`
+
 test "only a curator adds a variety, under a name of its own" with scenarios {
   with_server(() => {
     (head, kale) = (log_in("head"), variety_json("Kale", 5))
@@ -253,13 +260,89 @@ test "only a curator releases the reserve, and the loan says who did" with scena
   })
 }
 
+// Runs the scene with the head curator, Ann, a variety that has 9 packets and a reserve of 5, and
+// Ann's loan of one of them.
+fn with_loan(scene: fn(TestClient, TestClient, Str, Str)) {
+  with_server(() => {
+    (head, ann) = (log_in("head"), sign_up("ann"))
+    kale = add_variety(head, 5)
+    _ = add_lot(head, kale, 9)
+    scene(head, ann, kale, new_loan(ann, kale))
+  })
+}
+
+test "an accepted return becomes a new lot, which names its parent" with scenarios {
+  with_loan((head, ann, kale, loan) => {
+    for other in [sign_up("bo"), head] {
+      expect other.post("{loan}/return", well_grown).status() == 404
+    }
+
+    move_clock(48h)
+    returned = ann.post("{loan}/return", well_grown)
+    expect returned.text_at("status") == "accepted" and ann.get(loan).body == returned.body
+
+    lot = ann.get("/lots/{returned.text_at("returned.new_lot")}")
+    expect lot.text_at("origin.parent") == returned.text_at("lot")
+    expect lot.text_at("harvested_on") == "2027-03-01" and lot.int_at("packets_left") == 4
+    expect ann.get(kale).int_at("viable_packets") == 12
+  })
+}
+
+test "a rejected return says why, adds nothing and can't be sent again" with scenarios {
+  with_loan((_, ann, kale, loan) => {
+    returned = ann.post("{loan}/return", `{"packets":4,"harvested_on":"2027-03-01","plants":19}`)
+    expect returned.status() == 200 and returned.text_at("status") == "rejected"
+    expect returned.int_at("returned.reasons.size") == 2
+    expect returned.text_at("returned.reasons.0.message").contains("at least 20 parent plants")
+    expect returned.text_at("returned.reasons.1.code") == "isolation_not_recorded"
+
+    expect is_refused(ann.post("{loan}/return", well_grown), 409, "already_returned")
+    expect ann.get(loan).body == returned.body and ann.get("{kale}/lots").int_at("items.size") == 1
+  })
+}
+
+test "a return is judged by the minimums in force on its day" with scenarios {
+  with_loan((head, ann, kale, loan) => {
+    _ = head.patch(kale, `{"min_isolation_meters":50.5}`)
+    expect ann.post("{loan}/return", well_grown)
+      .text_at("returned.reasons.0.message")
+      .contains("50.5 m")
+  })
+}
+
+test "a mistyped return leaves the loan open" with scenarios {
+  with_loan((_, ann, _, loan) => {
+    for (good, bad) in [
+      ("03-01", "03-02"),
+      ("03-01", "02-28"),
+      ("plants", "plant"),
+      (":20", ":-20"),
+    ] {
+      expect ann.post("{loan}/return", well_grown.replace(good, bad)).status() == 400
+    }
+
+    expect ann.get(loan).text_at("status") == "out"
+  })
+}
+
+test "a return that's sent twice at once makes one lot" with scenarios {
+  with_loan((_, ann, kale, loan) => {
+    statuses = simulate(
+      only: [],
+      () => tasks.map_index(2, _ => ann.post("{loan}/return", well_grown).status()),
+    )
+    expect statuses.sorted() == [200, 409] and ann.get(kale).int_at("viable_packets") == 12
+  })
+}
+
 // The next tests find each route by themselves. If one can't make a request work, send it here.
 fn set_up_customer(name: Str) -> Customer {
   (member, spare, head) = (sign_up(name), log_in(name), log_in("head"))
   variety =
     add_variety(head, 1, "Kale {access_test.names.find(name) else panic("unknown customer")}")
   _ = add_lot(head, variety, 6)
-  _ = borrow(member, variety, 1)
+  _ = member.post("{new_loan(member, variety)}/return", well_grown)
+  _ = new_loan(member, variety)
   _ = release(head, variety, member_id(head, name), 1)
   Customer {
     people: [member],

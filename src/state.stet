@@ -6,6 +6,7 @@ import server/private_rows { Private }
 import server/saved_state { Tx }
 import server/store
 import ./access
+import ./growing { Report, Shortfall }
 import ./seed { Name, Packets, SomePackets, Variety }
 import ./stock { Holding, Shelf }
 
@@ -18,8 +19,9 @@ pub VarietyIndexes is store.Indexes<Text, Variety> {
   }
 }
 
-pub type Origin = outside(Outside)
+pub type Origin = outside(Outside) | grown(Grown)
 pub data Outside { source: Name }
+pub data Grown { parent: Text, loan: Text }  // The ids of a lot, and of the loan from it.
 pub Origin is Json { tag = :member("type") }
 
 // Seed of one variety, from one harvest.
@@ -50,7 +52,11 @@ pub data Loan {
   packets: SomePackets,
   lent_on: Date,
   released_by: Text? = none,  // The curator who let it take from the reserve.
+  returned: Return? = none,
 }
+
+pub data Return { on: Date, report: Report, verdict: Verdict }
+pub type Verdict = accepted(lot: Text) | rejected(List<Shortfall>)
 
 pub data LoanIndexes { member: store.Index<Text> }
 
@@ -109,9 +115,12 @@ pub State is saved_state.Stored {
     kept_lots = tx.keeps_rule("a lot's history is never changed or removed", lots_follow)
     proved require kept_lots
 
-    is_approved = lots.all_changes(before.lots, (_, was, now) => {
+    is_approved = lots.all_changes(before.lots, (id, was, now) => {
       (none, some(lot)) = (was, now) else return true
-      varieties.has(lot.variety) and lot.harvested_on <= today and by_curator
+      varieties.has(lot.variety) and lot.harvested_on <= today and match lot.origin {
+        :outside(_) => by_curator
+        :grown(grown) => after.is_well_grown(id, lot, grown)
+      }
     })
 
     kept_stock_pure = tx.keeps_rule("only approved seed joins the stock", is_approved)
@@ -136,16 +145,32 @@ pub State is saved_state.Stored {
         stored.owner == tx.user_id
       }
 
-      is_allowed and after.is_of_viable_seed(loan, today)
+      is_allowed and loan.returned is none and after.is_of_viable_seed(loan, today)
     })
 
     kept_viable =
       tx.keeps_rule("a loan is of viable seed, asked for or released by a curator", is_fair_loan)
     proved require kept_viable
 
-    loans_follow = loans.all_old_rows(before.loans, _ => false)
-    kept_loans = tx.keeps_rule("a loan is never changed or removed", loans_follow)
+    loans_follow = loans.all_changes(before.loans, (_, was, now) => {
+      earlier = was else return true
+      now is some(stored)
+        and earlier.owner == tx.user_id
+        and stored.owner == tx.user_id
+        and loan_in(stored).closes(loan_in(earlier))
+    })
+
+    kept_loans =
+      tx.keeps_rule("a loan changes only once, when its borrower returns it", loans_follow)
     proved require kept_loans
+
+    makes_lot = loans.all_changes(before.loans, (id, _, now) => {
+      some(:accepted(lot_id)) = loan_in(now else return true).returned?.verdict else return true
+      lots.get(lot_id)?.origin is some(:grown(grown)) and grown.loan == id
+    })
+
+    kept_returns = tx.keeps_rule("an accepted return becomes a lot", makes_lot)
+    proved require kept_returns
 
     adds_up = loans.totals_match(
       before.loans,
@@ -179,6 +204,29 @@ fn Lot.follows(self, earlier: Lot) -> Bool {
     and @harvested_on == earlier.harvested_on
     and @received == earlier.received
     and @lent >= earlier.lent
+}
+
+// Whether all that has happened to the loan since `earlier` is that it has been returned.
+fn Loan.closes(self, earlier: Loan) -> Bool {
+  earlier.returned is none and self == Loan { ..earlier, returned: @returned }
+}
+
+// Whether the lot is just what its loan's return reported, and that meets both minimums. This
+// doesn't ask growing.stet, so that a slip there can't let the seed in.
+fn State.is_well_grown(self, id: Str, lot: Lot, grown: Grown) -> Bool {
+  variety = @varieties.get(lot.variety) else return false
+  loan = loan_in(@loans.get(grown.loan) else return false)
+  Return { report, verdict, .. } = loan.returned else return false
+  verdict is :accepted(lot_id)
+    and lot_id == id
+    and loan.lot == grown.parent
+    and loan.variety == lot.variety
+    and report.packets == lot.received
+    and report.harvested_on == lot.harvested_on
+    and report.plants is some(plants)
+    and plants >= variety.min_plants
+    and report.isolation_meters is some(meters)
+    and meters >= variety.min_isolation_meters
 }
 
 fn State.is_of_viable_seed(self, loan: Loan, today: Date) -> Bool {

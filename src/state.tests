@@ -28,10 +28,9 @@ fn library() -> State {
   state
 }
 
-// Returns the name of the rule that this edit of `library()` breaks, or "" if it's allowed. The
+// Returns the name of the rule that this edit breaks, or "" if it's allowed. The
 // user "cora" is a curator.
-fn broken_by(user: Str, make_edit: fn(edit State)) -> Text {
-  before = library()
+fn broken_by(user: Str, before: State = library(), make_edit: fn(edit State)) -> Text {
   role = if user == "cora" { access.Role.curator.rank } else { 0 }
   var after = copy before, tx = saved_state.fake_tx(user, today.start_of_day(), role)
   make_edit(edit after)
@@ -96,9 +95,59 @@ test "a loan is of viable seed, asked for or released by a curator" {
   expect broken_by("ann", state => lend(edit state, "bo", 1, released_by: "ann")) == rule
 }
 
-test "a loan is never changed or removed" {
-  expect broken_by("cora", state => state.loans.remove("loan 0"))
-    == "a loan is never changed or removed"
+const good = Report { packets: 3, harvested_on: today, plants: 20, isolation_meters: 50 }
+const child = Lot { ..gift, origin: :grown(Grown { parent: "gift", loan: "loan 0" }), received: 3 }
+
+// Records the return of Ann's loan.
+fn close(edit state: State, verdict: Verdict, report: Report = good, packets: SomePackets = 1) {
+  returned = Return { on: today, report, verdict }
+  loan = Loan { variety: "kale", lot: "gift", packets, lent_on: today, returned }
+  state.loans.put("loan 0", Private("ann", loan))
+}
+
+fn accept(edit state: State, report: Report, lot: Lot = child) {
+  close(edit state, :accepted("child"), report)
+  state.lots.put("child", lot)
+}
+
+test "a member's lot has to be what one well grown return reported" {
+  rule = "only approved seed joins the stock"
+  expect broken_by("ann", state => accept(edit state, good)) == ""
+  for bad in [
+    Report { ..good, plants: 19 },
+    Report { ..good, plants: none },
+    Report { ..good, isolation_meters: 49.99 },
+    Report { ..good, isolation_meters: none },
+    Report { ..good, packets: 2 },
+    Report { ..good, harvested_on: days_from_now(-1) },
+  ] {
+    expect broken_by("ann", state => accept(edit state, bad)) == rule
+  }
+
+  adopted = Lot { ..child, origin: :grown(Grown { parent: "expired", loan: "loan 0" }) }
+  expect broken_by("ann", state => accept(edit state, good, adopted)) == rule
+  expect broken_by("cora", state => state.lots.put("child", child)) == rule
+  expect broken_by("ann", state => {
+    accept(edit state, good)
+    state.lots.put("twin", child)
+  }) == rule
+}
+
+test "an accepted return becomes a lot" {
+  expect broken_by("ann", state => close(edit state, :accepted("gift")))
+    == "an accepted return becomes a lot"
+}
+
+test "a loan changes only once, when its borrower returns it" {
+  rule = "a loan changes only once, when its borrower returns it"
+  expect broken_by("ann", state => close(edit state, :rejected([]))) == ""
+  expect broken_by("cora", state => close(edit state, :rejected([]))) == rule
+  expect broken_by("ann", state => close(edit state, :rejected([]), packets: 2)) == rule
+  expect broken_by("cora", state => state.loans.remove("loan 0")) == rule
+
+  var rejected = library()
+  close(edit rejected, :rejected([]))
+  expect broken_by("ann", before: rejected, state => accept(edit state, good)) == rule
 }
 
 test "the packets lent from a lot are those of its loans" {
