@@ -13,6 +13,7 @@ pub fn add_routes(edit router: http.Router<Text>) {
   router.read("GET /varieties/:id/lots", list)
   router.write("POST /varieties/:id/lots", add)
   router.read("GET /lots/:id", show)
+  router.read("GET /lots/:id/lineage", lineage)
 }
 
 data LotView is Json {
@@ -53,6 +54,26 @@ fn list(_: SignedIn<Text>, request: Request, id: Str, wanted: Wanted) -> Page<Lo
 fn show(_: SignedIn<Text>, request: Request, id: Str) -> LotView {
   today = time.date(Clock.now())
   database.read(request, state => view(state, id, error.found(state.lots.get(id)), today))
+}
+
+// The lot, then its parent, and so on back to the seed that came from outside. The cursor is the id
+// of the next ancestor.
+fn lineage(_: SignedIn<Text>, request: Request, id: Str, wanted: Wanted) -> Page<LotView> {
+  today = time.date(Clock.now())
+  database.read(request, state => {
+    first = if wanted.from.is_empty() { id } else { wanted.from[..] }
+    if not state.lots.has(id) or not state.lots.has(first) { fail error.not_found() }
+
+    var items = List<LotView>(), next: Text? = first
+    while items.size < wanted.limit {
+      lot_id = copy next else break
+      lot = state.lots.get(lot_id) else panic("a lot's parent is never removed")
+      items.push(view(state, lot_id, lot, today))
+      next = if lot.origin is :grown(grown) { grown.parent } else { none }
+    }
+
+    Page { items, next }
+  })
 }
 
 data NewLot is Json { packets: SomePackets, harvested_on: Date, source: Name }

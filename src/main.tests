@@ -335,6 +335,25 @@ test "a return that's sent twice at once makes one lot" with scenarios {
   })
 }
 
+test "a lot is traced back through each generation to its source" with scenarios {
+  with_loan((head, ann, kale, loan) => {
+    child = ann.post("{loan}/return", well_grown).text_at("returned.new_lot")
+    _ = borrow(ann, kale, 7)
+    _ = release(head, kale, member_id(head, "ann"), 1)  // That's the last of the first lot.
+    from_child = release(head, kale, member_id(head, "ann"), 1).text_at("id")
+    grandchild = ann.post("/loans/{from_child}/return", well_grown).text_at("returned.new_lot")
+
+    path = "/lots/{grandchild}/lineage"
+    first = ann.get("{path}?limit=2")
+    expect first.text_at("items.0.id") == grandchild and first.text_at("items.1.id") == child
+    last = ann.get("{path}?from={first.text_at("next")}")
+    expect last.text_at("items.0.origin.source") == "a gift" and last.json_at("next") == "null"
+    expect ann.get(path).int_at("items.size") == 3
+    expect ann.get("/lots/missing/lineage").status() == 404
+    expect ann.get("{path}?from=missing").status() == 404
+  })
+}
+
 // The next tests find each route by themselves. If one can't make a request work, send it here.
 fn set_up_customer(name: Str) -> Customer {
   (member, spare, head) = (sign_up(name), log_in(name), log_in("head"))
