@@ -14,6 +14,7 @@ pub fn add_routes(edit router: http.Router<Text>) {
   router.write("POST /varieties/:id/lots", add)
   router.read("GET /lots/:id", show)
   router.read("GET /lots/:id/lineage", lineage)
+  router.write("POST /lots/:id/write-offs", write_off)
 }
 
 data LotView is Json {
@@ -24,6 +25,8 @@ data LotView is Json {
   expires_on: Date,
   is_viable: Bool,
   packets_received: Int,
+  packets_lent: Int,
+  packets_written_off: Int,
   packets_left: Int,
 }
 
@@ -37,6 +40,8 @@ fn view(state: State, id: Str, lot: Lot, today: Date) -> LotView {
     expires_on: stock.expires_on(variety, lot.harvested_on),
     is_viable: stock.is_viable(variety, lot.harvested_on, today),
     packets_received: lot.received,
+    packets_lent: lot.lent,
+    packets_written_off: lot.written_off,
     packets_left: lot.left(),
   }
 }
@@ -99,5 +104,24 @@ fn add(caller: Staff<Text>, request: Request, id: Str, new: NewLot) -> Response 
 
     state.lots.insert(lot_id, lot)
     Created(view(state, lot_id, lot, today)).respond()
+  })
+}
+
+data WriteOff is Json { packets: SomePackets }
+
+// For packets that are spoiled or were never there, which would otherwise count toward the reserve.
+fn write_off(caller: Staff<Text>, request: Request, id: Str, lost: WriteOff) -> Response {
+  database.write(request, caller, (state, tx) => {
+    var lot = error.found(state.lots.get(id))
+    if lost.packets > lot.left() {
+      fail error.conflict(
+        "That's more than the {lot.left()} left in this lot.",
+        code: "not_enough_seed",
+      )
+    }
+
+    lot.written_off += lost.packets
+    state.lots.put(id, lot)
+    http.json_of(200, view(state, id, lot, time.date(tx.now)))
   })
 }

@@ -354,12 +354,23 @@ test "a lot is traced back through each generation to its source" with scenarios
   })
 }
 
+test "packets that a curator writes off stop counting toward the reserve" with scenarios {
+  with_loan((head, ann, kale, loan) => {
+    write_offs = "/lots/{ann.get(loan).text_at("lot")}/write-offs"
+    expect ann.post(write_offs, `{"packets":1}`).status() == 403
+    expect is_refused(head.post(write_offs, `{"packets":9}`), 409, "not_enough_seed")
+    expect head.post(write_offs, `{"packets":3}`).int_at("packets_left") == 5
+    expect is_refused(borrow(ann, kale, 1), 409, "reserve")
+    expect head.post(write_offs, `{"packets":5}`).int_at("packets_written_off") == 8
+  })
+}
+
 // The next tests find each route by themselves. If one can't make a request work, send it here.
 fn set_up_customer(name: Str) -> Customer {
   (member, spare, head) = (sign_up(name), log_in(name), log_in("head"))
   variety =
     add_variety(head, 1, "Kale {access_test.names.find(name) else panic("unknown customer")}")
-  _ = add_lot(head, variety, 6)
+  _ = head.post("/lots/{add_lot(head, variety, 7)}/write-offs", `{"packets":1}`)
   _ = member.post("{new_loan(member, variety)}/return", well_grown)
   _ = new_loan(member, variety)
   _ = release(head, variety, member_id(head, name), 1)
@@ -371,6 +382,7 @@ fn set_up_customer(name: Str) -> Customer {
       "PATCH /varieties/:id",
       "POST /varieties/:id/lots",
       "POST /varieties/:id/releases",
+      "POST /lots/:id/write-offs",
       "/members/*",
     ],
     leavers: [(spare, spare.new_request("POST", "/logout", ""))],

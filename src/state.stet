@@ -31,9 +31,10 @@ pub data Lot {
   harvested_on: Date,
   received: SomePackets,
   lent: Packets = 0,
-} where lent <= received
+  written_off: Packets = 0,
+} where lent + written_off <= received
 
-pub fn Lot.left(self) -> Packets { @received - @lent }
+pub fn Lot.left(self) -> Packets { @received - @lent - @written_off }
 
 // Both are by the variety's id. `on_shelf` leaves out the lots that are used up.
 pub data LotIndexes { variety: store.Index<Text>, on_shelf: store.Index<Text> }
@@ -114,6 +115,13 @@ pub State is saved_state.Stored {
 
     kept_lots = tx.keeps_rule("a lot's history is never changed or removed", lots_follow)
     proved require kept_lots
+
+    curator_wrote_off = lots.all_changes(
+      before.lots,
+      (_, was, now) => by_curator or (now?.written_off else 0) == (was?.written_off else 0),
+    )
+    kept_write_offs = tx.keeps_rule("only a curator writes seed off", curator_wrote_off)
+    proved require kept_write_offs
 
     is_approved = lots.all_changes(before.lots, (id, was, now) => {
       (none, some(lot)) = (was, now) else return true
@@ -204,6 +212,7 @@ fn Lot.follows(self, earlier: Lot) -> Bool {
     and @harvested_on == earlier.harvested_on
     and @received == earlier.received
     and @lent >= earlier.lent
+    and @written_off >= earlier.written_off
 }
 
 // Whether all that has happened to the loan since `earlier` is that it has been returned.

@@ -167,3 +167,16 @@ test "a member has at most 10,000 loans" {
   expect broken_by("cora", state => lend_many(edit state, 10_001))
     == "A member can have at most 10,000 loans on record."
 }
+
+test "only a curator writes seed off, and that isn't undone" {
+  spoiled = Lot { ..gift, lent: 1, written_off: 1 }
+  expect broken_by("cora", state => state.lots.put("gift", spoiled)) == ""
+  expect broken_by("ann", state => state.lots.put("gift", spoiled))
+    == "only a curator writes seed off"
+
+  var before = library()
+  before.lots.put("gift", spoiled)
+  restored = Lot { ..spoiled, written_off: 0 }
+  expect broken_by("cora", before, state => state.lots.put("gift", restored))
+    == "a lot's history is never changed or removed"
+}
