@@ -2,6 +2,7 @@
 // 2027-03-01, just after 09:00 UTC.
 import json
 import tasks
+import time
 import server/access_test { Customer }
 import server/request_search
 import server/scenarios { Reply, TestClient, anonymous, as_user, move_clock }
@@ -362,6 +363,142 @@ test "packets that a curator writes off stop counting toward the reserve" with s
     expect head.post(write_offs, `{"packets":3}`).int_at("packets_left") == 5
     expect is_refused(borrow(ann, kale, 1), 409, "reserve")
     expect head.post(write_offs, `{"packets":5}`).int_at("packets_written_off") == 8
+  })
+}
+
+// This runs many times, each with a crash, a power loss, a full disk or a failed sync at another
+// step.
+test "whatever fails, what was acknowledged is kept, and a retry does nothing twice"
+    with scenarios {
+  set_time_limit(5m)
+  with_loan((_, ann, kale, loan) => {
+    replies = simulate(() => tasks.map_index(3, i => borrow_or_return(ann, kale, loan, i)))
+    saved = ann.get("/loans")
+    for reply in replies {
+      if reply.end is :status(200 | 201) { expect saved.body.contains(reply.body) }
+    }
+
+    expect tasks.map_index(3, i => borrow_or_return(ann, kale, loan, i).status()) == [200, 201, 201]
+    expect ann.get("/loans").int_at("items.size") == 3
+    expect ann.get(kale).int_at("viable_packets") == 8 + 4 - 2
+  })
+}
+
+fn borrow_or_return(member: TestClient, variety: Str, loan: Str, i: Int) -> Reply {
+  client = member.with_header("idempotency-key", "key-{i}")
+  if i == 0 { client.post("{loan}/return", well_grown) } else { borrow(client, variety, 1) }
+}
+
+type Few = Int where 1 <= it <= 6
+type Age = Int where 0 <= it <= 11
+type Record = missing | short | enough
+
+type Step =
+  | bring_in(packets: Few, age: Age)
+  | borrow(Few)
+  | release(Few)
+  | bring_back(plants: Record, isolation: Record)
+  | set_reserve(Few)
+  | pass_days(Few)
+
+// A plain model of one variety whose seed lasts 10 days. Days count from the start of the scene.
+data ModelLot { id: Text, harvested: Int, packets: Int }
+data Model { lots: List<ModelLot> = [], reserve: Int = 3, today: Int = 0 }
+
+// How much of the reserve there would be on each of the next days, if nothing else happened.
+fn Model.outlook(self) -> List<Int> {
+  List.filled_by(
+    10,
+    ahead => min(@reserve, @lots.sum(lot => if @today + ahead < lot.harvested + 10 {
+      lot.packets
+    } else {
+      0
+    })),
+  )
+}
+
+// Tries each lot from the oldest, and returns the id of the one that's lent.
+fn Model.lend(edit self, packets: Int, is_release: Bool) -> Text? {
+  @lots.sort_by(lot => lot.harvested)
+  for at in 0..@lots.size {
+    if @lots[at].harvested + 10 <= @today or @lots[at].packets < packets { continue }
+    outlook = @outlook()
+    @lots[at].packets -= packets
+    if is_release or @outlook() == outlook { return @lots[at].id }
+    @lots[at].packets += packets
+  }
+
+  none
+}
+
+fn date_of(day: Int) -> Text {
+  "{time.Date.of(2027, 3, 1)?.plus_days(day) else panic("that's a date")}"
+}
+
+fn Record.json(self, minimum: Int) -> Text {
+  match self {
+    :missing => "null"
+    :short => "{minimum - 1}"
+    :enough => "{minimum}"
+  }
+}
+
+test "the server agrees with a plain model" (steps: List<Step>) with scenarios {
+  set_time_limit(5m)
+  with_server(() => {
+    var head = log_in("head"), ann = sign_up("ann"), model = Model {}, open_loans = List<Text>()
+    (kale, ann_id) = (add_variety(head, model.reserve), member_id(head, "ann"))
+    _ = head.patch(kale, `{"viable_days":10}`)
+    for step in [Step.bring_in(6, 5)] + steps {
+      match step {
+        :bring_in(packets, age) => {
+          id = add_lot(head, kale, packets, date_of(model.today - age))
+          model.lots.push(ModelLot { id, harvested: model.today - age, packets })
+        }
+        :borrow(packets) | :release(packets) => {
+          is_release = step is :release(_)
+          reply = if is_release {
+            release(head, kale, ann_id, packets)
+          } else {
+            borrow(ann, kale, packets)
+          }
+
+          if model.lend(packets, is_release) is some(lot) {
+            expect reply.text_at("lot") == lot
+            open_loans.push(reply.text_at("id"))
+          } else {
+            expect reply.status() == 409
+          }
+        }
+        :bring_back(plants, isolation) => {
+          loan = open_loans.pop() else continue
+          body = "\{\"packets\":4,\"harvested_on\":\"{date_of(model.today)}\",\"plants\":{plants.json(20)},\"isolation_meters\":{isolation.json(50)}}"
+          reply = ann.post("/loans/{loan}/return", body)
+          faults = [plants, isolation].count(record => record is not :enough)
+          expect reply.int_at("returned.reasons.size") == faults
+          if faults == 0 {
+            model.lots.push(ModelLot {
+              id: reply.text_at("returned.new_lot"),
+              harvested: model.today,
+              packets: 4,
+            })
+          }
+        }
+        :set_reserve(packets) => {
+          _ = head.patch(kale, json.object().put("reserve_packets", packets).finish())
+          model.reserve = packets
+        }
+        :pass_days(days) => {
+          move_clock(24h * days)
+          model.today += days
+          head = log_in("head")  // A session lasts 30 days.
+          ann = log_in("ann")
+        }
+      }
+
+      viable = model.lots.sum(lot => if model.today < lot.harvested + 10 { lot.packets } else { 0 })
+      expect ann.get(kale).int_at("viable_packets") == viable
+    }
   })
 }
 
