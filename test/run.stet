@@ -1,0 +1,112 @@
+// A check of the built server, for what a simulation can't show: real sockets, files and cores, and
+// the most that one member can store. It's given the program in PROGRAM, and its address in URL.
+import exec
+import json
+import settings
+import tasks
+import time
+import web
+
+const reserve = 1_000_000
+const quota = 10_000
+
+// Starts the server, and waits until it says that it's ready.
+fn start() -> exec.Child {
+  program = settings.program("PROGRAM") else panic("PROGRAM isn't set")
+  options = exec.Start {
+    output: :pipe,
+    settings: [
+      exec.EnvVar { name: "CURATOR_NAME", value: "head" },
+      exec.EnvVar { name: "CURATOR_PASSWORD", value: "a long password" },
+    ],
+    overrides: exec.any_environment(),
+  }
+
+  :started(server) = exec.start(program, options) else panic("the server didn't start")
+  if Exec.stream(server, :output)?.next() is none { panic("the server didn't start") }
+  server
+}
+
+fn post(client: web.Client, path: Url, body: Str) -> web.Response {
+  request = web.Request { method: "POST", body: :bytes("application/json", body.bytes) }
+  :response(response) = client.send(path, request) else panic("the server didn't answer")
+  response
+}
+
+fn text_in(response: web.Response, field: Str) -> Text {
+  json.parse(response.body).at(field).text()
+}
+
+fn sign_in(path: Url, name: Str) -> web.Client {
+  url = settings.url("URL") else panic("URL isn't set")
+  var client = web.Client { site: web.site(url) }
+  login = json.object().put("name", name).put("password", "a long password").finish()
+  client.auth = web.bearer_from_secret(text_in(post(client, path, login), "token"), url)
+  client
+}
+
+fn add_lot(curator: web.Client, variety: Str, packets: Int) {
+  lot = json.object()
+    .put("packets", packets)
+    .put("harvested_on", time.date(Clock.now() - 48h))
+    .put("source", "a gift")
+  if post(curator, "/varieties/{variety}/lots", lot.finish()).status != 201 {
+    panic("a lot was refused")
+  }
+}
+
+fn borrow(member: web.Client, variety: Str) -> web.Response {
+  post(member, "/varieties/{variety}/loans", `{"packets":1}`)
+}
+
+fn expect_viable(client: web.Client, variety: Str, packets: Int) {
+  found = json.parse(client.get("/varieties/{variety}").body).at("viable_packets").int()
+  if found != packets { panic("{found} packets are viable, and not {packets}") }
+}
+
+fn main() {
+  var server = start()
+  (head, ann) = (sign_in("/login", "head"), sign_in("/join", "ann"))
+  standards = json.object()
+    .put("name", "🌱".repeat(200))
+    .put("min_plants", 1_000_000)
+    .put("min_isolation_meters", 1_000_000)
+    .put("viable_days", 1_000_000)
+    .put("reserve_packets", reserve)
+  variety = text_in(post(head, "/varieties", standards.finish()), "id")
+  for packets in [reserve, 50] { add_lot(head, variety, packets) }
+
+  // 400 requests race for the 50 packets above the reserve.
+  gardeners = ["bo", "cy", "di", "ed"].map(name => sign_in("/join", name))
+  statuses = tasks.map_index(400, 64, i => borrow(gardeners[i % 4], variety).status)
+  if statuses.count(status => status == 201) != 50
+      or statuses.count(status => status == 409) != 350 {
+    panic("the race didn't end with just 50 loans")
+  }
+
+  expect_viable(ann, variety, reserve)
+
+  // Ann takes as many loans as she may, and each comes back as a lot of its own.
+  add_lot(head, variety, quota)
+  loans = tasks.map_index(quota, 64, _ => text_in(borrow(ann, variety), "id"))
+  report = json.object()
+    .put("packets", 1_000_000)
+    .put("harvested_on", time.date(Clock.now()))
+    .put("plants", 1_000_000)
+    .put("isolation_meters", 1_000_000)
+    .finish()
+  verdicts = tasks.map_index(
+    quota,
+    64,
+    i => text_in(post(ann, "/loans/{loans[i]}/return", report), "status"),
+  )
+  if verdicts.any(verdict => verdict != "accepted") { panic("a good return was rejected") }
+  if borrow(ann, variety).status != 409 { panic("the quota wasn't kept") }
+  if borrow(gardeners[0], variety).status != 201 { panic("a full shelf wasn't lent from") }
+
+  // It's all really on the disk.
+  _ = exec.stop(server, :kill, 0s)
+  server = start()
+  expect_viable(ann, variety, reserve + quota * 1_000_000 - 1)
+  if exec.stop(server, :term, 10s) is not :exited(0) { panic("the server didn't stop cleanly") }
+}
