@@ -25,3 +25,23 @@
 5. No packet is lent twice or goes missing from the books, even after a crash.
 6. Only curators set a variety's standards, or bring in seed from outside.
 7. A loan is seen only by its borrower and the curators, and returned only by its borrower.
+
+## Other rules
+
+- The reserve is a variety's freshest viable packets. A loan is refused if it would take those, even
+  when enough older seed would be left.
+- A curator's ordinary loan keeps the reserve too. Taking from it needs a release, and the loan
+  records which curator made it. A reserve of 0 protects nothing.
+- Days are in UTC, by the server's clock. Seed with `viable_days` of 10 that was harvested on the 1st
+  is viable through the 10th. A change to `viable_days` applies at once to every lot.
+- A harvest date can't be in the future, or before its loan. A return with such a date, an unknown
+  field or a number out of range gets 400, and the loan stays open.
+- Meeting a minimum exactly is enough. Both records are needed even if the minimum isolation is 0.
+- A failed crop is returned as 0 packets, which is rejected and closes the loan. Loans have no due
+  date, and seed that's out on loan doesn't count toward the reserve.
+- Raising a minimum doesn't affect the lots that were already accepted. Seed from outside isn't judged.
+- No two varieties have the same name, ignoring case. Varieties, lots, loans and accounts are never
+  deleted, and a write-off can't be undone.
+- Any curator can appoint a curator, but only a head curator can dismiss one. A token lasts 30 days.
+- Counts and distances go up to 1,000,000, distances have two decimal places, and a name or a source
+  has up to 200 characters. A member can have 10,000 loans on record, including returned ones.
