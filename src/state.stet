@@ -1,4 +1,6 @@
 // The stored data, and the rules that every change to it has to pass.
+part counting
+
 import json { Json }
 import time { Date }
 import unicode
@@ -74,25 +76,6 @@ pub type State {
 pub State is store.Tables
 
 pub const database = saved_state.Database<State>.new()
-
-// The holdings are in the order that their lots arrived.
-pub fn State.shelf(self, variety_id: Str, variety: Variety, today: Date) -> Shelf {
-  claim result.variety == variety and result.today == today
-  claim every held in result.holdings {
-    @lots.row(held.lot) is some(lot)
-      and lot.variety == variety_id
-      and lot.harvested_on == held.harvested_on
-      and lot.left() == held.packets
-  }
-
-  var holdings = List<Holding>()
-  for row in @lots.all_with_key(it => it.on_shelf, variety_id) {
-    lot = row.value()
-    holdings.push(Holding { lot: row.key(), harvested_on: lot.harvested_on, packets: lot.left() })
-  }
-
-  Shelf { variety, today, holdings }
-}
 
 pub State is saved_state.Stored {
   keeps_members = true

@@ -36,8 +36,12 @@ pub fn Shelf.expired_packets(self) -> Int {
 
 // The packets on the shelf that will sprout on `day`. The claims count with this, which shares
 // nothing with the code.
-spec fn Shelf.alive_on(self, day: Int) -> Int {
-  @holdings.sum(held => if day <= @last_day_of(held) { held.packets } else { 0 })
+pub spec fn Shelf.alive_on(self, day: Int) -> Int {
+  @holdings.sum(held => held.alive_on(@variety, day))
+}
+
+pub spec fn Holding.alive_on(self, variety: Variety, day: Int) -> Int {
+  if day < @harvested_on.day_number() + variety.viable_days { @packets } else { 0 }
 }
 
 spec fn Shelf.last_day_of(self, held: Holding) -> Int {
