@@ -8,7 +8,7 @@ pub spec fn State.alive_on(self, variety_id: Str, variety: Variety, day: Int) ->
 }
 
 spec fn Lot.alive_on(self, variety_id: Str, variety: Variety, day: Int) -> Int {
-  if @variety == variety_id and day < @harvested_on.day_number() + variety.viable_days {
+  if @variety == variety_id and day <= stock.last_day(variety, @harvested_on) {
     @received - @lent - @written_off
   } else {
     0
@@ -43,6 +43,37 @@ pub fn State.shelf(self, variety_id: Str, variety: Variety, today: Date) -> Shel
   }
 
   Shelf { variety, today, holdings }
+}
+
+// Whether the lot's variety has a full reserve of seed that's no older than the lot. It's for the
+// rules, so it doesn't use the shelf that the routes lend from.
+fn State.has_reserve_as_fresh_as(self, lot: Lot, variety: Variety) -> Bool {
+  spec last_day = stock.last_day(variety, lot.harvested_on)
+  claim result == (@alive_on(lot.variety, variety, last_day) >= variety.reserve_packets)
+
+  prove @alive_on(lot.variety, variety, last_day)
+    == alive_among(@lots.contents(), lot.variety, variety, last_day)
+  var found = 0
+  spec var uncounted = @lots.contents()
+  for row in @lots.all_with_key(it => it.on_shelf, lot.variety) {
+    invariant found + alive_among(uncounted, lot.variety, variety, last_day)
+      == alive_among(@lots.contents(), lot.variety, variety, last_day)
+    invariant every id: Text {
+      if _rest.rows_left().has(id) {
+        identical(uncounted.get(id), @lots.row(id))
+      } else {
+        if uncounted.get(id) is some(other) { other.alive_on(lot.variety, variety, last_day) == 0 }
+      }
+    }
+
+    prove alive_among(uncounted, lot.variety, variety, last_day) >= 0
+    if found >= variety.reserve_packets { return true }
+    other = row.value()
+    if other.harvested_on >= lot.harvested_on { found += other.left() }
+    spec uncounted = uncounted.without(row.key())
+  }
+
+  found >= variety.reserve_packets
 }
 
 // Holdings that match a variety's lots one for one add up to the same as those lots do.

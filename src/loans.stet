@@ -9,9 +9,9 @@ import server/verbs { Verbs }
 import ./access
 import ./growing { Report }
 import ./paging { Page, Wanted }
-import ./seed { SomePackets }
+import ./seed { SomePackets, Variety }
 import ./state { database, Loan, Return, State }
-import ./stock { ReserveUse, Shelf }
+import ./stock { Holding, ReserveUse, Shelf }
 
 pub fn add_routes(edit router: http.Router<Text>) {
   router.write("POST /varieties/:id/loans", borrow)
@@ -133,18 +133,58 @@ fn lend(
   packets: SomePackets,
   reserve: ReserveUse,
 ) -> LoanView {
-  variety = error.found(state.varieties.get(variety_id))
-  shelf = state.shelf(variety_id, variety, time.date(tx.now))
-  held = shelf.lot_to_lend(packets, reserve) else fail refusal(shelf, packets, reserve)
+  (variety, today) = (error.found(state.varieties.get(variety_id)), time.date(tx.now))
+  held = choose_lot(state, variety_id, variety, today, packets, reserve)
   var lot = state.lots.get(held.lot) else panic("every holding is a lot's")
   lot.lent += packets
   state.lots.put(held.lot, lot)
 
   id = tx.new_id()
   released_by: Text? = if reserve is :release { tx.user_id } else { none }
-  loan = Loan { variety: variety_id, lot: held.lot, packets, lent_on: shelf.today, released_by }
+  loan = Loan { variety: variety_id, lot: held.lot, packets, lent_on: today, released_by }
   state.loans.insert(id, Private(member, loan))
   view(id, member, loan)
+}
+
+// Fails with the reason, if no lot can spare the packets.
+fn choose_lot(
+  state: State,
+  variety_id: Str,
+  variety: Variety,
+  today: Date,
+  packets: SomePackets,
+  reserve: ReserveUse,
+) -> Holding {
+  claim if succeeds {
+    state.lots.row(result.lot) is some(lot)
+      and lot.variety == variety_id
+      and lot.harvested_on == result.harvested_on
+      and lot.left() >= packets
+      and stock.is_viable(variety, lot.harvested_on, today)
+  }
+
+  // A full reserve is left on the lot's last day, and on each day before it.
+  claim if succeeds and reserve is :keep {
+    state.alive_on(variety_id, variety, stock.last_day(variety, result.harvested_on)) - packets
+      >= variety.reserve_packets
+  }
+
+  claim if succeeds and reserve is :keep {
+    every day: Int {
+      if day <= stock.last_day(variety, result.harvested_on) {
+        state.alive_on(variety_id, variety, day) - packets >= variety.reserve_packets
+      }
+    }
+  }
+
+  // Refusing every loan would keep the reserve too. This says that no other seed is locked up.
+  claim if packets == 1
+      and state.alive_on(variety_id, variety, today.day_number()) > variety.reserve_packets {
+    succeeds
+  }
+
+  shelf = state.shelf(variety_id, variety, today)
+  shelf.lot_to_lend(packets, reserve) else fail refusal(shelf, packets, reserve)
 }
 
 // Says why no lot could be lent.

@@ -2,8 +2,8 @@
 // and access.stet says who may do what.
 //
 // What must never happen, and what stops it:
-// - A member takes from the reserve, or is lent expired seed. `Shelf.lot_to_lend` has claims
-//   against both, and `State.rules` refuses them, whichever route tries.
+// - A loan that isn't a release takes from the reserve, or anyone is lent expired seed.
+//   `State.rules` refuses both, and no route can break those rules.
 // - Badly grown seed joins the stock, or a return joins it twice or without its parent.
 //   `State.rules` refuses a member's lot unless it comes from a report that meets both minimums.
 // - A packet is lent twice. A Lot can't have lent more than it received, and `State.rules` makes

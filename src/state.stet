@@ -117,16 +117,6 @@ pub State is saved_state.Stored {
     kept_stock_pure = tx.keeps_rule("only approved seed joins the stock", is_approved)
     proved require kept_stock_pure
 
-    // This counts the shelf again, as it will be saved.
-    leaves_reserve = lots.all_changes(before.lots, (_, was, now) => {
-      (some(earlier), some(lot)) = (was, now) else return true
-      if by_curator or lot.left() >= earlier.left() { return true }
-      variety = varieties.get(lot.variety) else return false
-      after.shelf(lot.variety, variety, today).viable_packets() >= variety.reserve_packets
-    })
-
-    tx.guard_rule("only a curator takes from the reserve", leaves_reserve)
-
     is_fair_loan = loans.all_changes(before.loans, (_, was, now) => {
       (none, some(stored)) = (was, now) else return true
       loan = loan_in(stored)
@@ -142,6 +132,18 @@ pub State is saved_state.Stored {
     kept_viable =
       tx.keeps_rule("a loan is of viable seed, asked for or released by a curator", is_fair_loan)
     proved require kept_viable
+
+    // The reserve is the freshest seed, so all of it has to be left in lots that are no older.
+    leaves_reserve = loans.all_changes(before.loans, (_, was, now) => {
+      (none, some(stored)) = (was, now) else return true
+      loan = loan_in(stored)
+      if loan.released_by is not none { return true }
+      lot = lots.get(loan.lot) else return false
+      after.has_reserve_as_fresh_as(lot, varieties.get(lot.variety) else return false)
+    })
+
+    kept_reserve = tx.keeps_rule("only a release takes from the reserve", leaves_reserve)
+    proved require kept_reserve
 
     loans_follow = loans.all_changes(before.loans, (_, was, now) => {
       earlier = was else return true
@@ -185,6 +187,23 @@ pub State is saved_state.Stored {
       within_quota,
       message: "A member can have at most 10,000 loans on record.",
     )
+
+    // This is the harm itself, whatever the rules above say. It's proved, and never runs.
+    if not tx.skips_proof {
+      proved require by_curator or after.spares_the_reserves_of(before)
+    }
+  }
+}
+
+// Whether each variety will have as much of its reserve on every day as it would have had before.
+spec fn State.spares_the_reserves_of(self, before: State) -> Bool {
+  every id: Text {
+    if before.varieties.row(id) is some(variety) {
+      every day: Int {
+        @alive_on(id, variety, day)
+          >= min(before.alive_on(id, variety, day), variety.reserve_packets)
+      }
+    }
   }
 }
 

@@ -79,11 +79,38 @@ fn lend(
   state.loans.insert("loan {state.loans.size()}", Private(member, loan))
 }
 
-test "only a curator takes from the reserve" {
-  expect broken_by("ann", state => lend(edit state, "ann", 2)) == ""
-  expect broken_by("ann", state => lend(edit state, "ann", 3))
-    == "only a curator takes from the reserve"
-  expect broken_by("cora", state => lend(edit state, "cora", 3)) == ""
+const reserve_rule = "only a release takes from the reserve"
+
+test "only a release takes from the reserve, even if a curator borrows" {
+  for user in ["ann", "cora"] {
+    expect broken_by(user, state => lend(edit state, user, 2)) == ""
+    expect broken_by(user, state => lend(edit state, user, 3)) == reserve_rule
+  }
+
+  expect broken_by("cora", state => lend(edit state, "ann", 7, released_by: "cora")) == ""
+  expect broken_by("cora", state => {
+    lend(edit state, "ann", 2, released_by: "cora")
+    lend(edit state, "cora", 1)
+  }) == reserve_rule
+}
+
+test "the reserve is the freshest seed of the loan's own variety" {
+  var before = library()
+  before.lots.put("older", Lot { ..gift, harvested_on: days_from_now(-1) })
+  before.varieties.put("leek", Variety { ..kale, name: "Leek" })
+  before.lots.put("leeks", Lot { ..gift, variety: "leek" })
+  expect broken_by("ann", before, state => lend(edit state, "ann", 3)) == reserve_rule
+  expect broken_by("ann", before, state => lend(edit state, "ann", 8, "older")) == ""
+
+  before.lots.put("twin", Lot { ..gift, written_off: 4 })
+  expect broken_by("ann", before, state => lend(edit state, "ann", 6)) == ""
+  expect broken_by("ann", before, state => lend(edit state, "ann", 7)) == reserve_rule
+}
+
+test "a reserve of 0 protects nothing" {
+  var before = library()
+  before.varieties.put("kale", Variety { ..kale, reserve_packets: 0 })
+  expect broken_by("ann", before, state => lend(edit state, "ann", 7)) == ""
 }
 
 test "a loan is of viable seed, asked for or released by a curator" {

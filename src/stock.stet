@@ -41,12 +41,15 @@ pub spec fn Shelf.alive_on(self, day: Int) -> Int {
 }
 
 pub spec fn Holding.alive_on(self, variety: Variety, day: Int) -> Int {
-  if day < @harvested_on.day_number() + variety.viable_days { @packets } else { 0 }
+  if day <= last_day(variety, @harvested_on) { @packets } else { 0 }
 }
 
-spec fn Shelf.last_day_of(self, held: Holding) -> Int {
-  held.harvested_on.day_number() + @variety.viable_days - 1
+// The number of the last day on which the seed is viable.
+pub spec fn last_day(variety: Variety, harvested_on: Date) -> Int {
+  harvested_on.day_number() + variety.viable_days - 1
 }
+
+spec fn Shelf.last_day_of(self, held: Holding) -> Int { last_day(@variety, held.harvested_on) }
 
 spec fn Shelf.could_fill(self, held: Holding, packets: Int) -> Bool {
   @today.day_number() <= @last_day_of(held) and held.packets >= packets
