@@ -165,6 +165,16 @@ pub State is saved_state.Stored {
     kept_returns = tx.keeps_rule("an accepted return becomes a lot", makes_lot)
     proved require kept_returns
 
+    says_why = loans.all_changes(before.loans, (_, _, now) => {
+      loan = loan_in(now else return true)
+      Return { report, verdict, .. } = loan.returned else return true
+      :rejected(reasons) = verdict else return true
+      is_fair_rejection(reasons, varieties.get(loan.variety) else return false, report)
+    })
+
+    kept_reasons = tx.keeps_rule("a rejection gives just the reasons that are true", says_why)
+    proved require kept_reasons
+
     adds_up = loans.totals_match(
       before.loans,
       key: stored => loan_in(stored).lot,
@@ -238,6 +248,25 @@ fn State.is_well_grown(self, id: Str, lot: Lot, grown: Grown) -> Bool {
     and plants >= variety.min_plants
     and report.isolation_meters is some(meters)
     and meters >= variety.min_isolation_meters
+}
+
+// Whether the report has a fault, and the reasons name each of its faults once and nothing else.
+// This doesn't ask growing.stet either.
+fn is_fair_rejection(reasons: [Shortfall], variety: Variety, report: Report) -> Bool {
+  Variety { min_plants, min_isolation_meters, .. } = variety
+  too_few = report.plants is some(plants) and plants < min_plants
+  too_close = report.isolation_meters is some(meters) and meters < min_isolation_meters
+  faults = [
+    (Shortfall.no_seed, report.packets == 0),
+    (Shortfall.plants_not_recorded, report.plants is none),
+    (Shortfall.too_few_plants(min_plants), too_few),
+    (Shortfall.isolation_not_recorded, report.isolation_meters is none),
+    (Shortfall.too_little_isolation(min_isolation_meters), too_close),
+  ]
+
+  not reasons.is_empty()
+    and reasons.size == faults.count(((_, is_true)) => is_true)
+    and faults.all(((reason, is_true)) => reasons.has(reason) == is_true)
 }
 
 fn State.is_of_viable_seed(self, loan: Loan, today: Date) -> Bool {

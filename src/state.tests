@@ -165,15 +165,46 @@ test "an accepted return becomes a lot" {
     == "an accepted return becomes a lot"
 }
 
+const sparse = Report { ..good, plants: 19 }
+
+fn reject(edit state: State, packets: SomePackets = 1) {
+  close(edit state, :rejected([:too_few_plants(20)]), sparse, packets)
+}
+
+test "a rejection gives just the reasons that are true" {
+  rule = "a rejection gives just the reasons that are true"
+  (few, near) = (Shortfall.too_few_plants(20), Shortfall.too_little_isolation(50))
+  fair: List<(Report, List<Shortfall>)> = [
+    (Report { ..good, packets: 0 }, [:no_seed]),
+    (Report { ..good, plants: none }, [:plants_not_recorded]),
+    (sparse, [few]),
+    (Report { ..good, isolation_meters: none }, [:isolation_not_recorded]),
+    (Report { ..good, isolation_meters: 49.99 }, [near]),
+    (Report { ..sparse, isolation_meters: 0 }, [few, near]),
+  ]
+
+  for (report, _) in fair + [(good, [])] {
+    expect broken_by("ann", state => close(edit state, :rejected([]), report)) == rule
+    for (deserving, reasons) in fair {
+      expect broken_by("ann", state => close(edit state, :rejected(reasons), report))
+        == if report == deserving { "" } else { rule }
+    }
+  }
+
+  expect broken_by("ann", state => close(edit state, :rejected([few, few]), sparse)) == rule
+  expect broken_by("ann", state => close(edit state, :rejected([:too_few_plants(21)]), sparse))
+    == rule
+}
+
 test "a loan changes only once, when its borrower returns it" {
   rule = "a loan changes only once, when its borrower returns it"
-  expect broken_by("ann", state => close(edit state, :rejected([]))) == ""
-  expect broken_by("cora", state => close(edit state, :rejected([]))) == rule
-  expect broken_by("ann", state => close(edit state, :rejected([]), packets: 2)) == rule
+  expect broken_by("ann", state => reject(edit state)) == ""
+  expect broken_by("cora", state => reject(edit state)) == rule
+  expect broken_by("ann", state => reject(edit state, packets: 2)) == rule
   expect broken_by("cora", state => state.loans.remove("loan 0")) == rule
 
   var rejected = library()
-  close(edit rejected, :rejected([]))
+  reject(edit rejected)
   expect broken_by("ann", before: rejected, state => accept(edit state, good)) == rule
 }
 
