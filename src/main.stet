@@ -8,6 +8,7 @@
 //   `State.rules` refuses a member's lot unless it comes from a report that meets both minimums.
 // - A well grown return is rejected, or a grower is given the wrong reasons. `State.rules` compares
 //   each rejection with its report.
+// - A loan or a return is misdated, or a harvest isn't between them. `State.rules` refuses that.
 // - A packet is lent twice. A Lot can't have lent more than it received, and `State.rules` makes
 //   that count follow its loans.
 // - A member sees another's loan. The claim below, and those in access.stet, rule that out.

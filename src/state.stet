@@ -157,6 +157,22 @@ pub State is saved_state.Stored {
       tx.keeps_rule("a loan changes only once, when its borrower returns it", loans_follow)
     proved require kept_loans
 
+    // A harvest's date sets how long its seed counts toward the reserve.
+    is_well_dated = loans.all_changes(before.loans, (_, _, now) => {
+      loan = loan_in(now else return true)
+      match loan.returned {
+        none => loan.lent_on == today
+        some(returned) =>
+          returned.on == today and loan.lent_on <= returned.report.harvested_on <= today
+      }
+    })
+
+    kept_dates = tx.keeps_rule(
+      "a loan and its return are dated when made, with the harvest between",
+      is_well_dated,
+    )
+    proved require kept_dates
+
     makes_lot = loans.all_changes(before.loans, (id, _, now) => {
       some(:accepted(lot_id)) = loan_in(now else return true).returned?.verdict else return true
       lots.get(lot_id)?.origin is some(:grown(grown)) and grown.loan == id

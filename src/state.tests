@@ -73,9 +73,10 @@ fn lend(
   packets: SomePackets,
   lot: Str = "gift",
   released_by: Text? = none,
+  lent_on: Date = today,
 ) {
   _ = state.lots.update(lot, row => { row.lent += packets })
-  loan = Loan { variety: "kale", lot, packets, lent_on: today, released_by }
+  loan = Loan { variety: "kale", lot, packets, lent_on, released_by }
   state.loans.insert("loan {state.loans.size()}", Private(member, loan))
 }
 
@@ -126,8 +127,14 @@ const good = Report { packets: 3, harvested_on: today, plants: 20, isolation_met
 const child = Lot { ..gift, origin: :grown(Grown { parent: "gift", loan: "loan 0" }), received: 3 }
 
 // Records the return of Ann's loan.
-fn close(edit state: State, verdict: Verdict, report: Report = good, packets: SomePackets = 1) {
-  returned = Return { on: today, report, verdict }
+fn close(
+  edit state: State,
+  verdict: Verdict,
+  report: Report = good,
+  packets: SomePackets = 1,
+  on: Date = today,
+) {
+  returned = Return { on, report, verdict }
   loan = Loan { variety: "kale", lot: "gift", packets, lent_on: today, returned }
   state.loans.put("loan 0", Private("ann", loan))
 }
@@ -206,6 +213,23 @@ test "a loan changes only once, when its borrower returns it" {
   var rejected = library()
   reject(edit rejected)
   expect broken_by("ann", before: rejected, state => accept(edit state, good)) == rule
+}
+
+test "a loan and its return are dated when made, with the harvest between" {
+  rule = "a loan and its return are dated when made, with the harvest between"
+  few = Verdict.rejected([:too_few_plants(20)])
+  for day in [days_from_now(-1), days_from_now(1)] {
+    expect broken_by("ann", state => lend(edit state, "ann", 1, lent_on: day)) == rule
+    expect broken_by("ann", state => close(edit state, few, sparse, on: day)) == rule
+    expect broken_by("ann", state => close(edit state, few, Report { ..sparse, harvested_on: day }))
+      == rule
+  }
+
+  harvested_on = days_from_now(-1)
+  expect broken_by(
+    "ann",
+    state => accept(edit state, Report { ..good, harvested_on }, Lot { ..child, harvested_on }),
+  ) == rule
 }
 
 test "the packets lent from a lot are those of its loans" {
