@@ -191,16 +191,19 @@ pub State is saved_state.Stored {
     kept_reasons = tx.keeps_rule("a rejection gives just the reasons that are true", says_why)
     proved require kept_reasons
 
+    // A proof about totals can't follow the `panic` in `loan_in`. An owner can always read their
+    // own row, so these two defaults are never used.
     adds_up = loans.totals_match(
       before.loans,
-      key: stored => loan_in(stored).lot,
-      amount: stored => loan_in(stored).packets,
+      key: stored => stored.read(private_rows.read_as(stored.owner))?.lot else "",
+      amount: stored => stored.read(private_rows.read_as(stored.owner))?.packets else 0,
       totals: lots,
       totals_before: before.lots,
       total: lot => lot.lent,
     )
 
-    tx.guard_rule("the packets lent from a lot are those of its loans", adds_up)
+    kept_books = tx.keeps_rule("the packets lent from a lot are those of its loans", adds_up)
+    proved require kept_books
 
     // This bounds all that a member can store.
     within_quota = loans.all_new_values(
