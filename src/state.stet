@@ -1,5 +1,5 @@
 // The stored data, and the rules that every change to it has to pass.
-part counting
+part counting, lineage
 
 import json { Json }
 import time { Date }
@@ -217,9 +217,10 @@ pub State is saved_state.Stored {
       message: "A member can have at most 10,000 loans on record.",
     )
 
-    // This is the harm itself, whatever the rules above say. It's proved, and never runs.
+    // These are about the harm itself, whatever the rules above say. They're proved, and never run.
     if not tx.skips_proof {
       proved require by_curator or after.spares_the_reserves_of(before)
+      proved require if before.is_traceable() { after.is_traceable() }
     }
   }
 }
