@@ -5,7 +5,8 @@ import tasks
 import time
 import server/access_test { Customer }
 import server/request_search
-import server/scenarios { Reply, TestClient, anonymous, as_user, move_clock }
+import server/scenarios { Reply, TestClient, anonymous, as_user, kill, move_clock, start }
+import ./model as plain { Crop, Growing, Model, Outcome, Person, Step, pick }
 
 fn with_server(scene: fn()) {
   scenarios.run(main, settings: ["CURATOR_NAME=head", "CURATOR_PASSWORD=head password"], scene)
@@ -389,115 +390,204 @@ fn borrow_or_return(member: TestClient, variety: Str, loan: Str, i: Int) -> Repl
   if i == 0 { client.post("{loan}/return", well_grown) } else { borrow(client, variety, 1) }
 }
 
-type Few = Int where 1 <= it <= 6
-type Age = Int where 0 <= it <= 11
-type Record = missing | short | enough
-
-type Step =
-  | bring_in(packets: Few, age: Age)
-  | borrow(Few)
-  | release(Few)
-  | bring_back(plants: Record, isolation: Record)
-  | set_reserve(Few)
-  | pass_days(Few)
-
-// A plain model of one variety whose seed lasts 10 days. Days count from the start of the scene.
-data ModelLot { id: Text, harvested: Int, packets: Int }
-data Model { lots: List<ModelLot> = [], reserve: Int = 3, today: Int = 0 }
-
-// How much of the reserve there would be on each of the next days, if nothing else happened.
-fn Model.outlook(self) -> List<Int> {
-  List.filled_by(
-    10,
-    ahead => min(@reserve, @lots.sum(lot => if @today + ahead < lot.harvested + 10 {
-      lot.packets
-    } else {
-      0
-    })),
-  )
-}
-
-// Tries each lot from the oldest, and returns the id of the one that's lent.
-fn Model.lend(edit self, packets: Int, is_release: Bool) -> Text? {
-  @lots.sort_by(lot => lot.harvested)
-  for at in 0..@lots.size {
-    if @lots[at].harvested + 10 <= @today or @lots[at].packets < packets { continue }
-    outlook = @outlook()
-    @lots[at].packets -= packets
-    if is_release or @outlook() == outlook { return @lots[at].id }
-    @lots[at].packets += packets
-  }
-
-  none
-}
-
 fn date_of(day: Int) -> Text {
   "{time.Date.of(2027, 3, 1)?.plus_days(day) else panic("that's a date")}"
 }
 
-fn Record.json(self, minimum: Int) -> Text {
-  match self {
+// The server's side of a comparison with the model. Each list is in the model's order.
+data Library {
+  clients: List<TestClient>,
+  members: List<Text>,
+  varieties: List<Text>,
+  lots: List<Text> = [],
+  loans: List<Text> = [],
+}
+
+fn open_library() -> Library {
+  (ann, bo, head) = (sign_up("ann"), sign_up("bo"), log_in("head"))
+  varieties = Crop.all.map(crop => add_variety(head, 3, crop.name))
+  for variety in varieties { _ = head.patch(variety, `{"viable_days":10}`) }
+  members = Person.all.map(person => member_id(head, person.name))
+  Library { clients: [ann, bo, head], members, varieties }
+}
+
+fn Library.client(self, person: Person) -> TestClient { @clients[Int(person)] }
+
+fn Library.amend(self, crop: Crop, fields: Str) -> Reply {
+  @client(:head).patch(@varieties[Int(crop)], "\{{fields}}")
+}
+
+// A record that's short misses its minimum by as little as it can.
+fn report_json(model: Model, loan: plain.Loan, growing: Growing) -> Text {
+  standards = model.standards_of(model.lots[loan.lot].crop)
+  plants = match growing.plants {
+    :enough => "{standards.plants}"
+    :short => "{standards.plants - 1}"
     :missing => "null"
-    :short => "{minimum - 1}"
-    :enough => "{minimum}"
   }
+
+  meters = match growing.isolation {
+    :enough => "{standards.meters}"
+    :short => "{standards.meters - 1}.99"
+    :missing => "null"
+  }
+
+  harvested_on = date_of(model.day_of(growing.harvest, loan))
+  "\{\"packets\":{growing.packets},\"harvested_on\":\"{harvested_on}\",\"plants\":{plants},\"isolation_meters\":{meters}}"
+}
+
+// `model` is as it was before the step.
+fn Library.apply(edit self, model: Model, step: Step) -> Outcome {
+  head = @client(:head)
+  reply = match step {
+    :bring_in(crop, packets, age) => {
+      @lots.push(add_lot(head, @varieties[Int(crop)], packets, date_of(model.today - age)))
+      return :done
+    }
+    :write_off(back, packets) => head.post(
+      "/lots/{@lots[pick(back, @lots.size)]}/write-offs",
+      json.object().put("packets", packets).finish(),
+    )
+    :borrow(by, crop, packets) => borrow(@client(by), @varieties[Int(crop)], packets)
+    :release(to, crop, packets) => release(head, @varieties[Int(crop)], @members[Int(to)], packets)
+    :bring_back(back, growing) => {
+      at = pick(back, @loans.size)
+      loan = model.loans[at]
+      @client(loan.borrower).post("/loans/{@loans[at]}/return", report_json(model, loan, growing))
+    }
+    :bring_back_for_another(back) => {
+      at = pick(back, @loans.size)
+      @clients[(Int(model.loans[at].borrower) + 1) % 3].post(
+        "/loans/{@loans[at]}/return",
+        well_grown,
+      )
+    }
+    :set_reserve(crop, packets) => @amend(crop, "\"reserve_packets\":{packets}")
+    :set_viability(crop, days) => @amend(crop, "\"viable_days\":{days}")
+    :set_minimums(crop, plants, meters) =>
+      @amend(crop, "\"min_plants\":{plants},\"min_isolation_meters\":{meters}")
+    :pass_days(days) => {
+      move_clock(24h * days)
+      @clients = Person.all.map(person => log_in(person.name))  // A session lasts 30 days.
+      return :done
+    }
+    :restart => {
+      kill()
+      start([])
+      return :done
+    }
+  }
+
+  if reply.status() >= 400 { return :refused(reply.status(), reply.text_at("error")) }
+  if reply.status() == 201 {
+    @loans.push(reply.text_at("id"))
+    return :lent(@lots.find(reply.text_at("lot")) else panic("an unknown lot was lent"))
+  }
+
+  if step is not :bring_back(_, _) { return :done }
+  if reply.text_at("status") == "accepted" {
+    @lots.push(reply.text_at("returned.new_lot"))
+    return :accepted
+  }
+
+  :rejected(
+    List.filled_by(
+      reply.int_at("returned.reasons.size"),
+      at => reply.text_at("returned.reasons.{at}.code"),
+    )
+  )
+}
+
+fn Library.expect_stock(self, model: Model) {
+  shown = @client(:ann).get("/varieties")
+  for at, crop in Crop.all {
+    viable = model.viable(crop, model.today)
+    left = model.lots.sum(lot => if lot.crop == crop { lot.left } else { 0 })
+    expect shown.int_at("items.{at}.viable_packets") == viable
+    expect shown.int_at("items.{at}.expired_packets") == left - viable
+  }
+}
+
+fn Library.expect_lots(self, model: Model) {
+  for at, lot in model.lots {
+    lineage = @client(:bo).get("/lots/{@lots[at]}/lineage")
+    lent = model.loans.sum(loan => if loan.lot == at { loan.packets } else { 0 })
+    expect lineage.int_at("items.0.packets_left") == lot.left
+    expect lineage.int_at("items.0.packets_lent") == lent
+    expect lineage.int_at("items.0.packets_written_off") == lot.written_off
+    expect lineage.text_at("items.0.harvested_on") == date_of(lot.harvested)
+    expect lineage.json_at("items.0.is_viable") == "{model.sprouts(lot, model.today)}"
+
+    var ancestors: List<Text> = [@lots[at]], oldest = at
+    while model.lots[oldest].parent is some(parent) {
+      ancestors.push(@lots[parent])
+      oldest = parent
+    }
+
+    expect ids_in(lineage) == ancestors
+  }
+}
+
+fn ids_in(page: Reply) -> List<Text> {
+  List.filled_by(page.int_at("items.size"), at => page.text_at("items.{at}.id"))
+}
+
+fn Library.expect_loans(self, model: Model) {
+  for person in Person.all {
+    var visible = List<Text>()
+    for at, loan in reverse model.loans {
+      if person is :head or loan.borrower == person { visible.push(@loans[at]) }
+    }
+
+    expect ids_in(@client(person).get("/loans?limit=200")) == visible
+  }
+
+  for at, loan in model.loans {
+    shown = @client(loan.borrower).get("/loans/{@loans[at]}")
+    expect shown.text_at("member") == @members[Int(loan.borrower)]
+    expect shown.int_at("packets") == loan.packets and shown.text_at("status") == loan.status
+    expect shown.text_at("lent_on") == date_of(loan.day)
+    expect shown.contains("released_by") == loan.is_release
+  }
+}
+
+// Returns how each step ended.
+fn compare_with_model(steps: [Step]) -> List<Outcome> {
+  var library = open_library(), model = Model {}, outcomes = List<Outcome>()
+  for step in plain.opening + steps {
+    outcome = library.apply(model, step)
+    expect outcome == model.apply(step)
+    library.expect_stock(model)
+    outcomes.push(outcome)
+  }
+
+  library.expect_lots(model)
+  library.expect_loans(model)
+  outcomes
 }
 
 test "the server agrees with a plain model" (steps: List<Step>) with scenarios {
   set_time_limit(5m)
+  with_server(() => { _ = compare_with_model(steps) })
+}
+
+test "the server agrees with the model through a long run that has every outcome" with scenarios {
+  set_time_limit(5m)
+  steps = plain.busy_steps(each(1, 2, 3), 400)
   with_server(() => {
-    var head = log_in("head"), ann = sign_up("ann"), model = Model {}, open_loans = List<Text>()
-    (kale, ann_id) = (add_variety(head, model.reserve), member_id(head, "ann"))
-    _ = head.patch(kale, `{"viable_days":10}`)
-    for step in [Step.bring_in(6, 5)] + steps {
-      match step {
-        :bring_in(packets, age) => {
-          id = add_lot(head, kale, packets, date_of(model.today - age))
-          model.lots.push(ModelLot { id, harvested: model.today - age, packets })
-        }
-        :borrow(packets) | :release(packets) => {
-          is_release = step is :release(_)
-          reply = if is_release {
-            release(head, kale, ann_id, packets)
-          } else {
-            borrow(ann, kale, packets)
-          }
+    seen = compare_with_model(steps).flat_map(outcome => match outcome {
+      :rejected(codes) => codes
+      :refused(_, code) => [code]
+      :accepted => ["accepted"]
+      :done | :lent(_) => []
+    })
 
-          if model.lend(packets, is_release) is some(lot) {
-            expect reply.text_at("lot") == lot
-            open_loans.push(reply.text_at("id"))
-          } else {
-            expect reply.status() == 409
-          }
-        }
-        :bring_back(plants, isolation) => {
-          loan = open_loans.pop() else continue
-          body = "\{\"packets\":4,\"harvested_on\":\"{date_of(model.today)}\",\"plants\":{plants.json(20)},\"isolation_meters\":{isolation.json(50)}}"
-          reply = ann.post("/loans/{loan}/return", body)
-          faults = [plants, isolation].count(record => record is not :enough)
-          expect reply.int_at("returned.reasons.size") == faults
-          if faults == 0 {
-            model.lots.push(ModelLot {
-              id: reply.text_at("returned.new_lot"),
-              harvested: model.today,
-              packets: 4,
-            })
-          }
-        }
-        :set_reserve(packets) => {
-          _ = head.patch(kale, json.object().put("reserve_packets", packets).finish())
-          model.reserve = packets
-        }
-        :pass_days(days) => {
-          move_clock(24h * days)
-          model.today += days
-          head = log_in("head")  // A session lasts 30 days.
-          ann = log_in("ann")
-        }
-      }
-
-      viable = model.lots.sum(lot => if model.today < lot.harvested + 10 { lot.packets } else { 0 })
-      expect ann.get(kale).int_at("viable_packets") == viable
+    for code in [
+      "accepted", "already_returned", "bad_harvest_date", "not_found", "not_enough_seed", "reserve",
+      "no_single_lot", "no_seed", "plants_not_recorded", "too_few_plants", "isolation_not_recorded",
+      "too_little_isolation",
+    ] {
+      expect seen.has(code)
     }
   })
 }

@@ -1,0 +1,194 @@
+// A plain model of the library, written from SPEC.md and NOTES.md. It shares no code with the
+// server, and main.tests takes the same steps in both. Days count from the start of the scene, and
+// lots and loans are known by their positions.
+import random
+
+pub type Person = ann | bo | head
+pub type Crop = kale | leek
+pub type Few = Int where 1 <= it <= 6
+pub type UpToFew = Int where 0 <= it <= 6
+pub type Span = Int where 1 <= it <= 12
+pub type Age = Int where 0 <= it <= 12
+pub type Record = enough | missing | short
+pub type Harvest = today | day_of_loan | before_loan | tomorrow
+pub data Growing { packets: UpToFew, harvest: Harvest, plants: Record, isolation: Record }
+
+// `back` picks a lot or a loan by counting back from the newest.
+pub type Step =
+  | bring_in(crop: Crop, packets: Few, age: Age)
+  | write_off(back: UpToFew, packets: Few)
+  | borrow(by: Person, crop: Crop, packets: Few)
+  | release(to: Person, crop: Crop, packets: Few)
+  | bring_back(back: UpToFew, growing: Growing)
+  | bring_back_for_another(back: UpToFew)
+  | set_reserve(Crop, UpToFew)
+  | set_viability(Crop, Span)
+  | set_minimums(crop: Crop, plants: Few, meters: Few)
+  | pass_days(Few)
+  | restart
+
+pub type Outcome = done | lent(lot: Int) | accepted | rejected(List<Text>) | refused(Int, Text)
+
+pub data Standards { plants: Int = 20, meters: Int = 50, viable_days: Int = 10, reserve: Int = 3 }
+pub data Lot { crop: Crop, harvested: Int, left: Int, written_off: Int = 0, parent: Int? = none }
+pub data Loan { borrower: Person, lot: Int, packets: Int, day: Int, is_release: Bool, status: Text }
+
+pub data Model {
+  standards: List<Standards> = [Standards {}, Standards {}],
+  lots: List<Lot> = [],
+  loans: List<Loan> = [],
+  today: Int = 0,
+}
+
+pub fn pick(back: Int, size: Int) -> Int { size - 1 - back % size }
+
+pub fn Model.standards_of(self, crop: Crop) -> Standards { @standards[Int(crop)] }
+
+pub fn Model.sprouts(self, lot: Lot, day: Int) -> Bool {
+  day < lot.harvested + @standards_of(lot.crop).viable_days
+}
+
+pub fn Model.viable(self, crop: Crop, day: Int) -> Int {
+  @lots.sum(lot => if lot.crop == crop and @sprouts(lot, day) { lot.left } else { 0 })
+}
+
+// How much of the reserve there would be on each of the next days, if nothing else happened.
+fn Model.outlook(self, crop: Crop) -> List<Int> {
+  standards = @standards_of(crop)
+  List.filled_by(
+    standards.viable_days,
+    ahead => min(standards.reserve, @viable(crop, @today + ahead)),
+  )
+}
+
+// Tries each lot from the oldest.
+fn Model.lend(edit self, borrower: Person, crop: Crop, packets: Int, is_release: Bool) -> Outcome {
+  outlook = @outlook(crop)
+  for at in List.filled_by(@lots.size, at => at).sorted_by(at => @lots[at].harvested) {
+    if @lots[at].crop != crop or not @sprouts(@lots[at], @today) or @lots[at].left < packets {
+      continue
+    }
+
+    @lots[at].left -= packets
+    if is_release or @outlook(crop) == outlook {
+      @loans.push(Loan { borrower, lot: at, packets, day: @today, is_release, status: "out" })
+      return :lent(at)
+    }
+
+    @lots[at].left += packets
+  }
+
+  left = @viable(crop, @today) - packets
+  if left < 0 { return :refused(409, "not_enough_seed") }
+  if not is_release and left < @standards_of(crop).reserve { return :refused(409, "reserve") }
+  :refused(409, "no_single_lot")
+}
+
+pub fn Model.day_of(self, harvest: Harvest, loan: Loan) -> Int {
+  match harvest {
+    :today => @today
+    :day_of_loan => loan.day
+    :before_loan => loan.day - 1
+    :tomorrow => @today + 1
+  }
+}
+
+fn Model.bring_back(edit self, at: Int, growing: Growing) -> Outcome {
+  loan = @loans[at]
+  if loan.status != "out" { return :refused(409, "already_returned") }
+  if growing.harvest is :before_loan | :tomorrow { return :refused(400, "bad_harvest_date") }
+
+  var reasons = List<Text>()
+  if growing.packets == 0 { reasons.push("no_seed") }
+  if growing.plants is :missing { reasons.push("plants_not_recorded") }
+  if growing.plants is :short { reasons.push("too_few_plants") }
+  if growing.isolation is :missing { reasons.push("isolation_not_recorded") }
+  if growing.isolation is :short { reasons.push("too_little_isolation") }
+  if not reasons.is_empty() {
+    @loans[at].status = "rejected"
+    return :rejected(reasons)
+  }
+
+  @loans[at].status = "accepted"
+  (crop, harvested) = (@lots[loan.lot].crop, @day_of(growing.harvest, loan))
+  @lots.push(Lot { crop, harvested, left: growing.packets, parent: loan.lot })
+  :accepted
+}
+
+// There has to be a lot and a loan already, for a step that picks one.
+pub fn Model.apply(edit self, step: Step) -> Outcome {
+  match step {
+    :bring_in(crop, packets, age) =>
+      @lots.push(Lot { crop, harvested: @today - age, left: packets })
+    :write_off(back, packets) => {
+      edit lot = @lots[pick(back, @lots.size)]
+      if packets > lot.left { return :refused(409, "not_enough_seed") }
+      lot.left -= packets
+      lot.written_off += packets
+    }
+    :borrow(by, crop, packets) => return @lend(by, crop, packets, false)
+    :release(to, crop, packets) => return @lend(to, crop, packets, true)
+    :bring_back(back, growing) => return @bring_back(pick(back, @loans.size), growing)
+    :bring_back_for_another(_) => return :refused(404, "not_found")
+    :set_reserve(crop, packets) => @standards[Int(crop)].reserve = packets
+    :set_viability(crop, days) => @standards[Int(crop)].viable_days = days
+    :set_minimums(crop, plants, meters) => {
+      @standards[Int(crop)].plants = plants
+      @standards[Int(crop)].meters = meters
+    }
+    :pass_days(days) => @today += days
+    :restart => {}
+  }
+
+  :done
+}
+
+// Every run begins with these, so that there's a lot and a loan to pick.
+pub const opening: List<Step> = [
+  :bring_in(:kale, 6, 5),
+  :bring_in(:leek, 6, 0),
+  :borrow(:ann, :kale, 1),
+]
+
+// Steps that keep the shelves stocked, and mostly return loans that are still out.
+pub fn busy_steps(seed: u64, count: Int) -> List<Step> {
+  var rng = random.new(seed), model = Model {}, steps = List<Step>()
+  for step in opening { _ = model.apply(step) }
+  for _ in 0..count {
+    step = model.likely_step(edit rng)
+    _ = model.apply(step)
+    steps.push(step)
+  }
+
+  steps
+}
+
+fn Model.likely_step(self, edit rng: random.Rng) -> Step {
+  (person, crop) = (Person.all[rng.below(3)], Crop.all[rng.below(2)])
+  (few, up_to_few, span) = (1 + rng.below(6), rng.below(7), 1 + rng.below(12))
+  out = @loans.reversed().first_items(7).find_where(loan => loan.status == "out") else 0
+  match rng.below(30) {
+    0..=5 => :bring_in(crop, few, rng.below(span))
+    6..=7 => :write_off(up_to_few, few)
+    8..=16 => :borrow(person, crop, 1 + rng.below(few))
+    17..=18 => :release(person, crop, few)
+    19..=20 => :bring_back(out, Growing {
+      packets: few,
+      harvest: Harvest.all[rng.below(2)],
+      plants: :enough,
+      isolation: :enough,
+    })
+    21..=23 => :bring_back(if few == 1 { up_to_few } else { out }, Growing {
+      packets: rng.below(3),
+      harvest: Harvest.all[rng.below(6) % 4],
+      plants: Record.all[rng.below(3)],
+      isolation: Record.all[rng.below(3)],
+    })
+    24 => :bring_back_for_another(up_to_few)
+    25 => :set_reserve(crop, up_to_few)
+    26 => :set_viability(crop, span)
+    27 => :set_minimums(crop, few, 1 + rng.below(6))
+    28 => :pass_days(few)
+    else => :restart
+  }
+}
