@@ -6,6 +6,7 @@ import time
 import server/access_test { Customer }
 import server/request_search
 import server/scenarios { Reply, TestClient, anonymous, as_user, kill, move_clock, start }
+import server/two_worlds
 import ./model as plain { Crop, Growing, Model, Outcome, Person, Step, pick }
 
 fn with_server(scene: fn()) {
@@ -589,6 +590,60 @@ test "the server agrees with the model through a long run that has every outcome
     ] {
       expect seen.has(code)
     }
+  })
+}
+
+// Members may know how much has been lent from a lot, but not to whom.
+test "Bo can't tell who has borrowed" with scenarios {
+  set_time_limit(5m)
+  two_worlds.run(with_server, worlds => {
+    (head, ann, bo, _) = (log_in("head"), sign_up("ann"), sign_up("bo"), sign_up("cy"))
+    kale = add_variety(head, 5)
+    _ = add_lot(head, kale, 20)
+    _ = new_loan(bo, kale)
+    loan = worlds.secretly_either(
+      owner: ann,
+      outsiders: [bo, anonymous()],
+      () => borrow(ann, kale, 1),
+      () => release(head, kale, member_id(head, "cy"), 1),
+    )
+    _ = bo.post("/loans/{loan.text_at("id")}/return", well_grown)
+    worlds.also_get(["/loans?limit=1"])
+  })
+}
+
+test "Bo can't tell that Ann's return was rejected" with scenarios {
+  set_time_limit(5m)
+  two_worlds.run(with_server, worlds => {
+    (head, ann, bo) = (log_in("head"), sign_up("ann"), sign_up("bo"))
+    kale = add_variety(head, 5)
+    _ = add_lot(head, kale, 20)
+    _ = new_loan(bo, kale)
+    loan = new_loan(ann, kale)
+    _ = worlds.secretly(
+      owner: ann,
+      outsiders: [bo, anonymous()],
+      () => ann.post("{loan}/return", well_grown.replace(":20", ":19")),
+    )
+    _ = bo.post("{loan}/return", well_grown)
+  })
+}
+
+// An accepted return's packets and harvest date are its lot's, which every member sees.
+test "Bo can't tell how Ann grew an accepted return" with scenarios {
+  set_time_limit(5m)
+  two_worlds.run(with_server, worlds => {
+    (head, ann, bo) = (log_in("head"), sign_up("ann"), sign_up("bo"))
+    kale = add_variety(head, 5)
+    _ = add_lot(head, kale, 20)
+    _ = new_loan(bo, kale)
+    loan = new_loan(ann, kale)
+    _ = worlds.secretly_either(
+      owner: ann,
+      outsiders: [bo, anonymous()],
+      () => ann.post("{loan}/return", well_grown),
+      () => ann.post("{loan}/return", well_grown.replace(":20", ":30").replace(":50", ":70")),
+    )
   })
 }
 
