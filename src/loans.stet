@@ -72,28 +72,35 @@ fn return_view(returned: Return) -> ReturnView {
   }
 }
 
-// Newest first. A member gets their own loans, and a curator gets everyone's.
 fn list(caller: SignedIn<Text>, request: Request, wanted: Wanted) -> Page<LoanView> {
-  database.read(request, state => {
-    page = if access.is_curator(caller.role) {
-      state.loans.all()
-        .reversed()
-        .page(wanted.from, wanted.limit, (id, stored) => view_for(caller, id, stored))
-    } else {
-      own = state.loans.all_with_key(it => it.member, caller.id)
-      own.reversed().page(wanted.from, wanted.limit, (id, stored) => view_for(caller, id, stored))
-    }
+  database.read(request, state => page_for(state, caller, wanted))
+}
 
-    Page { items: page.items, next: page.next }
-  })
+// Newest first. A member gets their own loans, and a curator gets everyone's.
+fn page_for(state: State, caller: SignedIn<Text>, wanted: Wanted) -> Page<LoanView> {
+  claim if succeeds and caller.role < access.Role.curator.rank {
+    every loan in result.items { loan.member == caller.id }
+  }
+
+  page = if access.is_curator(caller.role) {
+    state.loans.all()
+      .reversed()
+      .page(wanted.from, wanted.limit, (id, stored) => view_for(caller, id, stored))
+  } else {
+    own = state.loans.all_with_key(it => it.member, caller.id)
+    own.reversed().page(wanted.from, wanted.limit, (id, stored) => view_for(caller, id, stored))
+  }
+
+  Page { items: page.items, next: page.next }
+}
+
+fn show(caller: SignedIn<Text>, request: Request, id: Str) -> LoanView {
+  database.read(request, state => find_for(state, caller, id))
 }
 
 // Another member's loan gets 404, as if it didn't exist.
-fn show(caller: SignedIn<Text>, request: Request, id: Str) -> LoanView {
-  database.read(
-    request,
-    state => error.found(view_for(caller, id, error.found(state.loans.get(id)))),
-  )
+pub fn find_for(state: State, caller: SignedIn<Text>, id: Str) -> LoanView {
+  error.found(view_for(caller, id, error.found(state.loans.get(id))))
 }
 
 fn view_for(caller: SignedIn<Text>, id: Str, stored: Private<Loan>) -> LoanView? {

@@ -11,7 +11,8 @@
 // - A loan or a return is misdated, or a harvest isn't between them. `State.rules` refuses that.
 // - A packet is lent twice. A Lot can't have lent more than it received, and `State.rules` makes
 //   that count follow its loans.
-// - A member sees another's loan. The claim below, and those in access.stet, rule that out.
+// - A member sees another's loan. The claims below, and those in access.stet, rule that out, and
+//   privacy.stet proves that asking for one gives nothing away.
 // - A member sets a variety's standards, or brings in seed from outside.
 //   `State.rules` refuses that, whichever route tries.
 
@@ -28,12 +29,14 @@ import ./access { Role }
 import ./accounts
 import ./loans
 import ./lots
+import ./privacy
 import ./returns
 import ./state { database, State }
 import ./varieties
 
 // These are the only ways to look inside a saved loan.
 claim never uses private_rows.read_as except [access.read_loan, access.own_loan, State.rules]
+claim never uses private_rows.Private.read_for_index
 
 fn add_routes(edit router: http.Router<Text>) {
   accounts.add_routes(edit router)

@@ -28,10 +28,7 @@ data NewReturn is Json {
 // A rejection gets 200 too, because it's saved, and closes the loan.
 fn bring_back(caller: SignedIn<Text>, request: Request, id: Str, new: NewReturn) -> Response {
   database.write(request, caller, (state, tx) => {
-    var loan = error.found(access.own_loan(tx, error.found(state.loans.get(id))))
-    if loan.returned is not none {
-      fail error.conflict("This loan has already been returned.", code: "already_returned")
-    }
+    var loan = loan_to_return(state, tx, id)
 
     // A later date would keep the seed counting toward the reserve after it had died.
     today = time.date(tx.now)
@@ -48,6 +45,16 @@ fn bring_back(caller: SignedIn<Text>, request: Request, id: Str, new: NewReturn)
     state.loans.put(id, Private(tx.user_id, loan))
     http.json_of(200, loans.view(id, tx.user_id, loan))
   })
+}
+
+// Another member's loan gets 404, whether or not it has been returned.
+pub fn loan_to_return(state: State, tx: Tx, id: Str) -> Loan {
+  loan = error.found(access.own_loan(tx, error.found(state.loans.get(id))))
+  if loan.returned is not none {
+    fail error.conflict("This loan has already been returned.", code: "already_returned")
+  }
+
+  loan
 }
 
 // Adds the seed to the stock, if it was grown properly.
