@@ -18,7 +18,12 @@ pub fn Role.of_rank(rank: Int) -> Role {
   Role.all.first_where(role => role.rank == rank) else panic("every saved rank is a role's")
 }
 
-pub fn is_curator(rank: Int) -> Bool { rank >= Role.curator.rank }
+pub fn is_curator(rank: Int) -> Bool {
+  // Every rule that says "only a curator" rests on this. A member who joins has rank 0.
+  claim result == (rank > 0)
+
+  rank >= Role.curator.rank
+}
 
 // Returns none if the caller may not see this loan.
 pub fn read_loan(caller: SignedIn<Text>, stored: Private<Loan>) -> Loan? {
