@@ -163,6 +163,16 @@ test "curators appoint curators, and only the head curator dismisses one" with s
   })
 }
 
+test "a token lasts 30 days, even if it's in use" with scenarios {
+  with_server(() => {
+    ann = sign_up("ann")
+    move_clock(24h * 30 - 1m)
+    expect ann.get("/loans").status() == 200
+    move_clock(2m)
+    expect ann.get("/loans").status() == 401
+  })
+}
+
 test "only a curator brings in a lot, and not from a future harvest" with scenarios {
   with_server(() => {
     (head, ann) = (log_in("head"), sign_up("ann"))
@@ -260,6 +270,24 @@ test "only a curator releases the reserve, and the loan says who did" with scena
     for packets in [4, 1] { expect release(head, kale, ann_id, packets).status() == 201 }
     expect ann.get("/loans").text_at("items.0.released_by") == member_id(head, "head")
     expect ann.get(kale).int_at("viable_packets") == 0
+  })
+}
+
+test "a dismissed curator can't release the reserve, or see a release again by repeating it"
+    with scenarios {
+  with_server(() => {
+    (head, bo, _) = (log_in("head"), sign_up("bo"), sign_up("ann"))
+    (kale, ann_id) = (add_variety(head, 5), member_id(head, "ann"))
+    _ = add_lot(head, kale, 5)
+    bo_role = "/members/{member_id(head, "bo")}/role"
+    _ = head.put(bo_role, `{"role":"curator"}`)
+    repeater = bo.with_header("idempotency-key", "once")
+    loan = release(repeater, kale, ann_id, 1).text_at("id")
+
+    _ = head.put(bo_role, `{"role":"member"}`)
+    for client in [bo, repeater] { expect release(client, kale, ann_id, 1).status() == 403 }
+    expect bo.get("/loans/{loan}").status() == 404 and bo.get("/loans").int_at("items.size") == 0
+    expect bo.get(kale).int_at("viable_packets") == 4
   })
 }
 
