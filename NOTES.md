@@ -40,6 +40,8 @@
 - A failed crop is returned as 0 packets, which is rejected and closes the loan. Loans have no due
   date, and seed that's out on loan doesn't count toward the reserve.
 - Raising a minimum doesn't affect the lots that were already accepted. Seed from outside isn't judged.
+- Every member can see how much has been lent from a lot. They also see an accepted return's packets,
+  harvest date and loan id on its lot, but not who grew it.
 - No two varieties have the same name, ignoring case. Varieties, lots, loans and accounts are never
   deleted, and a write-off can't be undone.
 - Any curator can appoint a curator, but only a head curator can dismiss one. A token lasts 30 days.

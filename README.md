@@ -58,25 +58,48 @@ a member can.
 
 ## What's proved, and what isn't
 
-**Proved,** trusting the server library's sign-in and storage:
-- Given a variety's lots, the choice of a lot for a member's loan leaves a full reserve of viable
-  seed, and never brings forward the day when the reserve runs short. It's the oldest viable lot
-  that can fill the loan, and there's a refusal only if no lot can spare it. That all of the
-  variety's lots are found, and that the member's route asks to keep the reserve, are only tested.
-- No route lends expired seed.
-- No route lets a member add a lot, unless it's from a loan's return whose report meets both
-  minimums. An accepted return has exactly one lot, which names the lot that was lent.
-- The reasons found against a report are exactly those that are true of it. Their wording, and
-  sending them to the member, are only tested.
+The proofs trust the server library's sign-in, storage and clock. They take a member's report at its
+word, so the reserve that they protect is the one on the books.
+
+**Proved of every route,** including any that's added later:
+- A loan that isn't a curator's release leaves a full reserve of seed that's at least as fresh as the
+  seed lent, even if a curator is the borrower. The count is of all the variety's stored lots.
+- Nothing that a member does leaves less of any variety's reserve, today or on any later day.
+- Expired seed is never lent.
+- A lot's count of lent packets moves by just the packets of its loans.
+- A member adds a lot only by a return whose report meets both minimums.
+- A rejected return has a fault, and its saved reasons are all of its faults, once each, and no others.
+- A loan and its return are dated on the days that they're made, and the harvest is between them.
 - A lot's origin and harvest date never change, and no lot or loan is removed. A loan is returned at
   most once, and only by its borrower.
-- Only a curator sets standards, brings in outside seed, writes seed off or lends to someone else.
+- An accepted return has exactly one lot. Its parent is the lot that was lent, which is still stored
+  and is of the same variety.
+- Only a curator sets standards, brings in outside seed, writes seed off, makes a release or lends to
+  someone else.
 - A saved loan is opened only for its borrower, a curator, or the checks on a change.
 
-**Checked on every change,** which isn't saved if it fails:
-- After a member takes seed, the variety's viable packets, counted afresh, still make up its reserve.
-- A lot's count of lent packets follows its loans, and it never gives out more than it received.
+These are about each change, so nothing rechecks the rows that an older version saved.
 
-**Only tested:** borrowers who race, crashes and disk faults, retries, appointing curators, lineage,
-a harvest date that's before its loan, and what each reply holds. The whole service is also compared
-with a plain model.
+**Proved of the functions that the routes call.** That they're passed the right values, and that
+their answers are sent back, is only tested.
+- A variety's shelf holds each of its lots that has seed left exactly once, so its count of viable
+  packets is exact.
+- Of the lots on a shelf, the one chosen is the oldest viable one that can fill the loan, and none is
+  chosen only if none can spare it.
+- A lot is always found for a loan of one packet, if there's viable seed above the reserve.
+- A member's list holds only their own loans. Looking up a loan by its id, to see it or to return it,
+  gives the same answer or refusal as if another member's loan didn't exist.
+
+**Checked on every change,** which isn't saved if it fails:
+- A lot never gives out more than it received.
+- A member has at most 10,000 loans, and no two varieties share a name.
+
+**Only tested:**
+- Borrowers who race, crashes and disk faults, retries, tokens and appointing curators.
+- What each reply holds, including a refusal's code, the wording of a reason, and the list of a lot's
+  ancestors.
+- That no other reply tells a member who has borrowed, how they grew the seed, or that it was
+  rejected. Every member does see how much has been lent from a lot, and the lot that an accepted
+  return becomes, with its loan's id.
+- That the whole service agrees with a plain model of two varieties, two members and a curator, through
+  loans, releases, returns, write-offs, changed standards, passing days and restarts.

@@ -3,9 +3,10 @@
 //
 // What must never happen, and what stops it:
 // - A loan that isn't a release takes from the reserve, or anyone is lent expired seed.
-//   `State.rules` refuses both, and no route can break those rules.
+//   `State.rules` refuses both, and counting.stet proves that its count misses no lot.
 // - Badly grown seed joins the stock, or a return joins it twice or without its parent.
-//   `State.rules` refuses a member's lot unless it comes from a report that meets both minimums.
+//   `State.rules` refuses a member's lot unless it comes from a report that meets both minimums,
+//   and lineage.stet ties each stored lot to its return.
 // - A well grown return is rejected, or a grower is given the wrong reasons. `State.rules` compares
 //   each rejection with its report.
 // - A loan or a return is misdated, or a harvest isn't between them. `State.rules` refuses that.
