@@ -385,6 +385,20 @@ test "a lot is traced back through each generation to its source" with scenarios
   })
 }
 
+test "a lot's lineage never shows a lot that isn't its ancestor" with scenarios {
+  with_loan((head, ann, kale, loan) => {
+    returned = ann.post("{loan}/return", well_grown)
+    (parent, child) = (returned.text_at("lot"), returned.text_at("returned.new_lot"))
+    sibling = ann.post("{new_loan(ann, kale)}/return", well_grown).text_at("returned.new_lot")
+    leeks = add_lot(head, add_variety(head, 5, "Leek"), 9)
+    for (lot, from) in [(child, leeks), (child, sibling), (parent, child)] {
+      expect ann.get("/lots/{lot}/lineage?from={from}").status() == 404
+    }
+
+    expect ids_in(ann.get("/lots/{child}/lineage?from={child}")) == [child, parent]
+  })
+}
+
 test "packets that a curator writes off stop counting toward the reserve" with scenarios {
   with_loan((head, ann, kale, loan) => {
     write_offs = "/lots/{ann.get(loan).text_at("lot")}/write-offs"
