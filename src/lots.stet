@@ -61,24 +61,48 @@ fn show(_: SignedIn<Text>, request: Request, id: Str) -> LotView {
   database.read(request, state => view(state, id, error.found(state.lots.get(id)), today))
 }
 
-// The lot, then its parent, and so on back to the seed that came from outside. The cursor is the id
-// of the next ancestor.
 fn lineage(_: SignedIn<Text>, request: Request, id: Str, wanted: Wanted) -> Page<LotView> {
   today = time.date(Clock.now())
-  database.read(request, state => {
-    first = if wanted.from.is_empty() { id } else { wanted.from[..] }
-    if not state.lots.has(id) or not state.lots.has(first) { fail error.not_found() }
+  database.read(request, state => lineage_page(state, id, wanted, today))
+}
 
-    var items = List<LotView>(), next: Text? = first
-    while items.size < wanted.limit {
-      lot_id = copy next else break
-      lot = state.lots.get(lot_id) else panic("a lot's parent is never removed")
-      items.push(view(state, lot_id, lot, today))
-      next = if lot.origin is :grown(grown) { grown.parent } else { none }
-    }
+// The lot, then its parent, and so on back to the seed that came from outside. The cursor is the id
+// of the next ancestor.
+fn lineage_page(state: State, id: Str, wanted: Wanted, today: Date) -> Page<LotView> {
+  spec asked = if wanted.from.is_empty() { id } else { wanted.from[..] }
 
-    Page { items, next }
-  })
+  // Whatever the cursor, nothing is shown but the lot and its own ancestors.
+  claim if succeeds {
+    every shown in result.items { state.is_in_lineage(id, shown.id) }
+  }
+
+  // The page starts where it was asked to, skips no generation, and says where the next one starts.
+  claim if succeeds {
+    not result.items.is_empty()
+      and result.next == state.ancestor(asked, result.items.size)
+      and every at, shown in result.items { state.ancestor(asked, at) == some(shown.id) }
+  }
+
+  claim if state.lots.has(id) and state.is_in_lineage(id, asked) { succeeds }
+
+  first = if wanted.from.is_empty() { id } else { wanted.from[..] }
+  if not state.lots.has(id) or not state.lots.has(first) { fail error.not_found() }
+
+  var items = List<LotView>(), next: Text? = first
+  while items.size < wanted.limit {
+    invariant next == state.ancestor(asked, items.size)
+    invariant every at, shown in items { state.ancestor(asked, at) == some(shown.id) }
+    invariant if next is some(lot_id) { state.is_in_lineage(id, lot_id) }
+    invariant every shown in items { state.is_in_lineage(id, shown.id) }
+
+    lot_id = copy next else break
+    proof state.lineage_has_parent(id, lot_id)
+    lot = state.lots.get(lot_id) else panic("a lot's parent is never removed")
+    items.push(view(state, lot_id, lot, today))
+    next = if lot.origin is :grown(grown) { grown.parent } else { none }
+  }
+
+  Page { items, next }
 }
 
 data NewLot is Json { packets: SomePackets, harvested_on: Date, source: Name }

@@ -1,5 +1,5 @@
 // The stored data, and the rules that every change to it has to pass.
-part counting, lineage
+part ancestry, counting, lineage
 
 import json { Json }
 import time { Date }
