@@ -87,6 +87,8 @@ their answers are sent back, is only tested.
 - Of the lots on a shelf, the one chosen is the oldest viable one that can fill the loan, and none is
   chosen only if none can spare it.
 - A lot is always found for a loan of one packet, if there's viable seed above the reserve.
+- A page of a lot's lineage holds only that lot and its ancestors, whatever `from` is, in order and
+  with no generation skipped. A `from` that's one of those is never refused.
 - A member's list holds only their own loans. Looking up a loan by its id, to see it or to return it,
   gives the same answer or refusal as if another member's loan didn't exist.
 
@@ -96,8 +98,8 @@ their answers are sent back, is only tested.
 
 **Only tested:**
 - Borrowers who race, crashes and disk faults, retries, tokens and appointing curators.
-- What each reply holds, including a refusal's code, the wording of a reason, and the list of a lot's
-  ancestors.
+- What each reply holds, including a refusal's code, the wording of a reason, and what's shown of
+  each lot.
 - That no other reply tells a member who has borrowed, how they grew the seed, or that it was
   rejected. Every member does see how much has been lent from a lot, and the lot that an accepted
   return becomes, with its loan's id.

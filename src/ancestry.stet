@@ -32,3 +32,38 @@ pub proof fn State.lineage_has_parent(self, id: Str, other: Str) {
     }
   }
 }
+
+// Walks back from a stored lot until it meets `other`.
+pub fn State.has_in_lineage(self, id: Str, other: Str) -> Bool {
+  claim result == @is_in_lineage(id, other)
+
+  var reached: Text = id
+  spec var passed = 0
+  while reached != other {
+    invariant passed >= 0 and @ancestor(id, passed) == some(reached)
+    invariant every back: Generations {
+      if max(back.count, 0) < passed { not @is_ancestor(id, back, other) }
+    }
+
+    lot = @lots.get(reached) else panic("a lot's parent is never removed")
+    reached = lot.parent() else {
+      prove every back: Generations { not @is_ancestor(id, back, other) } by {
+        @stays_ended(id, passed + 1, back.count)
+      }
+
+      return false
+    }
+
+    spec passed += 1
+  }
+
+  prove @is_ancestor(id, Generations { count: passed }, other)
+  true
+}
+
+proof fn State.stays_ended(self, id: Str, end: Int, later: Int) {
+  require @ancestor(id, end) is none
+  claim if later >= end { @ancestor(id, later) is none }
+
+  if later > end { @stays_ended(id, end, later - 1) }
+}

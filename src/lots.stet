@@ -86,7 +86,7 @@ fn lineage_page(state: State, id: Str, wanted: Wanted, today: Date) -> Page<LotV
   claim if state.lots.has(id) and state.is_in_lineage(id, asked) { succeeds }
 
   first = if wanted.from.is_empty() { id } else { wanted.from[..] }
-  if not state.lots.has(id) or not state.lots.has(first) { fail error.not_found() }
+  if not state.lots.has(id) or not state.has_in_lineage(id, first) { fail error.not_found() }
 
   var items = List<LotView>(), next: Text? = first
   while items.size < wanted.limit {
@@ -99,7 +99,7 @@ fn lineage_page(state: State, id: Str, wanted: Wanted, today: Date) -> Page<LotV
     proof state.lineage_has_parent(id, lot_id)
     lot = state.lots.get(lot_id) else panic("a lot's parent is never removed")
     items.push(view(state, lot_id, lot, today))
-    next = if lot.origin is :grown(grown) { grown.parent } else { none }
+    next = lot.parent()
   }
 
   Page { items, next }

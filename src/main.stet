@@ -7,6 +7,7 @@
 // - Badly grown seed joins the stock, or a return joins it twice or without its parent.
 //   `State.rules` refuses a member's lot unless it comes from a report that meets both minimums,
 //   and lineage.stet ties each stored lot to its return.
+// - A lot is traced to seed that it didn't come from. The claims on `lineage_page` rule that out.
 // - A well grown return is rejected, or a grower is given the wrong reasons. `State.rules` compares
 //   each rejection with its report.
 // - A loan or a return is misdated, or a harvest isn't between them. `State.rules` refuses that.

@@ -38,6 +38,10 @@ pub data Lot {
 
 pub fn Lot.left(self) -> Packets { @received - @lent - @written_off }
 
+pub fn Lot.parent(self) -> Text? {
+  if @origin is :grown(grown) { grown.parent } else { none }
+}
+
 // Both are by the variety's id. `on_shelf` leaves out the lots that are used up.
 pub data LotIndexes { variety: store.Index<Text>, on_shelf: store.Index<Text> }
 
