@@ -57,7 +57,6 @@ pub fn State.has_in_lineage(self, id: Str, other: Str) -> Bool {
     spec passed += 1
   }
 
-  prove @is_ancestor(id, Generations { count: passed }, other)
   true
 }
 

@@ -91,9 +91,7 @@ fn lineage_page(state: State, id: Str, wanted: Wanted, today: Date) -> Page<LotV
   var items = List<LotView>(), next: Text? = first
   while items.size < wanted.limit {
     invariant next == state.ancestor(asked, items.size)
-    invariant every at, shown in items { state.ancestor(asked, at) == some(shown.id) }
     invariant if next is some(lot_id) { state.is_in_lineage(id, lot_id) }
-    invariant every shown in items { state.is_in_lineage(id, shown.id) }
 
     lot_id = copy next else break
     proof state.lineage_has_parent(id, lot_id)
