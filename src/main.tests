@@ -163,6 +163,15 @@ test "curators appoint curators, and only the head curator dismisses one" with s
   })
 }
 
+test "a curator pages through every member" with scenarios {
+  with_server(() => {
+    head = log_in("head")
+    for name in ["ann", "bo"] { _ = sign_up(name) }
+    everyone = ["head", "ann", "bo"].map(name => member_id(head, name))
+    expect all_ids(head, "/members", 2).sorted() == everyone.sorted()
+  })
+}
+
 test "a token lasts 30 days, even if it's in use" with scenarios {
   with_server(() => {
     ann = sign_up("ann")
@@ -479,6 +488,15 @@ fn report_json(model: Model, loan: plain.Loan, growing: Growing) -> Text {
   "\{\"packets\":{growing.packets},\"harvested_on\":\"{harvested_on}\",\"plants\":{plants},\"isolation_meters\":{meters}}"
 }
 
+fn expect_recorded(returned: Reply, report: Str, day: Int) {
+  (sent, kept) = (json.parse(report), json.parse(returned.json_at("returned.report")))
+  expect returned.text_at("returned.on") == date_of(day)
+  expect kept.at("harvested_on").text() == sent.at("harvested_on").text()
+  for field in ["packets", "plants", "isolation_meters"] {
+    expect kept.at(field).opt_float() == sent.at(field).opt_float()
+  }
+}
+
 // `model` is as it was before the step.
 fn Library.apply(edit self, model: Model, step: Step) -> Outcome {
   head = @client(:head)
@@ -496,7 +514,10 @@ fn Library.apply(edit self, model: Model, step: Step) -> Outcome {
     :bring_back(back, growing) => {
       at = pick(back, @loans.size)
       loan = model.loans[at]
-      @client(loan.borrower).post("/loans/{@loans[at]}/return", report_json(model, loan, growing))
+      report = report_json(model, loan, growing)
+      returned = @client(loan.borrower).post("/loans/{@loans[at]}/return", report)
+      if returned.status() == 200 { expect_recorded(returned, report, model.today) }
+      returned
     }
     :bring_back_for_another(back) => {
       at = pick(back, @loans.size)
@@ -552,9 +573,20 @@ fn Library.expect_stock(self, model: Model) {
 }
 
 fn Library.expect_lots(self, model: Model) {
+  for crop in Crop.all {
+    var ids = List<Text>()
+    for at, lot in model.lots {
+      if lot.crop == crop { ids.push(@lots[at]) }
+    }
+
+    expect all_ids(@client(:bo), "{@varieties[Int(crop)]}/lots", 3) == ids
+  }
+
   for at, lot in model.lots {
     lineage = @client(:bo).get("/lots/{@lots[at]}/lineage")
     lent = model.loans.sum(loan => if loan.lot == at { loan.packets } else { 0 })
+    expect "/varieties/{lineage.text_at("items.0.variety")}" == @varieties[Int(lot.crop)]
+    expect lineage.int_at("items.0.packets_received") == lot.left + lent + lot.written_off
     expect lineage.int_at("items.0.packets_left") == lot.left
     expect lineage.int_at("items.0.packets_lent") == lent
     expect lineage.int_at("items.0.packets_written_off") == lot.written_off
@@ -568,11 +600,25 @@ fn Library.expect_lots(self, model: Model) {
     }
 
     expect ids_in(lineage) == ancestors
+    expect all_ids(@client(:bo), "/lots/{@lots[at]}/lineage", 1) == ancestors
   }
 }
 
 fn ids_in(page: Reply) -> List<Text> {
   List.filled_by(page.int_at("items.size"), at => page.text_at("items.{at}.id"))
+}
+
+// Follows a list from its first page to its last.
+fn all_ids(client: TestClient, path: Str, limit: Int) -> List<Text> {
+  var ids = List<Text>(), from = ""
+  loop {
+    page = client.get("{path}?limit={limit}&from={from}")
+    found = ids_in(page)
+    expect found.size <= limit and not found.any(id => ids.has(id))
+    ids.extend(found)
+    if page.json_at("next") == "null" { return ids }
+    from = page.text_at("next")
+  }
 }
 
 fn Library.expect_loans(self, model: Model) {
@@ -583,11 +629,14 @@ fn Library.expect_loans(self, model: Model) {
     }
 
     expect ids_in(@client(person).get("/loans?limit=200")) == visible
+    expect all_ids(@client(person), "/loans", 3) == visible
   }
 
   for at, loan in model.loans {
     shown = @client(loan.borrower).get("/loans/{@loans[at]}")
     expect shown.text_at("member") == @members[Int(loan.borrower)]
+    expect "/varieties/{shown.text_at("variety")}" == @varieties[Int(model.lots[loan.lot].crop)]
+    expect shown.text_at("lot") == @lots[loan.lot]
     expect shown.int_at("packets") == loan.packets and shown.text_at("status") == loan.status
     expect shown.text_at("lent_on") == date_of(loan.day)
     expect shown.contains("released_by") == loan.is_release
