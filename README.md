@@ -76,6 +76,7 @@ word, so the reserve that they protect is the one on the books.
   and is of the same variety.
 - Only a curator sets standards, brings in outside seed, writes seed off, makes a release or lends to
   someone else.
+- Only staff change a member's role. That staff means curators is only tested.
 - A saved loan is opened only for its borrower, a curator, or the checks on a change.
 
 These are about each change, so nothing rechecks the rows that an older version saved.

@@ -17,6 +17,7 @@
 //   privacy.stet proves that asking for one gives nothing away.
 // - A member sets a variety's standards, or brings in seed from outside.
 //   `State.rules` refuses that, whichever route tries.
+// - A member makes themselves a curator. The last claim below rules that out.
 
 import cores
 import settings
@@ -39,6 +40,9 @@ import ./varieties
 // These are the only ways to look inside a saved loan.
 claim never uses private_rows.read_as except [access.read_loan, access.own_loan, State.rules]
 claim never uses private_rows.Private.read_for_index
+
+// `State.rules` can't see roles change. This leaves `as_staff` as the only permission to give one.
+claim never uses members.allowed_by_app
 
 fn add_routes(edit router: http.Router<Text>) {
   accounts.add_routes(edit router)
