@@ -59,12 +59,14 @@ a member can.
 ## What's proved, and what isn't
 
 The proofs trust the server library's sign-in, storage and clock. They take a member's report at its
-word, so the reserve that they protect is the one on the books.
+word, so the reserve that they protect is the one on the books. A member who reports packets that
+don't exist can then borrow the real reserve, which is the first question in NOTES.md.
 
 **Proved of every route,** including any that's added later:
 - A loan that isn't a curator's release leaves a full reserve of seed that's at least as fresh as the
   seed lent, even if a curator is the borrower. The count is of all the variety's stored lots.
-- Nothing that a member does leaves less of any variety's reserve, today or on any later day.
+- Nothing that a member does leaves less of any variety's reserve on the books, today or on any later
+  day.
 - Expired seed is never lent.
 - A lot's count of lent packets moves by just the packets of its loans.
 - A member adds a lot only by a return whose report meets both minimums.
