@@ -419,6 +419,32 @@ test "packets that a curator writes off stop counting toward the reserve" with s
   })
 }
 
+// The head curator, the curator Cora, and two members. Kale needs 20 plants and 250 meters, lasts
+// 1,460 days and has a reserve of 5. Its one lot has 6 packets, which were harvested 100 days ago.
+data Cast { head: TestClient, cora: TestClient, ann: TestClient, bo: TestClient, kale: Text }
+
+fn with_cast(scene: fn(Cast)) {
+  with_server(() => {
+    (head, cora, ann, bo) = (log_in("head"), sign_up("cora"), sign_up("ann"), sign_up("bo"))
+    _ = head.put("/members/{member_id(head, "cora")}/role", `{"role":"curator"}`)
+    kale = add_variety(head, 5)
+    _ = head.patch(kale, `{"min_isolation_meters":250,"viable_days":1460}`)
+    _ = add_lot(head, kale, 6, date_of(-100))
+    scene(Cast { head, cora, ann, bo, kale })
+  })
+}
+
+const good_return = `{"packets":5,"harvested_on":"2027-03-01","plants":20,"isolation_meters":250}`
+
+test "a member can't borrow the reserve by reporting packets that don't exist" with scenarios {
+  with_cast((Cast { ann, kale, .. }) => {
+    expect ann.post("{new_loan(ann, kale)}/return", good_return).status() == 200
+    for packets in [5, 1] {
+      expect is_refused(borrow(ann, kale, packets), 409, "reserve")
+    }
+  })
+}
+
 // This runs many times, each with a crash, a power loss, a full disk or a failed sync at another
 // step.
 test "whatever fails, what was acknowledged is kept, and a retry does nothing twice"
