@@ -224,6 +224,7 @@ pub State is saved_state.Stored {
     // These are about the harm itself, whatever the rules above say. They're proved, and never run.
     if not tx.skips_proof {
       proved require by_curator or after.spares_the_reserves_of(before)
+      proved require by_curator or after.has_no_more_seed_than(before)
       proved require if before.is_traceable() { after.is_traceable() }
     }
   }
@@ -237,6 +238,16 @@ spec fn State.spares_the_reserves_of(self, before: State) -> Bool {
         @alive_on(id, variety, day)
           >= min(before.alive_on(id, variety, day), variety.reserve_packets)
       }
+    }
+  }
+}
+
+// Whether no lot is new, or has more packets left than it had before. If a member could add to the
+// books, made-up seed could stand in for the reserve.
+spec fn State.has_no_more_seed_than(self, before: State) -> Bool {
+  every id: Text {
+    if @lots.row(id) is some(lot) {
+      before.lots.row(id) is some(earlier) and lot.left() <= earlier.left()
     }
   }
 }
