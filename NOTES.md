@@ -2,39 +2,24 @@
 
 ## Open questions about the spec
 
-- **Should a returned lot wait for a curator's count? Until it does, one member can take a whole
-  reserve.** The spec has no inspection, so a report is taken at its word. With 6 packets and a
-  reserve of 5, a member borrows 1, reports 5 that don't exist, and is then lent the 5 real ones,
-  since the oldest go first. That takes three requests, so a write-off comes too late, and a mistyped
-  count can do the same. The server can't tell it from an honest return. The alternative is that an
-  accepted lot is neither lent nor counted until a curator confirms its packets. That's safer, and
-  is recommended, but it gives curators a job for every return.
-- **Who may become a member?** Here anyone who can reach the service may join, and then borrow, and a
-  curator can't shut anyone out. So a stranger can do the above, or fill the store with made-up
-  returns: 120 accounts can make 1.2 million lots in ten minutes, and then nobody can borrow or
-  release that variety. The alternative is that curators admit and suspend members. Counting returns
-  would stop the made-up lots too. Until one is chosen, keep `POST /join` off the open internet.
+- **A curator can't shut anyone out.**
 - **Should a head curator be removable?** Here a head curator can appoint another, and nobody can
   dismiss one or change anyone's password. So a mistaken appointment or a stolen password is for
   good. The alternative is that only the server's settings name a head curator, and replace the last.
-- **Which minimums judge a return, if they changed during the loan?** Here the ones in force on the
-  day of the return, so that nothing joins the stock below today's standard.
-- **May a missing record be supplied later?** Here it may not. A rejection closes the loan, since
-  otherwise the same seed could be sent again with better numbers.
-- **May a curator release expired seed, to try to rescue a variety?** Here expired seed is never
-  lent. If it still sprouts, a curator can lengthen the variety's viability.
 
 ## Rules that must always hold
 
 1. Only a curator can take a variety's viable seed, as it stands on the books, below its reserve,
    however many members borrow at the same moment.
-2. Expired seed never counts toward the reserve, and is never lent.
+2. Expired seed never counts toward the reserve, and is never lent, even by a release.
 3. Seed grown from too few plants, with too little isolation, or with no record of either, never
    joins the stock, and its grower is told every reason why.
 4. An accepted return becomes exactly one new lot, which can always be traced to its parent.
 5. No packet is lent twice or goes missing from the books, even after a crash.
 6. Only curators set a variety's standards, or bring in seed from outside.
 7. A loan is seen only by its borrower and the curators, and returned only by its borrower.
+8. No returned packet is lent, or counts toward a reserve, until a curator has counted it, and no
+   return is counted twice. Returns that were accepted before counting began keep their lots.
 
 ## Other rules
 
@@ -46,12 +31,15 @@
   is viable through the 10th. A change to `viable_days` applies at once to every lot.
 - A harvest date can't be in the future, or before its loan. A return with such a date, an unknown
   field or a number out of range gets 400, and the loan stays open.
+- The minimums on the day of a return judge it. A missing record can't be supplied later.
+- A count makes its lot even if the seed has since expired, or a minimum has risen. A return waits for
+  its count as long as it takes, and a curator may count their own.
 - Meeting a minimum exactly is enough. Both records are needed even if the minimum isolation is 0.
 - A failed crop is returned as 0 packets, which is rejected and closes the loan. Loans have no due
   date, and seed that's out on loan doesn't count toward the reserve.
 - Raising a minimum doesn't affect the lots that were already accepted. Seed from outside isn't judged.
-- Every member can see how much has been lent from a lot. They also see an accepted return's packets,
-  harvest date and loan id on its lot, but not who grew it. An id shows when it was made.
+- Every member can see how much has been lent from a lot. They also see an accepted return's counted
+  packets, harvest date and loan id on its lot, but not who grew it. An id shows when it was made.
 - A lineage's `from` gets 404 unless it's that lot or one of its ancestors. Any other list starts
   again from its first page if `from` isn't its own.
 - No two varieties have the same name, ignoring case. Varieties, lots, loans and accounts are never

@@ -47,31 +47,39 @@ a member can.
 | `POST /varieties/:id/releases` | curator | `member` (an id), `packets`. A loan that may take from the reserve |
 | `GET /loans`, `GET /loans/:id` | member | A member's own loans, or everyone's for a curator |
 | `POST /loans/:id/return` | its borrower | `packets`, `harvested_on`, `plants`, `isolation_meters` |
+| `POST /loans/:id/count` | curator | `packets`, the number really handed in, which may be 0. A count is final |
 | `GET /healthz` | anyone | |
 
 - A loan comes from the oldest viable lot that can fill it. If it's refused, the 409's `error` is
   `not_enough_seed`, `reserve` or `no_single_lot` (ask for fewer packets at a time).
-- A return that's judged gets 200, and its `status` is `accepted`, with `returned.new_lot`, or
-  `rejected`, with a `code` and a `message` for each of `returned.reasons`.
+- A return that's judged gets 200, and its `status` is `awaiting_count`, or `rejected`, with a `code`
+  and a `message` for each of `returned.reasons`.
+- A count makes the loan `accepted`, with the counted packets in `returned.new_lot`, or if it's 0,
+  `rejected` for `no_seed_received`. `returned.count` has its `packets`, `on` and `by`. A loan with
+  any other status than `awaiting_count` gets 409 `not_awaiting_count`.
 - A list takes `?limit=` (up to 200) and `?from=`, which is the previous page's `next`.
 - To retry a write safely, send it with an `Idempotency-Key` header.
 
 ## What's proved, and what isn't
 
-The proofs trust the server library's sign-in, storage and clock. They take a member's report at its
-word, so the reserve that they protect is the one on the books. A member who reports packets that
-don't exist can then borrow the real reserve, which is the first question in NOTES.md.
+The proofs trust the server library's sign-in, storage and clock. They take a curator's count at its
+word, and a member's report of how the seed was grown.
 
 **Proved of every route,** including any that's added later:
 - A loan that isn't a curator's release leaves a full reserve of seed that's at least as fresh as the
   seed lent, even if a curator is the borrower. The count is of all the variety's stored lots.
 - Nothing that a member does leaves less of any variety's reserve on the books, today or on any later
   day.
+- Nothing that a member does adds a lot, or a packet to one.
 - Expired seed is never lent.
 - A lot's count of lent packets moves by just the packets of its loans.
-- A member adds a lot only by a return whose report meets both minimums.
-- A rejected return has a fault, and its saved reasons are all of its faults, once each, and no others.
-- A loan and its return are dated on the days that they're made, and the harvest is between them.
+- A return awaits a count only if its report meets both minimums. Only a waiting return is counted,
+  once, by the curator whom the count names, and its report stays as it was.
+- A grown lot has just the packets that were counted, and the reported harvest date.
+- A rejected report has a fault, and its saved reasons are all of its faults, once each, and no others.
+  A count rejects a return only if it's 0, and then the one reason is `no_seed_received`.
+- A loan, its return and its count are dated on the days that they're made, and the harvest is between
+  the loan and the return.
 - A lot's origin and harvest date never change, and no lot or loan is removed. A loan is returned at
   most once, and only by its borrower.
 - An accepted return has exactly one lot. Its parent is the lot that was lent, which is still stored
@@ -100,11 +108,12 @@ their answers are sent back, is only tested.
 - A member has at most 10,000 loans, and no two varieties share a name.
 
 **Only tested:**
-- Borrowers who race, crashes and disk faults, retries, tokens and appointing curators.
+- That the number saved as a count is the one that the curator sent.
+- Borrowers and curators who race, crashes and disk faults, retries, tokens and appointing curators.
 - What each reply holds, including a refusal's code, the wording of a reason, and what's shown of
   each lot.
 - That no other reply tells a member who has borrowed, how they grew the seed, or that it was
   rejected. Every member does see how much has been lent from a lot, and the lot that an accepted
   return becomes, with its loan's id.
 - That the whole service agrees with a plain model of two varieties, two members and a curator, through
-  loans, releases, returns, write-offs, changed standards, passing days and restarts.
+  loans, releases, returns, counts, write-offs, changed standards, passing days and restarts.

@@ -38,3 +38,11 @@ pub fn own_loan(tx: Tx, stored: Private<Loan>) -> Loan? {
 
   stored.read(private_rows.read_as(tx.user_id))
 }
+
+// Returns none unless the change is made for a curator.
+pub fn curated_loan(tx: Tx, stored: Private<Loan>) -> Loan? {
+  claim (result is not none) == (tx.role >= Role.curator.rank)
+
+  if not is_curator(tx.role) { return none }
+  stored.read(private_rows.read_as(stored.owner))
+}

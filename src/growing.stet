@@ -12,8 +12,9 @@ pub type Shortfall =
   | too_few_plants(needed: Plants)
   | isolation_not_recorded
   | too_little_isolation(needed: Meters)
+  | no_seed_received  // A curator's count finds this one, and never a report.
 
-// Returns every reason why the seed can't join the stock, so it's accepted if there are none.
+// Returns every reason why the seed can't join the stock, so it passes if there are none.
 pub fn shortfalls(variety: Variety, report: Report) -> List<Shortfall> {
   claim result.is_empty()
     == (report.packets > 0
@@ -56,6 +57,7 @@ spec fn is_true_of(shortfall: Shortfall, variety: Variety, report: Report) -> Bo
     :too_little_isolation(needed) => needed == variety.min_isolation_meters
       and report.isolation_meters is some(meters)
       and meters < needed
+    :no_seed_received => false
   }
 }
 
@@ -73,5 +75,7 @@ pub fn Shortfall.explain(self) -> (Text, Text) {
       "too_little_isolation",
       "This variety has to be at least {needed.text().without_trailing_zeros()} m from related plants, or it may cross.",
     )
+    :no_seed_received =>
+      ("no_seed_received", "A curator counted this return, and found no seed in it.")
   }
 }

@@ -10,7 +10,7 @@ import ./access
 import ./growing { Report }
 import ./paging { Page, Wanted }
 import ./seed { SomePackets, Variety }
-import ./state { database, Loan, Return, State }
+import ./state { database, Count, Loan, Return, State }
 import ./stock { Holding, ReserveUse, Shelf }
 
 pub fn add_routes(edit router: http.Router<Text>) {
@@ -34,9 +34,16 @@ pub data LoanView {
 
 pub LoanView is Json
 
-pub type Status = out | accepted | rejected
+pub type Status = out | awaiting_count | accepted | rejected
 
-pub data ReturnView { on: Date, report: Report, new_lot: Text? = none, reasons: List<Reason> = [] }
+pub data ReturnView {
+  on: Date,
+  report: Report,
+  count: Count?,
+  new_lot: Text? = none,
+  reasons: List<Reason> = [],
+}
+
 pub data Reason { code: Text, message: Text }
 
 pub fn view(id: Str, member: Str, loan: Loan) -> LoanView {
@@ -50,6 +57,7 @@ pub fn view(id: Str, member: Str, loan: Loan) -> LoanView {
     released_by: loan.released_by,
     status: match loan.returned?.verdict {
       none => :out
+      some(:awaiting_count) => :awaiting_count
       some(:accepted(_)) => :accepted
       some(:rejected(_)) => :rejected
     },
@@ -58,12 +66,14 @@ pub fn view(id: Str, member: Str, loan: Loan) -> LoanView {
 }
 
 fn return_view(returned: Return) -> ReturnView {
-  Return { on, report, verdict } = returned
+  Return { on, report, verdict, count } = returned
   match verdict {
-    :accepted(lot) => ReturnView { on, report, new_lot: lot }
+    :awaiting_count => ReturnView { on, report, count }
+    :accepted(lot) => ReturnView { on, report, count, new_lot: lot }
     :rejected(shortfalls) => ReturnView {
       on,
       report,
+      count,
       reasons: shortfalls.map(shortfall => {
         (code, message) = shortfall.explain()
         Reason { code, message }

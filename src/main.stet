@@ -4,13 +4,17 @@
 // What must never happen, and what stops it:
 // - A loan that isn't a release takes from the reserve, or anyone is lent expired seed.
 //   `State.rules` refuses both, and counting.stet proves that its count misses no lot.
+// - Packets that nobody has counted are lent, or stand in for the reserve. `State.rules` proves
+//   that no member adds seed, and gives a returned lot just the packets that a curator counted,
+//   once.
 // - Badly grown seed joins the stock, or a return joins it twice or without its parent.
-//   `State.rules` refuses a member's lot unless it comes from a report that meets both minimums,
-//   and lineage.stet ties each stored lot to its return.
+//   `State.rules` lets a return be counted only if its report met both minimums, and lineage.stet
+//   ties each stored lot to its return.
 // - A lot is traced to seed that it didn't come from. The claims on `lineage_page` rule that out.
 // - A well grown return is rejected, or a grower is given the wrong reasons. `State.rules` compares
 //   each rejection with its report.
-// - A loan or a return is misdated, or a harvest isn't between them. `State.rules` refuses that.
+// - A loan, a return or a count is misdated, or a harvest isn't during its loan. `State.rules`
+//   refuses that.
 // - A packet is lent twice. A Lot can't have lent more than it received, and `State.rules` makes
 //   that count follow its loans.
 // - A member sees another's loan. The claims below, and those in access.stet, rule that out, and
@@ -38,7 +42,13 @@ import ./state { database, State }
 import ./varieties
 
 // These are the only ways to look inside a saved loan.
-claim never uses private_rows.read_as except [access.read_loan, access.own_loan, State.rules]
+claim never uses private_rows.read_as except [
+  access.read_loan,
+  access.own_loan,
+  access.curated_loan,
+  State.rules,
+]
+
 claim never uses private_rows.Private.read_for_index
 
 // `State.rules` can't see roles change. This leaves `as_staff` as the only permission to give one.

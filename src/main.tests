@@ -85,7 +85,17 @@ fn new_loan(member: TestClient, variety: Str) -> Text {
   "/loans/{borrow(member, variety, 1).text_at("id")}"
 }
 
+fn count(curator: TestClient, loan: Str, packets: Int) -> Reply {
+  curator.post("{loan}/count", json.object().put("packets", packets).finish())
+}
+
 const well_grown = `{"packets":4,"harvested_on":"2027-03-01","plants":20,"isolation_meters":50}`
+
+// Returns the loan well grown, and has its 4 packets counted. The result is the new lot's id.
+fn grow(member: TestClient, curator: TestClient, loan: Str) -> Text {
+  _ = member.post("{loan}/return", well_grown)
+  count(curator, loan, 4).text_at("returned.new_lot")
+}
 
 test "only a curator adds a variety, under a name of its own" with scenarios {
   with_server(() => {
@@ -318,7 +328,8 @@ test "an accepted return becomes a new lot, which names its parent" with scenari
     }
 
     move_clock(48h)
-    returned = ann.post("{loan}/return", well_grown)
+    _ = ann.post("{loan}/return", well_grown)
+    returned = count(head, loan, 4)
     expect returned.text_at("status") == "accepted" and ann.get(loan).body == returned.body
 
     lot = ann.get("/lots/{returned.text_at("returned.new_lot")}")
@@ -366,22 +377,23 @@ test "a mistyped return leaves the loan open" with scenarios {
 }
 
 test "a return that's sent twice at once makes one lot" with scenarios {
-  with_loan((_, ann, kale, loan) => {
+  with_loan((head, ann, kale, loan) => {
     statuses = simulate(
       only: [],
       () => tasks.map_index(2, _ => ann.post("{loan}/return", well_grown).status()),
     )
-    expect statuses.sorted() == [200, 409] and ann.get(kale).int_at("viable_packets") == 12
+    expect statuses.sorted() == [200, 409] and count(head, loan, 4).status() == 200
+    expect ann.get(kale).int_at("viable_packets") == 12
   })
 }
 
 test "a lot is traced back through each generation to its source" with scenarios {
   with_loan((head, ann, kale, loan) => {
-    child = ann.post("{loan}/return", well_grown).text_at("returned.new_lot")
+    child = grow(ann, head, loan)
     _ = borrow(ann, kale, 7)
     _ = release(head, kale, member_id(head, "ann"), 1)  // That's the last of the first lot.
     from_child = release(head, kale, member_id(head, "ann"), 1).text_at("id")
-    grandchild = ann.post("/loans/{from_child}/return", well_grown).text_at("returned.new_lot")
+    grandchild = grow(ann, head, "/loans/{from_child}")
 
     path = "/lots/{grandchild}/lineage"
     first = ann.get("{path}?limit=2")
@@ -396,9 +408,8 @@ test "a lot is traced back through each generation to its source" with scenarios
 
 test "a lot's lineage never shows a lot that isn't its ancestor" with scenarios {
   with_loan((head, ann, kale, loan) => {
-    returned = ann.post("{loan}/return", well_grown)
-    (parent, child) = (returned.text_at("lot"), returned.text_at("returned.new_lot"))
-    sibling = ann.post("{new_loan(ann, kale)}/return", well_grown).text_at("returned.new_lot")
+    (parent, child) = (ann.get(loan).text_at("lot"), grow(ann, head, loan))
+    sibling = grow(ann, head, new_loan(ann, kale))
     leeks = add_lot(head, add_variety(head, 5, "Leek"), 9)
     for (lot, from) in [(child, leeks), (child, sibling), (parent, child)] {
       expect ann.get("/lots/{lot}/lineage?from={from}").status() == 404
@@ -436,12 +447,99 @@ fn with_cast(scene: fn(Cast)) {
 
 const good_return = `{"packets":5,"harvested_on":"2027-03-01","plants":20,"isolation_meters":250}`
 
+// Borrows one packet, sends a good return, and gives the loan's path.
+fn waiting_loan(member: TestClient, variety: Str) -> Text {
+  loan = new_loan(member, variety)
+  expect member.post("{loan}/return", good_return).text_at("status") == "awaiting_count"
+  loan
+}
+
+fn has_stock(client: TestClient, variety: Str, lots: Int, viable: Int) -> Bool {
+  client.get("{variety}/lots").int_at("items.size") == lots
+    and client.get(variety).int_at("viable_packets") == viable
+}
+
 test "a member can't borrow the reserve by reporting packets that don't exist" with scenarios {
-  with_cast((Cast { ann, kale, .. }) => {
-    expect ann.post("{new_loan(ann, kale)}/return", good_return).status() == 200
+  with_cast((Cast { cora, ann, kale, .. }) => {
+    loan = new_loan(ann, kale)
+    returned = ann.post("{loan}/return", good_return)
+    expect returned.status() == 200 and returned.text_at("status") == "awaiting_count"
+    expect not returned.contains("new_lot") and has_stock(ann, kale, lots: 1, viable: 5)
     for packets in [5, 1] {
       expect is_refused(borrow(ann, kale, packets), 409, "reserve")
     }
+
+    expect is_refused(ann.post("{loan}/return", good_return), 409, "already_returned")
+    expect count(ann, loan, 5).status() == 403
+
+    counted = count(cora, loan, 0)
+    expect counted.text_at("status") == "rejected" and ann.get(loan).body == counted.body
+    expect counted.int_at("returned.reasons.size") == 1
+    expect counted.text_at("returned.reasons.0.code") == "no_seed_received"
+    expect counted.text_at("returned.reasons.0.message").contains("no seed")
+    expect has_stock(ann, kale, lots: 1, viable: 5)
+  })
+}
+
+test "the counted packets join the stock, even if a minimum has since risen" with scenarios {
+  with_cast((Cast { cora, ann, bo, kale, .. }) => {
+    loan = waiting_loan(ann, kale)
+    _ = cora.patch(kale, `{"min_plants":30}`)
+    move_clock(48h)
+    counted = count(cora, loan, 3)
+    expect counted.text_at("status") == "accepted"
+      and counted.int_at("returned.report.packets") == 5
+    expect counted.text_at("returned.on") == "2027-03-01"
+    expect counted.int_at("returned.count.packets") == 3
+    expect counted.text_at("returned.count.on") == "2027-03-03"
+    expect counted.text_at("returned.count.by") == member_id(cora, "cora")
+
+    (parent, child) = (counted.text_at("lot"), counted.text_at("returned.new_lot"))
+    lineage = bo.get("/lots/{child}/lineage")
+    expect ids_in(lineage) == [child, parent] and lineage.int_at("items.0.packets_left") == 3
+    expect lineage.text_at("items.0.harvested_on") == "2027-03-01"
+    expect has_stock(bo, kale, lots: 2, viable: 8)
+    expect is_refused(borrow(bo, kale, 4), 409, "reserve")
+    expect borrow(bo, kale, 3).text_at("lot") == parent
+  })
+}
+
+test "a return that two curators count at once makes one lot" with scenarios {
+  with_cast((Cast { head, cora, ann, kale, .. }) => {
+    loan = new_loan(ann, kale)
+    expect is_refused(count(cora, loan, 7), 409, "not_awaiting_count")
+    _ = ann.post("{loan}/return", good_return)
+    replies = simulate(only: [], () => tasks.map([head, cora], curator => count(curator, loan, 7)))
+    expect replies.count(reply => reply.status() == 200) == 1
+    expect replies.count(reply => is_refused(reply, 409, "not_awaiting_count")) == 1
+    expect has_stock(ann, kale, lots: 2, viable: 12)
+
+    kill()
+    start([])
+    expect has_stock(ann, kale, lots: 2, viable: 12)
+  })
+}
+
+test "seed that expires while it waits still becomes a lot" with scenarios {
+  with_cast((Cast { cora, ann, kale, .. }) => {
+    loan = waiting_loan(ann, kale)
+    _ = cora.patch(kale, `{"viable_days":1}`)
+    move_clock(24h)
+    lot = count(cora, loan, 5).text_at("returned.new_lot")
+    expect ann.get("/lots/{lot}").json_at("is_viable") == "false"
+    expect has_stock(ann, kale, lots: 2, viable: 0)
+      and ann.get(kale).int_at("expired_packets") == 10
+  })
+}
+
+test "a count is 0 to 1,000,000, and a mistyped one leaves the return waiting" with scenarios {
+  with_cast((Cast { cora, ann, kale, .. }) => {
+    loan = waiting_loan(ann, kale)
+    for packets in [-1, 1_000_001] { expect count(cora, loan, packets).status() == 400 }
+    expect cora.post("{loan}/count", `{}`).status() == 400
+    expect count(cora, "/loans/missing", 1).status() == 404
+    expect count(cora, loan, 1_000_000).text_at("status") == "accepted"
+    expect has_stock(ann, kale, lots: 2, viable: 1_000_005)
   })
 }
 
@@ -450,7 +548,7 @@ test "a member can't borrow the reserve by reporting packets that don't exist" w
 test "whatever fails, what was acknowledged is kept, and a retry does nothing twice"
     with scenarios {
   set_time_limit(5m)
-  with_loan((_, ann, kale, loan) => {
+  with_loan((head, ann, kale, loan) => {
     replies = simulate(() => tasks.map_index(3, i => borrow_or_return(ann, kale, loan, i)))
     saved = ann.get("/loans")
     for reply in replies {
@@ -459,7 +557,26 @@ test "whatever fails, what was acknowledged is kept, and a retry does nothing tw
 
     expect tasks.map_index(3, i => borrow_or_return(ann, kale, loan, i).status()) == [200, 201, 201]
     expect ann.get("/loans").int_at("items.size") == 3
+    expect ann.get(kale).int_at("viable_packets") == 8 - 2
+    expect count(head, loan, 4).status() == 200
     expect ann.get(kale).int_at("viable_packets") == 8 + 4 - 2
+  })
+}
+
+test "whatever fails, a count and its lot are saved together, and just once" with scenarios {
+  set_time_limit(5m)
+  with_loan((head, ann, kale, loan) => {
+    _ = ann.post("{loan}/return", well_grown)
+    repeater = head.with_header("idempotency-key", "once")
+    reply = simulate(() => count(repeater, loan, 3))
+    saved = ann.get(loan)
+    if reply.end is :status(200) { expect saved.body == reply.body }
+    if saved.text_at("status") == "awaiting_count" {
+      expect has_stock(ann, kale, lots: 1, viable: 8)
+    }
+
+    expect count(repeater, loan, 3).text_at("status") == "accepted"
+    expect has_stock(ann, kale, lots: 2, viable: 11)
   })
 }
 
@@ -552,6 +669,15 @@ fn Library.apply(edit self, model: Model, step: Step) -> Outcome {
         well_grown,
       )
     }
+    :count(by, back, packets) => {
+      counted = count(@client(by), "/loans/{@loans[pick(back, @loans.size)]}", packets)
+      if counted.status() == 200 {
+        expect counted.int_at("returned.count.packets") == packets
+        expect counted.text_at("returned.count.on") == date_of(model.today)
+      }
+
+      counted
+    }
     :set_reserve(crop, packets) => @amend(crop, "\"reserve_packets\":{packets}")
     :set_viability(crop, days) => @amend(crop, "\"viable_days\":{days}")
     :set_minimums(crop, plants, meters) =>
@@ -574,7 +700,8 @@ fn Library.apply(edit self, model: Model, step: Step) -> Outcome {
     return :lent(@lots.find(reply.text_at("lot")) else panic("an unknown lot was lent"))
   }
 
-  if step is not :bring_back(_, _) { return :done }
+  if step is not :bring_back(_, _) | :count(_, _, _) { return :done }
+  if reply.text_at("status") == "awaiting_count" { return :awaiting_count }
   if reply.text_at("status") == "accepted" {
     @lots.push(reply.text_at("returned.new_lot"))
     return :accepted
@@ -691,19 +818,19 @@ test "the server agrees with a plain model" (steps: List<Step>) with scenarios {
 
 test "the server agrees with the model through a long run that has every outcome" with scenarios {
   set_time_limit(5m)
-  steps = plain.busy_steps(each(1, 2, 3), 400)
+  steps = plain.busy_steps(each(1, 2, 3), 600)
   with_server(() => {
     seen = compare_with_model(steps).flat_map(outcome => match outcome {
       :rejected(codes) => codes
       :refused(_, code) => [code]
       :accepted => ["accepted"]
-      :done | :lent(_) => []
+      :done | :lent(_) | :awaiting_count => []
     })
 
     for code in [
       "accepted", "already_returned", "bad_harvest_date", "not_found", "not_enough_seed", "reserve",
       "no_single_lot", "no_seed", "plants_not_recorded", "too_few_plants", "isolation_not_recorded",
-      "too_little_isolation",
+      "too_little_isolation", "no_seed_received", "not_awaiting_count",
     ] {
       expect seen.has(code)
     }
@@ -761,6 +888,7 @@ test "Bo can't tell how Ann grew an accepted return" with scenarios {
       () => ann.post("{loan}/return", well_grown),
       () => ann.post("{loan}/return", well_grown.replace(":20", ":30").replace(":50", ":70")),
     )
+    _ = count(head, loan, 4)
   })
 }
 
@@ -769,7 +897,8 @@ fn set_up_customer(name: Str) -> Customer {
   (member, spare, head) = (sign_up(name), log_in(name), log_in("head"))
   variety =
     add_variety(head, 1, "Kale {access_test.names.find(name) else panic("unknown customer")}")
-  _ = head.post("/lots/{add_lot(head, variety, 7)}/write-offs", `{"packets":1}`)
+  _ = head.post("/lots/{add_lot(head, variety, 8)}/write-offs", `{"packets":1}`)
+  _ = grow(member, head, new_loan(member, variety))
   _ = member.post("{new_loan(member, variety)}/return", well_grown)
   _ = new_loan(member, variety)
   _ = release(head, variety, member_id(head, name), 1)
@@ -782,6 +911,7 @@ fn set_up_customer(name: Str) -> Customer {
       "POST /varieties/:id/lots",
       "POST /varieties/:id/releases",
       "POST /lots/:id/write-offs",
+      "POST /loans/:id/count",
       "/members/*",
     ],
     leavers: [(spare, spare.new_request("POST", "/logout", ""))],

@@ -1,6 +1,6 @@
-// A plain model of the library, written from SPEC.md and NOTES.md. It shares no code with the
-// server, and main.tests takes the same steps in both. Days count from the start of the scene, and
-// lots and loans are known by their positions.
+// A plain model of the library, written from SPEC.md, README.md and NOTES.md. It shares no code
+// with the server, and main.tests takes the same steps in both. Days count from the start of the
+// scene, and lots and loans are known by their positions.
 import random
 
 pub type Person = ann | bo | head
@@ -21,17 +21,33 @@ pub type Step =
   | release(to: Person, crop: Crop, packets: Few)
   | bring_back(back: UpToFew, growing: Growing)
   | bring_back_for_another(back: UpToFew)
+  | count(by: Person, back: UpToFew, packets: UpToFew)
   | set_reserve(Crop, UpToFew)
   | set_viability(Crop, Span)
   | set_minimums(crop: Crop, plants: Few, meters: Few)
   | pass_days(Few)
   | restart
 
-pub type Outcome = done | lent(lot: Int) | accepted | rejected(List<Text>) | refused(Int, Text)
+pub type Outcome =
+  | done
+  | lent(lot: Int)
+  | awaiting_count
+  | accepted
+  | rejected(List<Text>)
+  | refused(Int, Text)
 
 pub data Standards { plants: Int = 20, meters: Int = 50, viable_days: Int = 10, reserve: Int = 3 }
 pub data Lot { crop: Crop, harvested: Int, left: Int, written_off: Int = 0, parent: Int? = none }
-pub data Loan { borrower: Person, lot: Int, packets: Int, day: Int, is_release: Bool, status: Text }
+
+pub data Loan {
+  borrower: Person,
+  lot: Int,
+  packets: Int,
+  day: Int,
+  is_release: Bool,
+  status: Text,
+  harvested: Int? = none,
+}
 
 pub data Model {
   standards: List<Standards> = [Standards {}, Standards {}],
@@ -109,9 +125,23 @@ fn Model.bring_back(edit self, at: Int, growing: Growing) -> Outcome {
     return :rejected(reasons)
   }
 
+  @loans[at].status = "awaiting_count"
+  @loans[at].harvested = @day_of(growing.harvest, loan)
+  :awaiting_count
+}
+
+fn Model.count(edit self, by: Person, at: Int, packets: Int) -> Outcome {
+  loan = @loans[at]
+  if by is not :head { return :refused(403, "forbidden") }
+  if loan.status != "awaiting_count" { return :refused(409, "not_awaiting_count") }
+  if packets == 0 {
+    @loans[at].status = "rejected"
+    return :rejected(["no_seed_received"])
+  }
+
   @loans[at].status = "accepted"
-  (crop, harvested) = (@lots[loan.lot].crop, @day_of(growing.harvest, loan))
-  @lots.push(Lot { crop, harvested, left: growing.packets, parent: loan.lot })
+  harvested = loan.harvested else panic("a return has a harvest")
+  @lots.push(Lot { crop: @lots[loan.lot].crop, harvested, left: packets, parent: loan.lot })
   :accepted
 }
 
@@ -130,6 +160,7 @@ pub fn Model.apply(edit self, step: Step) -> Outcome {
     :release(to, crop, packets) => return @lend(to, crop, packets, true)
     :bring_back(back, growing) => return @bring_back(pick(back, @loans.size), growing)
     :bring_back_for_another(_) => return :refused(404, "not_found")
+    :count(by, back, packets) => return @count(by, pick(back, @loans.size), packets)
     :set_reserve(crop, packets) => @standards[Int(crop)].reserve = packets
     :set_viability(crop, days) => @standards[Int(crop)].viable_days = days
     :set_minimums(crop, plants, meters) => {
@@ -150,7 +181,8 @@ pub const opening: List<Step> = [
   :borrow(:ann, :kale, 1),
 ]
 
-// Steps that keep the shelves stocked, and mostly return loans that are still out.
+// Steps that keep the shelves stocked, and mostly return loans that are still out, or count returns
+// that are waiting.
 pub fn busy_steps(seed: u64, count: Int) -> List<Step> {
   var rng = random.new(seed), model = Model {}, steps = List<Step>()
   for step in opening { _ = model.apply(step) }
@@ -166,8 +198,10 @@ pub fn busy_steps(seed: u64, count: Int) -> List<Step> {
 fn Model.likely_step(self, edit rng: random.Rng) -> Step {
   (person, crop) = (Person.all[rng.below(3)], Crop.all[rng.below(2)])
   (few, up_to_few, span) = (1 + rng.below(6), rng.below(7), 1 + rng.below(12))
-  out = @loans.reversed().first_items(7).find_where(loan => loan.status == "out") else 0
-  match rng.below(30) {
+  recent = @loans.last_items(7).reversed()
+  out = recent.find_where(loan => loan.status == "out") else 0
+  waiting = recent.find_where(loan => loan.status == "awaiting_count") else 0
+  match rng.below(35) {
     0..=5 => :bring_in(crop, few, rng.below(span))
     6..=7 => :write_off(up_to_few, few)
     8..=16 => :borrow(person, crop, 1 + rng.below(few))
@@ -189,6 +223,9 @@ fn Model.likely_step(self, edit rng: random.Rng) -> Step {
     26 => :set_viability(crop, span)
     27 => :set_minimums(crop, few, 1 + rng.below(6))
     28 => :pass_days(few)
+    29..=31 => :count(:head, waiting, few)
+    32 => :count(:head, waiting, 0)
+    33 => :count(person, up_to_few, few)
     else => :restart
   }
 }

@@ -1,19 +1,20 @@
-// The route for bringing back the next generation.
+// The routes for bringing back the next generation, and for counting it.
 import error
 import json { Json }
 import time { Date }
-import server/http { Request, Response, SignedIn }
+import server/http { Request, Response, SignedIn, Staff }
 import server/private_rows { Private }
 import server/saved_state { Tx }
 import server/verbs { Verbs }
 import ./access
 import ./growing { Report }
 import ./loans
-import ./seed { Meters, Packets, Plants }
-import ./state { database, Grown, Loan, Lot, Return, State, Verdict }
+import ./seed { Meters, Packets, Plants, SomePackets }
+import ./state { database, Count, Grown, Loan, Lot, Return, State, Verdict }
 
 pub fn add_routes(edit router: http.Router<Text>) {
   router.write("POST /loans/:id/return", bring_back)
+  router.write("POST /loans/:id/count", count_return)
 }
 
 // A return without the growing record is still read, so that it's judged and the member is told
@@ -40,8 +41,7 @@ fn bring_back(caller: SignedIn<Text>, request: Request, id: Str, new: NewReturn)
 
     NewReturn { packets, harvested_on, plants, isolation_meters } = new
     report = Report { packets, harvested_on, plants, isolation_meters }
-    verdict = judge(edit state, edit tx, id, loan, report)
-    loan.returned = Return { on: today, report, verdict }
+    loan.returned = Return { on: today, report, verdict: judge(state, loan, report) }
     state.loans.put(id, Private(tx.user_id, loan))
     http.json_of(200, loans.view(id, tx.user_id, loan))
   })
@@ -57,19 +57,45 @@ pub fn loan_to_return(state: State, tx: Tx, id: Str) -> Loan {
   loan
 }
 
-// Adds the seed to the stock, if it was grown properly.
-fn judge(edit state: State, edit tx: Tx, loan_id: Str, loan: Loan, report: Report) -> Verdict {
+fn judge(state: State, loan: Loan, report: Report) -> Verdict {
   variety = state.varieties.get(loan.variety) else panic("a loan's variety is never removed")
   shortfalls = growing.shortfalls(variety, report)
-  if not shortfalls.is_empty() { return :rejected(shortfalls) }
+  if shortfalls.is_empty() { :awaiting_count } else { :rejected(shortfalls) }
+}
 
-  lot_id = tx.new_id()
-  state.lots.insert(lot_id, Lot {
-    variety: loan.variety,
-    origin: :grown(Grown { parent: loan.lot, loan: loan_id }),
-    harvested_on: report.harvested_on,
-    received: report.packets,
+data NewCount is Json { packets: Packets }
+
+// The seed joins the stock here, as many packets as were handed in, whatever the report said.
+fn count_return(caller: Staff<Text>, request: Request, id: Str, new: NewCount) -> Response {
+  database.write(request, caller, (state, tx) => {
+    stored = error.found(state.loans.get(id))
+    var loan = error.found(access.curated_loan(tx, stored))
+    var returned = waiting_return(loan)
+    returned.count = Count { packets: new.packets, on: time.date(tx.now), by: tx.user_id }
+    if SomePackets.of(new.packets) is some(received) {
+      lot_id = tx.new_id()
+      state.lots.insert(lot_id, Lot {
+        variety: loan.variety,
+        origin: :grown(Grown { parent: loan.lot, loan: id }),
+        harvested_on: returned.report.harvested_on,
+        received,
+      })
+
+      returned.verdict = :accepted(lot_id)
+    } else {
+      returned.verdict = :rejected([:no_seed_received])
+    }
+
+    loan.returned = returned
+    state.loans.put(id, Private(stored.owner, loan))
+    http.json_of(200, loans.view(id, stored.owner, loan))
   })
+}
 
-  :accepted(lot_id)
+fn waiting_return(loan: Loan) -> Return {
+  if loan.returned is some(returned) and returned.verdict is :awaiting_count { return returned }
+  fail error.conflict(
+    "This loan has no return that's waiting to be counted.",
+    code: "not_awaiting_count",
+  )
 }

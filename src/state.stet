@@ -62,8 +62,14 @@ pub data Loan {
   returned: Return? = none,
 }
 
-pub data Return { on: Date, report: Report, verdict: Verdict }
-pub type Verdict = accepted(lot: Text) | rejected(List<Shortfall>)
+// `count` is none until a curator has counted the seed, and if the report itself was rejected. It's
+// also none for the returns that were accepted before the library began to count them.
+pub data Return { on: Date, report: Report, verdict: Verdict, count: Count? = none }
+
+pub type Verdict = accepted(lot: Text) | rejected(List<Shortfall>) | awaiting_count
+
+// How many packets were really handed in. `by` is the curator's id.
+pub data Count { packets: Packets, on: Date, by: Text }
 
 pub data LoanIndexes { member: store.Index<Text> }
 
@@ -112,9 +118,9 @@ pub State is saved_state.Stored {
 
     is_approved = lots.all_changes(before.lots, (id, was, now) => {
       (none, some(lot)) = (was, now) else return true
-      varieties.has(lot.variety) and lot.harvested_on <= today and match lot.origin {
-        :outside(_) => by_curator
-        :grown(grown) => after.is_well_grown(id, lot, grown)
+      by_curator and match lot.origin {
+        :outside(_) => varieties.has(lot.variety) and lot.harvested_on <= today
+        :grown(grown) => after.is_as_counted(id, lot, grown)
       }
     })
 
@@ -151,14 +157,16 @@ pub State is saved_state.Stored {
 
     loans_follow = loans.all_changes(before.loans, (_, was, now) => {
       earlier = was else return true
-      now is some(stored)
-        and earlier.owner == tx.user_id
-        and stored.owner == tx.user_id
-        and loan_in(stored).closes(loan_in(earlier))
+      stored = now else return false
+      is_return = earlier.owner == tx.user_id and loan_in(stored).is_return_of(loan_in(earlier))
+      is_count = by_curator and loan_in(stored).is_count_of(loan_in(earlier))
+      stored.owner == earlier.owner and (is_return or is_count)
     })
 
-    kept_loans =
-      tx.keeps_rule("a loan changes only once, when its borrower returns it", loans_follow)
+    kept_loans = tx.keeps_rule(
+      "a loan is returned once by its borrower, and counted once by a curator",
+      loans_follow,
+    )
     proved require kept_loans
 
     // A harvest's date sets how long its seed counts toward the reserve.
@@ -166,13 +174,14 @@ pub State is saved_state.Stored {
       loan = loan_in(now else return true)
       match loan.returned {
         none => loan.lent_on == today
+        some(Return { count: some(count), .. }) => count.on == today
         some(returned) =>
           returned.on == today and loan.lent_on <= returned.report.harvested_on <= today
       }
     })
 
     kept_dates = tx.keeps_rule(
-      "a loan and its return are dated when made, with the harvest between",
+      "each step of a loan is dated when made, and the harvest is during the loan",
       is_well_dated,
     )
     proved require kept_dates
@@ -185,15 +194,38 @@ pub State is saved_state.Stored {
     kept_returns = tx.keeps_rule("an accepted return becomes a lot", makes_lot)
     proved require kept_returns
 
-    says_why = loans.all_changes(before.loans, (_, _, now) => {
+    // A report is judged on its own day, so a count doesn't look at the minimums again.
+    is_well_judged = loans.all_changes(before.loans, (_, _, now) => {
       loan = loan_in(now else return true)
-      Return { report, verdict, .. } = loan.returned else return true
-      :rejected(reasons) = verdict else return true
-      is_fair_rejection(reasons, varieties.get(loan.variety) else return false, report)
+      Return { report, verdict, count, .. } = loan.returned else return true
+      if count is not none { return true }
+      variety = varieties.get(loan.variety) else return false
+      match verdict {
+        :awaiting_count => is_well_grown(variety, report)
+        :rejected(reasons) => is_fair_rejection(reasons, variety, report)
+        :accepted(_) => false
+      }
     })
 
-    kept_reasons = tx.keeps_rule("a rejection gives just the reasons that are true", says_why)
-    proved require kept_reasons
+    kept_verdicts = tx.keeps_rule(
+      "a well grown return awaits its count, and any other is told just what was wrong",
+      is_well_judged,
+    )
+    proved require kept_verdicts
+
+    follows_count = loans.all_changes(before.loans, (_, _, now) => {
+      Return { verdict, count, .. } = loan_in(now else return true).returned else return true
+      Count { packets, by, .. } = count else return true
+      by == tx.user_id and match verdict {
+        :awaiting_count => false
+        :rejected(reasons) => packets == 0 and reasons is [:no_seed_received]
+        :accepted(_) => packets > 0
+      }
+    })
+
+    kept_counts =
+      tx.keeps_rule("a count names its curator, and rejects a return only if it's 0", follows_count)
+    proved require kept_counts
 
     // A proof about totals can't follow the `panic` in `loan_in`. An owner can always read their
     // own row, so these two defaults are never used.
@@ -263,22 +295,39 @@ fn Lot.follows(self, earlier: Lot) -> Bool {
 }
 
 // Whether all that has happened to the loan since `earlier` is that it has been returned.
-fn Loan.closes(self, earlier: Loan) -> Bool {
-  earlier.returned is none and self == Loan { ..earlier, returned: @returned }
+fn Loan.is_return_of(self, earlier: Loan) -> Bool {
+  earlier.returned is none
+    and @returned?.count is none
+    and self == Loan { ..earlier, returned: @returned }
 }
 
-// Whether the lot is just what its loan's return reported, and that meets both minimums. This
-// doesn't ask growing.stet, so that a slip there can't let the seed in.
-fn State.is_well_grown(self, id: Str, lot: Lot, grown: Grown) -> Bool {
-  variety = @varieties.get(lot.variety) else return false
+// Whether all that has happened to the loan since `earlier` is that its waiting return has been
+// counted.
+fn Loan.is_count_of(self, earlier: Loan) -> Bool {
+  waiting = earlier.returned else return false
+  Return { verdict, count, .. } = @returned else return false
+  waiting.verdict is :awaiting_count
+    and count is not none
+    and self == Loan { ..earlier, returned: Return { ..waiting, verdict, count } }
+}
+
+// Whether the lot is just the packets that were counted of its loan's return.
+fn State.is_as_counted(self, id: Str, lot: Lot, grown: Grown) -> Bool {
   loan = loan_in(@loans.get(grown.loan) else return false)
-  Return { report, verdict, .. } = loan.returned else return false
+  Return { report, verdict, count, .. } = loan.returned else return false
   verdict is :accepted(lot_id)
     and lot_id == id
     and loan.lot == grown.parent
     and loan.variety == lot.variety
-    and report.packets == lot.received
+    and count is some(counted)
+    and counted.packets == lot.received
     and report.harvested_on == lot.harvested_on
+}
+
+// Whether the report has seed and meets both minimums. This doesn't ask growing.stet, so that a
+// slip there can't let the seed in.
+fn is_well_grown(variety: Variety, report: Report) -> Bool {
+  report.packets > 0
     and report.plants is some(plants)
     and plants >= variety.min_plants
     and report.isolation_meters is some(meters)

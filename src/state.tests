@@ -133,43 +133,85 @@ fn close(
   report: Report = good,
   packets: SomePackets = 1,
   on: Date = today,
+  count: Count? = none,
 ) {
-  returned = Return { on, report, verdict }
+  returned = Return { on, report, verdict, count }
   loan = Loan { variety: "kale", lot: "gift", packets, lent_on: today, returned }
   state.loans.put("loan 0", Private("ann", loan))
 }
 
-fn accept(edit state: State, report: Report, lot: Lot = child) {
-  close(edit state, :accepted("child"), report)
+// Ann has sent a good return.
+fn waiting() -> State {
+  var state = library()
+  close(edit state, :awaiting_count)
+  state
+}
+
+const three = Count { packets: 3, on: today, by: "cora" }
+const zero = Count { ..three, packets: 0 }
+
+fn accept(edit state: State, count: Count? = three, lot: Lot = child, report: Report = good) {
+  close(edit state, :accepted("child"), report, count: count)
   state.lots.put("child", lot)
 }
 
-test "a member's lot has to be what one well grown return reported" {
+test "a grown lot has to be what a curator counted of one return" {
   rule = "only approved seed joins the stock"
-  expect broken_by("ann", state => accept(edit state, good)) == ""
+  expect broken_by("cora", waiting(), state => accept(edit state)) == ""
+  expect broken_by("ann", waiting(), state => accept(edit state)) == rule
+  expect broken_by("ann", state => accept(edit state, none)) == rule
+  expect broken_by("cora", waiting(), state => accept(edit state, none)) == rule
+  for bad in [
+    Lot { ..child, received: 2 },
+    Lot { ..child, harvested_on: days_from_now(-1) },
+    Lot { ..child, variety: "leek" },
+    Lot { ..child, origin: :grown(Grown { parent: "expired", loan: "loan 0" }) },
+  ] {
+    expect broken_by("cora", waiting(), state => accept(edit state, lot: bad)) == rule
+  }
+
+  expect broken_by("cora", waiting(), state => state.lots.put("child", child)) == rule
+  expect broken_by("cora", waiting(), state => {
+    accept(edit state)
+    state.lots.put("twin", child)
+  }) == rule
+}
+
+const verdict_rule =
+  "a well grown return awaits its count, and any other is told just what was wrong"
+
+test "only a well grown return awaits its count" {
+  expect broken_by("ann", state => close(edit state, :awaiting_count)) == ""
   for bad in [
     Report { ..good, plants: 19 },
     Report { ..good, plants: none },
     Report { ..good, isolation_meters: 49.99 },
     Report { ..good, isolation_meters: none },
-    Report { ..good, packets: 2 },
-    Report { ..good, harvested_on: days_from_now(-1) },
+    Report { ..good, packets: 0 },
   ] {
-    expect broken_by("ann", state => accept(edit state, bad)) == rule
+    expect broken_by("ann", state => close(edit state, :awaiting_count, bad)) == verdict_rule
   }
-
-  adopted = Lot { ..child, origin: :grown(Grown { parent: "expired", loan: "loan 0" }) }
-  expect broken_by("ann", state => accept(edit state, good, adopted)) == rule
-  expect broken_by("cora", state => state.lots.put("child", child)) == rule
-  expect broken_by("ann", state => {
-    accept(edit state, good)
-    state.lots.put("twin", child)
-  }) == rule
 }
 
 test "an accepted return becomes a lot" {
-  expect broken_by("ann", state => close(edit state, :accepted("gift")))
+  expect broken_by("cora", waiting(), state => close(edit state, :accepted("gift"), count: three))
     == "an accepted return becomes a lot"
+}
+
+fn find_nothing(edit state: State, count: Count = zero) {
+  close(edit state, :rejected([:no_seed_received]), count: count)
+}
+
+test "a count names its curator, and rejects a return only if it's 0" {
+  rule = "a count names its curator, and rejects a return only if it's 0"
+  expect broken_by("cora", waiting(), state => find_nothing(edit state)) == ""
+  for bad in [three, Count { ..zero, by: "di" }] {
+    expect broken_by("cora", waiting(), state => find_nothing(edit state, bad)) == rule
+  }
+
+  for bad in [Verdict.awaiting_count, Verdict.rejected([]), Verdict.rejected([:no_seed])] {
+    expect broken_by("cora", waiting(), state => close(edit state, bad, count: zero)) == rule
+  }
 }
 
 const sparse = Report { ..good, plants: 19 }
@@ -179,7 +221,7 @@ fn reject(edit state: State, packets: SomePackets = 1) {
 }
 
 test "a rejection gives just the reasons that are true" {
-  rule = "a rejection gives just the reasons that are true"
+  rule = verdict_rule
   (few, near) = (Shortfall.too_few_plants(20), Shortfall.too_little_isolation(50))
   fair: List<(Report, List<Shortfall>)> = [
     (Report { ..good, packets: 0 }, [:no_seed]),
@@ -203,33 +245,44 @@ test "a rejection gives just the reasons that are true" {
     == rule
 }
 
-test "a loan changes only once, when its borrower returns it" {
-  rule = "a loan changes only once, when its borrower returns it"
+test "a loan is returned once by its borrower, and counted once by a curator" {
+  rule = "a loan is returned once by its borrower, and counted once by a curator"
   expect broken_by("ann", state => reject(edit state)) == ""
   expect broken_by("cora", state => reject(edit state)) == rule
   expect broken_by("ann", state => reject(edit state, packets: 2)) == rule
   expect broken_by("cora", state => state.loans.remove("loan 0")) == rule
 
-  var rejected = library()
+  expect broken_by("ann", state => find_nothing(edit state)) == rule
+  expect broken_by("ann", waiting(), state => find_nothing(edit state)) == rule
+  expect broken_by("cora", state => accept(edit state)) == rule
+  expect broken_by("cora", waiting(), state => accept(edit state, report: sparse)) == rule
+
+  var rejected = library(), counted = waiting(), accepted_uncounted = library()
   reject(edit rejected)
-  expect broken_by("ann", before: rejected, state => accept(edit state, good)) == rule
+  find_nothing(edit counted)
+  accept(edit accepted_uncounted, none)
+  for before in [rejected, counted, accepted_uncounted] {
+    expect broken_by("ann", before, state => close(edit state, :awaiting_count)) == rule
+    expect broken_by("cora", before, state => accept(edit state)) == rule
+  }
 }
 
-test "a loan and its return are dated when made, with the harvest between" {
-  rule = "a loan and its return are dated when made, with the harvest between"
+test "each step of a loan is dated when made, and the harvest is during the loan" {
+  rule = "each step of a loan is dated when made, and the harvest is during the loan"
   few = Verdict.rejected([:too_few_plants(20)])
   for day in [days_from_now(-1), days_from_now(1)] {
     expect broken_by("ann", state => lend(edit state, "ann", 1, lent_on: day)) == rule
     expect broken_by("ann", state => close(edit state, few, sparse, on: day)) == rule
     expect broken_by("ann", state => close(edit state, few, Report { ..sparse, harvested_on: day }))
       == rule
-  }
+    expect broken_by("ann", state => close(edit state, :awaiting_count, Report {
+      ..good,
+      harvested_on: day,
+    })) == rule
 
-  harvested_on = days_from_now(-1)
-  expect broken_by(
-    "ann",
-    state => accept(edit state, Report { ..good, harvested_on }, Lot { ..child, harvested_on }),
-  ) == rule
+    expect broken_by("cora", waiting(), state => accept(edit state, Count { ..three, on: day }))
+      == rule
+  }
 }
 
 test "the packets lent from a lot are those of its loans" {

@@ -100,7 +100,20 @@ fn main() {
     64,
     i => text_in(post(ann, "/loans/{loans[i]}/return", report), "status"),
   )
-  if verdicts.any(verdict => verdict != "accepted") { panic("a good return was rejected") }
+  if verdicts.any(verdict => verdict != "awaiting_count") { panic("a good return was rejected") }
+  expect_viable(ann, variety, reserve)
+
+  // Each is counted twice at once.
+  counts = tasks.map_index(
+    quota * 2,
+    64,
+    i => post(head, "/loans/{loans[i / 2]}/count", `{"packets":1000000}`).status,
+  )
+  if counts.count(status => status == 200) != quota
+      or counts.count(status => status == 409) != quota {
+    panic("a return wasn't counted just once")
+  }
+
   if borrow(ann, variety).status != 409 { panic("the quota wasn't kept") }
   if borrow(gardeners[0], variety).status != 201 { panic("a full shelf wasn't lent from") }
 
