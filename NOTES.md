@@ -42,6 +42,7 @@
   packets, harvest date and loan id on its lot, but not who grew it. An id shows when it was made.
 - A lineage's `from` gets 404 unless it's that lot or one of its ancestors. Any other list starts
   again from its first page if `from` isn't its own.
+- An empty `status` lists every loan.
 - No two varieties have the same name, ignoring case. Varieties, lots, loans and accounts are never
   deleted, and a write-off can't be undone.
 - Any curator can appoint a curator, but only a head curator can dismiss one. A token lasts 30 days.

@@ -58,6 +58,7 @@ a member can.
   `rejected` for `no_seed_received`. `returned.count` has its `packets`, `on` and `by`. A loan with
   any other status than `awaiting_count` gets 409 `not_awaiting_count`.
 - A list takes `?limit=` (up to 200) and `?from=`, which is the previous page's `next`.
+- `GET /loans?status=` lists just the loans that are `out`, `awaiting_count`, `accepted` or `rejected`.
 - To retry a write safely, send it with an `Idempotency-Key` header.
 
 ## What's proved, and what isn't
@@ -100,6 +101,7 @@ their answers are sent back, is only tested.
 - A lot is always found for a loan of one packet, if there's viable seed above the reserve.
 - A page of a lot's lineage holds only that lot and its ancestors, whatever `from` is, in order and
   with no generation skipped. A `from` that's one of those is never refused.
+- A list by status holds only loans with that status. That it misses none is only tested.
 - A member's list holds only their own loans. Looking up a loan by its id, to see it or to return it,
   gives the same answer or refusal as if another member's loan didn't exist.
 

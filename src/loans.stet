@@ -55,13 +55,17 @@ pub fn view(id: Str, member: Str, loan: Loan) -> LoanView {
     packets: loan.packets,
     lent_on: loan.lent_on,
     released_by: loan.released_by,
-    status: match loan.returned?.verdict {
-      none => :out
-      some(:awaiting_count) => :awaiting_count
-      some(:accepted(_)) => :accepted
-      some(:rejected(_)) => :rejected
-    },
+    status: status_of(loan),
     returned: loan.returned.map(returned => return_view(returned)),
+  }
+}
+
+fn status_of(loan: Loan) -> Status {
+  match loan.returned?.verdict {
+    none => :out
+    some(:awaiting_count) => :awaiting_count
+    some(:accepted(_)) => :accepted
+    some(:rejected(_)) => :rejected
   }
 }
 
@@ -82,23 +86,41 @@ fn return_view(returned: Return) -> ReturnView {
   }
 }
 
-fn list(caller: SignedIn<Text>, request: Request, wanted: Wanted) -> Page<LoanView> {
-  database.read(request, state => page_for(state, caller, wanted))
+data Filter is http.Query { status: Status? }
+
+fn list(
+  caller: SignedIn<Text>,
+  request: Request,
+  wanted: Wanted,
+  filter: Filter,
+) -> Page<LoanView> {
+  database.read(request, state => page_for(state, caller, wanted, filter.status))
 }
 
-// Newest first. A member gets their own loans, and a curator gets everyone's.
-fn page_for(state: State, caller: SignedIn<Text>, wanted: Wanted) -> Page<LoanView> {
+// Newest first. A member gets their own loans, and a curator gets everyone's. A status has no
+// index, since any code could search one, and a loan's status is as private as the loan.
+fn page_for(
+  state: State,
+  caller: SignedIn<Text>,
+  wanted: Wanted,
+  status: Status?,
+) -> Page<LoanView> {
   claim if succeeds and caller.role < access.Role.curator.rank {
     every loan in result.items { loan.member == caller.id }
+  }
+
+  claim if succeeds and status is some(asked) {
+    every loan in result.items { loan.status == asked }
   }
 
   page = if access.is_curator(caller.role) {
     state.loans.all()
       .reversed()
-      .page(wanted.from, wanted.limit, (id, stored) => view_for(caller, id, stored))
+      .page(wanted.from, wanted.limit, (id, stored) => view_for(caller, id, stored, status))
   } else {
     own = state.loans.all_with_key(it => it.member, caller.id)
-    own.reversed().page(wanted.from, wanted.limit, (id, stored) => view_for(caller, id, stored))
+    own.reversed()
+      .page(wanted.from, wanted.limit, (id, stored) => view_for(caller, id, stored, status))
   }
 
   Page { items: page.items, next: page.next }
@@ -113,8 +135,16 @@ pub fn find_for(state: State, caller: SignedIn<Text>, id: Str) -> LoanView {
   error.found(view_for(caller, id, error.found(state.loans.get(id))))
 }
 
-fn view_for(caller: SignedIn<Text>, id: Str, stored: Private<Loan>) -> LoanView? {
-  view(id, stored.owner, try access.read_loan(caller, stored))
+// Returns none if the caller may not see the loan, or asked for another status.
+fn view_for(
+  caller: SignedIn<Text>,
+  id: Str,
+  stored: Private<Loan>,
+  status: Status? = none,
+) -> LoanView? {
+  loan = try access.read_loan(caller, stored)
+  if status is some(asked) and status_of(loan) != asked { return none }
+  view(id, stored.owner, loan)
 }
 
 data NewLoan is Json { packets: SomePackets }

@@ -543,6 +543,35 @@ test "a count is 0 to 1,000,000, and a mistyped one leaves the return waiting" w
   })
 }
 
+fn loans_in(page: Reply) -> List<Text> { ids_in(page).map(id => "/loans/{id}") }
+
+test "loans are listed by status, and a member still sees only their own" with scenarios {
+  with_cast((Cast { cora, ann, bo, kale, .. }) => {
+    _ = cora.patch(kale, `{"reserve_packets":0}`)
+    (first, second, third) = (new_loan(ann, kale), new_loan(ann, kale), new_loan(ann, kale))
+    bos = new_loan(bo, kale)
+    _ = ann.post("{first}/return", good_return)
+    sparse = good_return.replace(":20", ":19")
+    expect ann.post("{second}/return", sparse).text_at("status") == "rejected"
+    _ = bo.post("{bos}/return", good_return)
+
+    waiting = "/loans?status=awaiting_count"
+    page = cora.get("{waiting}&limit=1")
+    next = "{waiting}&limit=1&from={page.text_at("next")}"
+    expect loans_in(page) == [bos] and loans_in(cora.get(next)) == [first]
+    expect cora.get(next).json_at("next") == "null"
+    expect loans_in(ann.get(waiting)) == [first]
+      and loans_in(ann.get("/loans?status=out")) == [third]
+    expect ann.get("/loans?status=lost").status() == 400
+    expect ann.get("/loans?status=").body == ann.get("/loans").body
+    expect is_refused(count(cora, second, 5), 409, "not_awaiting_count")
+
+    // A curator who counts each page before asking for the next misses nothing.
+    _ = count(cora, bos, 5)
+    expect loans_in(cora.get(next)) == [first]
+  })
+}
+
 // This runs many times, each with a crash, a power loss, a full disk or a failed sync at another
 // step.
 test "whatever fails, what was acknowledged is kept, and a retry does nothing twice"
@@ -762,14 +791,16 @@ fn ids_in(page: Reply) -> List<Text> {
 }
 
 // Follows a list from its first page to its last.
-fn all_ids(client: TestClient, path: Str, limit: Int) -> List<Text> {
+fn all_ids(client: TestClient, path: Str, limit: Int, status: Str? = none) -> List<Text> {
+  filter = if status is some(name) { "&status={name}" } else { "" }
   var ids = List<Text>(), from = ""
   loop {
-    page = client.get("{path}?limit={limit}&from={from}")
+    page = client.get("{path}?limit={limit}&from={from}{filter}")
     found = ids_in(page)
     expect found.size <= limit and not found.any(id => ids.has(id))
     ids.extend(found)
     if page.json_at("next") == "null" { return ids }
+    expect found.size == limit
     from = page.text_at("next")
   }
 }
@@ -783,6 +814,11 @@ fn Library.expect_loans(self, model: Model) {
 
     expect ids_in(@client(person).get("/loans?limit=200")) == visible
     expect all_ids(@client(person), "/loans", 3) == visible
+    for status in ["out", "awaiting_count", "accepted", "rejected"] {
+      expect all_ids(@client(person), "/loans", 3, status) == visible.filter(id => {
+        @loans.find(id) is some(at) and model.loans[at].status == status
+      })
+    }
   }
 
   for at, loan in model.loans {
@@ -852,7 +888,7 @@ test "Bo can't tell who has borrowed" with scenarios {
       () => release(head, kale, member_id(head, "cy"), 1),
     )
     _ = bo.post("/loans/{loan.text_at("id")}/return", well_grown)
-    worlds.also_get(["/loans?limit=1"])
+    worlds.also_get(["/loans?limit=1", "/loans?status=out&limit=1"])
   })
 }
 
@@ -870,6 +906,7 @@ test "Bo can't tell that Ann's return was rejected" with scenarios {
       () => ann.post("{loan}/return", well_grown.replace(":20", ":19")),
     )
     _ = bo.post("{loan}/return", well_grown)
+    worlds.also_get(["/loans?status=rejected", "/loans?status=out&limit=1"])
   })
 }
 
