@@ -2,7 +2,6 @@
 
 ## Open questions about the spec
 
-- **A curator can't shut anyone out.**
 - **Should a head curator be removable?** Here a head curator can appoint another, and nobody can
   dismiss one or change anyone's password. So a mistaken appointment or a stolen password is for
   good. The alternative is that only the server's settings name a head curator, and replace the last.
@@ -20,6 +19,7 @@
 7. A loan is seen only by its borrower and the curators, and returned only by its borrower.
 8. No returned packet is lent, or counts toward a reserve, until a curator has counted it, and no
    return is counted twice. Returns that were accepted before counting began keep their lots.
+9. A suspended member can change nothing, and is lent nothing.
 
 ## Other rules
 
@@ -46,5 +46,7 @@
 - No two varieties have the same name, ignoring case. Varieties, lots, loans and accounts are never
   deleted, and a write-off can't be undone.
 - Any curator can appoint a curator, but only a head curator can dismiss one. A token lasts 30 days.
+- Anyone may join, so a suspension stops an account, and not a person. A suspended member keeps their
+  name, role and loans. Their waiting returns can be counted, and a loan that's out stays out.
 - Counts and distances go up to 1,000,000, distances have two decimal places, and a name or a source
   has up to 200 characters. A member can have 10,000 loans on record, including returned ones.

@@ -34,8 +34,9 @@ a member can.
 |-|-|-|
 | `POST /join`, `POST /login` | anyone | `name`, `password`. Returns the member's `id` and a `token` |
 | `POST /logout` | member | Ends the token |
-| `GET /members` | curator | |
+| `GET /members` | curator | Each member's `id`, `name`, `role` and `suspended` |
 | `PUT /members/:id/role` | curator | `role`: `member`, `curator` or `head_curator` |
+| `PUT /members/:id/suspension` | curator | `suspended`: true or false, for a member of a lower role than the caller's |
 | `POST /varieties` | curator | `name`, `min_plants`, `min_isolation_meters`, `viable_days`, `reserve_packets` |
 | `PATCH /varieties/:id` | curator | Any of those fields |
 | `GET /varieties`, `GET /varieties/:id` | member | The standards, with `viable_packets` and `expired_packets` |
@@ -57,6 +58,8 @@ a member can.
 - A count makes the loan `accepted`, with the counted packets in `returned.new_lot`, or if it's 0,
   `rejected` for `no_seed_received`. `returned.count` has its `packets`, `on` and `by`. A loan with
   any other status than `awaiting_count` gets 409 `not_awaiting_count`.
+- Suspension ends a member's tokens for good. Until it's lifted, their login gets 403, and a release to
+  them gets 409 `suspended`.
 - A list takes `?limit=` (up to 200) and `?from=`, which is the previous page's `next`.
 - `GET /loans?status=` lists just the loans that are `out`, `awaiting_count`, `accepted` or `rejected`.
 - To retry a write safely, send it with an `Idempotency-Key` header.
@@ -72,7 +75,7 @@ word, and a member's report of how the seed was grown.
 - Nothing that a member does leaves less of any variety's reserve on the books, today or on any later
   day.
 - Nothing that a member does adds a lot, or a packet to one.
-- Expired seed is never lent.
+- Expired seed is never lent, and a suspended member is lent nothing.
 - A lot's count of lent packets moves by just the packets of its loans.
 - A return awaits a count only if its report meets both minimums. Only a waiting return is counted,
   once, by the curator whom the count names, and its report stays as it was.
@@ -112,6 +115,8 @@ their answers are sent back, is only tested.
 **Only tested:**
 - That the number saved as a count is the one that the curator sent.
 - Borrowers and curators who race, crashes and disk faults, retries, tokens and appointing curators.
+- Who may suspend whom, and that a suspended member can change nothing, even by a request that was
+  already under way.
 - What each reply holds, including a refusal's code, the wording of a reason, and what's shown of
   each lot.
 - That no other reply tells a member who has borrowed, how they grew the seed, or that it was

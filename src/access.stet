@@ -25,6 +25,10 @@ pub fn is_curator(rank: Int) -> Bool {
   rank >= Role.curator.rank
 }
 
+pub fn is_suspended(tx: Tx, member_id: Str) -> Bool {
+  tx.members.get(member_id) is some(member) and member.disabled
+}
+
 // Returns none if the caller may not see this loan.
 pub fn read_loan(caller: SignedIn<Text>, stored: Private<Loan>) -> Loan? {
   claim (result is not none) == (caller.id == stored.owner or caller.role >= Role.curator.rank)

@@ -1,4 +1,4 @@
-// Signing up, logging in and out, and appointing curators.
+// Signing up, logging in and out, appointing curators and suspending members.
 import error
 import json { Json }
 import server/http { Anyone, NoLimit, Request, Response, SignedIn, Staff }
@@ -12,6 +12,7 @@ pub fn add_routes(edit router: http.Router<Text>) {
   router.write("POST /logout", log_out)
   router.read("GET /members", list)
   router.write("PUT /members/:id/role", set_role)
+  router.write("PUT /members/:id/suspension", set_suspension)
 
   // These hash a password, so they get a longer time limit.
   router.with(members.slow, group => {
@@ -22,21 +23,55 @@ pub fn add_routes(edit router: http.Router<Text>) {
 
 // server/members limits these two itself.
 fn join(_: Anyone<NoLimit>, request: Request) -> Response {
-  members.sign_up_by_name(request, database)
+  login = members.login_in(request, "name")
+  members.sign_up_and_log_in(request, login, database, (_, new) => welcome(201, new.to_member()))
 }
 
 fn log_in(_: Anyone<NoLimit>, request: Request) -> Response {
-  members.log_in_by_name(request, database)
+  login = members.login_in(request, "name")
+  members.log_in(request, login, database, (_, member) => welcome(200, member))
+}
+
+// The fields that server/members shows of an account, and `suspended`, which it calls `disabled`.
+data AccountView is Json {
+  id: Text,
+  name: Text,
+  role: Int,
+  disabled: Bool,
+  invited: Bool,
+  guest: Bool,
+  unconfirmed: Bool,
+  suspended: Bool,
+}
+
+// The reply that begins a session. server/members adds its `token`.
+fn welcome(status: http.Success, member: members.Member) -> Response {
+  members.Member { id, name, role, disabled, invited, guest, unconfirmed } = member
+  http.json_of(status, AccountView {
+    id,
+    name,
+    role,
+    disabled,
+    invited,
+    guest,
+    unconfirmed,
+    suspended: disabled,
+  })
 }
 
 fn log_out(caller: SignedIn<Text>, request: Request) -> Response {
   members.log_out(request, caller, database)
 }
 
-data MemberView is Json { id: Text, name: Text, role: Role }
+data MemberView is Json { id: Text, name: Text, role: Role, suspended: Bool }
 
 fn view(member: members.Member) -> MemberView {
-  MemberView { id: member.id, name: member.name, role: Role.of_rank(member.role) }
+  MemberView {
+    id: member.id,
+    name: member.name,
+    role: Role.of_rank(member.role),
+    suspended: member.disabled,
+  }
 }
 
 fn list(_: Staff<Text>, wanted: Wanted) -> Page<MemberView> {
@@ -50,6 +85,21 @@ data NewRole is Json { role: Role }
 fn set_role(caller: Staff<Text>, request: Request, id: Str, new: NewRole) -> Response {
   database.write(request, caller, (_, tx) => {
     members.set_role(edit tx, id, new.role.rank, members.as_staff(caller), database)
+    http.json_of(200, view(error.found(tx.members.get(id))))
+  })
+}
+
+data Suspension is Json { suspended: Bool }
+
+// `disable` ends the member's tokens, and fails any write of theirs that's under way.
+fn set_suspension(caller: Staff<Text>, request: Request, id: Str, new: Suspension) -> Response {
+  database.write(request, caller, (_, tx) => {
+    if new.suspended {
+      members.disable(edit tx, id, members.as_staff(caller), database)
+    } else {
+      members.enable(edit tx, id, members.as_staff(caller), database)
+    }
+
     http.json_of(200, view(error.found(tx.members.get(id))))
   })
 }

@@ -181,6 +181,10 @@ fn lend(
   reserve: ReserveUse,
 ) -> LoanView {
   (variety, today) = (error.found(state.varieties.get(variety_id)), time.date(tx.now))
+  if access.is_suspended(tx, member) {
+    fail error.conflict("That member is suspended.", code: "suspended")
+  }
+
   held = choose_lot(state, variety_id, variety, today, packets, reserve)
   var lot = state.lots.get(held.lot) else panic("every holding is a lot's")
   lot.lent += packets

@@ -21,6 +21,8 @@
 //   privacy.stet proves that asking for one gives nothing away.
 // - A member sets a variety's standards, or brings in seed from outside.
 //   `State.rules` refuses that, whichever route tries.
+// - A suspended member is lent seed, or changes anything. `State.rules` refuses the loan, and
+//   server/members checks the caller's session again inside every change.
 // - A member makes themselves a curator. The last claim below rules that out.
 
 import cores

@@ -5,7 +5,7 @@ import tasks
 import time
 import server/access_test { Customer }
 import server/request_search
-import server/scenarios { Reply, TestClient, anonymous, as_user, kill, move_clock, start }
+import server/scenarios { Reply, TestClient, anonymous, as_user, kill, move_clock, start, wait }
 import server/two_worlds
 import ./model as plain { Crop, Growing, Model, Outcome, Person, Step, pick }
 
@@ -17,9 +17,12 @@ fn sign_up(name: Str) -> TestClient {
   as_user(name).with_login(anonymous().post("/join", "name={name}&password={name}+password", :form))
 }
 
+fn send_login(name: Str, password: Str) -> Reply {
+  anonymous().post("/login", "name={name}&password={password.percent_encode()}", :form)
+}
+
 fn log_in(name: Str) -> TestClient {
-  as_user(name)
-    .with_login(anonymous().post("/login", "name={name}&password={name}+password", :form))
+  as_user(name).with_login(send_login(name, "{name} password"))
 }
 
 fn member_id(curator: TestClient, name: Str) -> Text {
@@ -572,6 +575,113 @@ test "loans are listed by status, and a member still sees only their own" with s
   })
 }
 
+fn suspend(curator: TestClient, member: Str, suspended: Bool = true) -> Reply {
+  curator.put("/members/{member}/suspension", json.object().put("suspended", suspended).finish())
+}
+
+test "a suspended member is shut out and lent nothing, and their tokens never work again"
+    with scenarios {
+  with_cast((Cast { cora, ann, kale, .. }) => {
+    (loan, ann_id, spare) = (waiting_loan(ann, kale), member_id(cora, "ann"), log_in("ann"))
+    suspended = suspend(cora, ann_id)
+    expect suspended.status() == 200 and suspended.json_at("suspended") == "true"
+    expect cora.get("/members").body.contains(suspended.body)
+    for _ in 0..2 {
+      expect ann.get(loan).status() == 401 and borrow(spare, kale, 1).status() == 401
+      expect send_login("ann", "ann password").status() == 403
+      kill()
+      start([])
+    }
+
+    expect is_refused(release(cora, kale, ann_id, 1), 409, "suspended")
+    expect has_stock(cora, kale, lots: 1, viable: 5)
+    expect count(cora, loan, 5).text_at("status") == "accepted"
+
+    expect suspend(cora, ann_id, false).json_at("suspended") == "false"
+    expect log_in("ann").get(loan).text_at("status") == "accepted"
+    expect ann.get(loan).status() == 401 and spare.get(loan).status() == 401
+    expect release(cora, kale, ann_id, 1).status() == 201
+  })
+}
+
+test "only a higher role suspends or lifts, and gets 200 even if nothing changes" with scenarios {
+  with_cast((Cast { head, cora, bo, .. }) => {
+    _ = sign_up("di")
+    _ = head.put("/members/{member_id(head, "di")}/role", `{"role":"curator"}`)
+    for suspended in [false, true, true, false] {
+      for (caller, name) in [
+        (bo, "ann"),
+        (cora, "cora"),
+        (cora, "di"),
+        (cora, "head"),
+        (head, "head"),
+      ] {
+        expect suspend(caller, member_id(head, name), suspended).status() == 403
+      }
+
+      for (caller, name) in [(cora, "ann"), (head, "di")] {
+        expect suspend(caller, member_id(head, name), suspended).json_at("suspended")
+          == "{suspended}"
+      }
+    }
+
+    expect suspend(cora, "missing").status() == 404
+    expect cora.put("/members/{member_id(head, "bo")}/suspension", `{}`).status() == 400
+
+    // Lifting a suspension that was never made leaves the member signed in.
+    expect suspend(cora, member_id(head, "bo"), false).status() == 200
+    expect bo.get("/loans").status() == 200
+  })
+}
+
+test "joining and logging in show the member too" with scenarios {
+  with_server(() => {
+    joined = anonymous().post("/join", `{"name":"ann","password":"ann password"}`)
+    logged_in = send_login("ann", "ann password")
+    expect joined.status() == 201 and logged_in.status() == 200
+    for reply in [joined, logged_in] {
+      expect reply.text_at("name") == "ann" and reply.json_at("suspended") == "false"
+    }
+  })
+}
+
+test "a request that's under way when its member is suspended changes nothing" with scenarios {
+  // The first is refused inside its change. The server drops the slower one before its handler
+  // starts, and asks for a retry.
+  (delay, refusal) = each((1500ms, 401), (5s, 503))
+  with_cast((Cast { cora, ann, kale, .. }) => {
+    (loan, ann_id, slow) = (new_loan(ann, kale), member_id(cora, "ann"), ann.with_slow_body(delay))
+    _ = add_lot(cora, kale, 9)
+    statuses = tasks.map_index(3, i => match i {
+      0 => borrow(slow, kale, 1).status()
+      1 => slow.post("{loan}/return", good_return).status()
+      else => {
+        wait(1s)
+        suspend(cora, ann_id).status()
+      }
+    })
+
+    expect statuses == [refusal, refusal, 200] and borrow(slow, kale, 1).status() == 401
+    expect loans_in(cora.get("/loans")) == [loan] and cora.get(loan).text_at("status") == "out"
+  })
+}
+
+test "a login that races a suspension leaves no token that works" with scenarios {
+  with_cast((Cast { cora, .. }) => {
+    ann_id = member_id(cora, "ann")
+    replies = simulate(only: [], () => tasks.map_index(2, i => {
+      if i == 0 { send_login("ann", "ann password") } else { suspend(cora, ann_id) }
+    }))
+
+    expect replies[1].status() == 200 and suspend(cora, ann_id, false).status() == 200
+    if replies[0].status() == 200 {
+      expect as_user("ann").with_login(replies[0]).get("/loans").status() == 401
+    } else {
+      expect replies[0].status() == 403
+    }
+  })
+}
+
 // This runs many times, each with a crash, a power loss, a full disk or a failed sync at another
 // step.
 test "whatever fails, what was acknowledged is kept, and a retry does nothing twice"
@@ -951,7 +1061,17 @@ fn set_up_customer(name: Str) -> Customer {
       "POST /loans/:id/count",
       "/members/*",
     ],
-    leavers: [(spare, spare.new_request("POST", "/logout", ""))],
+    leavers: [
+      (spare, spare.new_request("POST", "/logout", "")),
+      (
+        member,
+        head.new_request(
+          "PUT",
+          "/members/{member_id(head, name)}/suspension",
+          `{"suspended":true}`,
+        ),
+      ),
+    ],
   }
 }
 

@@ -143,6 +143,15 @@ pub State is saved_state.Stored {
       tx.keeps_rule("a loan is of viable seed, asked for or released by a curator", is_fair_loan)
     proved require kept_viable
 
+    to_active_members = loans.all_new_values(
+      before.loans,
+      stored => stored.owner,
+      member => not access.is_suspended(tx, member),
+    )
+
+    kept_out = tx.keeps_rule("a suspended member is lent nothing", to_active_members)
+    proved require kept_out
+
     // The reserve is the freshest seed, so all of it has to be left in lots that are no older.
     leaves_reserve = loans.all_changes(before.loans, (_, was, now) => {
       (none, some(stored)) = (was, now) else return true

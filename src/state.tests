@@ -1,5 +1,6 @@
 // These tests break each rule in `State.rules` on purpose. The routes never do, so nothing else
 // would notice if a rule were weakened or removed.
+import server/members
 
 const kale = Variety {
   name: "Kale",
@@ -121,6 +122,20 @@ test "a loan is of viable seed, asked for or released by a curator" {
   expect broken_by("cora", state => lend(edit state, "bo", 1, released_by: "cora")) == ""
   expect broken_by("cora", state => lend(edit state, "bo", 1, released_by: "di")) == rule
   expect broken_by("ann", state => lend(edit state, "bo", 1, released_by: "ann")) == rule
+}
+
+test "a suspended member is lent nothing, even by a release" {
+  var tx = saved_state.fake_tx("cora", today.start_of_day(), access.Role.curator.rank)
+  bo = members.add_account(edit tx, "bo", members.no_password(), database).id
+  var after = library()
+  lend(edit after, bo, 1, released_by: "cora")
+  saved_state.run_rules(library(), after, edit tx)
+  expect tx.broken_rule is none
+
+  members.disable(edit tx, bo, members.allowed_by_app(), database)
+  saved_state.run_rules(library(), after, edit tx)
+  expect tx.broken_rule is some(broken)
+    and "{broken.text()}" == "a suspended member is lent nothing"
 }
 
 const good = Report { packets: 3, harvested_on: today, plants: 20, isolation_meters: 50 }
