@@ -682,6 +682,50 @@ test "a login that races a suspension leaves no token that works" with scenarios
   })
 }
 
+fn set_role(curator: TestClient, member: Str, role: Str) -> Reply {
+  curator.put("/members/{member}/role", json.object().put("role", role).finish())
+}
+
+fn restart_with_head(name: Str) {
+  start(["CURATOR_NAME={name}", "CURATOR_PASSWORD={name} password"])
+}
+
+// The names of those who have this role, in the order that they joined.
+fn names_with(curator: TestClient, role: Str) -> List<Text> {
+  list = json.parse(curator.get("/members").body)
+  var names = List<Text>()
+  for member in list.at("items").items() {
+    if member.at("role").text() == role { names.push(member.at("name").text()) }
+  }
+
+  names
+}
+
+test "the head curator can't appoint another" with scenarios {
+  with_cast((Cast { head, .. }) => {
+    expect set_role(head, member_id(head, "cora"), "head_curator").status() == 400
+    expect names_with(head, "head_curator") == ["head"] and names_with(head, "curator") == ["cora"]
+  })
+}
+
+test "starting with a name that no account has replaces the head curator" with scenarios {
+  with_cast((Cast { head, cora, .. }) => {
+    before = cora.get("/members").body
+    for name in ["bo", "cora", "HEAD"] {
+      restart_with_head(name)
+      expect cora.get("/members").body == before
+    }
+
+    for name in ["warden", "head"] {
+      restart_with_head(name)
+      expect names_with(log_in("warden"), "head_curator") == ["warden"]
+      expect names_with(cora, "curator") == ["cora"]
+      expect names_with(cora, "member") == ["head", "ann", "bo"]
+      expect head.get("/members").status() == 403
+    }
+  })
+}
+
 // This runs many times, each with a crash, a power loss, a full disk or a failed sync at another
 // step.
 test "whatever fails, what was acknowledged is kept, and a retry does nothing twice"
