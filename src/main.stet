@@ -56,6 +56,9 @@ claim never uses private_rows.Private.read_for_index
 // `State.rules` can't see roles change. This leaves `as_staff` as the only permission to give one.
 claim never uses members.allowed_by_app
 
+// Nobody who has an account is ever made a head curator.
+claim before members.set_role(_, _, rank, _, _) { rank < Role.head_curator.rank }
+
 fn add_routes(edit router: http.Router<Text>) {
   accounts.add_routes(edit router)
   varieties.add_routes(edit router)

@@ -726,6 +726,54 @@ test "starting with a name that no account has replaces the head curator" with s
   })
 }
 
+type Name = head | cora | ann | warden | keeper
+
+type AccountStep =
+  | give_role(by: Name, to: Name, role: Role)
+  | suspend(by: Name, member: Name, suspended: Bool)
+  | join(Name)
+  | start_with(Name)
+
+test "the only head curator is always the last whom a start created" (steps: List<AccountStep>)
+    with scenarios {
+  set_time_limit(5m)
+  with_cast(_ => {
+    var taken: List<Name> = [:head, :cora, :ann], head = Name.head
+    for step in steps {
+      match step {
+        :give_role(by, to, role) => if taken.has(to) and client_of(by) is some(caller) {
+          _ = set_role(caller, member_id(log_in(head.name), to.name), role.name)
+        }
+        :suspend(by, member, suspended) => if taken.has(member) and client_of(by) is some(caller) {
+          _ = suspend(caller, member_id(log_in(head.name), member.name), suspended)
+        }
+        :join(name) => if not taken.has(name) {
+          _ = sign_up(name.name)
+          taken.push(name)
+        }
+        :start_with(name) => {
+          curators = names_with(log_in(head.name), "curator")
+          restart_with_head(name.name)
+          if not taken.has(name) {
+            head = name
+            taken.push(name)
+          }
+
+          expect names_with(log_in(head.name), "curator") == curators
+        }
+      }
+
+      expect names_with(log_in(head.name), "head_curator") == [head.name]
+    }
+  })
+}
+
+// Returns none if they can't log in.
+fn client_of(name: Name) -> TestClient? {
+  reply = send_login(name.name, "{name.name} password")
+  if reply.status() == 200 { as_user(name.name).with_login(reply) } else { none }
+}
+
 // This runs many times, each with a crash, a power loss, a full disk or a failed sync at another
 // step.
 test "whatever fails, what was acknowledged is kept, and a retry does nothing twice"
