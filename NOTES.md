@@ -2,9 +2,7 @@
 
 ## Open questions about the spec
 
-- **Should a head curator be removable?** Here a head curator can appoint another, and nobody can
-  dismiss one or change anyone's password. So a mistaken appointment or a stolen password is for
-  good. The alternative is that only the server's settings name a head curator, and replace the last.
+None.
 
 ## Rules that must always hold
 
@@ -20,6 +18,7 @@
 8. No returned packet is lent, or counts toward a reserve, until a curator has counted it, and no
    return is counted twice. Returns that were accepted before counting began keep their lots.
 9. A suspended member can change nothing, and is lent nothing.
+10. No request makes or unmakes a head curator.
 
 ## Other rules
 
@@ -46,6 +45,11 @@
 - No two varieties have the same name, ignoring case. Varieties, lots, loans and accounts are never
   deleted, and a write-off can't be undone.
 - Any curator can appoint a curator, but only a head curator can dismiss one. A token lasts 30 days.
+- `CURATOR_NAME` is compared with the accounts' names ignoring case. If it's new but joining would
+  refuse it or its password, no role changes. The server logs a warning and serves, unless it has no
+  accounts yet.
+- A replaced head curator keeps their password, tokens and loans, as a member. If an older version
+  left several head curators, they all stay until a start with a new name.
 - Anyone may join, so a suspension stops an account, and not a person. A suspended member keeps their
   name, role and loans. Their waiting returns can be counted, and a loan that's out stays out.
 - Counts and distances go up to 1,000,000, distances have two decimal places, and a name or a source

@@ -8,8 +8,9 @@ protects each variety's last living reserve. NOTES.md has its rules and the open
     stet build
     CURATOR_NAME=head CURATOR_PASSWORD='a long password' tmp/main
 
-It listens on 127.0.0.1:8080 (`HOST`, `PORT`) and keeps its data in data/ (`DATA`). The first start
-creates the head curator. In another shell:
+It listens on 127.0.0.1:8080 (`HOST`, `PORT`) and keeps its data in data/ (`DATA`). Starting with a
+`CURATOR_NAME` that no account has creates that account as the only head curator, and every earlier one
+becomes a member. No other start changes a role or a password. In another shell:
 
     post() { curl -s "127.0.0.1:8080$2" -H "Authorization: Bearer $1" --json "$3"; }
     field() { python3 -c "import json, sys; print(json.load(sys.stdin)['$1'])"; }
@@ -35,7 +36,7 @@ a member can.
 | `POST /join`, `POST /login` | anyone | `name`, `password`. Returns the member's `id` and a `token` |
 | `POST /logout` | member | Ends the token |
 | `GET /members` | curator | Each member's `id`, `name`, `role` and `suspended` |
-| `PUT /members/:id/role` | curator | `role`: `member`, `curator` or `head_curator` |
+| `PUT /members/:id/role` | curator | `role`: `member` or `curator`. `head_curator` gets 400 |
 | `PUT /members/:id/suspension` | curator | `suspended`: true or false, for a member of a lower role than the caller's |
 | `POST /varieties` | curator | `name`, `min_plants`, `min_isolation_meters`, `viable_days`, `reserve_packets` |
 | `PATCH /varieties/:id` | curator | Any of those fields |
@@ -90,7 +91,8 @@ word, and a member's report of how the seed was grown.
   and is of the same variety.
 - Only a curator sets standards, brings in outside seed, writes seed off, makes a release or lends to
   someone else.
-- Only staff change a member's role. That staff means curators is only tested.
+- Only staff change a member's role, and nobody is given the role of head curator. That staff means
+  curators, and that they can't dismiss a head curator, is only tested.
 - A saved loan is opened only for its borrower, a curator, or the checks on a change.
 
 These are about each change, so nothing rechecks the rows that an older version saved.
@@ -115,6 +117,7 @@ their answers are sent back, is only tested.
 **Only tested:**
 - That the number saved as a count is the one that the curator sent.
 - Borrowers and curators who race, crashes and disk faults, retries, tokens and appointing curators.
+- That a start with a new name leaves one head curator, even through a crash.
 - Who may suspend whom, and that a suspended member can change nothing, even by a request that was
   already under way.
 - What each reply holds, including a refusal's code, the wording of a reason, and what's shown of

@@ -21,6 +21,31 @@ pub fn add_routes(edit router: http.Router<Text>) {
   })
 }
 
+// If no account has the name in the settings, adds it as the only head curator. The earlier ones
+// become members in the same change, so a crash can't leave two, or none.
+pub fn install_head_curator() {
+  head = Role.head_curator.rank
+  members.add_admin_from_env_with(
+    "CURATOR_NAME",
+    "CURATOR_PASSWORD",
+    database,
+    head,
+    (draft, new) => {
+      for earlier in draft.tx.members.list().items {
+        if earlier.role == head and earlier.id != new.id {
+          members.set_role(
+            edit draft.tx,
+            earlier.id,
+            Role.member.rank,
+            members.allowed_by_app(),
+            database,
+          )
+        }
+      }
+    },
+  )
+}
+
 // server/members limits these two itself.
 fn join(_: Anyone<NoLimit>, request: Request) -> Response {
   login = members.login_in(request, "name")
@@ -79,7 +104,13 @@ fn list(_: Staff<Text>, wanted: Wanted) -> Page<MemberView> {
   Page { items: page.items.map(member => view(member)), next: page.next }
 }
 
-data NewRole is Json { role: Role }
+// The roles that a request can give. Only the server's settings name a head curator.
+table GivenRole | rank: Int {
+  member        | Role.member.rank
+  curator       | Role.curator.rank
+}
+
+data NewRole is Json { role: GivenRole }
 
 // `as_staff` covers only those of a lower rank, so it takes the head curator to dismiss a curator.
 fn set_role(caller: Staff<Text>, request: Request, id: Str, new: NewRole) -> Response {

@@ -23,7 +23,8 @@
 //   `State.rules` refuses that, whichever route tries.
 // - A suspended member is lent seed, or changes anything. `State.rules` refuses the loan, and
 //   server/members checks the caller's session again inside every change.
-// - A member makes themselves a curator. The last claim below rules that out.
+// - A member makes themselves a curator, or a request makes or unmakes a head curator. The claims
+//   below about server/members rule those out.
 
 import cores
 import settings
@@ -53,13 +54,17 @@ claim never uses private_rows.read_as except [
 
 claim never uses private_rows.Private.read_for_index
 
-// `State.rules` can't see roles change. This leaves `as_staff` as the only permission to give one.
-claim never uses members.allowed_by_app
+// With the claim in `add_routes`, this leaves `as_staff` as a request's only permission to change a
+// role. It covers just those of a lower rank, and so never a head curator.
+claim never uses members.allowed_by_app except [accounts.install_head_curator]
 
 // Nobody who has an account is ever made a head curator.
 claim before members.set_role(_, _, rank, _, _) { rank < Role.head_curator.rank }
 
 fn add_routes(edit router: http.Router<Text>) {
+  claim never uses members.allowed_by_app
+  claim never uses members.add_admin_from_env_with
+
   accounts.add_routes(edit router)
   varieties.add_routes(edit router)
   lots.add_routes(edit router)
@@ -85,7 +90,7 @@ fn main() {
   // Check the settings first, since opening the data may upgrade it, and that can't be undone.
   http_config.validate(host)
   with saved_state.Store = database.open() {
-    members.add_admin_from_env("CURATOR_NAME", "CURATOR_PASSWORD", database, Role.head_curator.rank)
+    accounts.install_head_curator()
     cores.each(config.core_count(port), _ => {
       http.serve(
         host,

@@ -166,7 +166,7 @@ test "curators appoint curators, and only the head curator dismisses one" with s
     expect head.put("/members/missing/role", `{"role":"curator"}`).status() == 404
 
     expect head.put(ann_role, `{"role":"curator"}`).text_at("role") == "curator"
-    expect ann.put(bo_role, `{"role":"head_curator"}`).status() == 403
+    expect ann.put(bo_role, `{"role":"head_curator"}`).status() == 400
     expect ann.put(bo_role, `{"role":"curator"}`).status() == 200
     expect bo.post("/varieties", variety_json("Kale", 5)).status() == 201
 
@@ -701,9 +701,13 @@ fn names_with(curator: TestClient, role: Str) -> List<Text> {
   names
 }
 
-test "the head curator can't appoint another" with scenarios {
-  with_cast((Cast { head, .. }) => {
+test "the head curator can't appoint another, or be dismissed" with scenarios {
+  with_cast((Cast { head, cora, .. }) => {
     expect set_role(head, member_id(head, "cora"), "head_curator").status() == 400
+    for caller in [head, cora] {
+      expect set_role(caller, member_id(head, "head"), "member").status() == 403
+    }
+
     expect names_with(head, "head_curator") == ["head"] and names_with(head, "curator") == ["cora"]
   })
 }
@@ -723,6 +727,31 @@ test "starting with a name that no account has replaces the head curator" with s
       expect names_with(cora, "member") == ["head", "ann", "bo"]
       expect head.get("/members").status() == 403
     }
+  })
+}
+
+test "a start that can't create its head curator keeps the last one" with scenarios {
+  with_cast((Cast { cora, .. }) => {
+    before = cora.get("/members").body
+    for password in ["CURATOR_PASSWORD=short", "CURATOR_PASSWORD="] {
+      start(["CURATOR_NAME=warden", password])
+      expect cora.get("/members").body == before
+    }
+
+    start(["CURATOR_NAME="])
+    expect cora.get("/members").body == before
+    restart_with_head("warden")
+    expect names_with(cora, "head_curator") == ["warden"]
+  })
+}
+
+test "whatever fails as a head curator is replaced, there's just one" with scenarios {
+  set_time_limit(5m)
+  with_cast((Cast { cora, .. }) => {
+    simulate(() => restart_with_head("warden"))
+    restart_with_head("head")
+    has_warden = cora.get("/members").contains("warden")
+    expect names_with(cora, "head_curator") == [if has_warden { "warden" } else { "head" }]
   })
 }
 
