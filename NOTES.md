@@ -2,7 +2,9 @@
 
 ## Open questions about the spec
 
-None.
+- **Should a curator be able to give an account back to its owner?** A change of password needs the
+  old one. So if it's forgotten, or a thief changes it first, the account can only be suspended, and
+  its owner joins again under another name.
 
 ## Rules that must always hold
 
@@ -50,6 +52,7 @@ None.
   accounts yet.
 - A replaced head curator keeps their password, tokens and loans, as a member. If an older version
   left several head curators, they all stay until a start with a new name.
+- A password has 8 to 4,096 characters, and can't be a well-known one. A new one may equal the old.
 - Anyone may join, so a suspension stops an account, and not a person. A suspended member keeps their
   name, role and loans. Their waiting returns can be counted, and a loan that's out stays out.
 - Counts and distances go up to 1,000,000, distances have two decimal places, and a name or a source

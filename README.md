@@ -35,6 +35,7 @@ a member can.
 |-|-|-|
 | `POST /join`, `POST /login` | anyone | `name`, `password`. Returns the member's `id` and a `token` |
 | `POST /logout` | member | Ends the token |
+| `POST /password` | member | `old_password`, `new_password`. Ends all their tokens, and returns a new `token` |
 | `GET /members` | curator | Each member's `id`, `name`, `role` and `suspended` |
 | `PUT /members/:id/role` | curator | `role`: `member` or `curator`. `head_curator` gets 400 |
 | `PUT /members/:id/suspension` | curator | `suspended`: true or false, for a member of a lower role than the caller's |
@@ -61,6 +62,7 @@ a member can.
   any other status than `awaiting_count` gets 409 `not_awaiting_count`.
 - Suspension ends a member's tokens for good. Until it's lifted, their login gets 403, and a release to
   them gets 409 `suspended`.
+- A wrong `old_password` gets 403, and a `new_password` that joining would refuse gets 400.
 - A list takes `?limit=` (up to 200) and `?from=`, which is the previous page's `next`.
 - `GET /loans?status=` lists just the loans that are `out`, `awaiting_count`, `accepted` or `rejected`.
 - To retry a write safely, send it with an `Idempotency-Key` header.
@@ -116,7 +118,8 @@ their answers are sent back, is only tested.
 
 **Only tested:**
 - That the number saved as a count is the one that the curator sent.
-- Borrowers and curators who race, crashes and disk faults, retries, tokens and appointing curators.
+- Borrowers and curators who race, crashes and disk faults, retries, tokens, passwords and appointing
+  curators.
 - That a start with a new name leaves one head curator, even through a crash.
 - Who may suspend whom, and that a suspended member can change nothing, even by a request that was
   already under way.

@@ -1,6 +1,7 @@
-// Signing up, logging in and out, appointing curators and suspending members.
+// Signing up, logging in and out, changing a password, appointing curators and suspending members.
 import error
 import json { Json }
+import server/account { Password }
 import server/http { Anyone, NoLimit, Request, Response, SignedIn, Staff }
 import server/members
 import server/verbs { Verbs }
@@ -18,6 +19,7 @@ pub fn add_routes(edit router: http.Router<Text>) {
   router.with(members.slow, group => {
     group.write("POST /join", join)
     group.write("POST /login", log_in)
+    group.write("POST /password", change_password)
   })
 }
 
@@ -55,6 +57,21 @@ fn join(_: Anyone<NoLimit>, request: Request) -> Response {
 fn log_in(_: Anyone<NoLimit>, request: Request) -> Response {
   login = members.login_in(request, "name")
   members.log_in(request, login, database, (_, member) => welcome(200, member))
+}
+
+data PasswordChange is Json { old_password: Password, new_password: Password }
+
+// This ends all of the caller's tokens, and replies with a new one.
+fn change_password(caller: SignedIn<Text>, request: Request, change: PasswordChange) -> Response {
+  PasswordChange { old_password, new_password } = change
+  members.new_password(
+    request,
+    caller,
+    old_password,
+    new_password,
+    database,
+    (_, member) => welcome(200, member),
+  )
 }
 
 // The fields that server/members shows of an account, and `suspended`, which it calls `disabled`.

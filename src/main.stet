@@ -23,6 +23,7 @@
 //   `State.rules` refuses that, whichever route tries.
 // - A suspended member is lent seed, or changes anything. `State.rules` refuses the loan, and
 //   server/members checks the caller's session again inside every change.
+// - A stolen token outlasts a change of password. server/members ends them all in that change.
 // - A member makes themselves a curator, or a request makes or unmakes a head curator. The claims
 //   below about server/members rule those out.
 

@@ -682,6 +682,109 @@ test "a login that races a suspension leaves no token that works" with scenarios
   })
 }
 
+fn change_password(member: TestClient, old_password: Str, new_password: Str) -> Reply {
+  member.post(
+    "/password",
+    json.object().put("old_password", old_password).put("new_password", new_password).finish(),
+  )
+}
+
+test "a new password ends every earlier token, and only it logs the member in" with scenarios {
+  with_cast((Cast { ann, bo, .. }) => {
+    spare = log_in("ann")
+    expect change_password(anonymous(), "ann password", "a better one").status() == 401
+    for wrong in ["bo password", ""] {
+      expect change_password(ann, wrong, "a better one").status() == 403
+    }
+
+    expect change_password(ann, "ann password", "short").status() == 400
+    expect ann.post("/password", `{"new_password":"a better one"}`).status() == 400
+    expect ann.get("/loans").status() == 200 and spare.get("/loans").status() == 200
+
+    changed = change_password(ann, "ann password", "a better one")
+    expect changed.status() == 200 and changed.json_at("suspended") == "false"
+    renewed = as_user("ann").with_login(changed)
+    for _ in 0..2 {
+      expect renewed.get("/loans").status() == 200 and bo.get("/loans").status() == 200
+      expect ann.get("/loans").status() == 401 and spare.get("/loans").status() == 401
+      expect send_login("ann", "ann password").status() == 401
+      expect send_login("ann", "a better one").status() == 200
+      kill()
+      start([])
+    }
+  })
+}
+
+test "a new password is refused just if joining would refuse it" with scenarios {
+  (password, is_allowed) = each(
+    ("", false),
+    ("🌱".repeat(7), false),
+    ("password", false),
+    ("kale".repeat(1_024) + "!", false),
+    ("kale 123", true),
+    ("kale".repeat(1_024), true),
+  )
+  with_server(() => {
+    joined =
+      anonymous().post("/join", json.object().put("name", "bo").put("password", password).finish())
+    changed = change_password(sign_up("ann"), "ann password", password)
+    expect (joined.status(), changed.status()) == if is_allowed { (201, 200) } else { (400, 400) }
+  })
+}
+
+test "a start doesn't undo the head curator's new password" with scenarios {
+  with_server(() => {
+    expect change_password(log_in("head"), "head password", "a better one").status() == 200
+    restart_with_head("head")
+    expect send_login("head", "head password").status() == 401
+    head = as_user("head").with_login(send_login("head", "a better one"))
+    expect names_with(head, "head_curator") == ["head"]
+  })
+}
+
+test "a thief who races a change of password is left with nothing, unless theirs comes first"
+    with scenarios {
+  with_server(() => {
+    (ann, thief) = (sign_up("ann"), log_in("ann"))
+    passwords = ["a better one", "the thief's own"]
+    replies = simulate(only: [], () => tasks.map_index(3, i => match i {
+      0 => change_password(ann, "ann password", passwords[0])
+      1 => change_password(thief, "ann password", passwords[1])
+      else => send_login("ann", "ann password")
+    }))
+
+    winner = replies.find_where(reply => reply.status() == 200) else panic("one change is saved")
+    expect winner < 2 and replies[1 - winner].status() == 401
+    expect send_login("ann", passwords[winner]).status() == 200
+    expect send_login("ann", passwords[1 - winner]).status() == 401
+    for at, reply in replies {
+      if reply.status() != 200 { continue }
+      expect as_user("ann").with_login(reply).get("/loans").status()
+        == if at == winner { 200 } else { 401 }
+    }
+  })
+}
+
+test "a change of password that races a suspension leaves no token that works" with scenarios {
+  with_cast((Cast { cora, ann, .. }) => {
+    ann_id = member_id(cora, "ann")
+    replies = simulate(only: [], () => tasks.map_index(2, i => {
+      if i == 0 {
+        change_password(ann, "ann password", "a better one")
+      } else {
+        suspend(cora, ann_id)
+      }
+    }))
+
+    expect replies[1].status() == 200 and suspend(cora, ann_id, false).status() == 200
+    if replies[0].status() == 200 {
+      expect as_user("ann").with_login(replies[0]).get("/loans").status() == 401
+    } else {
+      expect replies[0].status() == 401 and send_login("ann", "ann password").status() == 200
+    }
+  })
+}
+
 fn set_role(curator: TestClient, member: Str, role: Str) -> Reply {
   curator.put("/members/{member}/role", json.object().put("role", role).finish())
 }
@@ -1162,7 +1265,8 @@ test "Bo can't tell how Ann grew an accepted return" with scenarios {
 
 // The next tests find each route by themselves. If one can't make a request work, send it here.
 fn set_up_customer(name: Str) -> Customer {
-  (member, spare, head) = (sign_up(name), log_in(name), log_in("head"))
+  _ = change_password(sign_up(name), "{name} password", "{name} password")
+  (member, spare, head) = (log_in(name), log_in(name), log_in("head"))
   variety =
     add_variety(head, 1, "Kale {access_test.names.find(name) else panic("unknown customer")}")
   _ = head.post("/lots/{add_lot(head, variety, 8)}/write-offs", `{"packets":1}`)
