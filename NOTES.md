@@ -52,7 +52,8 @@
   accounts yet.
 - A replaced head curator keeps their password, tokens and loans, as a member. If an older version
   left several head curators, they all stay until a start with a new name.
-- A password has 8 to 4,096 characters, and can't be a well-known one. A new one may equal the old.
+- A password has at least 8 characters and at most 4,096 bytes, and can't be the member's name or a
+  well-known one. A new one may equal the old.
 - Anyone may join, so a suspension stops an account, and not a person. A suspended member keeps their
   name, role and loans. Their waiting returns can be counted, and a loan that's out stays out.
 - Counts and distances go up to 1,000,000, distances have two decimal places, and a name or a source

@@ -721,6 +721,7 @@ test "a new password is refused just if joining would refuse it" with scenarios 
     ("🌱".repeat(7), false),
     ("password", false),
     ("kale".repeat(1_024) + "!", false),
+    ("🌱🌻".repeat(513), false),
     ("kale 123", true),
     ("kale".repeat(1_024), true),
   )
@@ -729,6 +730,14 @@ test "a new password is refused just if joining would refuse it" with scenarios 
       anonymous().post("/join", json.object().put("name", "bo").put("password", password).finish())
     changed = change_password(sign_up("ann"), "ann password", password)
     expect (joined.status(), changed.status()) == if is_allowed { (201, 200) } else { (400, 400) }
+  })
+}
+
+test "a member's name can't be their password" with scenarios {
+  name = each("gardener", "GARDENER")
+  with_server(() => {
+    expect anonymous().post("/join", "name=gardener&password={name}", :form).status() == 400
+    expect change_password(sign_up("gardener"), "gardener password", name).status() == 400
   })
 }
 
