@@ -3,6 +3,7 @@
 import json
 import tasks
 import time
+import unicode
 import server/access_test { Customer }
 import server/request_search
 import server/scenarios { Reply, TestClient, anonymous, as_user, kill, move_clock, start, wait }
@@ -682,6 +683,10 @@ test "a login that races a suspension leaves no token that works" with scenarios
   })
 }
 
+fn join_with(name: Str, password: Str) -> Reply {
+  anonymous().post("/join", json.object().put("name", name).put("password", password).finish())
+}
+
 fn change_password(member: TestClient, old_password: Str, new_password: Str) -> Reply {
   member.post(
     "/password",
@@ -723,11 +728,11 @@ test "a new password is refused just if joining would refuse it" with scenarios 
     ("kale".repeat(1_024) + "!", false),
     ("🌱🌻".repeat(513), false),
     ("kale 123", true),
+    ("kale\u{0}123", true),
     ("kale".repeat(1_024), true),
   )
   with_server(() => {
-    joined =
-      anonymous().post("/join", json.object().put("name", "bo").put("password", password).finish())
+    joined = join_with("bo", password)
     changed = change_password(sign_up("ann"), "ann password", password)
     expect (joined.status(), changed.status()) == if is_allowed { (201, 200) } else { (400, 400) }
   })
@@ -738,6 +743,33 @@ test "a member's name can't be their password" with scenarios {
   with_server(() => {
     expect anonymous().post("/join", "name=gardener&password={name}", :form).status() == 400
     expect change_password(sign_up("gardener"), "gardener password", name).status() == 400
+  })
+}
+
+type Spelling = same | capitals | padded | split_accents | followed_by(Text) | other(Text)
+
+test "joining and changing a password agree on any password, for the same name" (spelling: Spelling)
+    with scenarios {
+  set_time_limit(5m)
+  name = each("gardener", "Jardinière", "Straßenkohl")
+  password: Text = match spelling {
+    :same => name
+    :capitals => unicode.upper(name)
+    :padded => " {name} "
+    :split_accents => unicode.nfd(name)
+    :followed_by(more) => name + more
+    :other(text) => text
+  }
+
+  with_server(() => {
+    joined = join_with(name, password)
+    if joined.status() == 201 {
+      expect change_password(as_user("ann").with_login(joined), password, password).status() == 200
+    } else {
+      member = as_user("ann").with_login(join_with(name, "a good one"))
+      expect joined.status() == 400
+        and change_password(member, "a good one", password).status() == 400
+    }
   })
 }
 
