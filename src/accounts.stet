@@ -1,6 +1,7 @@
 // Signing up, logging in and out, changing a password, appointing curators and suspending members.
 import error
 import json { Json }
+import unicode
 import server/account { Password }
 import server/http { Anyone, NoLimit, Request, Response, SignedIn, Staff }
 import server/members
@@ -59,16 +60,23 @@ fn log_in(_: Anyone<NoLimit>, request: Request) -> Response {
   members.log_in(request, login, database, (_, member) => welcome(200, member))
 }
 
-data PasswordChange is Json { old_password: Password, new_password: Password }
+data PasswordChange is Json { old_password: Password, new_password: Text }
 
 // This ends all of the caller's tokens, and replies with a new one.
 fn change_password(caller: SignedIn<Text>, request: Request, change: PasswordChange) -> Response {
-  PasswordChange { old_password, new_password } = change
+  // server/members has one rule for passwords that it only applies at joining.
+  name = database.members().get(caller.id)?.name else panic("an account is never removed")
+  error.check(
+    unicode.name_key(change.new_password) != unicode.name_key(name),
+    "The password can't be the name that you sign in with.",
+    code: "bad_password",
+  )
+
   members.new_password(
     request,
     caller,
-    old_password,
-    new_password,
+    change.old_password,
+    Password(change.new_password),
     database,
     (_, member) => welcome(200, member),
   )
