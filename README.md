@@ -129,4 +129,5 @@ their answers are sent back, is only tested.
   rejected. Every member does see how much has been lent from a lot, and the lot that an accepted
   return becomes, with its loan's id.
 - That the whole service agrees with a plain model of two varieties, two members and a curator, through
-  loans, releases, returns, counts, write-offs, changed standards, passing days and restarts.
+  loans, releases, returns, counts, write-offs, suspensions, changed standards, passing days and
+  restarts.

@@ -1016,6 +1016,17 @@ fn Library.amend(self, crop: Crop, fields: Str) -> Reply {
   @client(:head).patch(@varieties[Int(crop)], "\{{fields}}")
 }
 
+// A member whose suspension is lifted has to log in again.
+fn Library.set_suspension(edit self, model: Model, member: Person, suspended: Bool) -> Reply {
+  reply = suspend(@client(:head), @members[Int(member)], suspended)
+  if model.suspended.has(member) and not suspended {
+    expect @client(member).get("/loans").status() == 401
+    @clients[Int(member)] = log_in(member.name)
+  }
+
+  reply
+}
+
 // A record that's short misses its minimum by as little as it can.
 fn report_json(model: Model, loan: plain.Loan, growing: Growing) -> Text {
   standards = model.standards_of(model.lots[loan.lot].crop)
@@ -1066,13 +1077,8 @@ fn Library.apply(edit self, model: Model, step: Step) -> Outcome {
       if returned.status() == 200 { expect_recorded(returned, report, model.today) }
       returned
     }
-    :bring_back_for_another(back) => {
-      at = pick(back, @loans.size)
-      @clients[(Int(model.loans[at].borrower) + 1) % 3].post(
-        "/loans/{@loans[at]}/return",
-        well_grown,
-      )
-    }
+    :bring_back_for_another(back) => @client(model.sender(step))
+      .post("/loans/{@loans[pick(back, @loans.size)]}/return", well_grown)
     :count(by, back, packets) => {
       counted = count(@client(by), "/loans/{@loans[pick(back, @loans.size)]}", packets)
       if counted.status() == 200 {
@@ -1082,13 +1088,17 @@ fn Library.apply(edit self, model: Model, step: Step) -> Outcome {
 
       counted
     }
+    :set_suspension(member, suspended) => @set_suspension(model, member, suspended)
     :set_reserve(crop, packets) => @amend(crop, "\"reserve_packets\":{packets}")
     :set_viability(crop, days) => @amend(crop, "\"viable_days\":{days}")
     :set_minimums(crop, plants, meters) =>
       @amend(crop, "\"min_plants\":{plants},\"min_isolation_meters\":{meters}")
     :pass_days(days) => {
       move_clock(24h * days)
-      @clients = Person.all.map(person => log_in(person.name))  // A session lasts 30 days.
+      for at, person in Person.all {  // A session lasts 30 days.
+        if not model.suspended.has(person) { @clients[at] = log_in(person.name) }
+      }
+
       return :done
     }
     :restart => {
@@ -1120,7 +1130,7 @@ fn Library.apply(edit self, model: Model, step: Step) -> Outcome {
 }
 
 fn Library.expect_stock(self, model: Model) {
-  shown = @client(:ann).get("/varieties")
+  shown = @client(if model.suspended.has(:ann) { :head } else { :ann }).get("/varieties")
   for at, crop in Crop.all {
     viable = model.viable(crop, model.today)
     left = model.lots.sum(lot => if lot.crop == crop { lot.left } else { 0 })
@@ -1217,6 +1227,7 @@ fn compare_with_model(steps: [Step]) -> List<Outcome> {
     outcomes.push(outcome)
   }
 
+  for member in model.suspended { _ = library.set_suspension(model, member, false) }
   library.expect_lots(model)
   library.expect_loans(model)
   outcomes
@@ -1241,7 +1252,7 @@ test "the server agrees with the model through a long run that has every outcome
     for code in [
       "accepted", "already_returned", "bad_harvest_date", "not_found", "not_enough_seed", "reserve",
       "no_single_lot", "no_seed", "plants_not_recorded", "too_few_plants", "isolation_not_recorded",
-      "too_little_isolation", "no_seed_received", "not_awaiting_count",
+      "too_little_isolation", "no_seed_received", "not_awaiting_count", "suspended", "bad_key",
     ] {
       expect seen.has(code)
     }

@@ -22,6 +22,7 @@ pub type Step =
   | bring_back(back: UpToFew, growing: Growing)
   | bring_back_for_another(back: UpToFew)
   | count(by: Person, back: UpToFew, packets: UpToFew)
+  | set_suspension(Person, suspended: Bool)
   | set_reserve(Crop, UpToFew)
   | set_viability(Crop, Span)
   | set_minimums(crop: Crop, plants: Few, meters: Few)
@@ -53,6 +54,7 @@ pub data Model {
   standards: List<Standards> = [Standards {}, Standards {}],
   lots: List<Lot> = [],
   loans: List<Loan> = [],
+  suspended: List<Person> = [],
   today: Int = 0,
 }
 
@@ -145,8 +147,20 @@ fn Model.count(edit self, by: Person, at: Int, packets: Int) -> Outcome {
   :accepted
 }
 
+// Who sends the step's request.
+pub fn Model.sender(self, step: Step) -> Person {
+  match step {
+    :borrow(by, _, _) | :count(by, _, _) => by
+    :bring_back(back, _) => @loans[pick(back, @loans.size)].borrower
+    :bring_back_for_another(back) =>
+      Person.all[(Int(@loans[pick(back, @loans.size)].borrower) + 1) % 3]
+    else => :head
+  }
+}
+
 // There has to be a lot and a loan already, for a step that picks one.
 pub fn Model.apply(edit self, step: Step) -> Outcome {
+  if @suspended.has(@sender(step)) { return :refused(401, "bad_key") }
   match step {
     :bring_in(crop, packets, age) =>
       @lots.push(Lot { crop, harvested: @today - age, left: packets })
@@ -157,10 +171,14 @@ pub fn Model.apply(edit self, step: Step) -> Outcome {
       lot.written_off += packets
     }
     :borrow(by, crop, packets) => return @lend(by, crop, packets, false)
+    :release(to, _, _) if @suspended.has(to) => return :refused(409, "suspended")
     :release(to, crop, packets) => return @lend(to, crop, packets, true)
     :bring_back(back, growing) => return @bring_back(pick(back, @loans.size), growing)
     :bring_back_for_another(_) => return :refused(404, "not_found")
     :count(by, back, packets) => return @count(by, pick(back, @loans.size), packets)
+    :set_suspension(:head, _) => return :refused(403, "outranked")
+    :set_suspension(member, true) => @suspended.push_unique(member)
+    :set_suspension(member, false) => @suspended.retain(other => other != member)
     :set_reserve(crop, packets) => @standards[Int(crop)].reserve = packets
     :set_viability(crop, days) => @standards[Int(crop)].viable_days = days
     :set_minimums(crop, plants, meters) => {
@@ -201,7 +219,7 @@ fn Model.likely_step(self, edit rng: random.Rng) -> Step {
   recent = @loans.last_items(7).reversed()
   out = recent.find_where(loan => loan.status == "out") else 0
   waiting = recent.find_where(loan => loan.status == "awaiting_count") else 0
-  match rng.below(35) {
+  match rng.below(38) {
     0..=5 => :bring_in(crop, few, rng.below(span))
     6..=7 => :write_off(up_to_few, few)
     8..=16 => :borrow(person, crop, 1 + rng.below(few))
@@ -226,6 +244,7 @@ fn Model.likely_step(self, edit rng: random.Rng) -> Step {
     29..=31 => :count(:head, waiting, few)
     32 => :count(:head, waiting, 0)
     33 => :count(person, up_to_few, few)
+    34..=36 => :set_suspension(person, few <= 2)
     else => :restart
   }
 }
