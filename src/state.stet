@@ -143,10 +143,12 @@ pub State is saved_state.Stored {
       tx.keeps_rule("a loan is of viable seed, asked for or released by a curator", is_fair_loan)
     proved require kept_viable
 
+    // This doesn't ask access.stet, as the routes do, so that a slip there can't let a loan
+    // through.
     to_active_members = loans.all_new_values(
       before.loans,
       stored => stored.owner,
-      member => not access.is_suspended(tx, member),
+      member => tx.members.get(member)?.disabled != true,
     )
 
     kept_out = tx.keeps_rule("a suspended member is lent nothing", to_active_members)
