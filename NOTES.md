@@ -48,8 +48,8 @@
   deleted, and a write-off can't be undone.
 - Any curator can appoint a curator, but only a head curator can dismiss one. A token lasts 30 days.
 - `CURATOR_NAME` is compared with the accounts' names ignoring case. If it's new but joining would
-  refuse it or its password, no role changes. The server logs a warning and serves, unless it has no
-  accounts yet.
+  refuse it, or its password is missing or weak, no role changes. The server logs a warning and
+  serves, unless it has no accounts yet.
 - A replaced head curator keeps their password, tokens and loans, as a member. If an older version
   left several head curators, they all stay until a start with a new name.
 - A password has at least 8 characters and at most 4,096 bytes, and can't be the member's name or a

@@ -143,17 +143,6 @@ pub State is saved_state.Stored {
       tx.keeps_rule("a loan is of viable seed, asked for or released by a curator", is_fair_loan)
     proved require kept_viable
 
-    // This doesn't ask access.stet, as the routes do, so that a slip there can't let a loan
-    // through.
-    to_active_members = loans.all_new_values(
-      before.loans,
-      stored => stored.owner,
-      member => tx.members.get(member)?.disabled != true,
-    )
-
-    kept_out = tx.keeps_rule("a suspended member is lent nothing", to_active_members)
-    proved require kept_out
-
     // The reserve is the freshest seed, so all of it has to be left in lots that are no older.
     leaves_reserve = loans.all_changes(before.loans, (_, was, now) => {
       (none, some(stored)) = (was, now) else return true
@@ -251,6 +240,17 @@ pub State is saved_state.Stored {
 
     kept_books = tx.keeps_rule("the packets lent from a lot are those of its loans", adds_up)
     proved require kept_books
+
+    // This doesn't ask access.stet, so that a slip there can't let a loan through. It comes after
+    // the rule on the reserve, whose proof it would otherwise slow past the prover's limit.
+    to_active_members = loans.all_new_values(
+      before.loans,
+      stored => stored.owner,
+      member => tx.members.get(member)?.disabled != true,
+    )
+
+    kept_out = tx.keeps_rule("a suspended member is lent nothing", to_active_members)
+    proved require kept_out
 
     // This bounds all that a member can store.
     within_quota = loans.all_new_values(
