@@ -2,9 +2,7 @@
 
 ## Open questions about the spec
 
-- **Should a curator be able to give an account back to its owner?** A change of password needs the
-  old one. So if it's forgotten, or a thief changes it first, the account can only be suspended, and
-  its owner joins again under another name.
+None.
 
 ## Rules that must always hold
 
@@ -21,15 +19,31 @@
    return is counted twice. Returns that were accepted before counting began keep their lots.
 9. A suspended member can change nothing, and is lent nothing.
 10. No request makes or unmakes a head curator.
+11. Seed whose deciding test failed is never lent, even by a release, and never counts toward a
+    reserve.
+12. Only a curator records a germination test, and none is ever changed or removed.
+13. The grow-out list misses no variety that will be short within the days asked, and holds no other.
+14. Nothing that a member does brings a variety's `short_on` nearer, with tested lots as without.
 
 ## Other rules
 
-- The reserve is a variety's freshest viable packets. A loan is refused if it would take those, even
-  when enough older seed would be left.
+- The reserve is the viable packets of a variety that expire last. A loan is refused if it would take
+  those, even when enough seed that expires sooner would be left.
 - A curator's ordinary loan keeps the reserve too. Taking from it needs a release, and the loan
   records which curator made it. A reserve of 0 protects nothing.
 - Days are in UTC, by the server's clock. Seed with `viable_days` of 10 that was harvested on the 1st
-  is viable through the 10th. A change to `viable_days` applies at once to every lot.
+  is viable through the 10th, unless it's tested. A change to `viable_days` or `retest_days` applies
+  at once to every lot.
+- A test is judged for good by the minimum when it's recorded, even if it's dated earlier. A mistyped
+  one is overruled by recording another, with the same date or a later one.
+- A lot whose deciding test failed isn't viable even if the clock is set back to before that test. Its
+  packets are among the variety's `expired_packets`.
+- A test affects only its own lot, which may be expired or used up. Loans from a lot that has failed
+  can still be returned and counted, and their new lots start untested.
+- `short_on` and `lost_on` leave out seed that's on loan or waiting for its count. With a reserve of
+  0, `short_on` is left out of the reply, and the variety is never on the grow-out list.
+- Each page of the grow-out list goes by the stock and the day as they are then, so a variety whose
+  place changes between two pages may be on both or on neither. An empty `within` gets 400.
 - A harvest date can't be in the future, or before its loan. A return with such a date, an unknown
   field or a number out of range gets 400, and the loan stays open.
 - The minimums on the day of a return judge it. A missing record can't be supplied later.
@@ -54,6 +68,8 @@
   left several head curators, they all stay until a start with a new name.
 - A password has at least 8 characters and at most 4,096 bytes, and can't be the member's name or a
   well-known one. A new one may equal the old.
+- A change of password needs the old one, so an account whose password is lost can only be suspended.
+  The owner wants a way to give it back, and will ask for that separately.
 - Anyone may join, so a suspension stops an account, and not a person. A suspended member keeps their
   name, role and loans. Their waiting returns can be counted, and a loan that's out stays out.
 - Counts and distances go up to 1,000,000, distances have two decimal places, and a name or a source
