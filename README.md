@@ -33,7 +33,7 @@ a member can.
 
 | Route | Who | Body, and what it does |
 |-|-|-|
-| `POST /join`, `POST /login` | anyone | `name`, `password`. Returns the member's `id` and a `token` |
+| `POST /join`, `POST /login` | anyone | `name`, `password`. Returns 200, with the member's `id` and a `token` |
 | `POST /logout` | member | Ends the token |
 | `POST /password` | member | `old_password`, `new_password`. Ends all their tokens, and returns a new `token` |
 | `GET /members` | curator | Each member's `id`, `name`, `role` and `suspended` |

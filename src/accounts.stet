@@ -52,12 +52,12 @@ pub fn install_head_curator() {
 // server/members limits these two itself.
 fn join(_: Anyone<NoLimit>, request: Request) -> Response {
   login = members.login_in(request, "name")
-  members.sign_up_and_log_in(request, login, database, (_, new) => welcome(201, new.to_member()))
+  members.sign_up_and_log_in(request, login, database, (_, new) => welcome(new.to_member()))
 }
 
 fn log_in(_: Anyone<NoLimit>, request: Request) -> Response {
   login = members.login_in(request, "name")
-  members.log_in(request, login, database, (_, member) => welcome(200, member))
+  members.log_in(request, login, database, (_, member) => welcome(member))
 }
 
 data PasswordChange is Json { old_password: Password, new_password: Text }
@@ -78,7 +78,7 @@ fn change_password(caller: SignedIn<Text>, request: Request, change: PasswordCha
     change.old_password,
     Password(change.new_password),
     database,
-    (_, member) => welcome(200, member),
+    (_, member) => welcome(member),
   )
 }
 
@@ -95,9 +95,9 @@ data AccountView is Json {
 }
 
 // The reply that begins a session. server/members adds its `token`.
-fn welcome(status: http.Success, member: members.Member) -> Response {
+fn welcome(member: members.Member) -> Response {
   members.Member { id, name, role, disabled, invited, guest, unconfirmed } = member
-  http.json_of(status, AccountView {
+  http.json_of(200, AccountView {
     id,
     name,
     role,

@@ -639,9 +639,10 @@ test "joining and logging in show the member too" with scenarios {
   with_server(() => {
     joined = anonymous().post("/join", `{"name":"ann","password":"ann password"}`)
     logged_in = send_login("ann", "ann password")
-    expect joined.status() == 201 and logged_in.status() == 200
+    expect joined.status() == 200 and logged_in.status() == 200
     for reply in [joined, logged_in] {
       expect reply.text_at("name") == "ann" and reply.json_at("suspended") == "false"
+      expect as_user("ann").with_login(reply).get("/loans").status() == 200
     }
   })
 }
@@ -734,7 +735,7 @@ test "a new password is refused just if joining would refuse it" with scenarios 
   with_server(() => {
     joined = join_with("bo", password)
     changed = change_password(sign_up("ann"), "ann password", password)
-    expect (joined.status(), changed.status()) == if is_allowed { (201, 200) } else { (400, 400) }
+    expect (joined.status(), changed.status()) == if is_allowed { (200, 200) } else { (400, 400) }
   })
 }
 
@@ -763,7 +764,7 @@ test "joining and changing a password agree on any password, for the same name" 
 
   with_server(() => {
     joined = join_with(name, password)
-    if joined.status() == 201 {
+    if joined.status() == 200 {
       expect change_password(as_user("ann").with_login(joined), password, password).status() == 200
     } else {
       member = as_user("ann").with_login(join_with(name, "a good one"))
