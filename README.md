@@ -39,7 +39,7 @@ a member can.
 | `GET /members` | curator | Each member's `id`, `name`, `role` and `suspended` |
 | `PUT /members/:id/role` | curator | `role`: `member` or `curator`. `head_curator` gets 400 |
 | `PUT /members/:id/suspension` | curator | `suspended`: true or false, for a member of a lower role than the caller's |
-| `POST /varieties` | curator | `name`, `min_plants`, `min_isolation_meters`, `viable_days`, `reserve_packets` |
+| `POST /varieties` | curator | `name`, `min_plants`, `min_isolation_meters`, `viable_days`, `reserve_packets`, and optionally `min_germination_percent` (70) and `retest_days` (365) |
 | `PATCH /varieties/:id` | curator | Any of those fields |
 | `GET /varieties`, `GET /varieties/:id` | member | The standards, with `viable_packets` and `expired_packets` |
 | `POST /varieties/:id/lots` | curator | `packets`, `harvested_on`, `source`. Brings in seed from outside |

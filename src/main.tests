@@ -129,6 +129,29 @@ test "a variety needs every standard, each within its range" with scenarios {
   })
 }
 
+test "a variety's standards for germination have defaults, and ranges" with scenarios {
+  with_server(() => {
+    head = log_in("head")
+    kale = add_variety(head, 5)
+    for (field, usual, most) in [
+      ("min_germination_percent", 70, 100),
+      ("retest_days", 365, 1_000_000),
+    ] {
+      expect head.get(kale).int_at(field) == usual
+      for (value, is_allowed) in [(0, false), (most + 1, false), (1, true), (most, true)] {
+        amended = head.patch(kale, json.object().put(field, value).finish())
+        new = variety_json("{field} {value}", 5).replace("}", ",\"{field}\":{value}}")
+        for reply in [amended, head.post("/varieties", new)] {
+          expect if is_allowed { reply.int_at(field) == value } else { reply.status() == 400 }
+        }
+      }
+
+      expect head.patch(kale, "\{\"{field}\":null}").status() == 400
+      expect head.patch(kale, `{"min_plants":30}`).int_at(field) == most
+    }
+  })
+}
+
 test "members page through the varieties by name" with scenarios {
   with_server(() => {
     (head, ann) = (log_in("head"), sign_up("ann"))

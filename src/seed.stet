@@ -7,6 +7,7 @@ pub type SomePackets = Packets where it >= 1
 pub type Plants = Int where 0 <= it <= 1_000_000
 pub type SomePlants = Plants where it >= 1
 pub type Days = Int where 1 <= it <= 1_000_000
+pub type Percent = Int where 1 <= it <= 100
 
 pub type Hundredths = Decimal(2)
 pub type Meters = Hundredths where 0 <= it <= 1_000_000
@@ -20,6 +21,8 @@ pub data Variety {
   min_isolation_meters: Meters,
   viable_days: Days,
   reserve_packets: Packets,
+  min_germination_percent: Percent = 70,
+  retest_days: Days = 365,
 }
 
 pub Variety is Json
