@@ -46,6 +46,8 @@ a member can.
 | `GET /varieties/:id/lots`, `GET /lots/:id` | member | |
 | `GET /lots/:id/lineage` | member | The lot, its parent, and so on back to the source |
 | `POST /lots/:id/write-offs` | curator | `packets` that are spoiled or missing |
+| `POST /lots/:id/tests` | curator | `tested_on`, `sown`, `sprouted`. Records a germination test, and adds `by` and `passed` |
+| `GET /lots/:id/tests` | member | The latest `tested_on` first, and on a tie the last recorded |
 | `POST /varieties/:id/loans` | member | `packets`. Borrows from above the reserve |
 | `POST /varieties/:id/releases` | curator | `member` (an id), `packets`. A loan that may take from the reserve |
 | `GET /loans`, `GET /loans/:id` | member | A member's own loans, or everyone's for a curator |

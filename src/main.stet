@@ -21,6 +21,8 @@
 //   privacy.stet proves that asking for one gives nothing away.
 // - A member sets a variety's standards, or brings in seed from outside.
 //   `State.rules` refuses that, whichever route tries.
+// - A member records a germination test, or one is misjudged, changed or removed. `State.rules`
+//   refuses those.
 // - A suspended member is lent seed, or changes anything. `State.rules` refuses the loan, and
 //   server/members checks the caller's session again inside every change.
 // - A stolen token outlasts a change of password. server/members ends them all in that change.
@@ -38,6 +40,7 @@ import server/private_rows
 import server/saved_state
 import ./access { Role }
 import ./accounts
+import ./germination
 import ./loans
 import ./lots
 import ./privacy
@@ -69,6 +72,7 @@ fn add_routes(edit router: http.Router<Text>) {
   accounts.add_routes(edit router)
   varieties.add_routes(edit router)
   lots.add_routes(edit router)
+  germination.add_routes(edit router)
   loans.add_routes(edit router)
   returns.add_routes(edit router)
   router.health("/healthz", () => true)

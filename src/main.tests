@@ -599,6 +599,90 @@ test "loans are listed by status, and a member still sees only their own" with s
   })
 }
 
+// The same people. Every variety lasts 1,000 days, and has a reserve of 5. Kale's lot A came first,
+// with 6 packets that expire on day 900, and its lot B has 10 that expire on day 100.
+fn with_two_lots(scene: fn(Cast, Str, Str)) {
+  with_cast(cast => {
+    _ = cast.cora.patch(cast.kale, `{"viable_days":1000}`)
+    a = cast.cora.get("{cast.kale}/lots").text_at("items.0.id")
+    scene(cast, a, add_lot(cast.cora, cast.kale, 10, date_of(-900)))
+  })
+}
+
+fn record_test(
+  curator: TestClient,
+  lot: Str,
+  sprouted: Int,
+  sown: Int = 100,
+  day: Int = 0,
+) -> Reply {
+  fields = json.object().put("tested_on", date_of(day)).put("sown", sown).put("sprouted", sprouted)
+  curator.post("/lots/{lot}/tests", fields.finish())
+}
+
+fn has_no_tests(client: TestClient, lot: Str) -> Bool {
+  client.get("/lots/{lot}/tests").json_at("items") == "[]"
+}
+
+test "only a curator records a test, with a possible date and count" with scenarios {
+  with_two_lots((Cast { cora, ann, .. }, a, _) => {
+    expect record_test(ann, a, 70).status() == 403
+    for (sprouted, sown, day) in [
+      (11, 10, 0),
+      (0, 0, 0),
+      (-1, 10, 0),
+      (1, 1_000_001, 0),
+      (70, 100, 1),
+      (70, 100, -101),
+    ] {
+      expect record_test(cora, a, sprouted, sown, day).status() == 400
+    }
+
+    expect record_test(cora, "missing", 70).status() == 404
+    expect ann.get("/lots/missing/tests").status() == 404 and has_no_tests(ann, a)
+
+    recorded = record_test(cora, a, 1_000_000, 1_000_000, -100)
+    expect recorded.status() == 201
+    expect recorded.body
+      == json.object()
+        .put("tested_on", date_of(-100))
+        .put("sown", 1_000_000)
+        .put("sprouted", 1_000_000)
+        .put("by", member_id(cora, "cora"))
+        .put("passed", true)
+        .finish()
+    expect record_test(cora, a, 0, 1).json_at("passed") == "false"
+    expect ann.get("/lots/{a}").int_at("packets_left") == 6
+  })
+}
+
+test "a lot's tests are paged from the latest, and on a tie the last recorded" with scenarios {
+  with_two_lots((Cast { cora, ann, .. }, a, b) => {
+    recorded = [(1, -5), (2, 0), (3, -5), (4, -9), (5, 0)].map(((sprouted, day)) => {
+      _ = record_test(cora, b, 70)
+      record_test(cora, a, sprouted, day: day).body
+    })
+
+    pages = all_pages(ann, "/lots/{a}/tests?limit=2")
+    expect pages.map(page => page.json_at("items"))
+      == ["[{recorded[4]},{recorded[1]}]", "[{recorded[2]},{recorded[0]}]", "[{recorded[3]}]"]
+
+    for from in ["nonsense", ann.get("/lots/{b}/tests?limit=1").text_at("next")] {
+      expect ann.get("/lots/{a}/tests?limit=2&from={from}").body == pages[0].body
+    }
+  })
+}
+
+// `path` has a query already.
+fn all_pages(client: TestClient, path: Str) -> List<Reply> {
+  var pages: List<Reply> = [client.get(path)]
+  while pages.last() is some(page) and page.json_at("next") != "null" {
+    pages.push(client.get("{path}&from={page.text_at("next")}"))
+  }
+
+  pages
+}
+
 fn suspend(curator: TestClient, member: Str, suspended: Bool = true) -> Reply {
   curator.put("/members/{member}/suspension", json.object().put("suspended", suspended).finish())
 }
@@ -1345,7 +1429,9 @@ fn set_up_customer(name: Str) -> Customer {
   (member, spare, head) = (log_in(name), log_in(name), log_in("head"))
   variety =
     add_variety(head, 1, "Kale {access_test.names.find(name) else panic("unknown customer")}")
-  _ = head.post("/lots/{add_lot(head, variety, 8)}/write-offs", `{"packets":1}`)
+  lot = add_lot(head, variety, 8)
+  _ = head.post("/lots/{lot}/write-offs", `{"packets":1}`)
+  _ = record_test(head, lot, 70)
   _ = grow(member, head, new_loan(member, variety))
   _ = member.post("{new_loan(member, variety)}/return", well_grown)
   _ = new_loan(member, variety)
@@ -1359,6 +1445,7 @@ fn set_up_customer(name: Str) -> Customer {
       "POST /varieties/:id/lots",
       "POST /varieties/:id/releases",
       "POST /lots/:id/write-offs",
+      "POST /lots/:id/tests",
       "POST /loans/:id/count",
       "/members/*",
     ],

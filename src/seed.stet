@@ -6,6 +6,8 @@ pub type Packets = Int where 0 <= it <= 1_000_000
 pub type SomePackets = Packets where it >= 1
 pub type Plants = Int where 0 <= it <= 1_000_000
 pub type SomePlants = Plants where it >= 1
+pub type Seeds = Int where 0 <= it <= 1_000_000
+pub type SomeSeeds = Seeds where it >= 1
 pub type Days = Int where 1 <= it <= 1_000_000
 pub type Percent = Int where 1 <= it <= 100
 

@@ -9,7 +9,7 @@ import server/saved_state { Tx }
 import server/store
 import ./access
 import ./growing { Report, Shortfall }
-import ./seed { Name, Packets, SomePackets, Variety }
+import ./seed { Name, Packets, Seeds, SomePackets, SomeSeeds, Variety }
 import ./stock { Holding, Shelf }
 
 pub data VarietyIndexes { name: store.Index<Text> }
@@ -52,6 +52,14 @@ pub LotIndexes is store.Indexes<Text, Lot> {
   }
 }
 
+// The lot's id, the day of the test, and an id that sorts in the order that tests were recorded. So
+// a lot's deciding test is the last one under its id.
+pub type TestKey = (Text, Date, Text)
+
+// `by` is the curator's id. `passed` is saved, since the minimum may change.
+pub data GerminationTest { sown: SomeSeeds, sprouted: Seeds, by: Text, passed: Bool }
+  where sprouted <= sown
+
 // It's stored as a Private row, whose owner is the borrower.
 pub data Loan {
   variety: Text,
@@ -81,6 +89,7 @@ pub type State {
   pub varieties: store.Table<Text, Variety, store.InMemory, VarietyIndexes> = store.Table(),
   pub lots: store.Table<Text, Lot, store.InMemory, LotIndexes> = store.Table(),
   pub loans: store.Table<Text, Private<Loan>, store.InMemory, LoanIndexes> = store.Table(),
+  pub tests: store.Table<TestKey, GerminationTest> = store.Table(),
 }
 
 pub State is store.Tables
@@ -92,7 +101,7 @@ pub State is saved_state.Stored {
 
   fn rules(before: State, after: State, edit tx: Tx) {
     // A new table won't compile until it's listed here.
-    State { varieties, lots, loans } = after
+    State { varieties, lots, loans, tests } = after
     (by_curator, today) = (access.is_curator(tx.role), time.date(tx.now))
 
     set_by_curator =
@@ -251,6 +260,32 @@ pub State is saved_state.Stored {
 
     kept_out = tx.keeps_rule("a suspended member is lent nothing", to_active_members)
     proved require kept_out
+
+    tested_by_curator = tests.all_changes(
+      before.tests,
+      (_, was, now) => by_curator and was is none and now?.by == tx.user_id,
+    )
+    kept_tests = tx.keeps_rule(
+      "only a curator records a test, and none is changed or removed",
+      tested_by_curator,
+    )
+    proved require kept_tests
+
+    is_fair_test = tests.all_changes(before.tests, ((lot_id, tested_on, _), _, now) => {
+      GerminationTest { sown, sprouted, passed, .. } = now else return true
+      lot = lots.get(lot_id) else return false
+      variety = varieties.get(lot.variety) else return false
+
+      // The minimum is a whole number, so rounding the percentage down can't change the verdict.
+      lot.harvested_on <= tested_on <= today
+        and passed == (sprouted * 100 / sown >= variety.min_germination_percent)
+    })
+
+    kept_fair_tests = tx.keeps_rule(
+      "a test is dated from the harvest to today, and judged by the variety's minimum",
+      is_fair_test,
+    )
+    proved require kept_fair_tests
 
     // This bounds all that a member can store.
     within_quota = loans.all_new_values(

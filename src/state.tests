@@ -330,3 +330,41 @@ test "only a curator writes seed off, and that isn't undone" {
   expect broken_by("cora", before, state => state.lots.put("gift", restored))
     == "a lot's history is never changed or removed"
 }
+
+const pass = GerminationTest { sown: 100, sprouted: 70, by: "cora", passed: true }
+const failure = GerminationTest { ..pass, sprouted: 69, passed: false }
+
+fn record(edit state: State, found: GerminationTest, on: Date = today, lot: Str = "gift") {
+  state.tests.insert((lot, on, "test {state.tests.size()}"), found)
+}
+
+test "only a curator records a test, and none is changed or removed" {
+  rule = "only a curator records a test, and none is changed or removed"
+  expect broken_by("cora", state => record(edit state, pass)) == ""
+  anns = GerminationTest { ..pass, by: "ann" }
+  for user in ["ann", "cora"] {
+    expect broken_by(user, state => record(edit state, anns)) == rule
+  }
+
+  var before = library()
+  record(edit before, failure)
+  expect broken_by("cora", before, state => state.tests.put(("gift", today, "test 0"), pass))
+    == rule
+  expect broken_by("cora", before, state => state.tests.remove(("gift", today, "test 0"))) == rule
+}
+
+test "a test is dated from the harvest to today, and judged by the variety's minimum" {
+  rule = "a test is dated from the harvest to today, and judged by the variety's minimum"
+  expect broken_by("cora", state => record(edit state, failure)) == ""
+  expect broken_by("cora", state => record(edit state, pass, lot: "missing")) == rule
+  for day in [days_from_now(-1), days_from_now(1)] {
+    expect broken_by("cora", state => record(edit state, pass, day)) == rule
+  }
+
+  for misjudged in [
+    GerminationTest { ..pass, passed: false },
+    GerminationTest { ..pass, sown: 1_000, sprouted: 699 },
+  ] {
+    expect broken_by("cora", state => record(edit state, misjudged)) == rule
+  }
+}
