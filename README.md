@@ -55,8 +55,13 @@ a member can.
 | `POST /loans/:id/count` | curator | `packets`, the number really handed in, which may be 0. A count is final |
 | `GET /healthz` | anyone | |
 
-- A loan comes from the oldest viable lot that can fill it. If it's refused, the 409's `error` is
-  `not_enough_seed`, `reserve` or `no_single_lot` (ask for fewer packets at a time).
+- A test passes if at least `min_germination_percent` of its seeds sprouted, unrounded. It's dated from
+  the harvest to today, and sows up to 1,000,000 seeds. The first in a lot's list is its deciding test.
+- A lot's `expires_on` is its harvest plus `viable_days`. If its deciding test passed, it's the later of
+  that and `tested_on` plus `retest_days`. If it failed, it's the earlier of that and `tested_on`.
+- Of the viable lots that can fill a loan, it comes from the one that expires first, and on a tie the
+  one that arrived first. If it's refused, the 409's `error` is `not_enough_seed`, `reserve` or
+  `no_single_lot` (ask for fewer packets at a time).
 - A return that's judged gets 200, and its `status` is `awaiting_count`, or `rejected`, with a `code`
   and a `message` for each of `returned.reasons`.
 - A count makes the loan `accepted`, with the counted packets in `returned.new_lot`, or if it's 0,

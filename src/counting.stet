@@ -8,21 +8,32 @@ pub spec fn State.alive_on(self, variety_id: Str, variety: Variety, day: Int) ->
 }
 
 spec fn Lot.alive_on(self, variety_id: Str, variety: Variety, day: Int) -> Int {
-  if @variety == variety_id and day <= stock.last_day(variety, @harvested_on) {
+  if @variety == variety_id and @sprouts_on(variety, day) {
     @received - @lent - @written_off
   } else {
     0
   }
 }
 
+pub spec fn Lot.sprouts_on(self, variety: Variety, day: Int) -> Bool {
+  not stock.has_failed(@deciding_test) and day <= @last_day(variety)
+}
+
+pub spec fn Lot.last_day(self, variety: Variety) -> Int {
+  stock.last_day(variety, @harvested_on, @deciding_test)
+}
+
+spec fn Lot.is_held_as(self, held: Holding, variety: Variety) -> Bool {
+  held.life.last_day == @last_day(variety)
+    and held.life.has_failed == stock.has_failed(@deciding_test)
+    and held.packets == @received - @lent - @written_off
+}
+
 // The holdings are in the order that their lots arrived.
 pub fn State.shelf(self, variety_id: Str, variety: Variety, today: Date) -> Shelf {
   claim result.variety == variety and result.today == today
   claim every held in result.holdings {
-    @lots.row(held.lot) is some(lot)
-      and lot.variety == variety_id
-      and lot.harvested_on == held.harvested_on
-      and lot.left() == held.packets
+    @lots.row(held.lot) is some(lot) and lot.variety == variety_id and lot.is_held_as(held, variety)
   }
 
   // Each of the variety's lots that has seed left is there exactly once.
@@ -39,18 +50,19 @@ pub fn State.shelf(self, variety_id: Str, variety: Variety, today: Date) -> Shel
   var holdings = List<Holding>()
   for row in @lots.all_with_key(it => it.on_shelf, variety_id) {
     lot = row.value()
-    holdings.push(Holding { lot: row.key(), harvested_on: lot.harvested_on, packets: lot.left() })
+    holdings.push(Holding { lot: row.key(), life: lot.life(variety), packets: lot.left() })
   }
 
   Shelf { variety, today, holdings }
 }
 
-// Whether the lot's variety has a full reserve of seed that's no older than the lot. It's for the
-// rules, so it doesn't use the shelf that the routes lend from.
+// Whether the lot's variety has a full reserve of seed that expires no sooner than the lot. It's
+// for the rules, so it doesn't use the shelf that the routes lend from.
 fn State.has_reserve_as_fresh_as(self, lot: Lot, variety: Variety) -> Bool {
-  spec last_day = stock.last_day(variety, lot.harvested_on)
-  claim result == (@alive_on(lot.variety, variety, last_day) >= variety.reserve_packets)
+  claim result
+    == (@alive_on(lot.variety, variety, lot.last_day(variety)) >= variety.reserve_packets)
 
+  last_day = lot.life(variety).last_day
   prove @alive_on(lot.variety, variety, last_day)
     == alive_among(@lots.contents(), lot.variety, variety, last_day)
   var found = 0
@@ -69,7 +81,7 @@ fn State.has_reserve_as_fresh_as(self, lot: Lot, variety: Variety) -> Bool {
     prove alive_among(uncounted, lot.variety, variety, last_day) >= 0
     if found >= variety.reserve_packets { return true }
     other = row.value()
-    if other.harvested_on >= lot.harvested_on { found += other.left() }
+    if other.life(variety).includes(last_day) { found += other.left() }
     spec uncounted = uncounted.without(row.key())
   }
 
@@ -85,10 +97,7 @@ proof fn same_total(
   day: Int,
 ) {
   require every held in holdings {
-    lots.get(held.lot) is some(lot)
-      and lot.variety == variety_id
-      and lot.harvested_on == held.harvested_on
-      and lot.left() == held.packets
+    lots.get(held.lot) is some(lot) and lot.variety == variety_id and lot.is_held_as(held, variety)
   }
 
   require holdings.all_distinct(held => held.lot)
@@ -98,8 +107,7 @@ proof fn same_total(
     }
   }
 
-  claim holdings.sum(held => held.alive_on(variety, day))
-    == alive_among(lots, variety_id, variety, day)
+  claim holdings.sum(held => held.alive_on(day)) == alive_among(lots, variety_id, variety, day)
   decreases holdings.size
 
   if holdings.last() is some(held) {

@@ -7,6 +7,7 @@ import server/verbs { Verbs }
 import ./paging { Page, Wanted }
 import ./seed { Seeds, SomeSeeds }
 import ./state { database, GerminationTest }
+import ./stock { Finding }
 
 pub fn add_routes(edit router: http.Router<Text>) {
   router.read("GET /lots/:id/tests", list)
@@ -36,7 +37,7 @@ data NewTest is Json { tested_on: Date, sown: SomeSeeds, sprouted: Seeds }
 fn record(caller: Staff<Text>, request: Request, id: Str, new: NewTest) -> Response {
   database.write(request, caller, (state, tx) => {
     NewTest { tested_on, sown, sprouted } = new
-    lot = error.found(state.lots.get(id))
+    var lot = error.found(state.lots.get(id))
     error.check(
       lot.harvested_on <= tested_on <= time.date(tx.now),
       "The test has to be between the harvest and today, in UTC.",
@@ -48,6 +49,12 @@ fn record(caller: Staff<Text>, request: Request, id: Str, new: NewTest) -> Respo
     passed = sprouted * 100 >= variety.min_germination_percent * sown
     recorded = GerminationTest { sown, sprouted, by: tx.user_id, passed }
     state.tests.insert((id, tested_on, tx.new_id()), recorded)
+    is_outdated = lot.deciding_test is some(deciding) and tested_on < deciding.tested_on
+    if not is_outdated {
+      lot.deciding_test = Finding { tested_on, passed }
+      state.lots.put(id, lot)
+    }
+
     Created(view(tested_on, recorded)).respond()
   })
 }

@@ -209,20 +209,19 @@ fn choose_lot(
   claim if succeeds {
     state.lots.row(result.lot) is some(lot)
       and lot.variety == variety_id
-      and lot.harvested_on == result.harvested_on
+      and lot.last_day(variety) == result.life.last_day
       and lot.left() >= packets
-      and stock.is_viable(variety, lot.harvested_on, today)
+      and lot.sprouts_on(variety, today.day_number())
   }
 
   // A full reserve is left on the lot's last day, and on each day before it.
   claim if succeeds and reserve is :keep {
-    state.alive_on(variety_id, variety, stock.last_day(variety, result.harvested_on)) - packets
-      >= variety.reserve_packets
+    state.alive_on(variety_id, variety, result.life.last_day) - packets >= variety.reserve_packets
   }
 
   claim if succeeds and reserve is :keep {
     every day: Int {
-      if day <= stock.last_day(variety, result.harvested_on) {
+      if day <= result.life.last_day {
         state.alive_on(variety_id, variety, day) - packets >= variety.reserve_packets
       }
     }

@@ -7,7 +7,6 @@ import server/verbs { Verbs }
 import ./paging { Page, Wanted }
 import ./seed { Name, SomePackets }
 import ./state { database, Lot, Origin, Outside, State }
-import ./stock
 
 pub fn add_routes(edit router: http.Router<Text>) {
   router.read("GET /varieties/:id/lots", list)
@@ -32,13 +31,14 @@ data LotView is Json {
 
 fn view(state: State, id: Str, lot: Lot, today: Date) -> LotView {
   variety = state.varieties.get(lot.variety) else panic("a lot's variety is never removed")
+  life = lot.life(variety)
   LotView {
     id,
     variety: lot.variety,
     origin: lot.origin,
     harvested_on: lot.harvested_on,
-    expires_on: stock.expires_on(variety, lot.harvested_on),
-    is_viable: stock.is_viable(variety, lot.harvested_on, today),
+    expires_on: life.expires_on(),
+    is_viable: life.includes(today.day_number()),
     packets_received: lot.received,
     packets_lent: lot.lent,
     packets_written_off: lot.written_off,

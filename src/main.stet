@@ -23,6 +23,8 @@
 //   `State.rules` refuses that, whichever route tries.
 // - A member records a germination test, or one is misjudged, changed or removed. `State.rules`
 //   refuses those.
+// - Seed whose deciding test failed is lent, or counts toward a reserve. `State.rules` keeps each
+//   lot's deciding test in step with its tests, and never takes a failed lot to be viable.
 // - A suspended member is lent seed, or changes anything. `State.rules` refuses the loan, and
 //   server/members checks the caller's session again inside every change.
 // - A stolen token outlasts a change of password. server/members ends them all in that change.

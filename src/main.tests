@@ -673,6 +673,126 @@ test "a lot's tests are paged from the latest, and on a tie the last recorded" w
   })
 }
 
+// Whether the lot expires on that day, and is viable just if that's after today.
+fn expires(client: TestClient, lot: Str, day: Int, today: Int = 0) -> Bool {
+  shown = client.get("/lots/{lot}")
+  shown.text_at("expires_on") == date_of(day) and shown.json_at("is_viable") == "{today < day}"
+}
+
+fn has_packets(client: TestClient, variety: Str, viable: Int, expired: Int) -> Bool {
+  shown = client.get(variety)
+  shown.int_at("viable_packets") == viable and shown.int_at("expired_packets") == expired
+}
+
+test "a lot that fails isn't lent or counted, until it passes" with scenarios {
+  with_two_lots((Cast { cora, ann, kale, .. }, a, b) => {
+    failed = record_test(cora, a, 699, 1_000)
+    expect failed.status() == 201 and failed.json_at("passed") == "false"
+    expect failed.text_at("by") == member_id(cora, "cora")
+    expect expires(ann, a, 0) and has_packets(ann, kale, viable: 10, expired: 6)
+    expect is_refused(borrow(ann, kale, 6), 409, "reserve")
+    expect borrow(ann, kale, 5).text_at("lot") == b
+    expect is_refused(release(cora, kale, member_id(cora, "ann"), 6), 409, "not_enough_seed")
+
+    passed = record_test(cora, a, 7, 10)
+    expect passed.json_at("passed") == "true"
+    for _ in 0..2 {
+      expect expires(ann, a, 900) and has_packets(ann, kale, viable: 11, expired: 0)
+      expect ann.get("/lots/{a}/tests").json_at("items") == "[{passed.body},{failed.body}]"
+      kill()
+      start([])
+    }
+  })
+}
+
+test "expired seed that passes is viable for the retest period" with scenarios {
+  with_two_lots((Cast { cora, ann, kale, .. }, _, b) => {
+    c = add_lot(cora, kale, 8, date_of(-1_200))
+    expect record_test(cora, c, 70, day: -365).status() == 201 and expires(ann, c, 0)
+    expect record_test(cora, c, 70, day: -364).status() == 201 and expires(ann, c, 1)
+    expect has_packets(ann, kale, viable: 24, expired: 0)
+
+    outdated = record_test(cora, c, 69, day: -400)
+    expect expires(ann, c, 1) and ann.get("/lots/{c}/tests").json_at("items.2") == outdated.body
+    expect borrow(ann, kale, 1).text_at("lot") == c
+
+    move_clock(24h)
+    expect expires(ann, c, 1, today: 1) and borrow(ann, kale, 1).text_at("lot") == b
+    _ = cora.patch(kale, `{"retest_days":400}`)
+    expect expires(ann, c, 36, today: 1)
+  })
+}
+
+test "the lot that expires first is lent, and the one that expires last is the reserve"
+    with scenarios {
+  with_two_lots((Cast { cora, ann, kale, .. }, a, b) => {
+    _ = cora.patch(kale, `{"retest_days":900}`)
+    _ = record_test(cora, b, 70)
+    expect expires(ann, a, 900) and expires(ann, b, 900)
+    expect borrow(ann, kale, 1).text_at("lot") == a
+
+    _ = cora.patch(kale, `{"retest_days":1000}`)
+    expect expires(ann, b, 1_000)
+    expect is_refused(borrow(ann, kale, 6), 409, "no_single_lot")
+    expect borrow(ann, kale, 5).text_at("lot") == a
+    expect is_refused(borrow(ann, kale, 6), 409, "reserve")
+    expect borrow(ann, kale, 5).text_at("lot") == b
+  })
+}
+
+test "a test is judged for good by the minimum when it's recorded" with scenarios {
+  with_two_lots((Cast { cora, ann, kale, .. }, _, b) => {
+    expect record_test(cora, b, 70).status() == 201 and expires(ann, b, 365)
+    _ = cora.patch(kale, `{"min_germination_percent":80}`)
+    expect ann.get("/lots/{b}/tests").json_at("items.0.passed") == "true" and expires(ann, b, 365)
+
+    expect record_test(cora, b, 79).json_at("passed") == "false" and expires(ann, b, 0)
+    expect cora.patch(kale, `{"viable_days":5000}`).status() == 200 and expires(ann, b, 0)
+  })
+}
+
+test "a loan from a lot that has since failed becomes an untested lot" with scenarios {
+  with_two_lots((Cast { cora, ann, kale, .. }, _, b) => {
+    loan = new_loan(ann, kale)
+    expect ann.get(loan).text_at("lot") == b and record_test(cora, b, 69).status() == 201
+    _ = ann.post("{loan}/return", good_return.replace(":5,", ":4,"))
+    counted = count(cora, loan, 4)
+    expect counted.text_at("status") == "accepted"
+
+    child = counted.text_at("returned.new_lot")
+    expect has_no_tests(ann, child) and expires(ann, child, 1_000)
+    lineage = ann.get("/lots/{child}/lineage")
+    expect ids_in(lineage) == [child, b] and lineage.json_at("items.1.is_viable") == "false"
+    expect has_packets(ann, kale, viable: 10, expired: 9)
+  })
+}
+
+test "failed seed stays out of the stock if the clock is set back" with scenarios {
+  with_two_lots((Cast { cora, ann, kale, .. }, _, b) => {
+    move_clock(15h)
+    _ = record_test(cora, b, 69, day: 1)
+    move_clock(-1h)
+    expect record_test(cora, b, 70, day: 1).status() == 400  // So it's day 0 again.
+    expect has_packets(ann, kale, viable: 6, expired: 10)
+    expect is_refused(release(cora, kale, member_id(cora, "ann"), 7), 409, "not_enough_seed")
+  })
+}
+
+test "of two tests that race with a loan, the one that's listed first decides" with scenarios {
+  with_two_lots((Cast { head, cora, ann, kale, .. }, a, b) => {
+    replies = simulate(only: [], () => tasks.map_index(3, i => match i {
+      0 => record_test(head, b, 70)
+      1 => record_test(cora, b, 69)
+      else => borrow(ann, kale, 1)
+    }))
+
+    tests = ann.get("/lots/{b}/tests")
+    expect replies.all(reply => reply.status() == 201) and tests.int_at("items.size") == 2
+    expect expires(ann, b, if tests.json_at("items.0.passed") == "true" { 365 } else { 0 })
+    expect [a, b].sum(lot => ann.get("/lots/{lot}").int_at("packets_left")) == 15
+  })
+}
+
 // `path` has a query already.
 fn all_pages(client: TestClient, path: Str) -> List<Reply> {
   var pages: List<Reply> = [client.get(path)]
@@ -1089,6 +1209,20 @@ test "whatever fails, a count and its lot are saved together, and just once" wit
 
     expect count(repeater, loan, 3).text_at("status") == "accepted"
     expect has_stock(ann, kale, lots: 2, viable: 11)
+  })
+}
+
+test "whatever fails, a test and its effect on the lot are saved together, and just once"
+    with scenarios {
+  set_time_limit(5m)
+  with_two_lots((Cast { cora, ann, .. }, a, _) => {
+    repeater = cora.with_header("idempotency-key", "once")
+    reply = simulate(() => record_test(repeater, a, 69))
+    if reply.end is :status(201) { expect not has_no_tests(ann, a) }
+    expect expires(ann, a, if has_no_tests(ann, a) { 900 } else { 0 })
+
+    retried = record_test(repeater, a, 69)
+    expect ann.get("/lots/{a}/tests").json_at("items") == "[{retried.body}]" and expires(ann, a, 0)
   })
 }
 

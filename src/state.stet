@@ -10,7 +10,7 @@ import server/store
 import ./access
 import ./growing { Report, Shortfall }
 import ./seed { Name, Packets, Seeds, SomePackets, SomeSeeds, Variety }
-import ./stock { Holding, Shelf }
+import ./stock { Finding, Holding, Life, Shelf }
 
 pub data VarietyIndexes { name: store.Index<Text> }
 
@@ -34,9 +34,14 @@ pub data Lot {
   received: SomePackets,
   lent: Packets = 0,
   written_off: Packets = 0,
+  deciding_test: Finding? = none,  // The rules keep this in step with the table of tests.
 } where lent + written_off <= received
 
 pub fn Lot.left(self) -> Packets { @received - @lent - @written_off }
+
+pub fn Lot.life(self, variety: Variety) -> Life {
+  stock.life(variety, @harvested_on, @deciding_test)
+}
 
 pub fn Lot.parent(self) -> Text? {
   if @origin is :grown(grown) { grown.parent } else { none }
@@ -152,7 +157,7 @@ pub State is saved_state.Stored {
       tx.keeps_rule("a loan is of viable seed, asked for or released by a curator", is_fair_loan)
     proved require kept_viable
 
-    // The reserve is the freshest seed, so all of it has to be left in lots that are no older.
+    // The reserve is the freshest seed, so all of it has to be left in lots that expire no sooner.
     leaves_reserve = loans.all_changes(before.loans, (_, was, now) => {
       (none, some(stored)) = (was, now) else return true
       loan = loan_in(stored)
@@ -287,6 +292,26 @@ pub State is saved_state.Stored {
     )
     proved require kept_fair_tests
 
+    decides_lot = tests.all_changes(before.tests, ((lot_id, tested_on, _), _, now) => {
+      GerminationTest { passed, .. } = now else return true
+      earlier = before.lots.get(lot_id)?.deciding_test
+      is_outdated = earlier is some(found) and found.tested_on > tested_on
+      lots.get(lot_id)?.deciding_test
+        == if is_outdated { earlier } else { some(Finding { tested_on, passed }) }
+    })
+
+    kept_deciding =
+      tx.keeps_rule("a new test decides its lot, unless another has a later date", decides_lot)
+    proved require kept_deciding
+
+    has_new_test = lots.all_changes(before.lots, (id, was, now) => {
+      now?.deciding_test == was?.deciding_test
+        or tests.count_under(id) > before.tests.count_under(id)
+    })
+
+    kept_findings = tx.keeps_rule("only a new test changes what decides a lot", has_new_test)
+    proved require kept_findings
+
     // This bounds all that a member can store.
     within_quota = loans.all_new_values(
       before.loans,
@@ -330,7 +355,8 @@ spec fn State.has_no_more_seed_than(self, before: State) -> Bool {
   }
 }
 
-// Whether all that has happened to the lot since `earlier` is that packets have left it.
+// Whether all that has happened to the lot since `earlier` is that packets have left it, or that it
+// has been tested.
 fn Lot.follows(self, earlier: Lot) -> Bool {
   @variety == earlier.variety
     and @origin == earlier.origin
@@ -402,7 +428,7 @@ fn is_fair_rejection(reasons: [Shortfall], variety: Variety, report: Report) -> 
 fn State.is_of_viable_seed(self, loan: Loan, today: Date) -> Bool {
   lot = @lots.get(loan.lot) else return false
   variety = @varieties.get(loan.variety) else return false
-  lot.variety == loan.variety and stock.is_viable(variety, lot.harvested_on, today)
+  lot.variety == loan.variety and lot.life(variety).includes(today.day_number())
 }
 
 // The rules read every member's loans. A claim in main.stet keeps other code from calling this.

@@ -334,8 +334,17 @@ test "only a curator writes seed off, and that isn't undone" {
 const pass = GerminationTest { sown: 100, sprouted: 70, by: "cora", passed: true }
 const failure = GerminationTest { ..pass, sprouted: 69, passed: false }
 
-fn record(edit state: State, found: GerminationTest, on: Date = today, lot: Str = "gift") {
+fn file_test(edit state: State, found: GerminationTest, on: Date = today, lot: Str = "gift") {
   state.tests.insert((lot, on, "test {state.tests.size()}"), found)
+}
+
+fn decide(edit state: State, finding: Finding?, lot: Str = "gift") {
+  _ = state.lots.update(lot, row => { row.deciding_test = finding })
+}
+
+fn record(edit state: State, found: GerminationTest, on: Date = today, lot: Str = "gift") {
+  file_test(edit state, found, on, lot)
+  decide(edit state, Finding { tested_on: on, passed: found.passed }, lot)
 }
 
 test "only a curator records a test, and none is changed or removed" {
@@ -367,4 +376,53 @@ test "a test is dated from the harvest to today, and judged by the variety's min
   ] {
     expect broken_by("cora", state => record(edit state, misjudged)) == rule
   }
+}
+
+test "a new test decides its lot, unless another has a later date" {
+  rule = "a new test decides its lot, unless another has a later date"
+  expect broken_by("cora", state => file_test(edit state, failure)) == rule
+
+  var before = library()
+  record(edit before, failure, lot: "expired")
+  expect broken_by("cora", before, state => record(edit state, pass, today, "expired")) == ""
+  expect broken_by("cora", before, state => file_test(edit state, pass, today, "expired")) == rule
+
+  yesterday = days_from_now(-1)
+  expect broken_by("cora", before, state => file_test(edit state, pass, yesterday, "expired")) == ""
+  expect broken_by("cora", before, state => record(edit state, pass, yesterday, "expired")) == rule
+}
+
+test "only a new test changes what decides a lot" {
+  rule = "only a new test changes what decides a lot"
+  passed = Finding { tested_on: today, passed: true }
+  expect broken_by("cora", state => state.lots.put("new", Lot { ..gift, deciding_test: passed }))
+    == rule
+
+  var before = library()
+  record(edit before, failure)
+  for user in ["ann", "cora"] {
+    for finding in [none, some(passed)] {
+      expect broken_by(user, before, state => decide(edit state, finding)) == rule
+    }
+  }
+}
+
+test "failed seed isn't lent or counted toward the reserve, even before the day of its test" {
+  for on in [today, days_from_now(1)] {
+    var before = library()
+    before.lots.put("failed", gift)
+    record(edit before, failure, on, "failed")
+    expect broken_by("ann", before, state => lend(edit state, "ann", 3)) == reserve_rule
+    expect broken_by("cora", before, state => lend(edit state, "ann", 1, "failed", "cora"))
+      == "a loan is of viable seed, asked for or released by a curator"
+  }
+}
+
+test "old seed that has passed a test is the reserve, if it expires last" {
+  var before = library()
+  before.varieties.put("kale", Variety { ..kale, retest_days: 366 })
+  record(edit before, pass, lot: "expired")
+  expect broken_by("ann", before, state => lend(edit state, "ann", 7)) == ""
+  expect broken_by("ann", before, state => lend(edit state, "ann", 3, "expired")) == ""
+  expect broken_by("ann", before, state => lend(edit state, "ann", 4, "expired")) == reserve_rule
 }

@@ -2,32 +2,66 @@
 import time { Date }
 import ./seed { Packets, SomePackets, Variety }
 
+// What a lot's deciding test found.
+pub data Finding { tested_on: Date, passed: Bool }
+
+// How long a lot's seed is viable. `last_day` is a day's number.
+pub data Life { last_day: Int, has_failed: Bool }
+
 // What's left on the shelf of one lot.
-pub data Holding { lot: Text, harvested_on: Date, packets: Packets }
+pub data Holding { lot: Text, life: Life, packets: Packets }
 
 // A variety's seed as it stands on one day.
 pub data Shelf { variety: Variety, today: Date, holdings: List<Holding> }
 
-// Seed is viable for `viable_days` days, of which the day of its harvest is the first.
-pub fn is_viable(variety: Variety, harvested_on: Date, day: Date) -> Bool {
-  claim result == (day.day_number() < harvested_on.day_number() + variety.viable_days)
+pub fn life(variety: Variety, harvested_on: Date, deciding: Finding?) -> Life {
+  claim result.last_day == last_day(variety, harvested_on, deciding)
+  claim result.has_failed == has_failed(deciding)
 
-  time.days_between(harvested_on, day) < variety.viable_days
+  ordinary = harvested_on.day_number() + variety.viable_days
+  expiry = match deciding {
+    none => ordinary
+    some(Finding { tested_on, passed: true }) =>
+      max(ordinary, tested_on.day_number() + variety.retest_days)
+    some(Finding { tested_on, passed: false }) => min(ordinary, tested_on.day_number())
+  }
+
+  Life { last_day: expiry - 1, has_failed: deciding?.passed == false }
 }
 
-// The first day on which the seed isn't viable.
-pub fn expires_on(variety: Variety, harvested_on: Date) -> Date {
-  harvested_on.plus_days(variety.viable_days) else panic("no harvest is as late as the year 7000")
+// The number of the last day on which the seed is viable. The day of the harvest is the first of
+// its `viable_days`, and the day of a pass is the first of its `retest_days`.
+pub spec fn last_day(variety: Variety, harvested_on: Date, deciding: Finding?) -> Int {
+  untested = harvested_on.day_number() + variety.viable_days - 1
+  Finding { tested_on, passed } = deciding else return untested
+  if passed {
+    return max(untested, tested_on.day_number() + variety.retest_days - 1)
+  }
+
+  min(untested, tested_on.day_number() - 1)
+}
+
+pub spec fn has_failed(deciding: Finding?) -> Bool { deciding is some(found) and not found.passed }
+
+// Failed seed has expired by the day of its test, but the clock could be set back to before that.
+pub fn Life.includes(self, day: Int) -> Bool { not @has_failed and day <= @last_day }
+
+pub fn Life.expires_on(self) -> Date {
+  expiry =
+    time.DayNumber.of(@last_day + 1) else panic("no harvest or test is as late as the year 7000")
+  Date.from_day_number(expiry)
+}
+
+fn Shelf.viable_on(self, day: Int) -> Int {
+  claim result == @alive_on(day)
+
+  @holdings.sum(held => if held.life.includes(day) { held.packets } else { 0 })
 }
 
 pub fn Shelf.viable_packets(self) -> Int {
   claim result == @alive_on(@today.day_number())
 
-  @holdings.sum(held => if is_viable(@variety, held.harvested_on, @today) {
-    held.packets
-  } else {
-    0
-  })
+  @viable_on(@today.day_number())
 }
 
 pub fn Shelf.expired_packets(self) -> Int {
@@ -36,36 +70,27 @@ pub fn Shelf.expired_packets(self) -> Int {
 
 // The packets on the shelf that will sprout on `day`. The claims count with this, which shares
 // nothing with the code.
-pub spec fn Shelf.alive_on(self, day: Int) -> Int {
-  @holdings.sum(held => held.alive_on(@variety, day))
-}
+pub spec fn Shelf.alive_on(self, day: Int) -> Int { @holdings.sum(held => held.alive_on(day)) }
 
-pub spec fn Holding.alive_on(self, variety: Variety, day: Int) -> Int {
-  if day <= last_day(variety, @harvested_on) { @packets } else { 0 }
+pub spec fn Holding.alive_on(self, day: Int) -> Int {
+  if not @life.has_failed and day <= @life.last_day { @packets } else { 0 }
 }
-
-// The number of the last day on which the seed is viable.
-pub spec fn last_day(variety: Variety, harvested_on: Date) -> Int {
-  harvested_on.day_number() + variety.viable_days - 1
-}
-
-spec fn Shelf.last_day_of(self, held: Holding) -> Int { last_day(@variety, held.harvested_on) }
 
 spec fn Shelf.could_fill(self, held: Holding, packets: Int) -> Bool {
-  @today.day_number() <= @last_day_of(held) and held.packets >= packets
+  held.alive_on(@today.day_number()) >= packets
 }
 
 pub type ReserveUse = keep | release
 
-// Returns the oldest viable lot that can fill the whole loan, so that what comes back has one
-// parent. The reserve is the freshest seed on the shelf. If older seed could stand in for it, a
-// large loan could take the only fresh lot, and leave a reserve that expires tomorrow.
+// Of the viable lots that can fill the whole loan, so that what comes back has one parent, returns
+// the one that expires first. The reserve is the seed that expires last. If other seed could stand
+// in for it, a large loan could take the only fresh lot, and leave a reserve that expires tomorrow.
 pub fn Shelf.lot_to_lend(self, packets: SomePackets, reserve: ReserveUse) -> Holding? {
   claim if result is some(chosen) { @holdings.has(chosen) and @could_fill(chosen, packets) }
 
   claim if result is some(chosen) {
     every held in @holdings {
-      if @could_fill(held, packets) { @last_day_of(chosen) <= @last_day_of(held) }
+      if @could_fill(held, packets) { chosen.life.last_day <= held.life.last_day }
     }
   }
 
@@ -73,7 +98,7 @@ pub fn Shelf.lot_to_lend(self, packets: SomePackets, reserve: ReserveUse) -> Hol
   // counted.
   claim if reserve is :keep and result is some(chosen) {
     every day: Int {
-      if day <= @last_day_of(chosen) { @alive_on(day) - packets >= @variety.reserve_packets }
+      if day <= chosen.life.last_day { @alive_on(day) - packets >= @variety.reserve_packets }
     }
   }
 
@@ -81,7 +106,7 @@ pub fn Shelf.lot_to_lend(self, packets: SomePackets, reserve: ReserveUse) -> Hol
   claim if result is none {
     every held in @holdings {
       if @could_fill(held, packets) {
-        reserve is :keep and @alive_on(@last_day_of(held)) - packets < @variety.reserve_packets
+        reserve is :keep and @alive_on(held.life.last_day) - packets < @variety.reserve_packets
       }
     }
   }
@@ -91,16 +116,11 @@ pub fn Shelf.lot_to_lend(self, packets: SomePackets, reserve: ReserveUse) -> Hol
     result is not none
   }
 
+  today = @today.day_number()
   oldest = try @holdings
-    .filter(held => held.packets >= packets and is_viable(@variety, held.harvested_on, @today))
-    .min_by(held => held.harvested_on.day_number())
+    .filter(held => held.packets >= packets and held.life.includes(today))
+    .min_by(held => held.life.last_day)
 
-  as_fresh = @holdings.sum(
-    held => if held.harvested_on.day_number() >= oldest.harvested_on.day_number() {
-      held.packets
-    } else {
-      0
-    }
-  )
+  as_fresh = @viable_on(oldest.life.last_day)
   if reserve is :release or as_fresh - packets >= @variety.reserve_packets { oldest } else { none }
 }

@@ -4,20 +4,35 @@ const kale = Variety {
   min_isolation_meters: 50,
   viable_days: 10,
   reserve_packets: 5,
+  retest_days: 4,
 }
 
 fn march(day: Int) -> Date { Date.of(2027, 3, day) else panic("March has that day") }
 
+fn harvested(day: Int, deciding: Finding? = none) -> Life { life(kale, march(day), deciding) }
+
 // Kale on March 20, from each lot's day of harvest in March and its packets.
 fn shelf(lots: [(Int, Packets)]) -> Shelf {
-  holdings =
-    lots.map(((day, packets)) => Holding { lot: "{day}", harvested_on: march(day), packets })
+  holdings = lots.map(((day, packets)) => Holding { lot: "{day}", life: harvested(day), packets })
   Shelf { variety: kale, today: march(20), holdings }
 }
 
 test "seed is viable until the day that it expires" {
-  expect expires_on(kale, march(1)) == march(11)
-  expect is_viable(kale, march(1), march(10)) and not is_viable(kale, march(1), march(11))
+  expect harvested(1).expires_on() == march(11)
+  expect harvested(1).includes(march(10).day_number())
+  expect not harvested(1).includes(march(11).day_number())
+}
+
+test "a pass never shortens a lot's life, and a failure never lengthens it" {
+  for (day, passed, expiry) in [
+    (2, true, 11),
+    (8, true, 12),
+    (20, true, 24),
+    (2, false, 2),
+    (20, false, 11),
+  ] {
+    expect harvested(1, Finding { tested_on: march(day), passed }).expires_on() == march(expiry)
+  }
 }
 
 test "viable and expired packets are counted apart" {
@@ -39,7 +54,7 @@ test "the oldest viable lot that can fill the loan goes first" {
 test "of lots from one day, the first to arrive goes first, and all count toward the reserve" {
   twins = Shelf {
     ..shelf([]),
-    holdings: ["first", "second"].map(lot => Holding { lot, harvested_on: march(15), packets: 4 }),
+    holdings: ["first", "second"].map(lot => Holding { lot, life: harvested(15), packets: 4 }),
   }
 
   expect twins.lot_to_lend(3, :keep)?.lot == "first" and twins.lot_to_lend(4, :keep) is none
