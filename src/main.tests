@@ -1247,7 +1247,10 @@ data Library {
 fn open_library() -> Library {
   (ann, bo, head) = (sign_up("ann"), sign_up("bo"), log_in("head"))
   varieties = Crop.all.map(crop => add_variety(head, 3, crop.name))
-  for variety in varieties { _ = head.patch(variety, `{"viable_days":10}`) }
+  for variety in varieties {
+    _ = head.patch(variety, `{"viable_days":10,"retest_days":8}`)
+  }
+
   members = Person.all.map(person => member_id(head, person.name))
   Library { clients: [ann, bo, head], members, varieties }
 }
@@ -1309,6 +1312,8 @@ fn Library.apply(edit self, model: Model, step: Step) -> Outcome {
       "/lots/{@lots[pick(back, @lots.size)]}/write-offs",
       json.object().put("packets", packets).finish(),
     )
+    :sow(by, back, sprouted, days_ago) =>
+      record_test(@client(by), @lots[pick(back, @lots.size)], sprouted, 10, model.today - days_ago)
     :borrow(by, crop, packets) => borrow(@client(by), @varieties[Int(crop)], packets)
     :release(to, crop, packets) => release(head, @varieties[Int(crop)], @members[Int(to)], packets)
     :bring_back(back, growing) => {
@@ -1335,6 +1340,8 @@ fn Library.apply(edit self, model: Model, step: Step) -> Outcome {
     :set_viability(crop, days) => @amend(crop, "\"viable_days\":{days}")
     :set_minimums(crop, plants, meters) =>
       @amend(crop, "\"min_plants\":{plants},\"min_isolation_meters\":{meters}")
+    :set_germination(crop, minimum, days) =>
+      @amend(crop, "\"min_germination_percent\":{minimum * 10},\"retest_days\":{days}")
     :pass_days(days) => {
       move_clock(24h * days)
       for at, person in Person.all {  // A session lasts 30 days.
@@ -1351,6 +1358,7 @@ fn Library.apply(edit self, model: Model, step: Step) -> Outcome {
   }
 
   if reply.status() >= 400 { return :refused(reply.status(), reply.text_at("error")) }
+  if step is :sow(_, _, _, _) { return :tested(reply.json_at("passed") == "true") }
   if reply.status() == 201 {
     @loans.push(reply.text_at("id"))
     return :lent(@lots.find(reply.text_at("lot")) else panic("an unknown lot was lent"))
@@ -1401,6 +1409,15 @@ fn Library.expect_lots(self, model: Model) {
     expect lineage.int_at("items.0.packets_written_off") == lot.written_off
     expect lineage.text_at("items.0.harvested_on") == date_of(lot.harvested)
     expect lineage.json_at("items.0.is_viable") == "{model.sprouts(lot, model.today)}"
+    expect lineage.text_at("items.0.expires_on") == date_of(model.expiry(lot))
+
+    tests = @client(:bo).get("/lots/{@lots[at]}/tests?limit=200")
+    expect tests.int_at("items.size") == lot.sowings.size
+    for place, sowing in lot.tests() {
+      expect tests.text_at("items.{place}.tested_on") == date_of(sowing.day)
+      expect tests.int_at("items.{place}.sprouted") == sowing.sprouted
+      expect tests.json_at("items.{place}.passed") == "{sowing.passed}"
+    }
 
     var ancestors: List<Text> = [@lots[at]], oldest = at
     while model.lots[oldest].parent is some(parent) {
@@ -1482,12 +1499,14 @@ test "the server agrees with a plain model" (steps: List<Step>) with scenarios {
 
 test "the server agrees with the model through a long run that has every outcome" with scenarios {
   set_time_limit(5m)
-  steps = plain.busy_steps(each(1, 2, 3), 600)
+  steps = plain.busy_steps(each(1, 2, 3), 730)
   with_server(() => {
     seen = compare_with_model(steps).flat_map(outcome => match outcome {
       :rejected(codes) => codes
       :refused(_, code) => [code]
       :accepted => ["accepted"]
+      :tested(true) => ["passed"]
+      :tested(false) => ["failed"]
       :done | :lent(_) | :awaiting_count => []
     })
 
@@ -1495,6 +1514,7 @@ test "the server agrees with the model through a long run that has every outcome
       "accepted", "already_returned", "bad_harvest_date", "not_found", "not_enough_seed", "reserve",
       "no_single_lot", "no_seed", "plants_not_recorded", "too_few_plants", "isolation_not_recorded",
       "too_little_isolation", "no_seed_received", "not_awaiting_count", "suspended", "bad_key",
+      "passed", "failed", "bad_test_date", "bad_sprouted",
     ] {
       expect seen.has(code)
     }

@@ -9,6 +9,8 @@ pub type Few = Int where 1 <= it <= 6
 pub type UpToFew = Int where 0 <= it <= 6
 pub type Span = Int where 1 <= it <= 12
 pub type Age = Int where 0 <= it <= 12
+pub type Tenths = Int where 1 <= it <= 10
+pub type OutOfTen = Int where 0 <= it <= 11
 pub type Record = enough | missing | short
 pub type Harvest = today | day_of_loan | before_loan | tomorrow
 pub data Growing { packets: UpToFew, harvest: Harvest, plants: Record, isolation: Record }
@@ -17,6 +19,7 @@ pub data Growing { packets: UpToFew, harvest: Harvest, plants: Record, isolation
 pub type Step =
   | bring_in(crop: Crop, packets: Few, age: Age)
   | write_off(back: UpToFew, packets: Few)
+  | sow(by: Person, back: UpToFew, sprouted: OutOfTen, days_ago: Age)
   | borrow(by: Person, crop: Crop, packets: Few)
   | release(to: Person, crop: Crop, packets: Few)
   | bring_back(back: UpToFew, growing: Growing)
@@ -26,19 +29,39 @@ pub type Step =
   | set_reserve(Crop, UpToFew)
   | set_viability(Crop, Span)
   | set_minimums(crop: Crop, plants: Few, meters: Few)
+  | set_germination(crop: Crop, minimum: Tenths, retest_days: Span)
   | pass_days(Few)
   | restart
 
 pub type Outcome =
   | done
   | lent(lot: Int)
+  | tested(passed: Bool)
   | awaiting_count
   | accepted
   | rejected(List<Text>)
   | refused(Int, Text)
 
-pub data Standards { plants: Int = 20, meters: Int = 50, viable_days: Int = 10, reserve: Int = 3 }
-pub data Lot { crop: Crop, harvested: Int, left: Int, written_off: Int = 0, parent: Int? = none }
+pub data Standards {
+  plants: Int = 20,
+  meters: Int = 50,
+  viable_days: Int = 10,
+  reserve: Int = 3,
+  min_tenths: Int = 7,
+  retest_days: Int = 8,
+}
+
+// A germination test of ten seeds.
+pub data Sowing { day: Int, sprouted: Int, passed: Bool }
+
+pub data Lot {
+  crop: Crop,
+  harvested: Int,
+  left: Int,
+  written_off: Int = 0,
+  parent: Int? = none,
+  sowings: List<Sowing> = [],
+}
 
 pub data Loan {
   borrower: Person,
@@ -62,9 +85,22 @@ pub fn pick(back: Int, size: Int) -> Int { size - 1 - back % size }
 
 pub fn Model.standards_of(self, crop: Crop) -> Standards { @standards[Int(crop)] }
 
-pub fn Model.sprouts(self, lot: Lot, day: Int) -> Bool {
-  day < lot.harvested + @standards_of(lot.crop).viable_days
+// The deciding one is first.
+pub fn Lot.tests(self) -> List<Sowing> { @sowings.sorted_by(sowing => sowing.day).reversed() }
+
+pub fn Model.expiry(self, lot: Lot) -> Int {
+  standards = @standards_of(lot.crop)
+  ordinary = lot.harvested + standards.viable_days
+  tests = lot.tests()
+  deciding = tests.first() else return ordinary
+  if deciding.passed {
+    max(ordinary, deciding.day + standards.retest_days)
+  } else {
+    min(ordinary, deciding.day)
+  }
 }
+
+pub fn Model.sprouts(self, lot: Lot, day: Int) -> Bool { day < @expiry(lot) }
 
 pub fn Model.viable(self, crop: Crop, day: Int) -> Int {
   @lots.sum(lot => if lot.crop == crop and @sprouts(lot, day) { lot.left } else { 0 })
@@ -74,15 +110,15 @@ pub fn Model.viable(self, crop: Crop, day: Int) -> Int {
 fn Model.outlook(self, crop: Crop) -> List<Int> {
   standards = @standards_of(crop)
   List.filled_by(
-    standards.viable_days,
+    max(standards.viable_days, standards.retest_days),
     ahead => min(standards.reserve, @viable(crop, @today + ahead)),
   )
 }
 
-// Tries each lot from the oldest.
+// Tries each lot, from the first to expire.
 fn Model.lend(edit self, borrower: Person, crop: Crop, packets: Int, is_release: Bool) -> Outcome {
   outlook = @outlook(crop)
-  for at in List.filled_by(@lots.size, at => at).sorted_by(at => @lots[at].harvested) {
+  for at in List.filled_by(@lots.size, at => at).sorted_by(at => @expiry(@lots[at])) {
     if @lots[at].crop != crop or not @sprouts(@lots[at], @today) or @lots[at].left < packets {
       continue
     }
@@ -147,10 +183,19 @@ fn Model.count(edit self, by: Person, at: Int, packets: Int) -> Outcome {
   :accepted
 }
 
+fn Model.sow(edit self, by: Person, at: Int, sprouted: Int, day: Int) -> Outcome {
+  if by is not :head { return :refused(403, "forbidden") }
+  if day < @lots[at].harvested { return :refused(400, "bad_test_date") }
+  if sprouted > 10 { return :refused(400, "bad_sprouted") }
+  passed = sprouted >= @standards_of(@lots[at].crop).min_tenths
+  @lots[at].sowings.push(Sowing { day, sprouted, passed })
+  :tested(passed)
+}
+
 // Who sends the step's request.
 pub fn Model.sender(self, step: Step) -> Person {
   match step {
-    :borrow(by, _, _) | :count(by, _, _) => by
+    :borrow(by, _, _) | :count(by, _, _) | :sow(by, _, _, _) => by
     :bring_back(back, _) => @loans[pick(back, @loans.size)].borrower
     :bring_back_for_another(back) =>
       Person.all[(Int(@loans[pick(back, @loans.size)].borrower) + 1) % 3]
@@ -170,6 +215,8 @@ pub fn Model.apply(edit self, step: Step) -> Outcome {
       lot.left -= packets
       lot.written_off += packets
     }
+    :sow(by, back, sprouted, days_ago) =>
+      return @sow(by, pick(back, @lots.size), sprouted, @today - days_ago)
     :borrow(by, crop, packets) => return @lend(by, crop, packets, false)
     :release(to, _, _) if @suspended.has(to) => return :refused(409, "suspended")
     :release(to, crop, packets) => return @lend(to, crop, packets, true)
@@ -184,6 +231,10 @@ pub fn Model.apply(edit self, step: Step) -> Outcome {
     :set_minimums(crop, plants, meters) => {
       @standards[Int(crop)].plants = plants
       @standards[Int(crop)].meters = meters
+    }
+    :set_germination(crop, minimum, retest_days) => {
+      @standards[Int(crop)].min_tenths = minimum
+      @standards[Int(crop)].retest_days = retest_days
     }
     :pass_days(days) => @today += days
     :restart => {}
@@ -219,7 +270,7 @@ fn Model.likely_step(self, edit rng: random.Rng) -> Step {
   recent = @loans.last_items(7).reversed()
   out = recent.find_where(loan => loan.status == "out") else 0
   waiting = recent.find_where(loan => loan.status == "awaiting_count") else 0
-  match rng.below(38) {
+  match rng.below(46) {
     0..=5 => :bring_in(crop, few, rng.below(span))
     6..=7 => :write_off(up_to_few, few)
     8..=16 => :borrow(person, crop, 1 + rng.below(few))
@@ -245,6 +296,9 @@ fn Model.likely_step(self, edit rng: random.Rng) -> Step {
     32 => :count(:head, waiting, 0)
     33 => :count(person, up_to_few, few)
     34..=36 => :set_suspension(person, few <= 2)
+    37..=42 => :sow(:head, up_to_few, 4 + rng.below(8), rng.below(few))
+    43 => :sow(person, up_to_few, rng.below(11), span)
+    44 => :set_germination(crop, 4 + few, span)
     else => :restart
   }
 }
