@@ -41,7 +41,7 @@ a member can.
 | `PUT /members/:id/suspension` | curator | `suspended`: true or false, for a member of a lower role than the caller's |
 | `POST /varieties` | curator | `name`, `min_plants`, `min_isolation_meters`, `viable_days`, `reserve_packets`, and optionally `min_germination_percent` (70) and `retest_days` (365) |
 | `PATCH /varieties/:id` | curator | Any of those fields |
-| `GET /varieties`, `GET /varieties/:id` | member | The standards, with `viable_packets` and `expired_packets` |
+| `GET /varieties`, `GET /varieties/:id` | member | The standards, with `viable_packets`, `expired_packets`, `short_on` and `lost_on` |
 | `POST /varieties/:id/lots` | curator | `packets`, `harvested_on`, `source`. Brings in seed from outside |
 | `GET /varieties/:id/lots`, `GET /lots/:id` | member | |
 | `GET /lots/:id/lineage` | member | The lot, its parent, and so on back to the source |
@@ -62,6 +62,8 @@ a member can.
 - Of the viable lots that can fill a loan, it comes from the one that expires first, and on a tie the
   one that arrived first. If it's refused, the 409's `error` is `not_enough_seed`, `reserve` or
   `no_single_lot` (ask for fewer packets at a time).
+- `short_on` is the first day from today on when a variety will have fewer viable packets than its
+  reserve, and `lost_on` the first when it will have none. Both go by the stock as it stands.
 - A return that's judged gets 200, and its `status` is `awaiting_count`, or `rejected`, with a `code`
   and a `message` for each of `returned.reasons`.
 - A count makes the loan `accepted`, with the counted packets in `returned.new_lot`, or if it's 0,

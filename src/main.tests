@@ -684,12 +684,36 @@ fn has_packets(client: TestClient, variety: Str, viable: Int, expired: Int) -> B
   shown.int_at("viable_packets") == viable and shown.int_at("expired_packets") == expired
 }
 
+fn runs_out(client: TestClient, variety: Str, short: Int, lost: Int) -> Bool {
+  shown = client.get(variety)
+  shown.text_at("short_on") == date_of(short) and shown.text_at("lost_on") == date_of(lost)
+}
+
+test "a variety is shown with its last days in every reply, however far off they are"
+    with scenarios {
+  with_two_lots((Cast { cora, ann, kale, .. }, a, _) => {
+    okra = cora.post("/varieties", variety_json("Okra", 5))
+    expect okra.text_at("short_on") == date_of(0) and okra.text_at("lost_on") == date_of(0)
+
+    unreserved = cora.patch(kale, `{"reserve_packets":0}`)
+    expect not unreserved.contains("short_on") and unreserved.text_at("lost_on") == date_of(900)
+    expect ann.get("/varieties").json_at("items") == "[{unreserved.body},{okra.body}]"
+    expect cora.patch(kale, `{"lost_on":"2040-01-01"}`).status() == 400
+
+    _ = cora.patch(kale, `{"reserve_packets":7,"viable_days":1000000,"retest_days":1000000}`)
+    _ = (record_test(cora, a, 70), add_lot(cora, kale, 9, "0001-01-01"))
+    expect runs_out(ann, kale, short: 999_100, lost: 1_000_000)
+  })
+}
+
 test "a lot that fails isn't lent or counted, until it passes" with scenarios {
   with_two_lots((Cast { cora, ann, kale, .. }, a, b) => {
+    expect runs_out(ann, kale, short: 900, lost: 900)
     failed = record_test(cora, a, 699, 1_000)
     expect failed.status() == 201 and failed.json_at("passed") == "false"
     expect failed.text_at("by") == member_id(cora, "cora")
     expect expires(ann, a, 0) and has_packets(ann, kale, viable: 10, expired: 6)
+    expect runs_out(ann, kale, short: 100, lost: 100)
     expect is_refused(borrow(ann, kale, 6), 409, "reserve")
     expect borrow(ann, kale, 5).text_at("lot") == b
     expect is_refused(release(cora, kale, member_id(cora, "ann"), 6), 409, "not_enough_seed")
@@ -732,11 +756,12 @@ test "the lot that expires first is lent, and the one that expires last is the r
     expect borrow(ann, kale, 1).text_at("lot") == a
 
     _ = cora.patch(kale, `{"retest_days":1000}`)
-    expect expires(ann, b, 1_000)
+    expect expires(ann, b, 1_000) and runs_out(ann, kale, short: 1_000, lost: 1_000)
     expect is_refused(borrow(ann, kale, 6), 409, "no_single_lot")
     expect borrow(ann, kale, 5).text_at("lot") == a
     expect is_refused(borrow(ann, kale, 6), 409, "reserve")
     expect borrow(ann, kale, 5).text_at("lot") == b
+    expect runs_out(ann, kale, short: 1_000, lost: 1_000)
   })
 }
 
@@ -764,6 +789,7 @@ test "a loan from a lot that has since failed becomes an untested lot" with scen
     lineage = ann.get("/lots/{child}/lineage")
     expect ids_in(lineage) == [child, b] and lineage.json_at("items.1.is_viable") == "false"
     expect has_packets(ann, kale, viable: 10, expired: 9)
+    expect runs_out(ann, kale, short: 900, lost: 1_000)
   })
 }
 
@@ -1386,6 +1412,9 @@ fn Library.expect_stock(self, model: Model) {
     left = model.lots.sum(lot => if lot.crop == crop { lot.left } else { 0 })
     expect shown.int_at("items.{at}.viable_packets") == viable
     expect shown.int_at("items.{at}.expired_packets") == left - viable
+    expect shown.text_at("items.{at}.lost_on") == date_of(model.lost_on(crop))
+    expect json.parse(shown.json_at("items.{at}")).at("short_on").opt_text()
+      == model.short_on(crop).map(day => date_of(day))
   }
 }
 

@@ -106,6 +106,19 @@ pub fn Model.viable(self, crop: Crop, day: Int) -> Int {
   @lots.sum(lot => if lot.crop == crop and @sprouts(lot, day) { lot.left } else { 0 })
 }
 
+fn Model.first_day_below(self, crop: Crop, packets: Int) -> Int {
+  var day = @today
+  while @viable(crop, day) >= packets { day += 1 }
+  day
+}
+
+pub fn Model.short_on(self, crop: Crop) -> Int? {
+  reserve = @standards_of(crop).reserve
+  if reserve == 0 { none } else { @first_day_below(crop, reserve) }
+}
+
+pub fn Model.lost_on(self, crop: Crop) -> Int { @first_day_below(crop, 1) }
+
 // How much of the reserve there would be on each of the next days, if nothing else happened.
 fn Model.outlook(self, crop: Crop) -> List<Int> {
   standards = @standards_of(crop)

@@ -46,10 +46,14 @@ pub spec fn has_failed(deciding: Finding?) -> Bool { deciding is some(found) and
 // Failed seed has expired by the day of its test, but the clock could be set back to before that.
 pub fn Life.includes(self, day: Int) -> Bool { not @has_failed and day <= @last_day }
 
-pub fn Life.expires_on(self) -> Date {
-  expiry =
-    time.DayNumber.of(@last_day + 1) else panic("no harvest or test is as late as the year 7000")
-  Date.from_day_number(expiry)
+pub fn Life.expires_on(self) -> Date { date_of(@last_day + 1) }
+
+fn date_of(day: Int) -> Date {
+  claim result.day_number() == day
+
+  Date.from_day_number(
+    time.DayNumber.of(day) else panic("no harvest or test is as late as the year 7000")
+  )
 }
 
 fn Shelf.viable_on(self, day: Int) -> Int {
@@ -66,6 +70,39 @@ pub fn Shelf.viable_packets(self) -> Int {
 
 pub fn Shelf.expired_packets(self) -> Int {
   @holdings.sum(held => held.packets) - @viable_packets()
+}
+
+// The first day from today on with fewer viable packets than the reserve.
+pub fn Shelf.short_on(self) -> Date? {
+  claim (result is none) == (@variety.reserve_packets == 0)
+  claim if result is some(date) { @falls_below(@variety.reserve_packets, date.day_number()) }
+
+  date_of(@first_day_below(try SomePackets.of(@variety.reserve_packets)))
+}
+
+// The first day from today on with no viable packets.
+pub fn Shelf.lost_on(self) -> Date {
+  claim @falls_below(1, result.day_number())
+
+  date_of(@first_day_below(1))
+}
+
+// The viable stock only shrinks as days pass, so this is a binary search.
+fn Shelf.first_day_below(self, packets: SomePackets) -> Int {
+  claim @falls_below(packets, result)
+
+  today = @today.day_number()
+  var days_left = 0
+  for held in @holdings { days_left = max(days_left, held.life.last_day + 1 - today) }
+  today + days_left.partition_point(ahead => @viable_on(today + ahead) >= packets)
+}
+
+// Whether the days from today on with fewer than so many viable packets are just those from
+// `first`.
+pub spec fn Shelf.falls_below(self, packets: Int, first: Int) -> Bool {
+  first >= @today.day_number() and every day: Int {
+    if day >= @today.day_number() { (@alive_on(day) < packets) == (day >= first) }
+  }
 }
 
 // The packets on the shelf that will sprout on `day`. The claims count with this, which shares

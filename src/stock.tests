@@ -41,6 +41,23 @@ test "viable and expired packets are counted apart" {
   expect shelf([]).viable_packets() == 0
 }
 
+test "a variety is short when it falls below its reserve, and lost when nothing is viable" {
+  cases: List<(List<(Int, Packets)>, Int, Int)> = [
+    ([], 20, 20),
+    ([(10, 9)], 20, 20),
+    ([(11, 4)], 20, 21),
+    ([(11, 5)], 21, 21),
+    ([(18, 2), (12, 9), (15, 3)], 25, 28),
+    ([(18, 2), (12, 9), (15, 2)], 22, 28),
+  ]
+
+  for (lots, short, lost) in cases {
+    expect shelf(lots).short_on() == march(short) and shelf(lots).lost_on() == march(lost)
+  }
+
+  expect Shelf { ..shelf([]), variety: Variety { ..kale, reserve_packets: 0 } }.short_on() is none
+}
+
 fn lent_from(lots: [(Int, Packets)], packets: SomePackets, reserve: ReserveUse = :keep) -> Text? {
   shelf(lots).lot_to_lend(packets, reserve)?.lot
 }

@@ -2,7 +2,7 @@
 import error
 import format
 import json { Json }
-import time
+import time { Date }
 import server/http { Created, Request, Response, SignedIn, Staff }
 import server/verbs { Verbs }
 import ./paging { Page, Wanted }
@@ -24,6 +24,8 @@ data VarietyView is Json {
   variety: format.Flat<Variety>,
   viable_packets: Int,
   expired_packets: Int,
+  short_on: Date?,
+  lost_on: Date,
 }
 
 fn view(state: State, id: Str, variety: Variety, now: Moment) -> VarietyView {
@@ -33,6 +35,8 @@ fn view(state: State, id: Str, variety: Variety, now: Moment) -> VarietyView {
     variety: format.Flat(variety),
     viable_packets: shelf.viable_packets(),
     expired_packets: shelf.expired_packets(),
+    short_on: shelf.short_on(),
+    lost_on: shelf.lost_on(),
   }
 }
 
