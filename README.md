@@ -53,6 +53,7 @@ a member can.
 | `GET /loans`, `GET /loans/:id` | member | A member's own loans, or everyone's for a curator |
 | `POST /loans/:id/return` | its borrower | `packets`, `harvested_on`, `plants`, `isolation_meters` |
 | `POST /loans/:id/count` | curator | `packets`, the number really handed in, which may be 0. A count is final |
+| `GET /grow-outs` | curator | The varieties whose `short_on` is at most `?within=` days away (0 to 1,000,000, and 365 if it's left out) |
 | `GET /healthz` | anyone | |
 
 - A test passes if at least `min_germination_percent` of its seeds sprouted, unrounded. It's dated from
@@ -64,6 +65,8 @@ a member can.
   `no_single_lot` (ask for fewer packets at a time).
 - `short_on` is the first day from today on when a variety will have fewer viable packets than its
   reserve, and `lost_on` the first when it will have none. Both go by the stock as it stands.
+- Grow-outs are in order of `short_on`, `lost_on` and name. Each is the variety as usual, with
+  `loans_out` and `returns_waiting`: how many of its loans are `out` and `awaiting_count`.
 - A return that's judged gets 200, and its `status` is `awaiting_count`, or `rejected`, with a `code`
   and a `message` for each of `returned.reasons`.
 - A count makes the loan `accepted`, with the counted packets in `returned.new_lot`, or if it's 0,

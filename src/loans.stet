@@ -60,7 +60,7 @@ pub fn view(id: Str, member: Str, loan: Loan) -> LoanView {
   }
 }
 
-fn status_of(loan: Loan) -> Status {
+pub fn status_of(loan: Loan) -> Status {
   match loan.returned?.verdict {
     none => :out
     some(:awaiting_count) => :awaiting_count

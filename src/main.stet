@@ -43,6 +43,7 @@ import server/saved_state
 import ./access { Role }
 import ./accounts
 import ./germination
+import ./grow_outs
 import ./loans
 import ./lots
 import ./privacy
@@ -77,6 +78,7 @@ fn add_routes(edit router: http.Router<Text>) {
   germination.add_routes(edit router)
   loans.add_routes(edit router)
   returns.add_routes(edit router)
+  grow_outs.add_routes(edit router)
   router.health("/healthz", () => true)
 }
 

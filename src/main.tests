@@ -819,6 +819,127 @@ test "of two tests that race with a loan, the one that's listed first decides" w
   })
 }
 
+// Each lot is its packets and the day of its harvest. Returns the variety's path.
+fn stock_variety(curator: TestClient, name: Str, lots: [(Int, Int)], reserve: Int = 5) -> Text {
+  variety = add_variety(curator, reserve, name)
+  _ = curator.patch(variety, `{"viable_days":1000}`)
+  for (packets, day) in lots { _ = add_lot(curator, variety, packets, date_of(day)) }
+  variety
+}
+
+fn names_in(page: Reply) -> List<Text> {
+  List.filled_by(page.int_at("items.size"), at => page.text_at("items.{at}.name"))
+}
+
+// Each item is a variety's name, and the days when it's short and lost.
+fn lists(page: Reply, items: [(Str, Int, Int)]) -> Bool {
+  page.int_at("items.size") == items.size and every at, (name, short, lost) in items {
+    page.text_at("items.{at}.name") == name
+      and page.text_at("items.{at}.short_on") == date_of(short)
+      and page.text_at("items.{at}.lost_on") == date_of(lost)
+  }
+}
+
+test "a curator lists the varieties that will be short, the most urgent first" with scenarios {
+  with_two_lots((Cast { cora, ann, .. }, a, _) => {
+    _ = stock_variety(cora, "Bean", [(4, -100), (3, -700)])
+    _ = stock_variety(cora, "Leek", [(2, -950)])
+    _ = stock_variety(cora, "Okra", [])
+    _ = stock_variety(cora, "Dill", [], reserve: 0)
+    okra: (Str, Int, Int) = ("Okra", 0, 0)
+    leek: (Str, Int, Int) = ("Leek", 0, 50)
+    bean: (Str, Int, Int) = ("Bean", 300, 900)
+    for query in ["", "?within=300"] {
+      expect lists(cora.get("/grow-outs{query}"), [okra, leek, bean])
+    }
+
+    for days in [299, 0] {
+      expect lists(cora.get("/grow-outs?within={days}"), [okra, leek])
+    }
+
+    expect all_pages(cora, "/grow-outs?within=1000000&limit=1").map(page => names_in(page))
+      == [["Okra"], ["Leek"], ["Bean"], ["Kale"]]
+
+    _ = record_test(cora, a, 69)
+    expect lists(cora.get("/grow-outs"), [okra, leek, ("Kale", 100, 100), bean])
+    expect ann.get("/grow-outs").status() == 403
+    for bad in ["-1", "1000001", "1.5", "soon", ""] {
+      expect cora.get("/grow-outs?within={bad}").status() == 400
+    }
+  })
+}
+
+test "the grow-out list looks 365 days ahead, unless it's asked otherwise" with scenarios {
+  with_server(() => {
+    head = log_in("head")
+    _ = (stock_variety(head, "Bean", [(5, -635)]), stock_variety(head, "Leek", [(5, -634)]))
+    expect lists(head.get("/grow-outs"), [("Bean", 365, 365)])
+  })
+}
+
+fn has_open_loans(page: Reply, at: Int, out: Int, waiting: Int) -> Bool {
+  page.int_at("items.{at}.loans_out") == out
+    and page.int_at("items.{at}.returns_waiting") == waiting
+}
+
+test "a variety stays on the grow-out list until its returned seed is counted" with scenarios {
+  with_two_lots((Cast { cora, ann, .. }, _, _) => {
+    leek = stock_variety(cora, "Leek", [(2, -950)])
+    loans = ["ann", "bo"].map(name => release(cora, leek, member_id(cora, name), 1).text_at("id"))
+    expect cora.get("/grow-outs").json_at("items")
+      == "[{cora.get(leek).body.trim_suffix("}")},\"loans_out\":2,\"returns_waiting\":0}]"
+    expect lists(cora.get("/grow-outs"), [("Leek", 0, 0)])
+
+    _ = ann.post("/loans/{loans[0]}/return", good_return)
+    expect has_open_loans(cora.get("/grow-outs"), 0, out: 1, waiting: 1)
+
+    _ = count(cora, "/loans/{loans[0]}", 5)
+    expect cora.get("/grow-outs").body == `{"items":[],"next":null}`
+    later = cora.get("/grow-outs?within=1000")
+    expect lists(later, [("Kale", 900, 900), ("Leek", 1_000, 1_000)])
+    expect has_open_loans(later, 0, out: 0, waiting: 0)
+      and has_open_loans(later, 1, out: 1, waiting: 0)
+  })
+}
+
+test "grow-outs that tie are in the catalog's order, whatever their names" with scenarios {
+  with_server(() => {
+    head = log_in("head")
+    for name in [
+      "Leek",
+      " okra",
+      "bean",
+      "Bean 2",
+      "Épinard",
+      "a&b=c?\"",
+      "ΐ".repeat(200),
+      "🌱".repeat(200),
+      "🌻",
+    ] {
+      _ = add_variety(head, 5, name)
+    }
+
+    expect all_ids(head, "/grow-outs", each(1, 2, 9)) == ids_in(head.get("/varieties"))
+    for from in ["nonsense", "%00", head.get("/varieties?limit=1").text_at("next")] {
+      expect head.get("/grow-outs?from={from}").body == head.get("/grow-outs").body
+    }
+  })
+}
+
+test "a curator who restocks each page of grow-outs before the next misses none" with scenarios {
+  with_server(() => {
+    head = log_in("head")
+    for name in ["Bean", "Kale", "Leek"] { _ = stock_variety(head, name, []) }
+    first = head.get("/grow-outs?limit=1")
+    _ = add_lot(head, "/varieties/{first.text_at("items.0.id")}", 5)
+    next = "/grow-outs?from={first.text_at("next")}"
+    expect names_in(head.get(next)) == ["Kale", "Leek"]
+
+    move_clock(24h)
+    expect names_in(head.get(next)) == ["Kale", "Leek"]
+  })
+}
+
 // `path` has a query already.
 fn all_pages(client: TestClient, path: Str) -> List<Reply> {
   var pages: List<Reply> = [client.get(path)]
@@ -1418,6 +1539,19 @@ fn Library.expect_stock(self, model: Model) {
   }
 }
 
+fn Library.expect_grow_outs(self, model: Model, days: Int) {
+  shown = @client(:head).get("/grow-outs?within={days}")
+  expect names_in(shown) == model.grow_outs(days).map(crop => copy crop.name)
+  for at, crop in model.grow_outs(days) {
+    expect has_open_loans(
+      shown,
+      at,
+      model.loans_with(crop, "out"),
+      model.loans_with(crop, "awaiting_count"),
+    )
+  }
+}
+
 fn Library.expect_lots(self, model: Model) {
   for crop in Crop.all {
     var ids = List<Text>()
@@ -1512,6 +1646,7 @@ fn compare_with_model(steps: [Step]) -> List<Outcome> {
     outcome = library.apply(model, step)
     expect outcome == model.apply(step)
     library.expect_stock(model)
+    library.expect_grow_outs(model, outcomes.size % 13)
     outcomes.push(outcome)
   }
 
@@ -1630,6 +1765,7 @@ fn set_up_customer(name: Str) -> Customer {
       "POST /lots/:id/write-offs",
       "POST /lots/:id/tests",
       "POST /loans/:id/count",
+      "GET /grow-outs",
       "/members/*",
     ],
     leavers: [

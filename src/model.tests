@@ -119,6 +119,17 @@ pub fn Model.short_on(self, crop: Crop) -> Int? {
 
 pub fn Model.lost_on(self, crop: Crop) -> Int { @first_day_below(crop, 1) }
 
+// The crops are declared in the order of their names.
+pub fn Model.grow_outs(self, days: Int) -> List<Crop> {
+  Crop.all
+    .filter(crop => @short_on(crop) is some(day) and day <= @today + days)
+    .sorted_by(crop => (@short_on(crop) else panic("it's short"), @lost_on(crop)))
+}
+
+pub fn Model.loans_with(self, crop: Crop, status: Str) -> Int {
+  @loans.count(loan => @lots[loan.lot].crop == crop and loan.status == status)
+}
+
 // How much of the reserve there would be on each of the next days, if nothing else happened.
 fn Model.outlook(self, crop: Crop) -> List<Int> {
   standards = @standards_of(crop)

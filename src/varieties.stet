@@ -19,7 +19,7 @@ pub fn add_routes(edit router: http.Router<Text>) {
   router.write("PATCH /varieties/:id", amend)
 }
 
-data VarietyView is Json {
+pub data VarietyView {
   id: Text,
   variety: format.Flat<Variety>,
   viable_packets: Int,
@@ -28,7 +28,9 @@ data VarietyView is Json {
   lost_on: Date,
 }
 
-fn view(state: State, id: Str, variety: Variety, now: Moment) -> VarietyView {
+pub VarietyView is Json
+
+pub fn view(state: State, id: Str, variety: Variety, now: Moment) -> VarietyView {
   shelf = state.shelf(id, variety, time.date(now))
   VarietyView {
     id,
