@@ -1,5 +1,6 @@
 // A check of the built server, for what a simulation can't show: real sockets, files and cores, and
-// the most that one member can store. It's given the program in PROGRAM, and its address in URL.
+// the most that one member can store, and the speed of a large grow-out list. It's given the
+// program in PROGRAM, and its address in URL.
 import exec
 import json
 import settings
@@ -45,14 +46,14 @@ fn sign_in(path: Url, name: Str) -> web.Client {
   client
 }
 
-fn add_lot(curator: web.Client, variety: Str, packets: Int) {
+fn add_lot(curator: web.Client, variety: Str, packets: Int) -> Text {
   lot = json.object()
     .put("packets", packets)
     .put("harvested_on", time.date(Clock.now() - 48h))
     .put("source", "a gift")
-  if post(curator, "/varieties/{variety}/lots", lot.finish()).status != 201 {
-    panic("a lot was refused")
-  }
+  added = post(curator, "/varieties/{variety}/lots", lot.finish())
+  if added.status != 201 { panic("a lot was refused") }
+  text_in(added, "id")
 }
 
 fn borrow(member: web.Client, variety: Str) -> web.Response {
@@ -62,6 +63,48 @@ fn borrow(member: web.Client, variety: Str) -> web.Response {
 fn expect_viable(client: web.Client, variety: Str, packets: Int) {
   found = json.parse(client.get("/varieties/{variety}").body).at("viable_packets").int()
   if found != packets { panic("{found} packets are viable, and not {packets}") }
+}
+
+// Brings the library to 2,000 varieties, and just over 20,000 each of lots and loans. Each new
+// variety will be short a day sooner than the one before.
+fn check_grow_outs(head: web.Client, members: [web.Client]) {
+  varieties = tasks.map_index(1_999, 64, i => {
+    standards = json.object()
+      .put("name", "Bean {i}")
+      .put("min_plants", 1)
+      .put("min_isolation_meters", 0)
+      .put("viable_days", 1_000_000 - i)
+      .put("reserve_packets", 5)
+    variety = text_in(post(head, "/varieties", standards.finish()), "id")
+    failure = json.object()
+      .put("tested_on", time.date(Clock.now()))
+      .put("sown", 1_000_000)
+      .put("sprouted", 699_999)
+    lots = List.filled_by(5, _ => add_lot(head, variety, 3))
+    if post(head, "/lots/{lots[0]}/tests", failure.finish()).status != 201 {
+      panic("a test was refused")
+    }
+
+    for _ in 0..5 {
+      if borrow(members[i % members.size], variety).status != 201 { panic("a loan was refused") }
+    }
+
+    variety
+  })
+
+  var listed = List<Text>(), from = ""
+  loop {
+    asked = Clock.monotonic()
+    response = head.get("/grow-outs?within=1000000&limit=200&from={from}")
+    if Clock.monotonic() - asked >= 1s { panic("a page of grow-outs took a second") }
+    page = json.parse(response.body)
+    for item in page.at("items").items() { listed.push(item.at("id").text()) }
+    from = page.at("next").opt_text() else break
+  }
+
+  if listed.size != 2_000 or listed.filter(id => varieties.has(id)) != varieties.reversed() {
+    panic("the grow-outs weren't each listed once, in order")
+  }
 }
 
 fn main() {
@@ -74,7 +117,7 @@ fn main() {
     .put("viable_days", 1_000_000)
     .put("reserve_packets", reserve)
   variety = text_in(post(head, "/varieties", standards.finish()), "id")
-  for packets in [reserve, 50] { add_lot(head, variety, packets) }
+  for packets in [reserve, 50] { _ = add_lot(head, variety, packets) }
 
   // 400 requests race for the 50 packets above the reserve.
   gardeners = ["bo", "cy", "di", "ed"].map(name => sign_in("/join", name))
@@ -87,7 +130,7 @@ fn main() {
   expect_viable(ann, variety, reserve)
 
   // Ann takes as many loans as she may, and each comes back as a lot of its own.
-  add_lot(head, variety, quota)
+  _ = add_lot(head, variety, quota)
   loans = tasks.map_index(quota, 64, _ => text_in(borrow(ann, variety), "id"))
   report = json.object()
     .put("packets", 1_000_000)
@@ -116,6 +159,8 @@ fn main() {
 
   if borrow(ann, variety).status != 409 { panic("the quota wasn't kept") }
   if borrow(gardeners[0], variety).status != 201 { panic("a full shelf wasn't lent from") }
+
+  check_grow_outs(head, gardeners)
 
   // It's all really on the disk.
   _ = exec.stop(server, :kill, 0s)
