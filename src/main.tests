@@ -940,6 +940,31 @@ test "a curator who restocks each page of grow-outs before the next misses none"
   })
 }
 
+// The last version without germination tests wrote these files. They have the head curator, Kale
+// with lots A and B, and a loan of one packet from B.
+const old_files = embed "../test/before_germination/"
+
+test "data from before germination tests opens with the defaults, and expires as it did"
+    with scenarios {
+  files = old_files.map(((name, bytes)) => ("data/{name}", bytes))
+  scenarios.run(main, files: files.map(((path, bytes)) => (path[..], bytes)), () => {
+    restart_with_head("warden")  // A simulation can't check a password that was really hashed.
+    head = log_in("warden")
+    shown = head.get("/varieties")
+    expect shown.int_at("items.0.min_germination_percent") == 70
+    expect shown.int_at("items.0.retest_days") == 365
+
+    kale = "/varieties/{shown.text_at("items.0.id")}"
+    [a, b] = ids_in(head.get("{kale}/lots")) else panic("Kale has two lots")
+    expect expires(head, a, 900) and expires(head, b, 100)
+    expect has_no_tests(head, a) and has_no_tests(head, b)
+    expect has_open_loans(head.get("/grow-outs?within=900"), 0, out: 1, waiting: 0)
+
+    expect record_test(head, b, 69).status() == 201
+      and borrow(sign_up("ann"), kale, 1).text_at("lot") == a
+  })
+}
+
 // `path` has a query already.
 fn all_pages(client: TestClient, path: Str) -> List<Reply> {
   var pages: List<Reply> = [client.get(path)]

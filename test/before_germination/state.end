@@ -1,0 +1,2 @@
+
+3273350321 5944 11 2 4239

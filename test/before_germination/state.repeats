@@ -1,0 +1,1 @@
+Gì'}t¤þïÎRÞ4vCô:ž%'ädµj´w®mÖD.ë
