@@ -1,7 +1,8 @@
 # Seed library
 
 An HTTP service that lends seed, judges whether each returned generation was grown properly, and
-protects each variety's last living reserve. NOTES.md has its rules and the open questions.
+protects each variety's last living reserve. It records germination tests, and lists the varieties that
+need growing out. NOTES.md has its rules and any open questions.
 
 ## Running it
 
@@ -81,16 +82,20 @@ a member can.
 
 ## What's proved, and what isn't
 
-The proofs trust the server library's sign-in, storage and clock. They take a curator's count at its
-word, and a member's report of how the seed was grown.
+The proofs trust the server library's sign-in, storage and clock. They take a curator's count or test
+at its word, and a member's report of how the seed was grown.
 
 **Proved of every route,** including any that's added later:
-- A loan that isn't a curator's release leaves a full reserve of seed that's at least as fresh as the
+- A loan that isn't a curator's release leaves a full reserve of seed that expires no sooner than the
   seed lent, even if a curator is the borrower. The count is of all the variety's stored lots.
 - Nothing that a member does leaves less of any variety's reserve on the books, today or on any later
-  day.
+  day. So it never brings a `short_on` nearer.
 - Nothing that a member does adds a lot, or a packet to one.
 - Expired seed is never lent, and a suspended member is lent nothing.
+- Seed whose deciding test failed is never lent, even by a release, and never counts toward a reserve.
+- Only a curator records a test, which names them, and none is changed or removed. It's dated from the
+  harvest to today, and passes just if it meets the variety's minimum when it's recorded.
+- A new test becomes its lot's deciding test unless that has a later date, and nothing else changes it.
 - A lot's count of lent packets moves by just the packets of its loans.
 - A return awaits a count only if its report meets both minimums. Only a waiting return is counted,
   once, by the curator whom the count names, and its report stays as it was.
@@ -115,8 +120,11 @@ These are about each change, so nothing rechecks the rows that an older version 
 their answers are sent back, is only tested.
 - A variety's shelf holds each of its lots that has seed left exactly once, so its count of viable
   packets is exact.
-- Of the lots on a shelf, the one chosen is the oldest viable one that can fill the loan, and none is
-  chosen only if none can spare it.
+- Of the lots on a shelf, the one chosen expires first of the viable ones that can fill the loan, and
+  none is chosen only if none can spare it. That a tie goes to the first to arrive is only tested.
+- `short_on` and `lost_on` are the first days, from today on, with too few viable packets and with none.
+- The varieties found for the grow-out list are just those that will be short within the days asked,
+  once each. Putting them in order and in pages, and counting their loans, is only tested.
 - A lot is always found for a loan of one packet, if there's viable seed above the reserve.
 - A page of a lot's lineage holds only that lot and its ancestors, whatever `from` is, in order and
   with no generation skipped. A `from` that's one of those is never refused.
@@ -125,11 +133,14 @@ their answers are sent back, is only tested.
   gives the same answer or refusal as if another member's loan didn't exist.
 
 **Checked on every change,** which isn't saved if it fails:
-- A lot never gives out more than it received.
+- A lot never gives out more than it received, and a test never sprouts more than was sown.
 - A member has at most 10,000 loans, and no two varieties share a name.
 
 **Only tested:**
-- That the number saved as a count is the one that the curator sent.
+- That the numbers saved as a count or a test are those that the curator sent, and the order in which a
+  lot's tests are listed.
+- That data from before germination tests opens, and that a page of grow-outs comes within a second
+  with 2,000 varieties and 20,000 each of lots and loans.
 - Borrowers and curators who race, crashes and disk faults, retries, tokens, passwords and appointing
   curators.
 - That a start with a new name leaves one head curator, even through a crash.
@@ -141,5 +152,5 @@ their answers are sent back, is only tested.
   rejected. Every member does see how much has been lent from a lot, and the lot that an accepted
   return becomes, with its loan's id.
 - That the whole service agrees with a plain model of two varieties, two members and a curator, through
-  loans, releases, returns, counts, write-offs, suspensions, changed standards, passing days and
-  restarts.
+  loans, releases, returns, counts, write-offs, germination tests, suspensions, changed standards,
+  passing days and restarts.

@@ -53,6 +53,7 @@ pub fn State.shelf(self, variety_id: Str, variety: Variety, today: Date) -> Shel
     holdings.push(Holding { lot: row.key(), life: lot.life(variety), packets: lot.left() })
   }
 
+  prove holdings.all_distinct(held => held.lot)
   Shelf { variety, today, holdings }
 }
 

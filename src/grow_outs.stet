@@ -9,6 +9,7 @@ import server/verbs { Verbs }
 import ./access
 import ./loans
 import ./paging { Page, Wanted }
+import ./seed { Variety }
 import ./state { database, State }
 import ./varieties { VarietyView }
 
@@ -51,17 +52,53 @@ fn list(
 
 // A place depends on the day and on all of a variety's lots, so it can't be kept in an index.
 fn shortages(state: State, today: Date, days: DaysAhead) -> List<Shortage> {
+  // Each variety that will be short within so many days is there once, and no other is.
+  claim every id: Text {
+    result.count(shortage => shortage.variety == id)
+      == if will_be_short(state, id, today.day_number(), days) { 1 } else { 0 }
+  }
+
   var found = List<Shortage>()
   for row in state.varieties.all() {
+    invariant every other: Text {
+      found.count(shortage => shortage.variety == other)
+        == if not _rest.rows_left().has(other)
+            and will_be_short(state, other, today.day_number(), days) {
+              1
+            } else {
+              0
+            }
+    }
+
     (id, variety) = (row.key(), row.value())
-    shelf = state.shelf(id, variety, today)
-    short_on = shelf.short_on() else continue
-    if short_on.day_number() > today.day_number() + days { continue }
-    place = Place { short_on, lost_on: shelf.lost_on(), name_key: unicode.name_key(variety.name) }
-    found.push(Shortage { variety: id, place })
+    if place_of(state, id, variety, today, days) is some(place) {
+      found.push(Shortage { variety: id, place })
+    }
   }
 
   found
+}
+
+// Returns none if the variety isn't on the list.
+fn place_of(state: State, id: Str, variety: Variety, today: Date, days: DaysAhead) -> Place? {
+  claim (result is not none) == runs_short(state, id, variety, today.day_number(), days)
+
+  shelf = state.shelf(id, variety, today)
+  short_on = try shelf.short_on()
+  if short_on.day_number() > today.day_number() + days { return none }
+  prove state.alive_on(id, variety, short_on.day_number()) < variety.reserve_packets
+  Place { short_on, lost_on: shelf.lost_on(), name_key: unicode.name_key(variety.name) }
+}
+
+spec fn will_be_short(state: State, id: Str, today: Int, days: Int) -> Bool {
+  state.varieties.row(id) is some(variety) and runs_short(state, id, variety, today, days)
+}
+
+// This counts all of the stored lots, and doesn't ask for `short_on`.
+spec fn runs_short(state: State, id: Str, variety: Variety, today: Int, days: Int) -> Bool {
+  any day: Int {
+    today <= day <= today + days and state.alive_on(id, variety, day) < variety.reserve_packets
+  }
 }
 
 // The items are the varieties' ids. The cursor is the last one's place and not its id, so the next

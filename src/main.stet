@@ -25,6 +25,10 @@
 //   refuses those.
 // - Seed whose deciding test failed is lent, or counts toward a reserve. `State.rules` keeps each
 //   lot's deciding test in step with its tests, and never takes a failed lot to be viable.
+// - A member brings a variety's `short_on` nearer. `State.rules` proves that they leave as much of
+//   its reserve for every day.
+// - The grow-out list misses a variety that will be short, or holds another. The claim on
+//   `grow_outs.shortages` rules that out, and main.tests follows its pages.
 // - A suspended member is lent seed, or changes anything. `State.rules` refuses the loan, and
 //   server/members checks the caller's session again inside every change.
 // - A stolen token outlasts a change of password. server/members ends them all in that change.

@@ -91,10 +91,25 @@ pub fn Shelf.lost_on(self) -> Date {
 fn Shelf.first_day_below(self, packets: SomePackets) -> Int {
   claim @falls_below(packets, result)
 
-  today = @today.day_number()
-  var days_left = 0
-  for held in @holdings { days_left = max(days_left, held.life.last_day + 1 - today) }
-  today + days_left.partition_point(ahead => @viable_on(today + ahead) >= packets)
+  var low: Int = @today.day_number(), high = low
+  for held in @holdings { high = max(high, held.life.last_day + 1) }
+  while low < high {
+    invariant @today.day_number() <= low <= high and @alive_on(high) < packets
+    invariant low == @today.day_number() or @alive_on(low - 1) >= packets
+
+    middle = low + (high - low) / 2
+    if @viable_on(middle) < packets { high = middle } else { low = middle + 1 }
+  }
+
+  prove every day: Int {
+    if day >= low { @alive_on(day) <= @alive_on(low) }
+  }
+
+  prove every day: Int {
+    if day < low { @alive_on(day) >= @alive_on(low - 1) }
+  }
+
+  low
 }
 
 // Whether the days from today on with fewer than so many viable packets are just those from
