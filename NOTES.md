@@ -2,7 +2,12 @@
 
 ## Open questions about the spec
 
-None.
+- Whose account may a curator give back? The ticket names no limit, but whoever makes a code can use
+  it. A curator could then become the head curator, against rule 10, or shut out another curator, which
+  only the head curator may do. So, as with suspension, it has to be an account of a lower role, and
+  any other gets 403 `outranked`.
+- Should a code outlast its maker's right to make it? The ticket doesn't say. It doesn't, or a curator
+  who was dismissed or suspended could get back in with the codes that they'd made.
 
 ## Rules that must always hold
 
@@ -24,6 +29,9 @@ None.
 12. Only a curator records a germination test, and none is ever changed or removed.
 13. The grow-out list misses no variety that will be short within the days asked, and holds no other.
 14. Nothing that a member does brings a variety's `short_on` nearer, with tested lots as without.
+15. A reset code works at most once, even if two requests race, and only for the account that it was
+    made for.
+16. A reset code is shown only to the curator who made it, and is never written to the log.
 
 ## Other rules
 
@@ -68,8 +76,14 @@ None.
   left several head curators, they all stay until a start with a new name.
 - A password has at least 8 characters and at most 4,096 bytes, and can't be the member's name or a
   well-known one. A new one may equal the old.
-- A change of password needs the old one, so an account whose password is lost can only be suspended.
-  The owner wants a way to give it back, and will ask for that separately.
+- A change of password needs the old one, or a reset code. A code is 32 hex digits, and has to be sent
+  exactly. Its `expires_at` is rounded down to the second, and goes by the server's clock as it is then.
+- A code gets `bad_code` while its member is suspended (rule 9), and while its maker is suspended or no
+  longer has a higher role than the member. It works again if that ends in time. One can be made for a
+  suspended member.
+- A bad code gets 403 whatever the `new_password` is. A reset with an unknown field gets 400.
+- A reset saves the new password, and then logs in with it. If that login fails, as in a crash or after
+  too many wrong passwords, the code is spent and the new password stands.
 - Anyone may join, so a suspension stops an account, and not a person. A suspended member keeps their
   name, role and loans. Their waiting returns can be counted, and a loan that's out stays out.
 - Counts and distances go up to 1,000,000, distances have two decimal places, and a name or a source
