@@ -29,6 +29,12 @@ pub fn is_suspended(tx: Tx, member_id: Str) -> Bool {
   tx.members.get(member_id) is some(member) and member.disabled
 }
 
+// Whoever makes a reset code can use it, so it mustn't open an account that's a match for their
+// own.
+pub fn may_give_back(maker_rank: Int, member_rank: Int) -> Bool {
+  is_curator(maker_rank) and member_rank < maker_rank
+}
+
 // Returns none if the caller may not see this loan.
 pub fn read_loan(caller: SignedIn<Text>, stored: Private<Loan>) -> Loan? {
   claim (result is not none) == (caller.id == stored.owner or caller.role >= Role.curator.rank)

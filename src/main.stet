@@ -34,6 +34,10 @@
 // - A stolen token outlasts a change of password. server/members ends them all in that change.
 // - A member makes themselves a curator, or a request makes or unmakes a head curator. The claims
 //   below about server/members rule those out.
+// - A curator gets into a peer's account, or the head curator's, by a reset code. `State.rules`
+//   allows a code only for a lower role.
+// - A reset code is seen by anyone but its maker. Only its hash is saved, its reply isn't kept for
+//   a repeat, and main.tests searches the log and the disk for it.
 
 import cores
 import settings
@@ -51,6 +55,7 @@ import ./grow_outs
 import ./loans
 import ./lots
 import ./privacy
+import ./resets
 import ./returns
 import ./state { database, State }
 import ./varieties
@@ -77,6 +82,7 @@ fn add_routes(edit router: http.Router<Text>) {
   claim never uses members.add_admin_from_env_with
 
   accounts.add_routes(edit router)
+  resets.add_routes(edit router)
   varieties.add_routes(edit router)
   lots.add_routes(edit router)
   germination.add_routes(edit router)

@@ -1347,6 +1347,40 @@ fn client_of(name: Name) -> TestClient? {
   if reply.status() == 200 { as_user(name.name).with_login(reply) } else { none }
 }
 
+fn ask_for_code(curator: TestClient, member: Str) -> Reply {
+  curator.post("/members/{member}/reset-code", "")
+}
+
+test "a curator makes a code for a lower role, which shuts nobody out" with scenarios {
+  with_cast((Cast { head, cora, ann, bo, .. }) => {
+    _ = sign_up("di")
+    _ = set_role(head, member_id(head, "di"), "curator")
+    expect ask_for_code(bo, member_id(head, "ann")).status() == 403
+    expect ask_for_code(anonymous(), member_id(head, "ann")).status() == 401
+    expect ask_for_code(cora, "missing").status() == 404
+    for (caller, name) in [(cora, "cora"), (cora, "di"), (cora, "head"), (head, "head")] {
+      expect is_refused(ask_for_code(caller, member_id(head, name)), 403, "outranked")
+    }
+
+    for (caller, name) in [(cora, "ann"), (head, "ann"), (head, "cora")] {
+      made = ask_for_code(caller, member_id(head, name))
+      expect made.status() == 201 and made.text_at("code").size == 32
+    }
+
+    expect ann.get("/loans").status() == 200 and send_login("ann", "ann password").status() == 200
+  })
+}
+
+test "a code is shown once, and is never stored" with scenarios {
+  with_cast((Cast { cora, .. }) => {
+    (repeater, ann_id) = (cora.with_header("idempotency-key", "once"), member_id(cora, "ann"))
+    made = ask_for_code(repeater, ann_id)
+    expect made.header("cache-control").contains("no-store")
+    expect is_refused(ask_for_code(repeater, ann_id), 409, "already_done")
+    expect scenarios.count_writes_containing(made.text_at("code")) == 0
+  })
+}
+
 // This runs many times, each with a crash, a power loss, a full disk or a failed sync at another
 // step.
 test "whatever fails, what was acknowledged is kept, and a retry does nothing twice"

@@ -90,11 +90,16 @@ pub LoanIndexes is store.Indexes<Text, Private<Loan>> {
   fn add_keys(edit self, _id: Text, stored: Private<Loan>) { @member.add(stored.owner) }
 }
 
+// What's kept of a code that gives an account back: its SHA-256, and never the code itself. `by` is
+// the curator's id.
+pub data ResetCode { hash: [u8; 32], expires_at: Moment, by: Text }
+
 pub type State {
   pub varieties: store.Table<Text, Variety, store.InMemory, VarietyIndexes> = store.Table(),
   pub lots: store.Table<Text, Lot, store.InMemory, LotIndexes> = store.Table(),
   pub loans: store.Table<Text, Private<Loan>, store.InMemory, LoanIndexes> = store.Table(),
   pub tests: store.Table<TestKey, GerminationTest> = store.Table(),
+  pub reset_codes: store.Table<Text, ResetCode> = store.Table(),  // By the member's id.
 }
 
 pub State is store.Tables
@@ -106,7 +111,7 @@ pub State is saved_state.Stored {
 
   fn rules(before: State, after: State, edit tx: Tx) {
     // A new table won't compile until it's listed here.
-    State { varieties, lots, loans, tests } = after
+    State { varieties, lots, loans, tests, reset_codes } = after
     (by_curator, today) = (access.is_curator(tx.role), time.date(tx.now))
 
     set_by_curator =
@@ -311,6 +316,22 @@ pub State is saved_state.Stored {
 
     kept_findings = tx.keeps_rule("only a new test changes what decides a lot", has_new_test)
     proved require kept_findings
+
+    // Whoever makes a code can use it. This doesn't ask access.stet either.
+    made_by_superior = reset_codes.all_changes(before.reset_codes, (id, _, now) => {
+      code = now else return true
+      member = tx.members.get(id) else return false
+      by_curator
+        and code.by == tx.user_id
+        and member.role < tx.role
+        and code.expires_at <= tx.now + 24h
+    })
+
+    kept_codes = tx.keeps_rule(
+      "only a curator makes a reset code, for a lower role and at most 24 hours",
+      made_by_superior,
+    )
+    proved require kept_codes
 
     // This bounds all that a member can store.
     within_quota = loans.all_new_values(

@@ -138,6 +138,27 @@ test "a suspended member is lent nothing, even by a release" {
     and "{broken.text()}" == "a suspended member is lent nothing"
 }
 
+test "only a curator makes a reset code, for a lower role and at most 24 hours" {
+  rule = "only a curator makes a reset code, for a lower role and at most 24 hours"
+  (maker_rank, member_rank, by, lifetime, is_allowed) = each(
+    (1, 0, "cora", 24h, true),
+    (2, 1, "cora", 24h, true),
+    (0, 0, "cora", 24h, false),
+    (1, 1, "cora", 24h, false),
+    (1, 2, "cora", 24h, false),
+    (1, 0, "head", 24h, false),
+    (1, 0, "cora", 24h + 1ms, false),
+  )
+  var tx = saved_state.fake_tx("cora", today.start_of_day(), maker_rank), after = library()
+  bo = members.add_account(edit tx, "bo", members.no_password(), database).id
+  members.set_role(edit tx, bo, member_rank, members.allowed_by_app(), database)
+  code = ResetCode { hash: [0; 32], expires_at: today.start_of_day() + lifetime, by }
+  after.reset_codes.put(bo, code)
+  saved_state.run_rules(library(), after, edit tx)
+  expect tx.broken_rule.map(broken => "{broken.text()}") == if is_allowed { none } else { rule }
+  expect broken_by("cora", state => state.reset_codes.put("missing", code)) == rule
+}
+
 const good = Report { packets: 3, harvested_on: today, plants: 20, isolation_meters: 50 }
 const child = Lot { ..gift, origin: :grown(Grown { parent: "gift", loan: "loan 0" }), received: 3 }
 
