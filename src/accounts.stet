@@ -62,23 +62,29 @@ fn log_in(_: Anyone<NoLimit>, request: Request) -> Response {
 
 data PasswordChange is Json { old_password: Password, new_password: Text }
 
-// This ends all of the caller's tokens, and replies with a new one.
+// This ends all of the caller's tokens and any reset code, and replies with a new token.
 fn change_password(caller: SignedIn<Text>, request: Request, change: PasswordChange) -> Response {
-  // server/members has one rule for passwords that it only applies at joining.
   name = database.members().get(caller.id)?.name else panic("an account is never removed")
-  error.check(
-    unicode.name_key(change.new_password) != unicode.name_key(name),
-    "The password can't be the name that you sign in with.",
-    code: "bad_password",
-  )
-
+  check_is_not_name(change.new_password, name)
   members.new_password(
     request,
     caller,
     change.old_password,
     Password(change.new_password),
     database,
-    (_, member) => welcome(member),
+    (draft, member) => {
+      draft.state.reset_codes.remove(member.id)
+      welcome(member)
+    },
+  )
+}
+
+// server/members has this one rule for passwords that it only applies at joining.
+pub fn check_is_not_name(password: Str, name: Str) {
+  error.check(
+    unicode.name_key(password) != unicode.name_key(name),
+    "The password can't be the name that you sign in with.",
+    code: "bad_password",
   )
 }
 
@@ -95,7 +101,7 @@ data AccountView is Json {
 }
 
 // The reply that begins a session. server/members adds its `token`.
-fn welcome(member: members.Member) -> Response {
+pub fn welcome(member: members.Member) -> Response {
   members.Member { id, name, role, disabled, invited, guest, unconfirmed } = member
   http.json_of(200, AccountView {
     id,

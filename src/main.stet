@@ -36,6 +36,8 @@
 //   below about server/members rule those out.
 // - A curator gets into a peer's account, or the head curator's, by a reset code. `State.rules`
 //   allows a code only for a lower role.
+// - A reset code works twice, or for another account. `resets.redeem` checks and removes it in the
+//   change that sets the password.
 // - A reset code is seen by anyone but its maker. Only its hash is saved, its reply isn't kept for
 //   a repeat, and main.tests searches the log and the disk for it.
 
@@ -71,14 +73,15 @@ claim never uses private_rows.read_as except [
 claim never uses private_rows.Private.read_for_index
 
 // With the claim in `add_routes`, this leaves `as_staff` as a request's only permission to change a
-// role. It covers just those of a lower rank, and so never a head curator.
-claim never uses members.allowed_by_app except [accounts.install_head_curator]
+// role, since `redeem` claims to set none. It covers just those of a lower rank, and so never a
+// head curator.
+claim never uses members.allowed_by_app except [accounts.install_head_curator, resets.redeem]
 
 // Nobody who has an account is ever made a head curator.
 claim before members.set_role(_, _, rank, _, _) { rank < Role.head_curator.rank }
 
 fn add_routes(edit router: http.Router<Text>) {
-  claim never uses members.allowed_by_app
+  claim never uses members.allowed_by_app except [resets.redeem]
   claim never uses members.add_admin_from_env_with
 
   accounts.add_routes(edit router)

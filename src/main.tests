@@ -1381,6 +1381,178 @@ test "a code is shown once, and is never stored" with scenarios {
   })
 }
 
+fn code_for(curator: TestClient, name: Str) -> Text {
+  ask_for_code(curator, member_id(curator, name)).text_at("code")
+}
+
+const fresh_password = "a fresh password"
+
+fn reset_json(name: Str, code: Str, password: Str = fresh_password) -> Text {
+  json.object().put("name", name).put("code", code).put("new_password", password).finish()
+}
+
+fn reset(name: Str, code: Str, password: Str = fresh_password) -> Reply {
+  anonymous().post("/reset", reset_json(name, code, password))
+}
+
+fn is_bad_code(reply: Reply) -> Bool { is_refused(reply, 403, "bad_code") }
+
+fn can_log_in(name: Str, password: Str) -> Bool { send_login(name, password).status() == 200 }
+
+test "a member who resets their password keeps their loan, and loses their old tokens"
+    with scenarios {
+  with_cast((Cast { cora, ann, bo, kale, .. }) => {
+    (loan, code) = (new_loan(ann, kale), code_for(cora, "ann"))
+    spare = log_in("ann")
+    expect ann.get(loan).status() == 200 and spare.get(loan).status() == 200
+
+    reply = reset("ANN", code)
+    expect reply.status() == 200 and reply.text_at("id") == member_id(cora, "ann")
+    expect reply.json_at("suspended") == "false"
+    expect ann.get(loan).status() == 401 and spare.get(loan).status() == 401
+    expect send_login("ann", "ann password").status() == 401
+    login = send_login("ann", fresh_password)
+    expect login.body.replace(login.text_at("token"), reply.text_at("token")) == reply.body
+
+    returned =
+      as_user("ann").with_login(reply).post("{loan}/return", good_return.replace(":5", ":4"))
+    expect returned.text_at("status") == "awaiting_count" and bo.get("/loans").status() == 200
+  })
+}
+
+test "a code works once, even if eight resets race" with scenarios {
+  set_time_limit(5m)
+  with_cast((Cast { cora, .. }) => {
+    first = code_for(cora, "ann")
+    ann = as_user("ann").with_login(reset("ann", first))
+    expect is_bad_code(reset("ann", first, "yet another password"))
+    expect can_log_in("ann", fresh_password) and ann.get("/loans").status() == 200
+
+    code = code_for(cora, "ann")
+    replies =
+      simulate(only: [], () => tasks.map_index(8, i => reset("ann", code, "racing bean {i}")))
+    expect replies.count(reply => reply.status() == 200) == 1
+    for i, reply in replies {
+      expect reply.status() == 200 or is_bad_code(reply)
+      expect can_log_in("ann", "racing bean {i}") == (reply.status() == 200)
+    }
+  })
+}
+
+test "a wrong name or code always gets the same reply, and spoils nothing" with scenarios {
+  with_cast((Cast { cora, .. }) => {
+    code = code_for(cora, "ann")
+    refusal = reset("bo", code)
+    expect is_bad_code(refusal)
+    _ = code_for(cora, "bo")
+    for password in [fresh_password, "short"] {
+      for name in ["bo", "nobody", "", "ann\u{0}", "n".repeat(60_000)] {
+        expect reset(name, code, password).body == refusal.body
+      }
+
+      for guess in ["wrong", "", "{code}0", "\u{0}", "c".repeat(60_000)] {
+        expect reset("ann", guess, password).body == refusal.body
+      }
+    }
+
+    expect can_log_in("ann", "ann password") and can_log_in("bo", "bo password")
+    expect reset("ann", code).status() == 200
+  })
+}
+
+test "an account's newest code outlasts a restart, and no code is logged or listed" with scenarios {
+  with_cast((Cast { cora, .. }) => {
+    since = scenarios.checkpoint()
+    (first, second, bos) = (code_for(cora, "ann"), code_for(cora, "ann"), code_for(cora, "bo"))
+    listed = cora.get("/members")
+    kill()
+    start([])
+    expect is_bad_code(reset("ann", first)) and reset("ann", second, "short").status() == 400
+    expect anonymous().post("/reset", "\{\"code\":\"{second}\",\"name\":").status() == 400
+    expect reset("ann", second).status() == 200 and reset("bo", bos).status() == 200
+    expect since.was_logged("/reset")
+    for code in [first, second, bos] {
+      expect since.places_reached(code).is_empty() and not listed.contains(code)
+      expect scenarios.count_writes_containing(code) == 0
+    }
+  })
+}
+
+test "a code is no good from the very second that it expires" with scenarios {
+  with_cast(_ => {
+    set_clock("2027-01-06T11:30:00.400Z")
+    cora = log_in("cora")  // Her first token is from a later day.
+    [anns, bos] = ["ann", "bo"].map(name => ask_for_code(cora, member_id(cora, name))) else return
+    for made in [anns, bos] { expect made.text_at("expires_at") == "2027-01-07T11:30:00Z" }
+
+    set_clock("2027-01-07T11:29:59Z")
+    expect reset("ann", anns.text_at("code")).status() == 200
+    set_clock("2027-01-07T11:30:00Z")
+    expect is_bad_code(reset("bo", bos.text_at("code"))) and can_log_in("bo", "bo password")
+  })
+}
+
+fn set_clock(to: Str) {
+  move_clock((time.parse(to) else panic("that's a time")) - Clock.now())
+}
+
+test "a change of password ends the member's code, unless it's refused" with scenarios {
+  with_cast((Cast { cora, ann, bo, .. }) => {
+    (anns, bos) = (code_for(cora, "ann"), code_for(cora, "bo"))
+    expect change_password(ann, "ann password", "a better one").status() == 200
+    expect is_bad_code(reset("ann", anns)) and can_log_in("ann", "a better one")
+    expect change_password(bo, "a wrong one", "a better one").status() == 403
+    expect reset("bo", bos).status() == 200
+  })
+}
+
+test "a bad password or a missing field leaves the code usable" with scenarios {
+  with_cast((Cast { cora, .. }) => {
+    (marigold, code) = (sign_up("marigold"), code_for(cora, "marigold"))
+    for bad in ["short", "Marigold"] { expect reset("marigold", code, bad).status() == 400 }
+    fields = [`"name":"marigold"`, "\"code\":\"{code}\"", `"new_password":"a fresh password"`]
+    for missing in fields {
+      sent = fields.filter(field => field != missing).join(",")
+      expect anonymous().post("/reset", "\{{sent}}").status() == 400
+    }
+
+    expect marigold.get("/loans").status() == 200 and reset("marigold", code).status() == 200
+  })
+}
+
+test "a curator who resets their password is still a curator" with scenarios {
+  with_cast((Cast { head, .. }) => {
+    cora = as_user("cora").with_login(reset("cora", code_for(head, "cora")))
+    expect names_with(cora, "curator") == ["cora"]
+  })
+}
+
+test "a code is no good while its member is suspended, or its maker couldn't make it"
+    with scenarios {
+  with_cast((Cast { head, cora, .. }) => {
+    (code, ann_id, cora_id) =
+      (code_for(cora, "ann"), member_id(head, "ann"), member_id(head, "cora"))
+    for id in [ann_id, cora_id] {
+      _ = suspend(head, id)
+      expect is_bad_code(reset("ann", code))
+      _ = suspend(head, id, false)
+    }
+
+    for (id, role, usual) in [(ann_id, "curator", "member"), (cora_id, "member", "curator")] {
+      _ = set_role(head, id, role)
+      expect is_bad_code(reset("ann", code))
+      _ = set_role(head, id, usual)
+    }
+
+    expect can_log_in("ann", "ann password") and reset("ann", code).status() == 200
+
+    // A head curator who has been replaced can't come back as a curator.
+    coras = code_for(head, "cora")
+    restart_with_head("warden")
+    expect is_bad_code(reset("cora", coras))
+  })
+}
+
 // This runs many times, each with a crash, a power loss, a full disk or a failed sync at another
 // step.
 test "whatever fails, what was acknowledged is kept, and a retry does nothing twice"
@@ -1803,6 +1975,7 @@ test "Bo can't tell how Ann grew an accepted return" with scenarios {
 // The next tests find each route by themselves. If one can't make a request work, send it here.
 fn set_up_customer(name: Str) -> Customer {
   _ = change_password(sign_up(name), "{name} password", "{name} password")
+  _ = reset(name, code_for(log_in("head"), name), "{name} password")
   (member, spare, head) = (log_in(name), log_in(name), log_in("head"))
   variety =
     add_variety(head, 1, "Kale {access_test.names.find(name) else panic("unknown customer")}")
@@ -1849,6 +2022,7 @@ test "each route keeps members apart" with scenarios {
     :shared("GET /varieties/:id/lots"),
     :shared("GET /lots/*"),
     :shared_input("POST /varieties/:id/loans", "id"),
+    :shared_input("POST /reset", "code"),
     :shared_table("lots"),
   ]
   access_test.run(with_server, set_up_customer, catalog)

@@ -4,13 +4,19 @@ import error
 import json { Json }
 import sha256
 import time
-import server/http { Created, Request, Response, Staff }
+import server/account { Password }
+import server/http { Anyone, Created, NoLimit, Request, Response, Staff }
+import server/members { Members, PasswordHash }
+import server/rules
+import server/saved_state { Tx }
 import server/verbs { Verbs }
 import ./access
-import ./state { database, ResetCode }
+import ./accounts
+import ./state { database, ResetCode, State }
 
 pub fn add_routes(edit router: http.Router<Text>) {
   router.write("POST /members/:id/reset-code", make_code)
+  router.with(members.slow, group => group.write("POST /reset", reset))
 }
 
 data CodeView is Json { code: Text, expires_at: time.Timestamp }
@@ -32,4 +38,66 @@ fn make_code(caller: Staff<Text>, request: Request, id: Str) -> Response {
     tx.mark_response_secret()
     Created(CodeView { code, expires_at: time.Timestamp.of(expires_at) }).respond()
   })
+}
+
+data Reset is Json { name: Text, code: Text, new_password: Text }
+
+// This needs no limit of its own. A code has 128 random bits, and only a good one gets as far as
+// hashing a password.
+fn reset(_: Anyone<NoLimit>, request: Request, sent: Reset) -> Response {
+  // Unlike `by_name`, this finds a name that looks like an email address, as a login does.
+  member = database.members().any_by_name(sent.name) else fail bad_code()
+  code_hash = sha256.sha256(sent.code)
+  if not is_good_code(database.state(), database.members(), member.id, code_hash, Clock.now()) {
+    fail bad_code()
+  }
+
+  accounts.check_is_not_name(sent.new_password, member.name)
+  password = members.hash_password(sent.new_password, database)
+  database.change(
+    rules.no_caller(),
+    (state, tx) => redeem(edit state, edit tx, member.id, code_hash, password),
+  )
+
+  // server/members only begins a session at a login, which is a change of its own.
+  login = members.Login(member.name, Password(sent.new_password))
+  members.log_in(request, login, database, (_, logged_in) => accounts.welcome(logged_in))
+}
+
+fn bad_code() -> error.Error {
+  error.forbidden("That code can't be used. Ask a curator for a new one.", code: "bad_code")
+}
+
+// A code is only as good as its maker's right to make it now.
+fn is_good_code(
+  state: State,
+  everyone: Members,
+  id: Str,
+  code_hash: [u8; 32],
+  now: Moment,
+) -> Bool {
+  code = state.reset_codes.get(id) else return false
+  member = everyone.get(id) else return false
+  maker = everyone.get(code.by) else return false
+  code.hash == code_hash
+    and now < code.expires_at
+    and not member.disabled
+    and not maker.disabled
+    and access.may_give_back(maker.role, member.role)
+}
+
+// Spends the code, sets the password and ends the member's tokens. The code is checked again here,
+// since anything may have happened to it while the password was hashed.
+pub fn redeem(
+  edit state: State,
+  edit tx: Tx,
+  id: Str,
+  code_hash: [u8; 32],
+  password: PasswordHash,
+) {
+  claim never uses members.set_role
+
+  if not is_good_code(state, tx.members, id, code_hash, tx.now) { fail bad_code() }
+  state.reset_codes.remove(id)
+  members.set_password(edit tx, id, password, members.allowed_by_app(), database)
 }
