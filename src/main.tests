@@ -1148,11 +1148,8 @@ test "a member's name can't be their password" with scenarios {
 
 type Spelling = same | capitals | padded | split_accents | followed_by(Text) | other(Text)
 
-test "joining and changing a password agree on any password, for the same name" (spelling: Spelling)
-    with scenarios {
-  set_time_limit(5m)
-  name = each("gardener", "Jardinière", "Straßenkohl")
-  password: Text = match spelling {
+fn Spelling.of(self, name: Str) -> Text {
+  match self {
     :same => name
     :capitals => unicode.upper(name)
     :padded => " {name} "
@@ -1160,7 +1157,13 @@ test "joining and changing a password agree on any password, for the same name" 
     :followed_by(more) => name + more
     :other(text) => text
   }
+}
 
+test "joining and changing a password agree on any password, for the same name" (spelling: Spelling)
+    with scenarios {
+  set_time_limit(5m)
+  name = each("gardener", "Jardinière", "Straßenkohl")
+  password = spelling.of(name)
   with_server(() => {
     joined = join_with(name, password)
     if joined.status() == 200 {
@@ -1550,6 +1553,100 @@ test "a code is no good while its member is suspended, or its maker couldn't mak
     coras = code_for(head, "cora")
     restart_with_head("warden")
     expect is_bad_code(reset("cora", coras))
+  })
+}
+
+test "a reset takes a name as a login does, and a password as joining does" (spelling: Spelling)
+    with scenarios {
+  set_time_limit(5m)
+  name = each("gardener", "Jardinière", "Straßenkohl", "ann@example.com")
+  typed = spelling.of(name)
+  var is_allowed = false
+  with_server(() => { is_allowed = join_with(name, typed).status() == 200 })
+  with_server(() => {
+    (head, id) = (log_in("head"), join_with(name, "a good one").text_at("id"))
+    login = json.object().put("name", typed).put("password", "a good one").finish()
+    logged_in = anonymous().post("/login", login)
+    is_theirs = logged_in.status() == 200 and logged_in.text_at("id") == id
+    expect reset(typed, ask_for_code(head, id).text_at("code")).status()
+      == if is_theirs { 200 } else { 403 }
+    expect reset(name, ask_for_code(head, id).text_at("code"), typed).status()
+      == if is_allowed { 200 } else { 400 }
+  })
+}
+
+test "a member who has tried many wrong passwords still gets a token by a reset" with scenarios {
+  with_cast((Cast { cora, .. }) => {
+    for guess in 0..40 { expect send_login("ann", "guess {guess}").status() == 401 }
+    expect reset("ann", code_for(cora, "ann")).status() == 200
+  })
+}
+
+test "an idempotency key doesn't make a code work twice, or stop the next one" with scenarios {
+  with_cast((Cast { cora, .. }) => {
+    repeater = anonymous().with_header("idempotency-key", "once")
+    for _ in 0..2 {
+      body = reset_json("ann", code_for(cora, "ann"))
+      expect repeater.post("/reset", body).status() == 200
+      expect is_bad_code(repeater.post("/reset", body))
+    }
+  })
+}
+
+test "of a reset and a change of password that race, just one works" with scenarios {
+  with_cast((Cast { cora, ann, .. }) => {
+    code = code_for(cora, "ann")
+    replies = simulate(only: [], () => tasks.map_index(2, i => {
+      if i == 0 { reset("ann", code) } else { change_password(ann, "ann password", "a better one") }
+    }))
+
+    was_reset = replies[0].status() == 200
+    expect if was_reset { replies[1].status() == 401 } else { is_bad_code(replies[0]) }
+    expect can_log_in("ann", fresh_password) == was_reset
+    expect can_log_in("ann", "a better one") == not was_reset
+  })
+}
+
+test "a reset that races a suspension leaves no token that works" with scenarios {
+  with_cast((Cast { cora, .. }) => {
+    (code, ann_id) = (code_for(cora, "ann"), member_id(cora, "ann"))
+    replies = simulate(only: [], () => tasks.map_index(2, i => {
+      if i == 0 { reset("ann", code) } else { suspend(cora, ann_id) }
+    }))
+
+    expect replies[1].status() == 200 and suspend(cora, ann_id, false).status() == 200
+    if replies[0].status() == 200 {
+      expect as_user("ann").with_login(replies[0]).get("/loans").status() == 401
+    } else {
+      // The suspension came before the new password, or between that and its login.
+      was_saved = can_log_in("ann", fresh_password)
+      expect is_refused(replies[0], 403, if was_saved { "shut_out" } else { "bad_code" })
+    }
+  })
+}
+
+test "whatever fails, a code is spent just if the password and the old tokens have gone"
+    with scenarios {
+  set_time_limit(5m)
+  with_cast((Cast { cora, ann, .. }) => {
+    code = code_for(cora, "ann")
+    reply = simulate(() => reset("ann", code))
+    was_saved = can_log_in("ann", fresh_password)
+    if reply.end is :status(200) {
+      expect was_saved and as_user("ann").with_login(reply).get("/loans").status() == 200
+    }
+
+    expect can_log_in("ann", "ann password") == not was_saved
+    expect ann.get("/loans").status() == if was_saved { 401 } else { 200 }
+    expect reset("ann", code, "yet another password").status() == if was_saved { 403 } else { 200 }
+  })
+}
+
+test "an account from before reset codes can be given back" with scenarios {
+  files = old_files.map(((name, bytes)) => ("data/{name}", bytes))
+  scenarios.run(main, files: files.map(((path, bytes)) => (path[..], bytes)), () => {
+    restart_with_head("warden")
+    expect reset("head", code_for(log_in("warden"), "head")).status() == 200
   })
 }
 
