@@ -37,7 +37,7 @@
 // - A curator gets into a peer's account, or the head curator's, by a reset code. `State.rules`
 //   allows a code only for a lower role.
 // - A reset code works twice, or for another account. `resets.redeem` checks and removes it in the
-//   change that sets the password.
+//   change that sets the password, as its claims prove.
 // - A reset code is seen by anyone but its maker. Only its hash is saved, its reply isn't kept for
 //   a repeat, and main.tests searches the log and the disk for it.
 
@@ -76,6 +76,9 @@ claim never uses private_rows.Private.read_for_index
 // role, since `redeem` claims to set none. It covers just those of a lower rank, and so never a
 // head curator.
 claim never uses members.allowed_by_app except [accounts.install_head_curator, resets.redeem]
+
+// Only a reset code sets a password without the old one.
+claim never uses members.set_password except [resets.redeem]
 
 // Nobody who has an account is ever made a head curator.
 claim before members.set_role(_, _, rank, _, _) { rank < Role.head_curator.rank }

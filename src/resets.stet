@@ -96,6 +96,25 @@ pub fn redeem(
   password: PasswordHash,
 ) {
   claim never uses members.set_role
+  claim before members.set_password(_, whose, _, _, _) { whose == id }
+
+  // It takes the account's own code, in time, and leaves that account none to use again.
+  claim if succeeds {
+    (old state).reset_codes.row(id) is some(code)
+      and code.hash == code_hash
+      and (old tx).now < code.expires_at
+      and state.reset_codes.row(id) is none
+  }
+
+  // Nobody gets back in while they're suspended, or rises by a code that they made.
+  claim if succeeds {
+    (old state).reset_codes.row(id) is some(code)
+      and (old tx).members.get(id) is some(member)
+      and (old tx).members.get(code.by) is some(maker)
+      and not member.disabled
+      and not maker.disabled
+      and member.role < maker.role
+  }
 
   if not is_good_code(state, tx.members, id, code_hash, tx.now) { fail bad_code() }
   state.reset_codes.remove(id)
