@@ -1717,6 +1717,7 @@ data Library {
   varieties: List<Text>,
   lots: List<Text> = [],
   loans: List<Text> = [],
+  codes: List<Text> = [],
 }
 
 fn open_library() -> Library {
@@ -1742,6 +1743,17 @@ fn Library.set_suspension(edit self, model: Model, member: Person, suspended: Bo
   if model.suspended.has(member) and not suspended {
     expect @client(member).get("/loans").status() == 401
     @clients[Int(member)] = log_in(member.name)
+  }
+
+  reply
+}
+
+// If the reply has a new token for them, their old one has ended, and otherwise it hasn't.
+fn Library.renew(edit self, model: Model, person: Person, take reply: Reply) -> Reply {
+  has_ended = reply.status() == 200 or model.suspended.has(person)
+  expect @client(person).get("/loans").status() == if has_ended { 401 } else { 200 }
+  if reply.status() == 200 {
+    @clients[Int(person)] = as_user(person.name).with_login(reply)
   }
 
   reply
@@ -1811,6 +1823,23 @@ fn Library.apply(edit self, model: Model, step: Step) -> Outcome {
       counted
     }
     :set_suspension(member, suspended) => @set_suspension(model, member, suspended)
+    :make_code(by, to) => {
+      made = ask_for_code(@client(by), @members[Int(to)])
+      if made.status() == 201 {
+        @codes.push(made.text_at("code"))
+        return :done
+      }
+
+      made
+    }
+    :reset(member, back) => {
+      code = @codes[pick(back, @codes.size)]
+      @renew(model, member, reset(member.name, code, "{member.name} password"))
+    }
+    :change_password(member) => {
+      password = "{member.name} password"
+      @renew(model, member, change_password(@client(member), password, password))
+    }
     :set_reserve(crop, packets) => @amend(crop, "\"reserve_packets\":{packets}")
     :set_viability(crop, days) => @amend(crop, "\"viable_days\":{days}")
     :set_minimums(crop, plants, meters) =>
@@ -1833,6 +1862,7 @@ fn Library.apply(edit self, model: Model, step: Step) -> Outcome {
   }
 
   if reply.status() >= 400 { return :refused(reply.status(), reply.text_at("error")) }
+  if step is :reset(_, _) { return :given_back }
   if step is :sow(_, _, _, _) { return :tested(reply.json_at("passed") == "true") }
   if reply.status() == 201 {
     @loans.push(reply.text_at("id"))
@@ -1991,12 +2021,13 @@ test "the server agrees with a plain model" (steps: List<Step>) with scenarios {
 
 test "the server agrees with the model through a long run that has every outcome" with scenarios {
   set_time_limit(5m)
-  steps = plain.busy_steps(each(1, 2, 3), 730)
+  steps = plain.busy_steps(each(1, 2, 3), 830)
   with_server(() => {
     seen = compare_with_model(steps).flat_map(outcome => match outcome {
       :rejected(codes) => codes
       :refused(_, code) => [code]
       :accepted => ["accepted"]
+      :given_back => ["given_back"]
       :tested(true) => ["passed"]
       :tested(false) => ["failed"]
       :done | :lent(_) | :awaiting_count => []
@@ -2006,7 +2037,7 @@ test "the server agrees with the model through a long run that has every outcome
       "accepted", "already_returned", "bad_harvest_date", "not_found", "not_enough_seed", "reserve",
       "no_single_lot", "no_seed", "plants_not_recorded", "too_few_plants", "isolation_not_recorded",
       "too_little_isolation", "no_seed_received", "not_awaiting_count", "suspended", "bad_key",
-      "passed", "failed", "bad_test_date", "bad_sprouted",
+      "passed", "failed", "bad_test_date", "bad_sprouted", "given_back", "bad_code",
     ] {
       expect seen.has(code)
     }

@@ -1,6 +1,6 @@
 // A plain model of the library, written from SPEC.md, README.md and NOTES.md. It shares no code
 // with the server, and main.tests takes the same steps in both. Days count from the start of the
-// scene, and lots and loans are known by their positions.
+// scene, and lots, loans and reset codes are known by their positions.
 import random
 
 pub type Person = ann | bo | head
@@ -15,7 +15,7 @@ pub type Record = enough | missing | short
 pub type Harvest = today | day_of_loan | before_loan | tomorrow
 pub data Growing { packets: UpToFew, harvest: Harvest, plants: Record, isolation: Record }
 
-// `back` picks a lot or a loan by counting back from the newest.
+// `back` picks a lot, a loan or a code by counting back from the newest.
 pub type Step =
   | bring_in(crop: Crop, packets: Few, age: Age)
   | write_off(back: UpToFew, packets: Few)
@@ -26,6 +26,9 @@ pub type Step =
   | bring_back_for_another(back: UpToFew)
   | count(by: Person, back: UpToFew, packets: UpToFew)
   | set_suspension(Person, suspended: Bool)
+  | make_code(by: Person, to: Person)
+  | reset(Person, back: UpToFew)
+  | change_password(Person)
   | set_reserve(Crop, UpToFew)
   | set_viability(Crop, Span)
   | set_minimums(crop: Crop, plants: Few, meters: Few)
@@ -39,6 +42,7 @@ pub type Outcome =
   | tested(passed: Bool)
   | awaiting_count
   | accepted
+  | given_back
   | rejected(List<Text>)
   | refused(Int, Text)
 
@@ -73,11 +77,14 @@ pub data Loan {
   harvested: Int? = none,
 }
 
+pub data Code { member: Person, day: Int, has_ended: Bool = false }
+
 pub data Model {
   standards: List<Standards> = [Standards {}, Standards {}],
   lots: List<Lot> = [],
   loans: List<Loan> = [],
   suspended: List<Person> = [],
+  codes: List<Code> = [],
   today: Int = 0,
 }
 
@@ -216,10 +223,35 @@ fn Model.sow(edit self, by: Person, at: Int, sprouted: Int, day: Int) -> Outcome
   :tested(passed)
 }
 
+fn Model.end_codes(edit self, member: Person) {
+  for edit code in @codes {
+    if code.member == member { code.has_ended = true }
+  }
+}
+
+fn Model.make_code(edit self, by: Person, member: Person) -> Outcome {
+  if by is not :head { return :refused(403, "forbidden") }
+  if member is :head { return :refused(403, "outranked") }
+  @end_codes(member)
+  @codes.push(Code { member, day: @today })
+  :done
+}
+
+// Days pass 24 hours at a time, so only today's codes are in time.
+fn Model.reset(edit self, member: Person, at: Int) -> Outcome {
+  if @codes[at] != Code { member, day: @today } or @suspended.has(member) {
+    return :refused(403, "bad_code")
+  }
+
+  @end_codes(member)
+  :given_back
+}
+
 // Who sends the step's request.
 pub fn Model.sender(self, step: Step) -> Person {
   match step {
     :borrow(by, _, _) | :count(by, _, _) | :sow(by, _, _, _) => by
+    :make_code(by, _) | :change_password(by) => by
     :bring_back(back, _) => @loans[pick(back, @loans.size)].borrower
     :bring_back_for_another(back) =>
       Person.all[(Int(@loans[pick(back, @loans.size)].borrower) + 1) % 3]
@@ -227,7 +259,7 @@ pub fn Model.sender(self, step: Step) -> Person {
   }
 }
 
-// There has to be a lot and a loan already, for a step that picks one.
+// There has to be a lot, a loan and a code already, for a step that picks one.
 pub fn Model.apply(edit self, step: Step) -> Outcome {
   if @suspended.has(@sender(step)) { return :refused(401, "bad_key") }
   match step {
@@ -250,6 +282,9 @@ pub fn Model.apply(edit self, step: Step) -> Outcome {
     :set_suspension(:head, _) => return :refused(403, "outranked")
     :set_suspension(member, true) => @suspended.push_unique(member)
     :set_suspension(member, false) => @suspended.retain(other => other != member)
+    :make_code(by, to) => return @make_code(by, to)
+    :reset(member, back) => return @reset(member, pick(back, @codes.size))
+    :change_password(member) => @end_codes(member)
     :set_reserve(crop, packets) => @standards[Int(crop)].reserve = packets
     :set_viability(crop, days) => @standards[Int(crop)].viable_days = days
     :set_minimums(crop, plants, meters) => {
@@ -267,11 +302,12 @@ pub fn Model.apply(edit self, step: Step) -> Outcome {
   :done
 }
 
-// Every run begins with these, so that there's a lot and a loan to pick.
+// Every run begins with these, so that there's a lot, a loan and a code to pick.
 pub const opening: List<Step> = [
   :bring_in(:kale, 6, 5),
   :bring_in(:leek, 6, 0),
   :borrow(:ann, :kale, 1),
+  :make_code(:head, :ann),
 ]
 
 // Steps that keep the shelves stocked, and mostly return loans that are still out, or count returns
@@ -294,7 +330,7 @@ fn Model.likely_step(self, edit rng: random.Rng) -> Step {
   recent = @loans.last_items(7).reversed()
   out = recent.find_where(loan => loan.status == "out") else 0
   waiting = recent.find_where(loan => loan.status == "awaiting_count") else 0
-  match rng.below(46) {
+  match rng.below(52) {
     0..=5 => :bring_in(crop, few, rng.below(span))
     6..=7 => :write_off(up_to_few, few)
     8..=16 => :borrow(person, crop, 1 + rng.below(few))
@@ -323,6 +359,9 @@ fn Model.likely_step(self, edit rng: random.Rng) -> Step {
     37..=42 => :sow(:head, up_to_few, 4 + rng.below(8), rng.below(few))
     43 => :sow(person, up_to_few, rng.below(11), span)
     44 => :set_germination(crop, 4 + few, span)
+    45..=46 => :make_code(if few == 1 { Person.all[rng.below(2)] } else { :head }, person)
+    47..=49 => :reset(person, rng.below(2))
+    50 => :change_password(person)
     else => :restart
   }
 }
