@@ -107,6 +107,25 @@ fn check_grow_outs(head: web.Client, members: [web.Client]) {
   }
 }
 
+// 64 resets race with one code, each with a password of the greatest length.
+fn check_reset(head: web.Client) {
+  url = settings.url("URL") else panic("URL isn't set")
+  stranger = web.Client { site: web.site(url) }
+  login = json.object().put("name", "flo").put("password", "a long password").finish()
+  id = text_in(post(stranger, "/join", login), "id")
+  code = text_in(post(head, "/members/{id}/reset-code", ""), "code")
+  passwords = List.filled_by(64, i => i.zero_pad(4).repeat(1_023) + "kale")
+  statuses = tasks.map_index(64, 64, i => {
+    reset = json.object().put("name", "flo").put("code", code).put("new_password", passwords[i])
+    post(stranger, "/reset", reset.finish()).status
+  })
+
+  winner = statuses.find(200) else panic("no reset worked")
+  if statuses.count(status => status == 403) != 63 { panic("a code didn't work just once") }
+  new_login = json.object().put("name", "flo").put("password", passwords[winner]).finish()
+  if post(stranger, "/login", new_login).status != 200 { panic("the new password was lost") }
+}
+
 fn main() {
   var server = start()
   (head, ann) = (sign_in("/login", "head"), sign_in("/join", "ann"))
@@ -161,6 +180,7 @@ fn main() {
   if borrow(gardeners[0], variety).status != 201 { panic("a full shelf wasn't lent from") }
 
   check_grow_outs(head, gardeners)
+  check_reset(head)
 
   // It's all really on the disk.
   _ = exec.stop(server, :kill, 0s)
