@@ -27,6 +27,25 @@ becomes a member. No other start changes a role or a password. In another shell:
     post $ann /varieties/$kale/loans '{"packets":1}'     # refused, as only the reserve is left
     post $ann /loans/$loan/return '{"packets":4,"harvested_on":"'$today'","plants":12}'   # rejected
 
+## Giving an account back
+
+If a member has forgotten their password, make sure of who they are, since whoever has the code gets
+the account. Find their `id` in `GET /members`, and make a code with your own token:
+
+    curl -s -X POST 127.0.0.1:8080/members/$id/reset-code -H "Authorization: Bearer $head"
+
+Hand them its `code`. It's shown just this once, so if it's lost, make another. Within 24 hours, and
+without signing in, they choose a new password:
+
+    curl -s 127.0.0.1:8080/reset --json '{"name":"ann","code":"'$code'","new_password":"a fresh password"}'
+
+That signs them in, with their id, role and loans, and ends their old password and tokens. If they get
+no reply, they should try logging in with the new password, as the code may have been spent.
+
+- A suspended member's code is refused until you lift the suspension.
+- Only the head curator can give back a curator's account. If the head curator's own password is lost,
+  start the server with a new `CURATOR_NAME`. The old account becomes a member, and can be given back.
+
 ## Routes
 
 Bodies are JSON, and a caller signs in with `Authorization: Bearer TOKEN`. A curator can do all that
@@ -37,9 +56,11 @@ a member can.
 | `POST /join`, `POST /login` | anyone | `name`, `password`. Returns 200, with the member's `id` and a `token` |
 | `POST /logout` | member | Ends the token |
 | `POST /password` | member | `old_password`, `new_password`. Ends all their tokens, and returns a new `token` |
+| `POST /reset` | anyone | `name`, `code`, `new_password`. Ends all their tokens, and replies as a login does |
 | `GET /members` | curator | Each member's `id`, `name`, `role` and `suspended` |
 | `PUT /members/:id/role` | curator | `role`: `member` or `curator`. `head_curator` gets 400 |
 | `PUT /members/:id/suspension` | curator | `suspended`: true or false, for a member of a lower role than the caller's |
+| `POST /members/:id/reset-code` | curator | No body. Returns 201, with a `code` and its `expires_at`, for a member of a lower role than the caller's |
 | `POST /varieties` | curator | `name`, `min_plants`, `min_isolation_meters`, `viable_days`, `reserve_packets`, and optionally `min_germination_percent` (70) and `retest_days` (365) |
 | `PATCH /varieties/:id` | curator | Any of those fields |
 | `GET /varieties`, `GET /varieties/:id` | member | The standards, with `viable_packets`, `expired_packets`, `short_on` and `lost_on` |
@@ -76,9 +97,13 @@ a member can.
 - Suspension ends a member's tokens for good. Until it's lifted, their login gets 403, and a release to
   them gets 409 `suspended`.
 - A wrong `old_password` gets 403, and a `new_password` that joining would refuse gets 400.
+- A reset code ends when it's used, at `expires_at`, when a newer one is made for that account, or when
+  the password is changed. One that can't be used, or an unknown name, gets 403 `bad_code`. Neither a
+  wrong guess nor a refused `new_password` spoils a good code.
 - A list takes `?limit=` (up to 200) and `?from=`, which is the previous page's `next`.
 - `GET /loans?status=` lists just the loans that are `out`, `awaiting_count`, `accepted` or `rejected`.
-- To retry a write safely, send it with an `Idempotency-Key` header.
+- To retry a write safely, send it with an `Idempotency-Key` header. A code is never shown again, so a
+  repeated request for one gets 409 `already_done`, and a repeated reset gets `bad_code`.
 
 ## What's proved, and what isn't
 
@@ -112,6 +137,7 @@ at its word, and a member's report of how the seed was grown.
   someone else.
 - Only staff change a member's role, and nobody is given the role of head curator. That staff means
   curators, and that they can't dismiss a head curator, is only tested.
+- Only a curator makes a reset code, for an account of a lower role, and it lasts at most 24 hours.
 - A saved loan is opened only for its borrower, a curator, or the checks on a change.
 
 These are about each change, so nothing rechecks the rows that an older version saved.
@@ -131,6 +157,9 @@ their answers are sent back, is only tested.
 - A list by status holds only loans with that status. That it misses none is only tested.
 - A member's list holds only their own loans. Looking up a loan by its id, to see it or to return it,
   gives the same answer or refusal as if another member's loan didn't exist.
+- A reset only succeeds with the code that's saved for that account, before it expires. It removes that
+  code, and sets no other account's password. Neither the member nor the code's maker is suspended,
+  and the maker has the higher role. That a good code is accepted is only tested.
 
 **Checked on every change,** which isn't saved if it fails:
 - A lot never gives out more than it received, and a test never sprouts more than was sown.
@@ -143,6 +172,8 @@ their answers are sent back, is only tested.
   with 2,000 varieties and 20,000 each of lots and loans.
 - Borrowers and curators who race, crashes and disk faults, retries, tokens, passwords and appointing
   curators.
+- That a reset code is never logged, stored or shown again, that a newer code or a change of password
+  ends it, and that resets which race or crash use it at most once.
 - That a start with a new name leaves one head curator, even through a crash.
 - Who may suspend whom, and that a suspended member can change nothing, even by a request that was
   already under way.
@@ -152,5 +183,5 @@ their answers are sent back, is only tested.
   rejected. Every member does see how much has been lent from a lot, and the lot that an accepted
   return becomes, with its loan's id.
 - That the whole service agrees with a plain model of two varieties, two members and a curator, through
-  loans, releases, returns, counts, write-offs, germination tests, suspensions, changed standards,
-  passing days and restarts.
+  loans, releases, returns, counts, write-offs, germination tests, suspensions, reset codes, changed
+  standards, passing days and restarts.
