@@ -1601,7 +1601,13 @@ test "of a reset and a change of password that race, just one works" with scenar
     }))
 
     was_reset = replies[0].status() == 200
-    expect if was_reset { replies[1].status() == 401 } else { is_bad_code(replies[0]) }
+    if was_reset {
+      // The reset ends both the token and the old password, and either may be found out first.
+      expect replies[1].status() == 401 or is_refused(replies[1], 403, "bad_password")
+    } else {
+      expect is_bad_code(replies[0]) and replies[1].status() == 200
+    }
+
     expect can_log_in("ann", fresh_password) == was_reset
     expect can_log_in("ann", "a better one") == not was_reset
   })
