@@ -1442,6 +1442,16 @@ test "a code works once, even if eight resets race" with scenarios {
   })
 }
 
+// This is short enough to be tried in many more orders.
+test "of two resets that race, just one works" with scenarios {
+  with_server(() => {
+    _ = sign_up("ann")
+    code = code_for(log_in("head"), "ann")
+    replies = simulate(only: [], () => tasks.map_index(2, _ => reset("ann", code)))
+    expect replies.count(reply => reply.status() == 200) == 1 and replies.any(is_bad_code)
+  })
+}
+
 test "a wrong name or code always gets the same reply, and spoils nothing" with scenarios {
   with_cast((Cast { cora, .. }) => {
     code = code_for(cora, "ann")
