@@ -108,80 +108,93 @@ a member can.
 ## What's proved, and what isn't
 
 The proofs trust the server library's sign-in, storage and clock. They take a curator's count or test
-at its word, and a member's report of how the seed was grown.
+at its word, and a member's report too, including its harvest date. They know accounts and not people,
+so a curator who uses a member's reset code counts as that member.
 
-**Proved of every route,** including any that's added later:
-- A loan that isn't a curator's release leaves a full reserve of seed that expires no sooner than the
-  seed lent, even if a curator is the borrower. The count is of all the variety's stored lots.
+They're about what's saved and what's worked out from it. **That a request is read correctly, and that
+its reply shows the right things, is only tested.** For example, it's proved that a saved report with
+too few plants is rejected, but only tested that the number saved is the one that the member sent.
+
+**Proved of every route,** including any that's added later. These hold for each new change, and
+nothing rechecks what an older version saved.
+
+Lending:
+- Every loan but a release leaves a full reserve of seed that expires no sooner than the seed lent.
+  Only a curator makes a release, and it names them. That a curator's ordinary loan isn't treated as a
+  release is only tested.
 - Nothing that a member does leaves less of any variety's reserve on the books, today or on any later
   day. So it never brings a `short_on` nearer.
-- Nothing that a member does adds a lot, or a packet to one.
 - Expired seed is never lent, and a suspended member is lent nothing.
-- Seed whose deciding test failed is never lent, even by a release, and never counts toward a reserve.
-- Only a curator records a test, which names them, and none is changed or removed. It's dated from the
-  harvest to today, and passes just if it meets the variety's minimum when it's recorded.
-- A new test becomes its lot's deciding test unless that has a later date, and nothing else changes it.
-- A lot's count of lent packets moves by just the packets of its loans.
-- A return awaits a count only if its report meets both minimums. Only a waiting return is counted,
-  once, by the curator whom the count names, and its report stays as it was.
-- A grown lot has just the packets that were counted, and the reported harvest date.
-- A rejected report has a fault, and its saved reasons are all of its faults, once each, and no others.
-  A count rejects a return only if it's 0, and then the one reason is `no_seed_received`.
+- A lot's lent packets go up by just the packets of each loan from it.
+
+Returns:
+- A loan is returned at most once, and only by its borrower.
+- A return waits to be counted only if its report meets both minimums. A report is rejected only if it
+  has a fault, and the reasons are all of its faults, once each, and no others.
+- Only a waiting return is counted, and only once. The count names the curator who made it, and leaves
+  the report as it was. It rejects the return only if it's 0, for the one reason `no_seed_received`.
+- An accepted return becomes exactly one lot, with the packets that were counted and the reported
+  harvest date. Its parent is the lot that was lent, which is of the same variety.
 - A loan, its return and its count are dated on the days that they're made, and the harvest is between
   the loan and the return.
-- A lot's origin and harvest date never change, and no lot or loan is removed. A loan is returned at
-  most once, and only by its borrower.
-- An accepted return has exactly one lot. Its parent is the lot that was lent, which is still stored
-  and is of the same variety.
-- Only a curator sets standards, brings in outside seed, writes seed off, makes a release or lends to
-  someone else.
-- Only staff change a member's role, and nobody is given the role of head curator. That staff means
-  curators, and that they can't dismiss a head curator, is only tested.
+- A lot's origin and harvest date never change, and no lot or loan is removed.
+
+Germination tests:
+- Only a curator records a test, which names them, and none is changed or removed. It's dated from the
+  harvest to today, and passes exactly when it meets the variety's minimum as it's recorded.
+- A new test becomes its lot's deciding test, unless the one that decides already has a later date.
+  Nothing else changes which test decides.
+- Seed whose deciding test failed is never lent, even by a release, and never counts toward a reserve.
+
+Who may do what:
+- Nothing that a member does adds a lot, or a packet to one.
+- Only a curator sets standards, brings in outside seed, writes seed off or lends to someone else.
+- No request makes anyone a head curator, and only those whom the server takes for staff change a role.
+  That those are the curators, and that they can't dismiss a head curator, is only tested.
 - Only a curator makes a reset code, for an account of a lower role, and it lasts at most 24 hours.
-- A saved loan is opened only for its borrower, a curator, or the checks on a change.
+- A loan's details are read only for its borrower or a curator, or to check the rules above.
 
-These are about each change, so nothing rechecks the rows that an older version saved.
-
-**Proved of the functions that the routes call.** That they're passed the right values, and that
-their answers are sent back, is only tested.
-- A variety's shelf holds each of its lots that has seed left exactly once, so its count of viable
-  packets is exact.
-- Of the lots on a shelf, the one chosen expires first of the viable ones that can fill the loan, and
-  none is chosen only if none can spare it. That a tie goes to the first to arrive is only tested.
+**Proved of the functions that the routes call.** That a route passes them the right values, such as
+the right account and today's date, is only tested.
+- A variety's count of viable packets is exact.
+- A loan comes from the viable lot that expires first, of those that can fill it. No lot is found only
+  if none can spare the packets, so one packet is always found if there's viable seed above the reserve.
+  That a tie goes to the first lot to arrive is only tested.
 - `short_on` and `lost_on` are the first days, from today on, with too few viable packets and with none.
 - The varieties found for the grow-out list are just those that will be short within the days asked,
   once each. Putting them in order and in pages, and counting their loans, is only tested.
-- A lot is always found for a loan of one packet, if there's viable seed above the reserve.
 - A page of a lot's lineage holds only that lot and its ancestors, whatever `from` is, in order and
   with no generation skipped. A `from` that's one of those is never refused.
-- A list by status holds only loans with that status. That it misses none is only tested.
-- A member's list holds only their own loans. Looking up a loan by its id, to see it or to return it,
-  gives the same answer or refusal as if another member's loan didn't exist.
-- A reset only succeeds with the code that's saved for that account, before it expires. It removes that
-  code, and sets no other account's password. Neither the member nor the code's maker is suspended,
-  and the maker has the higher role. That a good code is accepted is only tested.
+- A member's list holds only their own loans, and a list by status only loans that show that status.
+  That a loan shows the right status, and that a list misses none, is only tested.
+- A member who asks to see or return someone else's loan gets the same answer as if it didn't exist.
+- A reset succeeds only with that account's own code, before it expires, and uses the code up. It sets
+  no other account's password. It's refused if the member or the code's maker is suspended, or if the
+  maker no longer has the higher role. That a good code is accepted, sets the new password and ends the
+  old tokens is only tested.
 
 **Checked on every change,** which isn't saved if it fails:
 - A lot never gives out more than it received, and a test never sprouts more than was sown.
 - A member has at most 10,000 loans, and no two varieties share a name.
 
 **Only tested:**
-- That the numbers saved as a count or a test are those that the curator sent, and the order in which a
-  lot's tests are listed.
-- That data from before germination tests opens, and that a page of grow-outs comes within a second
-  with 2,000 varieties and 20,000 each of lots and loans.
-- Borrowers and curators who race, crashes and disk faults, retries, tokens, passwords and appointing
-  curators.
-- That a reset code is never logged, stored or shown again, that a newer code or a change of password
-  ends it, and that resets which race or crash use it at most once.
-- That a start with a new name leaves one head curator, even through a crash.
-- Who may suspend whom, and that a suspended member can change nothing, even by a request that was
-  already under way.
-- What each reply holds, including a refusal's code, the wording of a reason, and what's shown of
-  each lot.
+- That the reports, counts, tests, standards, lots and loans that are saved have the values that were
+  sent, and that a missing growing record is saved as missing.
+- What each reply holds, including a refusal's code, the wording of a reason, what's shown of each lot,
+  and the order of a lot's tests.
 - That no other reply tells a member who has borrowed, how they grew the seed, or that it was
   rejected. Every member does see how much has been lent from a lot, and the lot that an accepted
   return becomes, with its loan's id.
+- Borrowers and curators who race, crashes and disk faults, retries, tokens, passwords and appointing
+  curators.
+- That a reset code is never logged, stored or shown again, that a newer code or a change of password
+  ends it, and that resets which race or crash use it at most once. A code is 128 random bits, but no
+  proof says that it can't be guessed.
+- That a start with a new name leaves one head curator, even through a crash.
+- Who may suspend whom, and that a suspended member can change nothing, even by a request that was
+  already under way.
+- That data from before germination tests opens, and that a page of grow-outs comes within a second
+  with 2,000 varieties and 20,000 each of lots and loans.
 - That the whole service agrees with a plain model of two varieties, two members and a curator, through
   loans, releases, returns, counts, write-offs, germination tests, suspensions, reset codes, changed
   standards, passing days and restarts.
