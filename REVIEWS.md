@@ -49,3 +49,56 @@ library's default. The most harmful come first.
 7. **Two limits aren't written down.** An `Idempotency-Key` lasts about a day: a loan that was sent again
    after 23 hours was the same loan, and after 26 hours was a second one. And a member keeps only 20
    tokens, so 20 more logins ended one well within its 30 days.
+
+## 2027-01-06, of 1a33be8 (a second look at the same code)
+
+**No bug found.**
+
+### What was tried
+
+All of it was on the built server, except the fast clock and the full disk, which were in scenes that
+aren't committed.
+
+- Upgrades: data that builds of 3378536 and 7e44c30 wrote before a kill opened with the same lots, loans,
+  tokens and idempotency key. No old accepted return could be counted again. An older build refused to
+  start on data that it would have lost.
+- Files: writes get 503 if the data is replaced, overwritten or deleted while in use. A flipped bit or a
+  missing state.1 stops the start. A linked folder works, and is still locked against a second server.
+  A reset on a full disk gets 507, and its code works once there's room.
+- Input: 27 odd `PATCH` bodies, 25 spellings of a return's numbers and date, odd methods and paths, 20 sets
+  of headers on a reset, and starts with a missing, taken, odd or reused `CURATOR_NAME`.
+- Races: an ended token was refused at once on 32 connections, after a logout, a reset and a suspension.
+  Logins with the old password that raced 25 resets left no token that worked. Of 10,040 loans asked for
+  by one member, 32 at a time, just 10,000 were made.
+- Size: with 30,000 varieties and 90,000 lots, the slowest page of grow-outs that was timed took 357 ms,
+  and all 14,100 came in order. With 20,000 racing tests of one lot, the first in its list decided.
+
+### For the owner to decide
+
+Each of these was seen, and none is in the list above. None is counted as a bug, since it follows the
+ticket or NOTES.md, or is the server library's way. The most harmful come first.
+
+1. **A curator's stolen token does harm after it's been ended.** A code for ann was made with cora's token,
+   and cora then changed her password. The code still took ann's account. So did one that was made before
+   the head curator gave cora's account back. Her token also made another account a curator, which
+   released a whole reserve to itself after cora was suspended. Should a new password end the codes that
+   its account has made? Should making a code, or appointing a curator, need the password?
+2. **A slip in a return throws good seed away for good.** Kale's last 5 packets were released to ann, who
+   returned 40 but left out `isolation_meters`. That's rightly rejected, but sending it again with the
+   distance got 409, and Kale had no seed left. A count mistyped as 0 is as final, and so is a rejection
+   under a `min_plants` that was mistyped as 200 after the loan. The only way back is as outside seed,
+   with no parent. Should a curator be able to reopen a return?
+3. **A pass that's recorded on the wrong lot can't be taken back.** It moved a lot's last 10 days out to a
+   year, and took its variety off `GET /grow-outs?within=30`. An earlier test changed nothing, and a failed
+   one ended the lot at once, so the true date couldn't be had again. Should a curator be able to void a test?
+4. **The grow-out list can leave out the most urgent variety.** With A, B and C all on it, a page of two
+   showed A and B. C's only lot then failed a test, and the next page was empty. And a variety with a
+   reserve of 0 wasn't listed, though its last seed expired the next day. NOTES.md allows both.
+5. **A wrong clock does harm after it's put right.** A pass, a loan and a code were made while it was a year
+   fast. Six months after it was corrected, the loan's return got 400 `bad_harvest_date`, the code still
+   worked, and the lot was lent just after a test in which 0 of 10 sprouted, since the pass still decided.
+6. **Restoring a backup revives a spent code.** The data was copied between making a code and using it, and
+   the code worked again on the copy. It matters only within the code's 24 hours.
+7. **`GET /healthz` gets 200 while nothing can be saved,** as with a full disk or a deleted data folder.
+   After the deletion, a restart served an empty library, with only a warning in the log. That warning says
+   that `DATA_THERE=1` would refuse such a start, but README.md mentions neither it nor backups.
