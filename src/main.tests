@@ -463,13 +463,18 @@ data Cast { head: TestClient, cora: TestClient, ann: TestClient, bo: TestClient,
 
 fn with_cast(scene: fn(Cast)) {
   with_server(() => {
-    (head, cora, ann, bo) = (log_in("head"), sign_up("cora"), sign_up("ann"), sign_up("bo"))
-    _ = head.put("/members/{member_id(head, "cora")}/role", `{"role":"curator"}`)
-    kale = add_variety(head, 5)
-    _ = head.patch(kale, `{"min_isolation_meters":250,"viable_days":1460}`)
-    _ = add_lot(head, kale, 6, date_of(-100))
-    scene(Cast { head, cora, ann, bo, kale })
+    cast = gather_cast(viable_days: 1_460)
+    _ = add_lot(cast.head, cast.kale, 6, date_of(-100))
+    scene(cast)
   })
+}
+
+fn gather_cast(viable_days: Int) -> Cast {
+  (head, cora, ann, bo) = (log_in("head"), sign_up("cora"), sign_up("ann"), sign_up("bo"))
+  _ = head.put("/members/{member_id(head, "cora")}/role", `{"role":"curator"}`)
+  kale = add_variety(head, 5)
+  _ = head.patch(kale, "\{\"min_isolation_meters\":250,\"viable_days\":{viable_days}}")
+  Cast { head, cora, ann, bo, kale }
 }
 
 const good_return = `{"packets":5,"harvested_on":"2027-03-01","plants":20,"isolation_meters":250}`
@@ -816,6 +821,49 @@ test "of two tests that race with a loan, the one that's listed first decides" w
     expect replies.all(reply => reply.status() == 201) and tests.int_at("items.size") == 2
     expect expires(ann, b, if tests.json_at("items.0.passed") == "true" { 365 } else { 0 })
     expect [a, b].sum(lot => ann.get("/lots/{lot}").int_at("packets_left")) == 15
+  })
+}
+
+// The same people. Kale lasts 100 days, and its one lot has 8 packets that expire on day 10.
+fn with_aging_lot(scene: fn(Cast, Str)) {
+  with_server(() => {
+    cast = gather_cast(viable_days: 100)
+    scene(cast, add_lot(cast.head, cast.kale, 8, date_of(-90)))
+  })
+}
+
+// Records that so many of 10 seeds sprouted, and returns the test's id.
+fn new_test(curator: TestClient, lot: Str, sprouted: Int, day: Int = 0) -> Text {
+  record_test(curator, lot, sprouted, 10, day).text_at("id")
+}
+
+fn void_test(curator: TestClient, lot: Str, id: Str) -> Reply {
+  curator.post("/lots/{lot}/tests/{id}/void", "")
+}
+
+test "voiding a pass that was recorded on the wrong lot brings back the true date" with scenarios {
+  with_aging_lot((Cast { head, cora, ann, .. }, lot) => {
+    leeks = add_lot(cora, add_variety(cora, 0, "Leek"), 1)
+    recorded = record_test(cora, lot, 9, 10)
+    expect expires(ann, lot, 365) and lists(cora.get("/grow-outs?within=30"), [])
+
+    id = recorded.text_at("id")
+    expect void_test(ann, lot, id).status() == 403
+    expect void_test(cora, lot, "missing").status() == 404
+    expect void_test(cora, leeks, id).status() == 404
+    expect void_test(cora, "missing", id).status() == 404
+
+    voided = void_test(head, lot, id)
+    mark = json.object().put("on", date_of(0)).put("by", member_id(head, "head")).finish()
+    expect voided.status() == 200 and not recorded.contains("voided")
+    expect voided.body == "{recorded.body.trim_suffix("}")},\"voided\":{mark}}"
+    for _ in 0..2 {
+      expect expires(ann, lot, 10) and lists(cora.get("/grow-outs?within=30"), [("Kale", 10, 10)])
+      expect is_refused(void_test(cora, lot, id), 409, "already_void")
+      expect ann.get("/lots/{lot}/tests").json_at("items") == "[{voided.body}]"
+      kill()
+      start([])
+    }
   })
 }
 
