@@ -867,6 +867,28 @@ test "voiding a pass that was recorded on the wrong lot brings back the true dat
   })
 }
 
+type DaysAgo = Int where 0 <= it <= 90
+data Entry { passed: Bool, days_ago: DaysAgo, is_mistake: Bool }
+type Entries = List<Entry> where it.size <= 8
+
+test "once its mistaken tests are void, a lot is as if they'd never been recorded" (
+  entries: Entries,
+) with scenarios {
+  set_time_limit(5m)
+  with_aging_lot((Cast { cora, kale, .. }, lot) => {
+    control = add_lot(cora, kale, 8, date_of(-90))
+    var mistakes = List<Text>()
+    for Entry { passed, days_ago, is_mistake } in entries {
+      sprouted = if passed { 9 } else { 0 }
+      id = new_test(cora, lot, sprouted, -days_ago)
+      if is_mistake { mistakes.push(id) } else { _ = new_test(cora, control, sprouted, -days_ago) }
+    }
+
+    for id in mistakes { expect void_test(cora, lot, id).status() == 200 }
+    expect cora.get("/lots/{lot}").body == cora.get("/lots/{control}").body.replace(control, lot)
+  })
+}
+
 // Each lot is its packets and the day of its harvest. Returns the variety's path.
 fn stock_variety(curator: TestClient, name: Str, lots: [(Int, Int)], reserve: Int = 5) -> Text {
   variety = add_variety(curator, reserve, name)
@@ -1780,6 +1802,7 @@ data Library {
   members: List<Text>,
   varieties: List<Text>,
   lots: List<Text> = [],
+  tests: List<Text> = [],
   loans: List<Text> = [],
   codes: List<Text> = [],
 }
@@ -1865,6 +1888,14 @@ fn Library.apply(edit self, model: Model, step: Step) -> Outcome {
     )
     :sow(by, back, sprouted, days_ago) =>
       record_test(@client(by), @lots[pick(back, @lots.size)], sprouted, 10, model.today - days_ago)
+    :void(by, back) => {
+      at = pick(back, @tests.size)
+      void_test(@client(by), @lots[model.tested_lots[at]], @tests[at])
+    }
+    :void_under_another_lot(back) => {
+      at = pick(back, @tests.size)
+      void_test(head, @lots[(model.tested_lots[at] + 1) % @lots.size], @tests[at])
+    }
     :borrow(by, crop, packets) => borrow(@client(by), @varieties[Int(crop)], packets)
     :release(to, crop, packets) => release(head, @varieties[Int(crop)], @members[Int(to)], packets)
     :bring_back(back, growing) => {
@@ -1927,7 +1958,12 @@ fn Library.apply(edit self, model: Model, step: Step) -> Outcome {
 
   if reply.status() >= 400 { return :refused(reply.status(), reply.text_at("error")) }
   if step is :reset(_, _) { return :given_back }
-  if step is :sow(_, _, _, _) { return :tested(reply.json_at("passed") == "true") }
+  if step is :void(_, _) { return :voided }
+  if step is :sow(_, _, _, _) {
+    @tests.push(reply.text_at("id"))
+    return :tested(reply.json_at("passed") == "true")
+  }
+
   if reply.status() == 201 {
     @loans.push(reply.text_at("id"))
     return :lent(@lots.find(reply.text_at("lot")) else panic("an unknown lot was lent"))
@@ -2002,6 +2038,9 @@ fn Library.expect_lots(self, model: Model) {
       expect tests.text_at("items.{place}.tested_on") == date_of(sowing.day)
       expect tests.int_at("items.{place}.sprouted") == sowing.sprouted
       expect tests.json_at("items.{place}.passed") == "{sowing.passed}"
+      expect tests.text_at("items.{place}.id") == @tests[sowing.number]
+      expect json.parse(tests.json_at("items.{place}")).at("voided").at("on").opt_text()
+        == sowing.voided_on.map(day => date_of(day))
     }
 
     var ancestors: List<Text> = [@lots[at]], oldest = at
@@ -2094,6 +2133,7 @@ test "the server agrees with the model through a long run that has every outcome
       :given_back => ["given_back"]
       :tested(true) => ["passed"]
       :tested(false) => ["failed"]
+      :voided => ["voided"]
       :done | :lent(_) | :awaiting_count => []
     })
 
@@ -2101,7 +2141,8 @@ test "the server agrees with the model through a long run that has every outcome
       "accepted", "already_returned", "bad_harvest_date", "not_found", "not_enough_seed", "reserve",
       "no_single_lot", "no_seed", "plants_not_recorded", "too_few_plants", "isolation_not_recorded",
       "too_little_isolation", "no_seed_received", "not_awaiting_count", "suspended", "bad_key",
-      "passed", "failed", "bad_test_date", "bad_sprouted", "given_back", "bad_code",
+      "passed", "failed", "bad_test_date", "bad_sprouted", "given_back", "bad_code", "voided",
+      "already_void",
     ] {
       expect seen.has(code)
     }

@@ -1,6 +1,6 @@
 // A plain model of the library, written from SPEC.md, README.md and NOTES.md. It shares no code
 // with the server, and main.tests takes the same steps in both. Days count from the start of the
-// scene, and lots, loans and reset codes are known by their positions.
+// scene, and lots, tests, loans and reset codes are known by their positions.
 import random
 
 pub type Person = ann | bo | head
@@ -15,11 +15,13 @@ pub type Record = enough | missing | short
 pub type Harvest = today | day_of_loan | before_loan | tomorrow
 pub data Growing { packets: UpToFew, harvest: Harvest, plants: Record, isolation: Record }
 
-// `back` picks a lot, a loan or a code by counting back from the newest.
+// `back` picks a lot, a test, a loan or a code by counting back from the newest.
 pub type Step =
   | bring_in(crop: Crop, packets: Few, age: Age)
   | write_off(back: UpToFew, packets: Few)
   | sow(by: Person, back: UpToFew, sprouted: OutOfTen, days_ago: Age)
+  | void(by: Person, back: UpToFew)
+  | void_under_another_lot(back: UpToFew)
   | borrow(by: Person, crop: Crop, packets: Few)
   | release(to: Person, crop: Crop, packets: Few)
   | bring_back(back: UpToFew, growing: Growing)
@@ -40,6 +42,7 @@ pub type Outcome =
   | done
   | lent(lot: Int)
   | tested(passed: Bool)
+  | voided
   | awaiting_count
   | accepted
   | given_back
@@ -55,8 +58,8 @@ pub data Standards {
   retest_days: Int = 8,
 }
 
-// A germination test of ten seeds.
-pub data Sowing { day: Int, sprouted: Int, passed: Bool }
+// A germination test of ten seeds. `number` is its position among every lot's tests.
+pub data Sowing { number: Int, day: Int, sprouted: Int, passed: Bool, voided_on: Int? = none }
 
 pub data Lot {
   crop: Crop,
@@ -82,6 +85,7 @@ pub data Code { member: Person, day: Int, has_ended: Bool = false }
 pub data Model {
   standards: List<Standards> = [Standards {}, Standards {}],
   lots: List<Lot> = [],
+  tested_lots: List<Int> = [],  // Each test's lot.
   loans: List<Loan> = [],
   suspended: List<Person> = [],
   codes: List<Code> = [],
@@ -92,14 +96,14 @@ pub fn pick(back: Int, size: Int) -> Int { size - 1 - back % size }
 
 pub fn Model.standards_of(self, crop: Crop) -> Standards { @standards[Int(crop)] }
 
-// The deciding one is first.
+// The deciding one is the first that isn't void.
 pub fn Lot.tests(self) -> List<Sowing> { @sowings.sorted_by(sowing => sowing.day).reversed() }
 
 pub fn Model.expiry(self, lot: Lot) -> Int {
   standards = @standards_of(lot.crop)
   ordinary = lot.harvested + standards.viable_days
   tests = lot.tests()
-  deciding = tests.first() else return ordinary
+  deciding = tests.first_where(sowing => sowing.voided_on is none) else return ordinary
   if deciding.passed {
     max(ordinary, deciding.day + standards.retest_days)
   } else {
@@ -219,8 +223,18 @@ fn Model.sow(edit self, by: Person, at: Int, sprouted: Int, day: Int) -> Outcome
   if day < @lots[at].harvested { return :refused(400, "bad_test_date") }
   if sprouted > 10 { return :refused(400, "bad_sprouted") }
   passed = sprouted >= @standards_of(@lots[at].crop).min_tenths
-  @lots[at].sowings.push(Sowing { day, sprouted, passed })
+  @lots[at].sowings.push(Sowing { number: @tested_lots.size, day, sprouted, passed })
+  @tested_lots.push(at)
   :tested(passed)
+}
+
+fn Model.void(edit self, by: Person, number: Int) -> Outcome {
+  if by is not :head { return :refused(403, "forbidden") }
+  edit lot = @lots[@tested_lots[number]]
+  edit sowing = lot.sowings.first_where(it => it.number == number) else panic("it's this lot's")
+  if sowing.voided_on is not none { return :refused(409, "already_void") }
+  sowing.voided_on = @today
+  :voided
 }
 
 fn Model.end_codes(edit self, member: Person) {
@@ -251,7 +265,7 @@ fn Model.reset(edit self, member: Person, at: Int) -> Outcome {
 pub fn Model.sender(self, step: Step) -> Person {
   match step {
     :borrow(by, _, _) | :count(by, _, _) | :sow(by, _, _, _) => by
-    :make_code(by, _) | :change_password(by) => by
+    :void(by, _) | :make_code(by, _) | :change_password(by) => by
     :bring_back(back, _) => @loans[pick(back, @loans.size)].borrower
     :bring_back_for_another(back) =>
       Person.all[(Int(@loans[pick(back, @loans.size)].borrower) + 1) % 3]
@@ -259,7 +273,7 @@ pub fn Model.sender(self, step: Step) -> Person {
   }
 }
 
-// There has to be a lot, a loan and a code already, for a step that picks one.
+// There has to be a lot, a test, a loan and a code already, for a step that picks one.
 pub fn Model.apply(edit self, step: Step) -> Outcome {
   if @suspended.has(@sender(step)) { return :refused(401, "bad_key") }
   match step {
@@ -273,6 +287,8 @@ pub fn Model.apply(edit self, step: Step) -> Outcome {
     }
     :sow(by, back, sprouted, days_ago) =>
       return @sow(by, pick(back, @lots.size), sprouted, @today - days_ago)
+    :void(by, back) => return @void(by, pick(back, @tested_lots.size))
+    :void_under_another_lot(_) => return :refused(404, "not_found")
     :borrow(by, crop, packets) => return @lend(by, crop, packets, false)
     :release(to, _, _) if @suspended.has(to) => return :refused(409, "suspended")
     :release(to, crop, packets) => return @lend(to, crop, packets, true)
@@ -302,10 +318,11 @@ pub fn Model.apply(edit self, step: Step) -> Outcome {
   :done
 }
 
-// Every run begins with these, so that there's a lot, a loan and a code to pick.
+// Every run begins with these, so that there's a lot, a test, a loan and a code to pick.
 pub const opening: List<Step> = [
   :bring_in(:kale, 6, 5),
   :bring_in(:leek, 6, 0),
+  :sow(:head, 0, 9, 0),
   :borrow(:ann, :kale, 1),
   :make_code(:head, :ann),
 ]
@@ -330,7 +347,7 @@ fn Model.likely_step(self, edit rng: random.Rng) -> Step {
   recent = @loans.last_items(7).reversed()
   out = recent.find_where(loan => loan.status == "out") else 0
   waiting = recent.find_where(loan => loan.status == "awaiting_count") else 0
-  match rng.below(52) {
+  match rng.below(57) {
     0..=5 => :bring_in(crop, few, rng.below(span))
     6..=7 => :write_off(up_to_few, few)
     8..=16 => :borrow(person, crop, 1 + rng.below(few))
@@ -362,6 +379,9 @@ fn Model.likely_step(self, edit rng: random.Rng) -> Step {
     45..=46 => :make_code(if few == 1 { Person.all[rng.below(2)] } else { :head }, person)
     47..=49 => :reset(person, rng.below(2))
     50 => :change_password(person)
+    51..=53 => :void(:head, rng.below(few))
+    54 => :void(person, up_to_few)
+    55 => :void_under_another_lot(up_to_few)
     else => :restart
   }
 }
