@@ -26,7 +26,8 @@
 10. No request makes or unmakes a head curator.
 11. Seed whose deciding test failed is never lent, even by a release, and never counts toward a
     reserve.
-12. Only a curator records a germination test, and none is ever changed or removed.
+12. Only a curator records or voids a germination test, and none is ever removed or otherwise changed.
+    A void test decides nothing.
 13. The grow-out list misses no variety that will be short within the days asked, and holds no other.
 14. Nothing that a member does brings a variety's `short_on` nearer, with tested lots as without.
 15. A reset code works at most once, even if two requests race, and only for the account that it was
@@ -42,8 +43,8 @@
 - Days are in UTC, by the server's clock. Seed with `viable_days` of 10 that was harvested on the 1st
   is viable through the 10th, unless it's tested. A change to `viable_days` or `retest_days` applies
   at once to every lot.
-- A test is judged for good by the minimum when it's recorded, even if it's dated earlier. A mistyped
-  one is overruled by recording another, with the same date or a later one.
+- A test is judged for good by the minimum when it's recorded, even if it's dated earlier. Any curator
+  may void any test, whatever its date.
 - A lot whose deciding test failed isn't viable even if the clock is set back to before that test. Its
   packets are among the variety's `expired_packets`.
 - A test affects only its own lot, which may be expired or used up. Loans from a lot that has failed

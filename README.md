@@ -68,7 +68,8 @@ a member can.
 | `GET /varieties/:id/lots`, `GET /lots/:id` | member | |
 | `GET /lots/:id/lineage` | member | The lot, its parent, and so on back to the source |
 | `POST /lots/:id/write-offs` | curator | `packets` that are spoiled or missing |
-| `POST /lots/:id/tests` | curator | `tested_on`, `sown`, `sprouted`. Records a germination test, and adds `by` and `passed` |
+| `POST /lots/:id/tests` | curator | `tested_on`, `sown`, `sprouted`. Records a germination test, and adds `id`, `by` and `passed` |
+| `POST /lots/:id/tests/:test/void` | curator | No body. Takes back a mistaken test, and returns it with `voided`, which has `on` and `by` |
 | `GET /lots/:id/tests` | member | The latest `tested_on` first, and on a tie the last recorded |
 | `POST /varieties/:id/loans` | member | `packets`. Borrows from above the reserve |
 | `POST /varieties/:id/releases` | curator | `member` (an id), `packets`. A loan that may take from the reserve |
@@ -79,7 +80,10 @@ a member can.
 | `GET /healthz` | anyone | |
 
 - A test passes if at least `min_germination_percent` of its seeds sprouted, unrounded. It's dated from
-  the harvest to today, and sows up to 1,000,000 seeds. The first in a lot's list is its deciding test.
+  the harvest to today, and sows up to 1,000,000 seeds.
+- A lot's deciding test is the first in its list that isn't void. With none, the lot is as if untested.
+  A void test keeps its place, and loans already made stand. Voiding is final, and a repeat gets 409
+  `already_void`.
 - A lot's `expires_on` is its harvest plus `viable_days`. If its deciding test passed, it's the later of
   that and `tested_on` plus `retest_days`. If it failed, it's the earlier of that and `tested_on`.
 - Of the viable lots that can fill a loan, it comes from the one that expires first, and on a tie the
@@ -140,10 +144,13 @@ Returns:
 - A lot's origin and harvest date never change, and no lot or loan is removed.
 
 Germination tests:
-- Only a curator records a test, which names them, and none is changed or removed. It's dated from the
-  harvest to today, and passes exactly when it meets the variety's minimum as it's recorded.
+- Only a curator records a test, which names them. It's dated from the harvest to today, and passes
+  exactly when it meets the variety's minimum as it's recorded.
+- Only a curator voids a test, once, and that names them and the day. No test is otherwise changed, or
+  removed.
 - A new test becomes its lot's deciding test, unless the one that decides already has a later date.
-  Nothing else changes which test decides.
+- A void test decides nothing. A lot goes by a test with the latest date of those that aren't void, and
+  is untested just if there are none. That a voiding leaves a tie to the last recorded is only tested.
 - Seed whose deciding test failed is never lent, even by a release, and never counts toward a reserve.
 
 Who may do what:
@@ -196,5 +203,5 @@ the right account and today's date, is only tested.
 - That data from before germination tests opens, and that a page of grow-outs comes within a second
   with 2,000 varieties and 20,000 each of lots and loans.
 - That the whole service agrees with a plain model of two varieties, two members and a curator, through
-  loans, releases, returns, counts, write-offs, germination tests, suspensions, reset codes, changed
-  standards, passing days and restarts.
+  loans, releases, returns, counts, write-offs, germination tests, voidings, suspensions, reset codes,
+  changed standards, passing days and restarts.

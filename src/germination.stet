@@ -6,28 +6,37 @@ import server/http { Created, Request, Response, SignedIn, Staff }
 import server/verbs { Verbs }
 import ./paging { Page, Wanted }
 import ./seed { Seeds, SomeSeeds }
-import ./state { database, GerminationTest }
+import ./state { database, first_finding, GerminationTest, TestKey, Voiding }
 import ./stock { Finding }
 
 pub fn add_routes(edit router: http.Router<Text>) {
   router.read("GET /lots/:id/tests", list)
   router.write("POST /lots/:id/tests", record)
+  router.write("POST /lots/:id/tests/:test_id/void", void)
 }
 
-data TestView is Json { tested_on: Date, sown: Int, sprouted: Int, by: Text, passed: Bool }
-
-fn view(tested_on: Date, stored: GerminationTest) -> TestView {
-  GerminationTest { sown, sprouted, by, passed } = stored
-  TestView { tested_on, sown, sprouted, by, passed }
+data TestView is Json {
+  id: Text,
+  tested_on: Date,
+  sown: Int,
+  sprouted: Int,
+  by: Text,
+  passed: Bool,
+  voided: Voiding?,
 }
 
-// The deciding test comes first.
+fn view(key: TestKey, stored: GerminationTest) -> TestView {
+  (_, tested_on, id) = key
+  GerminationTest { sown, sprouted, by, passed, voided } = stored
+  TestView { id, tested_on, sown, sprouted, by, passed, voided }
+}
+
+// The deciding test is the first that isn't void.
 fn list(_: SignedIn<Text>, request: Request, id: Str, wanted: Wanted) -> Page<TestView> {
   database.read(request, state => {
     _ = error.found(state.lots.get(id))
     tests = state.tests.all().under(id).reversed()
-    page =
-      tests.page(wanted.from, wanted.limit, ((_, tested_on, _), stored) => view(tested_on, stored))
+    page = tests.page(wanted.from, wanted.limit, (key, stored) => view(key, stored))
     Page { items: page.items, next: page.next }
   })
 }
@@ -48,13 +57,32 @@ fn record(caller: Staff<Text>, request: Request, id: Str, new: NewTest) -> Respo
     variety = state.varieties.get(lot.variety) else panic("a lot's variety is never removed")
     passed = sprouted * 100 >= variety.min_germination_percent * sown
     recorded = GerminationTest { sown, sprouted, by: tx.user_id, passed }
-    state.tests.insert((id, tested_on, tx.new_id()), recorded)
+    key: TestKey = (id, tested_on, tx.new_id())
+    state.tests.insert(key, recorded)
     is_outdated = lot.deciding_test is some(deciding) and tested_on < deciding.tested_on
     if not is_outdated {
       lot.deciding_test = Finding { tested_on, passed }
       state.lots.put(id, lot)
     }
 
-    Created(view(tested_on, recorded)).respond()
+    Created(view(key, recorded)).respond()
+  })
+}
+
+fn void(caller: Staff<Text>, request: Request, id: Str, test_id: Str) -> Response {
+  database.write(request, caller, (state, tx) => {
+    (key, stored) = error.found(state.tests.find(it => it.id, test_id))
+    (lot_id, _, _) = key
+    if lot_id != id { fail error.not_found() }
+    if stored.voided is not none {
+      fail error.conflict("This test is already void.", code: "already_void")
+    }
+
+    voided = GerminationTest { ..stored, voided: Voiding { on: time.date(tx.now), by: tx.user_id } }
+    state.tests.put(key, voided)
+    var lot = state.lots.get(id) else panic("a test's lot is never removed")
+    lot.deciding_test = first_finding(state.tests, lot_id)
+    state.lots.put(id, lot)
+    http.json_of(200, view(key, voided))
   })
 }

@@ -21,8 +21,9 @@
 //   privacy.stet proves that asking for one gives nothing away.
 // - A member sets a variety's standards, or brings in seed from outside.
 //   `State.rules` refuses that, whichever route tries.
-// - A member records a germination test, or one is misjudged, changed or removed. `State.rules`
-//   refuses those.
+// - A member records or voids a germination test, or one is misjudged, otherwise changed or
+//   removed. `State.rules` refuses those.
+// - A void test decides a lot. deciding.stet ties each stored lot to its tests that aren't void.
 // - Seed whose deciding test failed is lent, or counts toward a reserve. `State.rules` keeps each
 //   lot's deciding test in step with its tests, and never takes a failed lot to be viable.
 // - A member brings a variety's `short_on` nearer. `State.rules` proves that they leave as much of
@@ -108,7 +109,7 @@ fn main() {
   port = settings.port("PORT") else 8080
   http_config = http.Config {
     max_body: 65_536,
-    logged_params: ["id"],
+    logged_params: ["id", "test_id"],
     staff_role: Role.curator.rank,
   }
 

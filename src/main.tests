@@ -650,6 +650,7 @@ test "only a curator records a test, with a possible date and count" with scenar
     expect recorded.status() == 201
     expect recorded.body
       == json.object()
+        .put("id", ann.get("/lots/{a}/tests").text_at("items.0.id"))
         .put("tested_on", date_of(-100))
         .put("sown", 1_000_000)
         .put("sprouted", 1_000_000)
@@ -864,6 +865,55 @@ test "voiding a pass that was recorded on the wrong lot brings back the true dat
       kill()
       start([])
     }
+  })
+}
+
+test "the first test that isn't void decides, and a void one keeps its place" with scenarios {
+  with_aging_lot((Cast { cora, ann, kale, .. }, lot) => {
+    (oldest, failure, newest) =
+      (new_test(cora, lot, 9, -5), new_test(cora, lot, 0, -2), new_test(cora, lot, 9))
+    expect void_test(cora, lot, newest).status() == 200 and expires(ann, lot, -2)
+    expect is_refused(borrow(ann, kale, 1), 409, "not_enough_seed")
+    expect void_test(cora, lot, failure).status() == 200 and expires(ann, lot, 360)
+
+    (loan, between) = (new_loan(ann, kale), new_test(cora, lot, 9, -3))
+    expect expires(ann, lot, 362)
+    expect all_ids(ann, "/lots/{lot}/tests", 3) == [newest, failure, between, oldest]
+    expect void_test(cora, lot, oldest).status() == 200 and expires(ann, lot, 362)
+
+    // A test isn't judged again, and a loan stands even if its seed turns out to have expired.
+    _ = cora.patch(kale, `{"min_germination_percent":100,"viable_days":1}`)
+    expect void_test(cora, lot, between).json_at("passed") == "true" and expires(ann, lot, -89)
+    expect ann.post("{loan}/return", good_return).text_at("status") == "awaiting_count"
+  })
+}
+
+test "a pass that was recorded while the clock was fast can be voided" with scenarios {
+  with_aging_lot((Cast { kale, .. }, lot) => {
+    move_clock(24h * 365)
+    early = new_test(log_in("cora"), lot, 9, 365)
+    move_clock(-24h * 365)
+    cora = log_in("cora")
+    _ = new_test(cora, lot, 0)
+    expect expires(cora, lot, 730)
+    expect void_test(cora, lot, early).text_at("voided.on") == date_of(0) and expires(cora, lot, 0)
+    expect is_refused(release(cora, kale, member_id(cora, "ann"), 1), 409, "not_enough_seed")
+  })
+}
+
+test "a test that two curators void at once is voided once, as another is recorded" with scenarios {
+  with_aging_lot((Cast { head, cora, .. }, lot) => {
+    id = new_test(cora, lot, 9)
+    replies = simulate(only: [], () => tasks.map_index(3, i => match i {
+      0 => void_test(head, lot, id)
+      1 => void_test(cora, lot, id)
+      else => record_test(cora, lot, 9, 10, -5)
+    }))
+
+    voided = replies.first_where(reply => reply.status() == 200) else panic("one voiding is saved")
+    expect replies.count(reply => is_refused(reply, 409, "already_void")) == 1
+    expect cora.get("/lots/{lot}/tests").json_at("items") == "[{voided.body},{replies[2].body}]"
+    expect expires(cora, lot, 360)
   })
 }
 
@@ -1787,6 +1837,18 @@ test "whatever fails, a test and its effect on the lot are saved together, and j
   })
 }
 
+test "whatever fails, a voiding and its effect on the lot are saved together" with scenarios {
+  set_time_limit(5m)
+  with_aging_lot((Cast { cora, ann, .. }, lot) => {
+    (repeater, id) = (cora.with_header("idempotency-key", "once"), new_test(cora, lot, 9))
+    reply = simulate(() => void_test(repeater, lot, id))
+    is_void = ann.get("/lots/{lot}/tests").contains("voided")
+    if reply.end is :status(200) { expect is_void }
+    expect expires(ann, lot, if is_void { 10 } else { 365 })
+    expect void_test(repeater, lot, id).status() == 200 and expires(ann, lot, 10)
+  })
+}
+
 fn borrow_or_return(member: TestClient, variety: Str, loan: Str, i: Int) -> Reply {
   client = member.with_header("idempotency-key", "key-{i}")
   if i == 0 { client.post("{loan}/return", well_grown) } else { borrow(client, variety, 1) }
@@ -2215,6 +2277,7 @@ fn set_up_customer(name: Str) -> Customer {
   lot = add_lot(head, variety, 8)
   _ = head.post("/lots/{lot}/write-offs", `{"packets":1}`)
   _ = record_test(head, lot, 70)
+  _ = void_test(head, lot, new_test(head, lot, 0))
   _ = grow(member, head, new_loan(member, variety))
   _ = member.post("{new_loan(member, variety)}/return", well_grown)
   _ = new_loan(member, variety)
@@ -2229,6 +2292,7 @@ fn set_up_customer(name: Str) -> Customer {
       "POST /varieties/:id/releases",
       "POST /lots/:id/write-offs",
       "POST /lots/:id/tests",
+      "POST /lots/:id/tests/:test_id/void",
       "POST /loans/:id/count",
       "GET /grow-outs",
       "/members/*",

@@ -1,5 +1,5 @@
 // The stored data, and the rules that every change to it has to pass.
-part ancestry, counting, lineage
+part ancestry, counting, deciding, lineage
 
 import json { Json }
 import time { Date }
@@ -57,13 +57,29 @@ pub LotIndexes is store.Indexes<Text, Lot> {
   }
 }
 
-// The lot's id, the day of the test, and an id that sorts in the order that tests were recorded. So
-// a lot's deciding test is the last one under its id.
+// The lot's id, the day of the test, and the test's id, which sorts in the order that tests were
+// recorded. So a lot's deciding test is the last one under its id that isn't void.
 pub type TestKey = (Text, Date, Text)
 
 // `by` is the curator's id. `passed` is saved, since the minimum may change.
-pub data GerminationTest { sown: SomeSeeds, sprouted: Seeds, by: Text, passed: Bool }
-  where sprouted <= sown
+pub data GerminationTest {
+  sown: SomeSeeds,
+  sprouted: Seeds,
+  by: Text,
+  passed: Bool,
+  voided: Voiding? = none,
+} where sprouted <= sown
+
+// When a test was taken back. `by` is the curator's id.
+pub data Voiding { on: Date, by: Text }
+
+pub data TestIndexes { id: store.Index<Text> }
+
+pub TestIndexes is store.Indexes<TestKey, GerminationTest> {
+  fn add_keys(edit self, key: TestKey, _stored: GerminationTest) { @id.add_unique(key.2) }
+}
+
+pub type Tests = store.Table<TestKey, GerminationTest, store.InMemory, TestIndexes>
 
 // It's stored as a Private row, whose owner is the borrower.
 pub data Loan {
@@ -98,7 +114,7 @@ pub type State {
   pub varieties: store.Table<Text, Variety, store.InMemory, VarietyIndexes> = store.Table(),
   pub lots: store.Table<Text, Lot, store.InMemory, LotIndexes> = store.Table(),
   pub loans: store.Table<Text, Private<Loan>, store.InMemory, LoanIndexes> = store.Table(),
-  pub tests: store.Table<TestKey, GerminationTest> = store.Table(),
+  pub tests: Tests = store.Table(),
   pub reset_codes: store.Table<Text, ResetCode> = store.Table(),  // By the member's id.
 }
 
@@ -271,18 +287,23 @@ pub State is saved_state.Stored {
     kept_out = tx.keeps_rule("a suspended member is lent nothing", to_active_members)
     proved require kept_out
 
-    tested_by_curator = tests.all_changes(
-      before.tests,
-      (_, was, now) => by_curator and was is none and now?.by == tx.user_id,
-    )
+    tested_by_curator = tests.all_changes(before.tests, (_, was, now) => {
+      stored = now else return false
+      by_curator and match was {
+        none => stored.by == tx.user_id and stored.voided is none
+        some(earlier) => earlier.voided is none
+          and stored == GerminationTest { ..earlier, voided: Voiding { on: today, by: tx.user_id } }
+      }
+    })
+
     kept_tests = tx.keeps_rule(
-      "only a curator records a test, and none is changed or removed",
+      "only a curator records or voids a test, and none is otherwise changed or removed",
       tested_by_curator,
     )
     proved require kept_tests
 
-    is_fair_test = tests.all_changes(before.tests, ((lot_id, tested_on, _), _, now) => {
-      GerminationTest { sown, sprouted, passed, .. } = now else return true
+    is_fair_test = tests.all_changes(before.tests, ((lot_id, tested_on, _), was, now) => {
+      (none, some(GerminationTest { sown, sprouted, passed, .. })) = (was, now) else return true
       lot = lots.get(lot_id) else return false
       variety = varieties.get(lot.variety) else return false
 
@@ -297,8 +318,8 @@ pub State is saved_state.Stored {
     )
     proved require kept_fair_tests
 
-    decides_lot = tests.all_changes(before.tests, ((lot_id, tested_on, _), _, now) => {
-      GerminationTest { passed, .. } = now else return true
+    decides_lot = tests.all_changes(before.tests, ((lot_id, tested_on, _), was, now) => {
+      (none, some(GerminationTest { passed, .. })) = (was, now) else return true
       earlier = before.lots.get(lot_id)?.deciding_test
       is_outdated = earlier is some(found) and found.tested_on > tested_on
       lots.get(lot_id)?.deciding_test
@@ -309,12 +330,21 @@ pub State is saved_state.Stored {
       tx.keeps_rule("a new test decides its lot, unless another has a later date", decides_lot)
     proved require kept_deciding
 
-    has_new_test = lots.all_changes(before.lots, (id, was, now) => {
-      now?.deciding_test == was?.deciding_test
-        or tests.count_under(id) > before.tests.count_under(id)
+    passes_over_void = tests.all_changes(before.tests, ((lot_id, _, _), was, _) => {
+      was is none or lots.get(lot_id)?.deciding_test == first_finding(tests, lot_id)
     })
 
-    kept_findings = tx.keeps_rule("only a new test changes what decides a lot", has_new_test)
+    kept_void =
+      tx.keeps_rule("after a voiding, the first test that isn't void decides", passes_over_void)
+    proved require kept_void
+
+    follows_tests = lots.all_changes(before.lots, (id, was, now) => {
+      now?.deciding_test == was?.deciding_test
+        or tests.count_under(id) > before.tests.count_under(id)
+        or now?.deciding_test == first_finding(tests, id)
+    })
+
+    kept_findings = tx.keeps_rule("only its tests change what decides a lot", follows_tests)
     proved require kept_findings
 
     // Whoever makes a code can use it. This doesn't ask access.stet either.
@@ -350,6 +380,7 @@ pub State is saved_state.Stored {
       proved require by_curator or after.spares_the_reserves_of(before)
       proved require by_curator or after.has_no_more_seed_than(before)
       proved require if before.is_traceable() { after.is_traceable() }
+      proved require if before.is_well_decided() { after.is_well_decided() }
     }
   }
 }
@@ -376,8 +407,8 @@ spec fn State.has_no_more_seed_than(self, before: State) -> Bool {
   }
 }
 
-// Whether all that has happened to the lot since `earlier` is that packets have left it, or that it
-// has been tested.
+// Whether all that has happened to the lot since `earlier` is that packets have left it, or that
+// its deciding test has changed.
 fn Lot.follows(self, earlier: Lot) -> Bool {
   @variety == earlier.variety
     and @origin == earlier.origin

@@ -368,8 +368,8 @@ fn record(edit state: State, found: GerminationTest, on: Date = today, lot: Str 
   decide(edit state, Finding { tested_on: on, passed: found.passed }, lot)
 }
 
-test "only a curator records a test, and none is changed or removed" {
-  rule = "only a curator records a test, and none is changed or removed"
+test "only a curator records or voids a test, and none is otherwise changed or removed" {
+  rule = "only a curator records or voids a test, and none is otherwise changed or removed"
   expect broken_by("cora", state => record(edit state, pass)) == ""
   anns = GerminationTest { ..pass, by: "ann" }
   for user in ["ann", "cora"] {
@@ -413,8 +413,46 @@ test "a new test decides its lot, unless another has a later date" {
   expect broken_by("cora", before, state => record(edit state, pass, yesterday, "expired")) == rule
 }
 
-test "only a new test changes what decides a lot" {
-  rule = "only a new test changes what decides a lot"
+const by_cora = Voiding { on: today, by: "cora" }
+const void_pass = GerminationTest { ..pass, voided: by_cora }
+
+test "a curator voids a test once, in their own name and on the day, and changes nothing else" {
+  rule = "only a curator records or voids a test, and none is otherwise changed or removed"
+  (user, was, now, is_allowed) = each(
+    ("cora", pass, void_pass, true),
+    ("ann", pass, GerminationTest { ..pass, voided: Voiding { ..by_cora, by: "ann" } }, false),
+    ("cora", pass, GerminationTest { ..pass, voided: Voiding { ..by_cora, by: "di" } }, false),
+    (
+      "cora",
+      pass,
+      GerminationTest { ..pass, voided: Voiding { ..by_cora, on: days_from_now(1) } },
+      false,
+    ),
+    ("cora", failure, void_pass, false),
+    ("cora", void_pass, pass, false),
+    ("cora", GerminationTest { ..pass, voided: Voiding { ..by_cora, by: "di" } }, void_pass, false),
+  )
+  var before = library()
+  file_test(edit before, was)
+  expect broken_by(user, before, state => state.tests.put(("gift", today, "test 0"), now))
+    == if is_allowed { "" } else { rule }
+  expect broken_by("cora", state => record(edit state, void_pass)) == rule
+}
+
+test "after a voiding, the first test that isn't void decides" {
+  rule = "after a voiding, the first test that isn't void decides"
+  var before = library()
+  for found in [failure, pass] { record(edit before, found) }
+  for passed in [none, some(true), some(false)] {
+    expect broken_by("cora", before, state => {
+      state.tests.put(("gift", today, "test 1"), void_pass)
+      decide(edit state, passed.map(it => Finding { tested_on: today, passed: it }))
+    }) == if passed == false { "" } else { rule }
+  }
+}
+
+test "only its tests change what decides a lot" {
+  rule = "only its tests change what decides a lot"
   passed = Finding { tested_on: today, passed: true }
   expect broken_by("cora", state => state.lots.put("new", Lot { ..gift, deciding_test: passed }))
     == rule
