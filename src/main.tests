@@ -1085,6 +1085,31 @@ test "data from before germination tests opens with the defaults, and expires as
   })
 }
 
+// The last version without voiding wrote these files, in a scene that began as `with_aging_lot`
+// does. Kale's lot has a pass dated day 0, and Ann's good return was counted as 0. "Red Kale" and
+// "Red  Kale" have no lots. Cora made a code for Ann, and the curator Di made one for Bo and was
+// then suspended.
+const files_before_voiding = embed "../test/before_voiding/"
+
+// The scene is given Cora, and Kale's lot.
+fn with_data_before_voiding(scene: fn(TestClient, Str)) {
+  files = files_before_voiding.map(((name, bytes)) => ("data/{name}", bytes))
+  scenarios.run(main, files: files.map(((path, bytes)) => (path[..], bytes)), () => {
+    cora = log_in("cora")
+    scene(cora, cora.get("/loans").text_at("items.0.lot"))
+  })
+}
+
+test "a test from before voiding has a lasting id, and can be voided" with scenarios {
+  with_data_before_voiding((cora, lot) => {
+    id = cora.get("/lots/{lot}/tests").text_at("items.0.id")
+    kill()
+    start([])
+    expect expires(cora, lot, 365)
+    expect void_test(cora, lot, id).text_at("id") == id and expires(cora, lot, 10)
+  })
+}
+
 // `path` has a query already.
 fn all_pages(client: TestClient, path: Str) -> List<Reply> {
   var pages: List<Reply> = [client.get(path)]

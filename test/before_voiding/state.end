@@ -1,0 +1,2 @@
+
+2641372525 11188 25 2 4718
