@@ -1664,6 +1664,18 @@ test "a change of password ends the member's code, unless it's refused" with sce
   })
 }
 
+test "a code that was made with a stolen token ends with the curator's password" with scenarios {
+  with_cast((Cast { head, cora, .. }) => {
+    (anns, bos) = (code_for(cora, "ann"), code_for(head, "bo"))
+    renewed = as_user("cora").with_login(change_password(cora, "cora password", "a better one"))
+    kill()
+    start([])
+    expect is_bad_code(reset("ann", anns)) and can_log_in("ann", "ann password")
+    expect reset("bo", bos).status() == 200
+    expect reset("ann", code_for(renewed, "ann")).status() == 200
+  })
+}
+
 test "a bad password or a missing field leaves the code usable" with scenarios {
   with_cast((Cast { cora, .. }) => {
     (marigold, code) = (sign_up("marigold"), code_for(cora, "marigold"))
