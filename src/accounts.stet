@@ -73,6 +73,8 @@ fn change_password(caller: SignedIn<Text>, request: Request, change: PasswordCha
     Password(change.new_password),
     database,
     (draft, member) => {
+      claim if succeeds { draft.state.has_no_code_by(member.id) }
+
       draft.state.reset_codes.remove(member.id)
       welcome(member)
     },
@@ -155,7 +157,9 @@ data Suspension is Json { suspended: Bool }
 
 // `disable` ends the member's tokens, and fails any write of theirs that's under way.
 fn set_suspension(caller: Staff<Text>, request: Request, id: Str, new: Suspension) -> Response {
-  database.write(request, caller, (_, tx) => {
+  database.write(request, caller, (state, tx) => {
+    claim if succeeds and new.suspended { state.has_no_code_by(id) }
+
     if new.suspended {
       members.disable(edit tx, id, members.as_staff(caller), database)
     } else {

@@ -81,6 +81,10 @@ claim never uses members.allowed_by_app except [accounts.install_head_curator, r
 // Only a reset code sets a password without the old one.
 claim never uses members.set_password except [resets.redeem]
 
+// Like `redeem`, these two claim to leave none of the codes that the member made.
+claim never uses members.new_password except [accounts.change_password]
+claim never uses members.disable except [accounts.set_suspension]
+
 // Nobody who has an account is ever made a head curator.
 claim before members.set_role(_, _, rank, _, _) { rank < Role.head_curator.rank }
 

@@ -1676,6 +1676,90 @@ test "a code that was made with a stolen token ends with the curator's password"
   })
 }
 
+// What may happen after Cora has made a code for Ann.
+table Event                 | ends_code: Bool {
+  new_password              | true
+  same_password             | true
+  given_back                | true
+  suspended_for_a_while     | true
+  logged_out                | false
+  wrong_old_password        | false
+  weak_new_password         | false
+  offered_a_code            | false
+  lifted_unsuspended        | false
+  dismissed_for_a_while     | false
+  ann_suspended_for_a_while | false
+  restarted                 | false
+}
+
+type Events = List<Event> where it.size <= 4
+
+// Cora is a curator again afterward, with her usual password.
+fn Event.happen(self, head: TestClient) {
+  (cora, cora_id, usual) = (log_in("cora"), member_id(head, "cora"), "cora password")
+  match self {
+    :new_password => {
+      renewed = as_user("cora").with_login(change_password(cora, usual, "a better one"))
+      expect change_password(renewed, "a better one", usual).status() == 200
+    }
+    :same_password => expect change_password(cora, usual, usual).status() == 200
+    :given_back => expect reset("cora", code_for(head, "cora"), usual).status() == 200
+    :suspended_for_a_while => for it in [true, false] { _ = suspend(head, cora_id, it) }
+    :logged_out => expect cora.post("/logout", "").status() == 204
+    :wrong_old_password => expect change_password(cora, "a wrong one", usual).status() == 403
+    :weak_new_password => expect change_password(cora, usual, "short").status() == 400
+    :offered_a_code => _ = code_for(head, "cora")
+    :lifted_unsuspended => _ = suspend(head, cora_id, false)
+    :dismissed_for_a_while => for role in ["member", "curator"] {
+      _ = set_role(head, cora_id, role)
+    }
+    :ann_suspended_for_a_while => for it in [true, false] {
+      _ = suspend(head, member_id(head, "ann"), it)
+    }
+    :restarted => {
+      kill()
+      start([])
+    }
+  }
+}
+
+test "a curator's codes end just if they get a new password or are suspended" (events: Events)
+    with scenarios {
+  set_time_limit(5m)
+  with_cast((Cast { head, cora, .. }) => {
+    _ = sign_up("di")
+    (anns, dis, _) = (code_for(cora, "ann"), code_for(cora, "di"), code_for(cora, "bo"))
+    bos = code_for(head, "bo")
+    for event in events { event.happen(head) }
+    for reply in [reset("ann", anns), reset("di", dis)] {
+      expect if events.any(event => event.ends_code) {
+        is_bad_code(reply)
+      } else {
+        reply.status() == 200
+      }
+    }
+
+    expect reset("bo", bos).status() == 200
+    expect reset("ann", code_for(log_in("cora"), "ann")).status() == 200
+  })
+}
+
+test "a code that races its maker's new password or suspension doesn't outlast it" with scenarios {
+  set_time_limit(5m)
+  event = each(Event.same_password, Event.given_back, Event.suspended_for_a_while)
+  with_cast((Cast { head, cora, .. }) => {
+    ann_id = member_id(head, "ann")
+    replies = simulate(only: [], () => tasks.map_index(2, i => {
+      if i == 0 { return some(ask_for_code(cora, ann_id)) }
+      event.happen(head)
+      none
+    }))
+
+    made = replies[0] else panic("the first task asks")
+    expect made.status() == 401 or is_bad_code(reset("ann", made.text_at("code")))
+  })
+}
+
 test "a bad password or a missing field leaves the code usable" with scenarios {
   with_cast((Cast { cora, .. }) => {
     (marigold, code) = (sign_up("marigold"), code_for(cora, "marigold"))

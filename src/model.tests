@@ -243,6 +243,13 @@ fn Model.end_codes(edit self, member: Person) {
   }
 }
 
+// The head curator makes every code.
+fn Model.change_password(edit self, member: Person) {
+  for other in Person.all {
+    if other == member or member is :head { @end_codes(other) }
+  }
+}
+
 fn Model.make_code(edit self, by: Person, member: Person) -> Outcome {
   if by is not :head { return :refused(403, "forbidden") }
   if member is :head { return :refused(403, "outranked") }
@@ -300,7 +307,7 @@ pub fn Model.apply(edit self, step: Step) -> Outcome {
     :set_suspension(member, false) => @suspended.retain(other => other != member)
     :make_code(by, to) => return @make_code(by, to)
     :reset(member, back) => return @reset(member, pick(back, @codes.size))
-    :change_password(member) => @end_codes(member)
+    :change_password(member) => @change_password(member)
     :set_reserve(crop, packets) => @standards[Int(crop)].reserve = packets
     :set_viability(crop, days) => @standards[Int(crop)].viable_days = days
     :set_minimums(crop, plants, meters) => {

@@ -116,6 +116,8 @@ pub fn redeem(
       and member.role < maker.role
   }
 
+  claim if succeeds { state.has_no_code_by(id) }
+
   if not is_good_code(state, tx.members, id, code_hash, tx.now) { fail bad_code() }
   state.reset_codes.remove(id)
   members.set_password(edit tx, id, password, members.allowed_by_app(), database)

@@ -407,6 +407,12 @@ spec fn State.has_no_more_seed_than(self, before: State) -> Bool {
   }
 }
 
+pub spec fn State.has_no_code_by(self, maker: Str) -> Bool {
+  every id: Text {
+    if @reset_codes.row(id) is some(code) { code.by != maker }
+  }
+}
+
 // Whether all that has happened to the lot since `earlier` is that packets have left it, or that
 // its deciding test has changed.
 fn Lot.follows(self, earlier: Lot) -> Bool {
