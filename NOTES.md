@@ -2,12 +2,9 @@
 
 ## Open questions about the spec
 
-- Whose account may a curator give back? The ticket names no limit, but whoever makes a code can use
-  it. A curator could then become the head curator, against rule 10, or shut out another curator, which
-  only the head curator may do. So, as with suspension, it has to be an account of a lower role, and
-  any other gets 403 `outranked`.
-- Should a code outlast its maker's right to make it? The ticket doesn't say. It doesn't, or a curator
-  who was dismissed or suspended could get back in with the codes that they'd made.
+- Should an upgrade end every reset code that an older version made? That data doesn't say whether a
+  code's maker has since had a new password, or a suspension that was lifted, so such a code can last
+  out its 24 hours despite rule 17. The codes are kept, since existing data has to open as before.
 
 ## Rules that must always hold
 
@@ -33,6 +30,7 @@
 15. A reset code works at most once, even if two requests race, and only for the account that it was
     made for.
 16. A reset code is shown only to the curator who made it, and is never written to the log.
+17. No reset code outlasts its maker's password.
 
 ## Other rules
 
@@ -79,9 +77,10 @@
   well-known one. A new one may equal the old.
 - A change of password needs the old one, or a reset code. A code is 32 hex digits, and has to be sent
   exactly. Its `expires_at` is rounded down to the second, and goes by the server's clock as it is then.
-- A code gets `bad_code` while its member is suspended (rule 9), and while its maker is suspended or no
-  longer has a higher role than the member. It works again if that ends in time. One can be made for a
-  suspended member.
+- Asking for a code for anyone but a lower role gets 403 `outranked`.
+- A code gets `bad_code` while its member is suspended (rule 9), and while its maker no longer has a
+  higher role than the member. It works again if that ends in time. One can be made for a suspended
+  member.
 - A bad code gets 403 whatever the `new_password` is. A reset with an unknown field gets 400.
 - A reset saves the new password, and then logs in with it. If that login fails, as in a crash or after
   too many wrong passwords, the code is spent and the new password stands.

@@ -102,8 +102,9 @@ a member can.
   them gets 409 `suspended`.
 - A wrong `old_password` gets 403, and a `new_password` that joining would refuse gets 400.
 - A reset code ends when it's used, at `expires_at`, when a newer one is made for that account, or when
-  the password is changed. One that can't be used, or an unknown name, gets 403 `bad_code`. Neither a
-  wrong guess nor a refused `new_password` spoils a good code.
+  the password is changed. It also ends for good when its maker's password is changed or reset, or its
+  maker is suspended. One that can't be used, or an unknown name, gets 403 `bad_code`. No logout, wrong
+  guess or refused `new_password` spoils a good code.
 - A list takes `?limit=` (up to 200) and `?from=`, which is the previous page's `next`.
 - `GET /loans?status=` lists just the loans that are `out`, `awaiting_count`, `accepted` or `rejected`.
 - To retry a write safely, send it with an `Idempotency-Key` header. A code is never shown again, so a
@@ -179,6 +180,8 @@ the right account and today's date, is only tested.
   no other account's password. It's refused if the member or the code's maker is suspended, or if the
   maker no longer has the higher role. That a good code is accepted, sets the new password and ends the
   old tokens is only tested.
+- A change of password, a reset or a suspension leaves none of the codes that the member made. That
+  other curators' codes are left alone is only tested.
 
 **Checked on every change,** which isn't saved if it fails:
 - A lot never gives out more than it received, and a test never sprouts more than was sown.

@@ -62,7 +62,8 @@ fn log_in(_: Anyone<NoLimit>, request: Request) -> Response {
 
 data PasswordChange is Json { old_password: Password, new_password: Text }
 
-// This ends all of the caller's tokens and any reset code, and replies with a new token.
+// This ends all of the caller's tokens, and any reset code for or by them. It replies with a new
+// token.
 fn change_password(caller: SignedIn<Text>, request: Request, change: PasswordChange) -> Response {
   name = database.members().get(caller.id)?.name else panic("an account is never removed")
   check_is_not_name(change.new_password, name)
@@ -76,6 +77,7 @@ fn change_password(caller: SignedIn<Text>, request: Request, change: PasswordCha
       claim if succeeds { draft.state.has_no_code_by(member.id) }
 
       draft.state.reset_codes.remove(member.id)
+      draft.state.end_codes_by(member.id)
       welcome(member)
     },
   )
@@ -160,6 +162,8 @@ fn set_suspension(caller: Staff<Text>, request: Request, id: Str, new: Suspensio
   database.write(request, caller, (state, tx) => {
     claim if succeeds and new.suspended { state.has_no_code_by(id) }
 
+    // An older version kept a suspended curator's codes, and lifting mustn't bring those back.
+    if new.suspended or access.is_suspended(tx, id) { state.end_codes_by(id) }
     if new.suspended {
       members.disable(edit tx, id, members.as_staff(caller), database)
     } else {

@@ -1760,6 +1760,17 @@ test "a code that races its maker's new password or suspension doesn't outlast i
   })
 }
 
+test "codes from older data end with their maker's password or suspension too" with scenarios {
+  is_changed = each(false, true)
+  (by_cora, by_di) = ("a59b933d6872461efdb2850edbd9bc45", "bf49f8234eea0694be9de842122279b1")
+  with_data_before_voiding((cora, _) => {
+    expect suspend(log_in("head"), member_id(cora, "di"), false).status() == 200
+    expect is_bad_code(reset("bo", by_di))
+    if is_changed { _ = change_password(cora, "cora password", "a better one") }
+    expect reset("ann", by_cora).status() == if is_changed { 403 } else { 200 }
+  })
+}
+
 test "a bad password or a missing field leaves the code usable" with scenarios {
   with_cast((Cast { cora, .. }) => {
     (marigold, code) = (sign_up("marigold"), code_for(cora, "marigold"))
@@ -1786,11 +1797,9 @@ test "a code is no good while its member is suspended, or its maker couldn't mak
   with_cast((Cast { head, cora, .. }) => {
     (code, ann_id, cora_id) =
       (code_for(cora, "ann"), member_id(head, "ann"), member_id(head, "cora"))
-    for id in [ann_id, cora_id] {
-      _ = suspend(head, id)
-      expect is_bad_code(reset("ann", code))
-      _ = suspend(head, id, false)
-    }
+    _ = suspend(head, ann_id)
+    expect is_bad_code(reset("ann", code))
+    _ = suspend(head, ann_id, false)
 
     for (id, role, usual) in [(ann_id, "curator", "member"), (cora_id, "member", "curator")] {
       _ = set_role(head, id, role)

@@ -86,8 +86,8 @@ fn is_good_code(
     and access.may_give_back(maker.role, member.role)
 }
 
-// Spends the code, sets the password and ends the member's tokens. The code is checked again here,
-// since anything may have happened to it while the password was hashed.
+// Spends the code, sets the password and ends the member's tokens and the codes that they made. The
+// code is checked again here, since anything may have happened to it while the password was hashed.
 pub fn redeem(
   edit state: State,
   edit tx: Tx,
@@ -120,5 +120,6 @@ pub fn redeem(
 
   if not is_good_code(state, tx.members, id, code_hash, tx.now) { fail bad_code() }
   state.reset_codes.remove(id)
+  state.end_codes_by(id)
   members.set_password(edit tx, id, password, members.allowed_by_app(), database)
 }

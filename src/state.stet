@@ -110,12 +110,21 @@ pub LoanIndexes is store.Indexes<Text, Private<Loan>> {
 // the curator's id.
 pub data ResetCode { hash: [u8; 32], expires_at: Moment, by: Text }
 
+pub data ResetCodeIndexes { maker: store.Index<Text> }
+
+pub ResetCodeIndexes is store.Indexes<Text, ResetCode> {
+  fn add_keys(edit self, _id: Text, code: ResetCode) { @maker.add(code.by) }
+}
+
+// By the member's id.
+pub type ResetCodes = store.Table<Text, ResetCode, store.InMemory, ResetCodeIndexes>
+
 pub type State {
   pub varieties: store.Table<Text, Variety, store.InMemory, VarietyIndexes> = store.Table(),
   pub lots: store.Table<Text, Lot, store.InMemory, LotIndexes> = store.Table(),
   pub loans: store.Table<Text, Private<Loan>, store.InMemory, LoanIndexes> = store.Table(),
   pub tests: Tests = store.Table(),
-  pub reset_codes: store.Table<Text, ResetCode> = store.Table(),  // By the member's id.
+  pub reset_codes: ResetCodes = store.Table(),
 }
 
 pub State is store.Tables
@@ -405,6 +414,15 @@ spec fn State.has_no_more_seed_than(self, before: State) -> Bool {
       before.lots.row(id) is some(earlier) and lot.left() <= earlier.left()
     }
   }
+}
+
+pub fn State.end_codes_by(edit self, maker: Str) {
+  claim @has_no_code_by(maker)
+  claim every id: Text {
+    if @reset_codes.row(id) is some(code) { (old self).reset_codes.row(id) == some(code) }
+  }
+
+  for id in @reset_codes.all_with_key(it => it.maker, maker).keys() { @reset_codes.remove(id) }
 }
 
 pub spec fn State.has_no_code_by(self, maker: Str) -> Bool {
