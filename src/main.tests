@@ -575,6 +575,32 @@ test "a count is 0 to 1,000,000, and a mistyped one leaves the return waiting" w
   })
 }
 
+test "a return that was counted as 0 is counted again, once, and keeps its parent" with scenarios {
+  with_aging_lot((Cast { head, cora, ann, bo, kale }, lot) => {
+    loan = new_loan(ann, kale)
+    _ = ann.post("{loan}/return", good_return.replace(":5,", ":40,"))
+    expect count(cora, loan, 0).text_at("returned.reasons.0.code") == "no_seed_received"
+    expect is_refused(count(cora, loan, 0), 409, "not_awaiting_count")
+    expect count(ann, loan, 40).status() == 403
+
+    replies = simulate(only: [], () => tasks.map([head, cora], curator => count(curator, loan, 40)))
+    expect replies.count(reply => is_refused(reply, 409, "not_awaiting_count")) == 1
+    winner = replies.find_where(reply => reply.status() == 200) else panic("one count is saved")
+    counted = ann.get(loan)
+    expect counted.body == replies[winner].body and counted.text_at("status") == "accepted"
+    expect counted.json_at("returned.reasons") == "[]"
+    expect counted.int_at("returned.count.packets") == 40
+    expect counted.text_at("returned.count.by") == member_id(head, ["head", "cora"][winner])
+    expect has_stock(ann, kale, lots: 2, viable: 47)
+    expect ann.get("/lots/{counted.text_at("returned.new_lot")}").text_at("origin.parent") == lot
+
+    bos = new_loan(bo, kale)
+    unrecorded = well_grown.replace(`,"isolation_meters":50`, "")
+    expect bo.post("{bos}/return", unrecorded).text_at("status") == "rejected"
+    expect is_refused(count(cora, bos, 4), 409, "not_awaiting_count")
+  })
+}
+
 fn loans_in(page: Reply) -> List<Text> { ids_in(page).map(id => "/loans/{id}") }
 
 test "loans are listed by status, and a member still sees only their own" with scenarios {
