@@ -601,6 +601,28 @@ test "a return that was counted as 0 is counted again, once, and keeps its paren
   })
 }
 
+test "only a well grown return joins the stock, at its first count above 0" with scenarios {
+  set_time_limit(5m)
+  counts = [each(0, 1), each(0, 2), each(0, 3)]
+  report = each(good_return, good_return.replace(":20,", ":19,"), good_return.replace(":5,", ":0,"))
+  with_cast((Cast { cora, ann, kale, .. }) => {
+    loan = new_loan(ann, kale)
+    _ = ann.post("{loan}/return", report)
+    _ = cora.patch(kale, `{"min_plants":1,"min_isolation_meters":900}`)  // It isn't judged again.
+    joins_at = if report == good_return { counts.find_where(packets => packets > 0) } else { none }
+    for day, packets in counts {
+      counted = count(cora, loan, packets)
+      if day == joins_at { expect counted.text_at("returned.count.on") == date_of(day) }
+      move_clock(24h)
+    }
+
+    expect match joins_at {
+      none => has_stock(ann, kale, lots: 1, viable: 5)
+      some(at) => has_stock(ann, kale, lots: 2, viable: 5 + counts[at])
+    }
+  })
+}
+
 fn loans_in(page: Reply) -> List<Text> { ids_in(page).map(id => "/loans/{id}") }
 
 test "loans are listed by status, and a member still sees only their own" with scenarios {

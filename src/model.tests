@@ -78,6 +78,7 @@ pub data Loan {
   is_release: Bool,
   status: Text,
   harvested: Int? = none,
+  was_counted: Bool = false,
 }
 
 pub data Code { member: Person, day: Int, has_ended: Bool = false }
@@ -206,7 +207,12 @@ fn Model.bring_back(edit self, at: Int, growing: Growing) -> Outcome {
 fn Model.count(edit self, by: Person, at: Int, packets: Int) -> Outcome {
   loan = @loans[at]
   if by is not :head { return :refused(403, "forbidden") }
-  if loan.status != "awaiting_count" { return :refused(409, "not_awaiting_count") }
+  is_recount = loan.status == "rejected" and loan.was_counted and packets > 0
+  if loan.status != "awaiting_count" and not is_recount {
+    return :refused(409, "not_awaiting_count")
+  }
+
+  @loans[at].was_counted = true
   if packets == 0 {
     @loans[at].status = "rejected"
     return :rejected(["no_seed_received"])
@@ -354,7 +360,8 @@ fn Model.likely_step(self, edit rng: random.Rng) -> Step {
   recent = @loans.last_items(7).reversed()
   out = recent.find_where(loan => loan.status == "out") else 0
   waiting = recent.find_where(loan => loan.status == "awaiting_count") else 0
-  match rng.below(57) {
+  rejected = recent.find_where(loan => loan.status == "rejected") else 0
+  match rng.below(59) {
     0..=5 => :bring_in(crop, few, rng.below(span))
     6..=7 => :write_off(up_to_few, few)
     8..=16 => :borrow(person, crop, 1 + rng.below(few))
@@ -389,6 +396,7 @@ fn Model.likely_step(self, edit rng: random.Rng) -> Step {
     51..=53 => :void(:head, rng.below(few))
     54 => :void(person, up_to_few)
     55 => :void_under_another_lot(up_to_few)
+    56..=57 => :count(:head, rejected, rng.below(3))
     else => :restart
   }
 }
