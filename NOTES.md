@@ -17,8 +17,9 @@
 5. No packet is lent twice or goes missing from the books, even after a crash.
 6. Only curators set a variety's standards, or bring in seed from outside.
 7. A loan is seen only by its borrower and the curators, and returned only by its borrower.
-8. No returned packet is lent, or counts toward a reserve, until a curator has counted it, and no
-   return is counted twice. Returns that were accepted before counting began keep their lots.
+8. No returned packet is lent, or counts toward a reserve, until a curator has counted it. A
+   return makes at most one lot, even if counts race, and only a count of 0 is ever replaced. Returns
+   that were accepted before counting began keep their lots.
 9. A suspended member can change nothing, and is lent nothing.
 10. No request makes or unmakes a head curator.
 11. Seed whose deciding test failed is never lent, even by a release, and never counts toward a
@@ -55,7 +56,7 @@
   field or a number out of range gets 400, and the loan stays open.
 - The minimums on the day of a return judge it. A missing record can't be supplied later.
 - A count makes its lot even if the seed has since expired, or a minimum has risen. A return waits for
-  its count as long as it takes, and a curator may count their own.
+  its count, or for a 0 to be replaced, as long as it takes, and a curator may count their own.
 - Meeting a minimum exactly is enough. Both records are needed even if the minimum isolation is 0.
 - A failed crop is returned as 0 packets, which is rejected and closes the loan. Loans have no due
   date, and seed that's out on loan doesn't count toward the reserve.

@@ -75,7 +75,7 @@ a member can.
 | `POST /varieties/:id/releases` | curator | `member` (an id), `packets`. A loan that may take from the reserve |
 | `GET /loans`, `GET /loans/:id` | member | A member's own loans, or everyone's for a curator |
 | `POST /loans/:id/return` | its borrower | `packets`, `harvested_on`, `plants`, `isolation_meters` |
-| `POST /loans/:id/count` | curator | `packets`, the number really handed in, which may be 0. A count is final |
+| `POST /loans/:id/count` | curator | `packets`, the number really handed in, which may be 0. Any other count is final |
 | `GET /grow-outs` | curator | The varieties whose `short_on` is at most `?within=` days away (0 to 1,000,000, and 365 if it's left out) |
 | `GET /healthz` | anyone | |
 
@@ -96,8 +96,9 @@ a member can.
 - A return that's judged gets 200, and its `status` is `awaiting_count`, or `rejected`, with a `code`
   and a `message` for each of `returned.reasons`.
 - A count makes the loan `accepted`, with the counted packets in `returned.new_lot`, or if it's 0,
-  `rejected` for `no_seed_received`. `returned.count` has its `packets`, `on` and `by`. A loan with
-  any other status than `awaiting_count` gets 409 `not_awaiting_count`.
+  `rejected` for `no_seed_received`. `returned.count` has its `packets`, `on` and `by`.
+- A return that was counted as 0 can be counted again as more, and the new count replaces the old. Any
+  other count of a loan that isn't `awaiting_count` gets 409 `not_awaiting_count`.
 - Suspension ends a member's tokens for good. Until it's lifted, their login gets 403, and a release to
   them gets 409 `suspended`.
 - A wrong `old_password` gets 403, and a `new_password` that joining would refuse gets 400.
@@ -136,8 +137,9 @@ Returns:
 - A loan is returned at most once, and only by its borrower.
 - A return waits to be counted only if its report meets both minimums. A report is rejected only if it
   has a fault, and the reasons are all of its faults, once each, and no others.
-- Only a waiting return is counted, and only once. The count names the curator who made it, and leaves
-  the report as it was. It rejects the return only if it's 0, for the one reason `no_seed_received`.
+- Only a waiting return is counted, and only a count of 0 is ever replaced, by a higher one. A count
+  names the curator who made it, and leaves the report as it was. It rejects the return only if it's 0,
+  for the one reason `no_seed_received`.
 - An accepted return becomes exactly one lot, with the packets that were counted and the reported
   harvest date. Its parent is the lot that was lent, which is of the same variety.
 - A loan, its return and its count are dated on the days that they're made, and the harvest is between

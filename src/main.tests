@@ -1158,6 +1158,13 @@ test "a test from before voiding has a lasting id, and can be voided" with scena
   })
 }
 
+test "a return that an older version counted as 0 can be counted again" with scenarios {
+  with_data_before_voiding((cora, _) => {
+    [loan] = loans_in(cora.get("/loans?status=rejected")) else panic("Ann has one loan")
+    expect count(cora, loan, 4).text_at("status") == "accepted"
+  })
+}
+
 // `path` has a query already.
 fn all_pages(client: TestClient, path: Str) -> List<Reply> {
   var pages: List<Reply> = [client.get(path)]

@@ -391,7 +391,8 @@ fn Model.likely_step(self, edit rng: random.Rng) -> Step {
     43 => :sow(person, up_to_few, rng.below(11), span)
     44 => :set_germination(crop, 4 + few, span)
     45..=46 => :make_code(if few == 1 { Person.all[rng.below(2)] } else { :head }, person)
-    47..=49 => :reset(person, rng.below(2))
+    47..=48 => :reset(person, rng.below(2))
+    49 => :reset(@codes[pick(0, @codes.size)].member, 0)
     50 => :change_password(person)
     51..=53 => :void(:head, rng.below(few))
     54 => :void(person, up_to_few)

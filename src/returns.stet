@@ -70,7 +70,7 @@ fn count_return(caller: Staff<Text>, request: Request, id: Str, new: NewCount) -
   database.write(request, caller, (state, tx) => {
     stored = error.found(state.loans.get(id))
     var loan = error.found(access.curated_loan(tx, stored))
-    var returned = waiting_return(loan)
+    var returned = return_to_count(loan, new.packets)
     returned.count = Count { packets: new.packets, on: time.date(tx.now), by: tx.user_id }
     if SomePackets.of(new.packets) is some(received) {
       lot_id = tx.new_id()
@@ -92,8 +92,13 @@ fn count_return(caller: Staff<Text>, request: Request, id: Str, new: NewCount) -
   })
 }
 
-fn waiting_return(loan: Loan) -> Return {
-  if loan.returned is some(returned) and returned.verdict is :awaiting_count { return returned }
+// A count of 0 made no lot, so it can be replaced if there was seed after all.
+fn return_to_count(loan: Loan, packets: Packets) -> Return {
+  if loan.returned is some(returned) {
+    is_recount = returned.verdict is :rejected([:no_seed_received]) and packets > 0
+    if returned.verdict is :awaiting_count or is_recount { return returned }
+  }
+
   fail error.conflict(
     "This loan has no return that's waiting to be counted.",
     code: "not_awaiting_count",

@@ -208,7 +208,7 @@ pub State is saved_state.Stored {
     })
 
     kept_loans = tx.keeps_rule(
-      "a loan is returned once by its borrower, and counted once by a curator",
+      "a loan is returned once by its borrower, and a curator's count is final unless it's 0",
       loans_follow,
     )
     proved require kept_loans
@@ -450,13 +450,14 @@ fn Loan.is_return_of(self, earlier: Loan) -> Bool {
 }
 
 // Whether all that has happened to the loan since `earlier` is that its waiting return has been
-// counted.
+// counted, or a count that found no seed has been replaced by one that found some.
 fn Loan.is_count_of(self, earlier: Loan) -> Bool {
-  waiting = earlier.returned else return false
+  was = earlier.returned else return false
   Return { verdict, count, .. } = @returned else return false
-  waiting.verdict is :awaiting_count
-    and count is not none
-    and self == Loan { ..earlier, returned: Return { ..waiting, verdict, count } }
+  Count { packets, .. } = count else return false
+  is_recount = was.verdict is :rejected([:no_seed_received]) and packets > 0
+  (was.verdict is :awaiting_count or is_recount)
+    and self == Loan { ..earlier, returned: Return { ..was, verdict, count } }
 }
 
 // Whether the lot is just the packets that were counted of its loan's return.

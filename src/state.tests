@@ -281,8 +281,8 @@ test "a rejection gives just the reasons that are true" {
     == rule
 }
 
-test "a loan is returned once by its borrower, and counted once by a curator" {
-  rule = "a loan is returned once by its borrower, and counted once by a curator"
+test "a loan is returned once by its borrower, and a curator's count is final unless it's 0" {
+  rule = "a loan is returned once by its borrower, and a curator's count is final unless it's 0"
   expect broken_by("ann", state => reject(edit state)) == ""
   expect broken_by("cora", state => reject(edit state)) == rule
   expect broken_by("ann", state => reject(edit state, packets: 2)) == rule
@@ -293,13 +293,22 @@ test "a loan is returned once by its borrower, and counted once by a curator" {
   expect broken_by("cora", state => accept(edit state)) == rule
   expect broken_by("cora", waiting(), state => accept(edit state, report: sparse)) == rule
 
-  var rejected = library(), counted = waiting(), accepted_uncounted = library()
+  var rejected = library(), empty = waiting(), accepted = waiting(), accepted_uncounted = library()
   reject(edit rejected)
-  find_nothing(edit counted)
+  find_nothing(edit empty, Count { ..zero, by: "di" })
+  accept(edit accepted, Count { ..three, by: "di" })
   accept(edit accepted_uncounted, none)
-  for before in [rejected, counted, accepted_uncounted] {
+  expect broken_by("cora", rejected, state => accept(edit state, report: sparse)) == rule
+  for (before, may_recount) in [
+    (rejected, false),
+    (empty, true),
+    (accepted, false),
+    (accepted_uncounted, false),
+  ] {
     expect broken_by("ann", before, state => close(edit state, :awaiting_count)) == rule
-    expect broken_by("cora", before, state => accept(edit state)) == rule
+    expect broken_by("cora", before, state => find_nothing(edit state)) == rule
+    expect broken_by("cora", before, state => accept(edit state))
+      == if may_recount { "" } else { rule }
   }
 }
 
