@@ -1897,6 +1897,30 @@ test "a member who has tried many wrong passwords still gets a token by a reset"
   })
 }
 
+// Sends the reset a second after so many wrong logins for Ann were sent at once.
+fn reset_amid_guesses(client: TestClient, code: Str, guesses: Int) -> Reply {
+  replies = tasks.map_index(guesses + 1, guesses + 1, i => {
+    if i > 0 { return send_login("ann", "guess {i}") }
+    wait(1s)
+    client.post("/reset", reset_json("ann", code))
+  })
+
+  replies[0]
+}
+
+test "a reset gets 200 just after too many wrong logins" with scenarios {
+  with_cast((Cast { cora, ann, .. }) => {
+    code = code_for(cora, "ann")
+    reply = reset_amid_guesses(anonymous(), code, 60)
+    expect reply.status() == 200 and reply.text_at("id") == member_id(cora, "ann")
+    expect not reply.contains("token")
+    expect ann.get("/loans").status() == 401 and is_bad_code(reset("ann", code))
+
+    wait(1h)
+    expect can_log_in("ann", fresh_password) and send_login("ann", "ann password").status() == 401
+  })
+}
+
 test "an idempotency key doesn't make a code work twice, or stop the next one" with scenarios {
   with_cast((Cast { cora, .. }) => {
     repeater = anonymous().with_header("idempotency-key", "once")
