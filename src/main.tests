@@ -1897,6 +1897,8 @@ test "a member who has tried many wrong passwords still gets a token by a reset"
   })
 }
 
+fn has_token(reply: Reply) -> Bool { reply.body.contains(`"token":`) }
+
 // Sends the reset a second after so many wrong logins for Ann were sent at once.
 fn reset_amid_guesses(client: TestClient, code: Str, guesses: Int) -> Reply {
   replies = tasks.map_index(guesses + 1, guesses + 1, i => {
@@ -1913,11 +1915,56 @@ test "a reset gets 200 just after too many wrong logins" with scenarios {
     code = code_for(cora, "ann")
     reply = reset_amid_guesses(anonymous(), code, 60)
     expect reply.status() == 200 and reply.text_at("id") == member_id(cora, "ann")
-    expect not reply.contains("token")
+    expect not has_token(reply)
     expect ann.get("/loans").status() == 401 and is_bad_code(reset("ann", code))
 
     wait(1h)
     expect can_log_in("ann", fresh_password) and send_login("ann", "ann password").status() == 401
+  })
+}
+
+type Obstacle = guesses(Int) | header(Text, Text) | slow_disk(Duration)
+
+test "whatever is in its way, a reset gets 200 just if it has changed anything" with scenarios {
+  set_time_limit(5m)
+  obstacle = each(
+    Obstacle.guesses(10),
+    Obstacle.guesses(30),
+    Obstacle.guesses(31),
+    Obstacle.guesses(200),
+    Obstacle.header("idempotency-key", "used"),
+    Obstacle.header("idempotency-key", "k".repeat(2_000)),
+    Obstacle.header("authorization", "Bearer nonsense"),
+    Obstacle.header("origin", "https://elsewhere.example"),
+    Obstacle.slow_disk(10s),
+    Obstacle.slow_disk(25s),
+    Obstacle.slow_disk(70s),
+  )
+  with_cast((Cast { cora, ann, .. }) => {
+    (code, patient) = (code_for(cora, "ann"), anonymous().with_timeout(1h))
+    _ = patient.with_header("idempotency-key", "used")
+      .post("/login", "name=ann&password=ann+password", :form)
+    reply = match obstacle {
+      :guesses(guesses) => reset_amid_guesses(patient, code, guesses)
+      :header(name, value) =>
+        patient.with_header(name, value).post("/reset", reset_json("ann", code))
+      :slow_disk(delay) => {
+        scenarios.set_disk_fault(:slow(delay))
+        slow = patient.post("/reset", reset_json("ann", code))
+        scenarios.set_disk_fault(:ok)
+        slow
+      }
+    }
+
+    wait(1h)
+    has_worked = reply.status() == 200
+    if has_worked and has_token(reply) {
+      expect as_user("ann").with_login(reply).get("/loans").status() == 200
+    }
+
+    expect can_log_in("ann", fresh_password) == has_worked
+    expect ann.get("/loans").status() == if has_worked { 401 } else { 200 }
+    expect reset("ann", code).status() == if has_worked { 403 } else { 200 }
   })
 }
 

@@ -45,6 +45,9 @@ data Reset is Json { name: Text, code: Text, new_password: Text }
 // This needs no limit of its own. A code has 128 random bits, and only a good one gets as far as
 // hashing a password.
 fn reset(_: Anyone<NoLimit>, request: Request, sent: Reset) -> Response {
+  // Once the change is saved, nothing that follows can turn it into a refusal.
+  claim if saved_state.Database.change returned _ { succeeds and result.status == 200 }
+
   // Unlike `by_name`, this finds a name that looks like an email address, as a login does.
   member = database.members().any_by_name(sent.name) else fail bad_code()
   code_hash = sha256.sha256(sent.code)
