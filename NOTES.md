@@ -32,6 +32,8 @@
     made for.
 16. A reset code is shown only to the curator who made it, and is never written to the log.
 17. No reset code outlasts its maker's password.
+18. A reset that sets the password gets 200, unless the server crashes or its disk fails. One that gets
+    a 4xx has changed nothing.
 
 ## Other rules
 
@@ -83,8 +85,8 @@
   higher role than the member. It works again if that ends in time. One can be made for a suspended
   member.
 - A bad code gets 403 whatever the `new_password` is. A reset with an unknown field gets 400.
-- A reset saves the new password, and then logs in with it. If that login fails, as in a crash or after
-  too many wrong passwords, the code is spent and the new password stands.
+- A reset saves the new password, and then logs in with it. After wrong passwords, that login may wait
+  its turn, and so may the reply.
 - Anyone may join, so a suspension stops an account, and not a person. A suspended member keeps their
   name, role and loans. Their waiting returns can be counted, and a loan that's out stays out.
 - Counts and distances go up to 1,000,000, distances have two decimal places, and a name or a source

@@ -39,8 +39,10 @@ without signing in, they choose a new password:
 
     curl -s 127.0.0.1:8080/reset --json '{"name":"ann","code":"'$code'","new_password":"a fresh password"}'
 
-That signs them in, with their id, role and loans, and ends their old password and tokens. If they get
-no reply, they should try logging in with the new password, as the code may have been spent.
+That signs them in, with their id, role and loans, and ends their old password and tokens. If the reply
+is a 200 with no `token`, as after many wrong passwords, the reset has still worked, and they should log
+in later with the new password. A 4xx has changed nothing. If they get a 5xx or no reply, they should
+try logging in with the new password, as the code may have been spent.
 
 - A suspended member's code is refused until you lift the suspension.
 - Only the head curator can give back a curator's account. If the head curator's own password is lost,
@@ -56,7 +58,7 @@ a member can.
 | `POST /join`, `POST /login` | anyone | `name`, `password`. Returns 200, with the member's `id` and a `token` |
 | `POST /logout` | member | Ends the token |
 | `POST /password` | member | `old_password`, `new_password`. Ends all their tokens, and returns a new `token` |
-| `POST /reset` | anyone | `name`, `code`, `new_password`. Ends all their tokens, and replies as a login does |
+| `POST /reset` | anyone | `name`, `code`, `new_password`. Ends all their tokens, and replies as a login does, but with no `token` if it can't sign them in |
 | `GET /members` | curator | Each member's `id`, `name`, `role` and `suspended` |
 | `PUT /members/:id/role` | curator | `role`: `member` or `curator`. `head_curator` gets 400 |
 | `PUT /members/:id/suspension` | curator | `suspended`: true or false, for a member of a lower role than the caller's |
@@ -182,6 +184,8 @@ the right account and today's date, is only tested.
   no other account's password. It's refused if the member or the code's maker is suspended, or if the
   maker no longer has the higher role. That a good code is accepted, sets the new password and ends the
   old tokens is only tested.
+- Once a reset's new password is known to be saved, its handler answers 200, whatever becomes of the
+  login, unless the request is canceled. That a 4xx has changed nothing is only tested.
 - A change of password, a reset or a suspension leaves none of the codes that the member made. That
   other curators' codes are left alone is only tested.
 

@@ -1893,7 +1893,8 @@ test "a reset takes a name as a login does, and a password as joining does" (spe
 test "a member who has tried many wrong passwords still gets a token by a reset" with scenarios {
   with_cast((Cast { cora, .. }) => {
     for guess in 0..40 { expect send_login("ann", "guess {guess}").status() == 401 }
-    expect reset("ann", code_for(cora, "ann")).status() == 200
+    reply = reset("ann", code_for(cora, "ann"))
+    expect reply.status() == 200 and has_token(reply)
   })
 }
 
@@ -2007,12 +2008,14 @@ test "a reset that races a suspension leaves no token that works" with scenarios
     }))
 
     expect replies[1].status() == 200 and suspend(cora, ann_id, false).status() == 200
-    if replies[0].status() == 200 {
+    expect can_log_in("ann", fresh_password) == (replies[0].status() == 200)
+    if replies[0].status() != 200 {
+      expect is_bad_code(replies[0])
+    } else if has_token(replies[0]) {
       expect as_user("ann").with_login(replies[0]).get("/loans").status() == 401
     } else {
-      // The suspension came before the new password, or between that and its login.
-      was_saved = can_log_in("ann", fresh_password)
-      expect is_refused(replies[0], 403, if was_saved { "shut_out" } else { "bad_code" })
+      // The suspension came between the new password and its login.
+      expect replies[0].json_at("suspended") == "true"
     }
   })
 }
@@ -2025,7 +2028,10 @@ test "whatever fails, a code is spent just if the password and the old tokens ha
     reply = simulate(() => reset("ann", code))
     was_saved = can_log_in("ann", fresh_password)
     if reply.end is :status(200) {
-      expect was_saved and as_user("ann").with_login(reply).get("/loans").status() == 200
+      expect was_saved
+      if has_token(reply) {
+        expect as_user("ann").with_login(reply).get("/loans").status() == 200
+      }
     }
 
     expect can_log_in("ann", "ann password") == not was_saved

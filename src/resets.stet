@@ -62,9 +62,26 @@ fn reset(_: Anyone<NoLimit>, request: Request, sent: Reset) -> Response {
     (state, tx) => redeem(edit state, edit tx, member.id, code_hash, password),
   )
 
-  // server/members only begins a session at a login, which is a change of its own.
-  login = members.Login(member.name, Password(sent.new_password))
-  members.log_in(request, login, database, (_, logged_in) => accounts.welcome(logged_in))
+  try_log_in(request, member.name, sent.new_password) else accounts.welcome(
+    database.members().get(member.id) else panic("an account is never removed")
+  )
+}
+
+// server/members only begins a session at a login. That's a change of its own, and may be refused,
+// as after too many wrong passwords.
+fn try_log_in(request: Request, name: Str, password: Str) -> Response? {
+  login = members.Login(name, Password(password))
+  reply = members.log_in(
+    request,
+    login,
+    database,
+    (_, member) => accounts.welcome(member),
+  ) catch e {
+    Log.line("a reset couldn't sign its member in: {e}")
+    return none
+  }
+
+  if reply.status == 200 { reply } else { none }
 }
 
 fn bad_code() -> error.Error {
