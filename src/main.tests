@@ -180,6 +180,35 @@ test "a curator changes some standards, and the rest stay" with scenarios {
   })
 }
 
+fn rename(curator: TestClient, variety: Str, name: Str) -> Reply {
+  curator.patch(variety, json.object().put("name", name).finish())
+}
+
+fn is_name_taken(reply: Reply) -> Bool { is_refused(reply, 409, "name_taken") }
+
+test "extra spaces and invisible characters don't make a second variety" with scenarios {
+  with_server(() => {
+    head = log_in("head")
+    (kale, red) = (add_variety(head, 5), add_variety(head, 5, "Red Kale"))
+    for name in [
+      "Red  Kale",
+      "red\u{a0}kale",
+      "Red Kale\u{200b}",
+      "\u{feff} Red Kale",
+      "Red Ka\u{ad}le",
+    ] {
+      expect is_name_taken(head.post("/varieties", variety_json(name, 5)))
+      expect is_name_taken(rename(head, kale, name))
+    }
+
+    for name in ["RedKale", "Red K\u{430}le", "Red Ka\u{200d}le", "\u{ad}"] {
+      expect head.post("/varieties", variety_json(name, 5)).status() == 201
+    }
+
+    expect rename(head, red, "Red  Kale").text_at("name") == "Red  Kale"
+  })
+}
+
 test "curators appoint curators, and only the head curator dismisses one" with scenarios {
   with_server(() => {
     (head, ann, bo) = (log_in("head"), sign_up("ann"), sign_up("bo"))
