@@ -1,6 +1,7 @@
 // These tests run the real server on a simulated network, disk and clock. Each starts on
 // 2027-03-01, just after 09:00 UTC.
 import json
+import random
 import tasks
 import time
 import unicode
@@ -206,6 +207,67 @@ test "extra spaces and invisible characters don't make a second variety" with sc
     }
 
     expect rename(head, red, "Red  Kale").text_at("name") == "Red  Kale"
+  })
+}
+
+const invisibles: List<Text> = ["\u{ad}", "\u{200b}", "\u{2060}", "\u{feff}"]
+
+const spaces: List<Text> = [
+  " ",
+  "\t",
+  "\n",
+  "\u{b}",
+  "\u{85}",
+  "\u{a0}",
+  "\u{2003}",
+  "\u{202f}",
+  "\u{3000}",
+]
+
+// Another way to type or paste a name that's in lower case.
+fn disguised(name: Str, edit rng: random.Rng) -> Text {
+  padded = " ".repeat(rng.below(2))
+    + name.replace(" ", " ".repeat(1 + rng.below(3)))
+    + " ".repeat(rng.below(2))
+  var typed = ""
+  for letter in unicode.nfd(padded).char_list() {
+    if rng.below(3) == 0 { typed.add(invisibles[rng.below(invisibles.size)]) }
+    if letter == ' ' {
+      typed.add(spaces[rng.below(spaces.size)])
+    } else {
+      typed.push_char(if rng.below(2) == 0 { letter } else { unicode.upper_char(letter) })
+    }
+
+    if rng.below(3) == 0 { typed.add(invisibles[rng.below(invisibles.size)]) }
+  }
+
+  if rng.below(2) == 0 { typed } else { unicode.nfc(typed) }
+}
+
+test "however a name is typed, it's taken just if another variety has it" with scenarios {
+  names: List<Text> = [
+    "red kale", "redkale", "re dkale", "red kal", "red kalé", "red ka le", "kale",
+  ]
+  seed: u64 = each(1, 2, 3, 4)
+  with_server(() => {
+    head = log_in("head")
+    var rng = random.new(seed), held = Map<Text, Text>()  // Each variety's plain name, by its id.
+    for _ in 0..100 {
+      name = names[rng.below(names.size)]
+      (typed, ids) = (disguised(name, edit rng), held.keys())
+      renamed = ids.get(rng.below(4))
+      reply = match renamed {
+        some(id) => rename(head, "/varieties/{id}", typed)
+        none => head.post("/varieties", variety_json(typed, 5))
+      }
+
+      if held.any((id, other) => other == name and renamed != id) {
+        expect is_name_taken(reply)
+      } else {
+        expect reply.text_at("name") == typed
+        held[reply.text_at("id")] = name
+      }
+    }
   })
 }
 
