@@ -68,8 +68,9 @@
 - A lineage's `from` gets 404 unless it's that lot or one of its ancestors. Any other list starts
   again from its first page if `from` isn't its own.
 - An empty `status` lists every loan.
-- No two varieties have the same name, ignoring case. Varieties, lots, loans and accounts are never
-  deleted, and a write-off can't be undone.
+- A twin in older data keeps its name only if that's left exactly as it is. Even a change of case gets
+  409 `name_taken`, until the other twin is renamed.
+- Varieties, lots, loans and accounts are never deleted, and a write-off can't be undone.
 - Any curator can appoint a curator, but only a head curator can dismiss one. A token lasts 30 days.
 - `CURATOR_NAME` is compared with the accounts' names ignoring case. If it's new but joining would
   refuse it, or its password is missing or weak, no role changes. The server logs a warning and

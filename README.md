@@ -81,6 +81,11 @@ a member can.
 | `GET /grow-outs` | curator | The varieties whose `short_on` is at most `?within=` days away (0 to 1,000,000, and 365 if it's left out) |
 | `GET /healthz` | anyone | |
 
+- A variety that's added or renamed gets 409 `name_taken` if its name clashes with another's. Names are
+  compared without case, whitespace at either end, U+00AD, U+200B, U+2060 or U+FEFF, and with each run
+  of whitespace as one space. Twins in older data stay, and each may keep its name or take a free one.
+- Letters that only look alike, such as Cyrillic а and Latin a, are different, in varieties' names and
+  in members'. So two names can still look the same.
 - A test passes if at least `min_germination_percent` of its seeds sprouted, unrounded. It's dated from
   the harvest to today, and sows up to 1,000,000 seeds.
 - A lot's deciding test is the first in its list that isn't void. With none, the lot is as if untested.
@@ -191,7 +196,9 @@ the right account and today's date, is only tested.
 
 **Checked on every change,** which isn't saved if it fails:
 - A lot never gives out more than it received, and a test never sprouts more than was sown.
-- A member has at most 10,000 loans, and no two varieties share a name.
+- A member has at most 10,000 loans.
+- No two varieties share a name, and none takes a name that clashes with another's. Which names clash
+  is only tested.
 
 **Only tested:**
 - That the reports, counts, tests, standards, lots and loans that are saved have the values that were

@@ -21,6 +21,8 @@
 //   privacy.stet proves that asking for one gives nothing away.
 // - A member sets a variety's standards, or brings in seed from outside.
 //   `State.rules` refuses that, whichever route tries.
+// - A variety is added twice, under names that differ only in spacing or invisible characters.
+//   `State.rules` refuses a new name that clashes.
 // - A member records or voids a germination test, or one is misjudged, otherwise changed or
 //   removed. `State.rules` refuses those.
 // - A void test decides a lot. deciding.stet ties each stored lot to its tests that aren't void.

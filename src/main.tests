@@ -1256,6 +1256,29 @@ test "a return that an older version counted as 0 can be counted again" with sce
   })
 }
 
+test "twins in older data stay in every list, and each may keep its name or take a free one"
+    with scenarios {
+  with_data_before_voiding((cora, _) => {
+    catalog = cora.get("/varieties")
+    (ids, names) = (ids_in(catalog), names_in(catalog))
+    expect names == ["Kale", "Red  Kale", "Red Kale"]
+    expect all_ids(cora, "/varieties", 1) == ids
+    expect all_ids(cora, "/grow-outs", 1) == [ids[1], ids[2], ids[0]]
+    for at in [1, 2] {
+      twin = "/varieties/{ids[at]}"
+      amendment = json.object().put("name", names[at]).put("reserve_packets", 6).finish()
+      expect cora.patch(twin, amendment).int_at("reserve_packets") == 6
+      expect cora.patch(twin, `{"min_plants":30}`).status() == 200
+      for name in [names[3 - at][..], "Red   Kale"] {
+        expect is_name_taken(rename(cora, twin, name))
+      }
+    }
+
+    expect rename(cora, "/varieties/{ids[1]}", "Red Russian").status() == 200
+    expect is_name_taken(rename(cora, "/varieties/{ids[1]}", names[1]))
+  })
+}
+
 // `path` has a query already.
 fn all_pages(client: TestClient, path: Str) -> List<Reply> {
   var pages: List<Reply> = [client.get(path)]

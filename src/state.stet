@@ -12,12 +12,14 @@ import ./growing { Report, Shortfall }
 import ./seed { Name, Packets, Seeds, SomePackets, SomeSeeds, Variety }
 import ./stock { Finding, Holding, Life, Shelf }
 
-pub data VarietyIndexes { name: store.Index<Text> }
+// `name` is the catalog's order. `clash` can't be unique, since older data may have twins.
+pub data VarietyIndexes { name: store.Index<Text>, clash: store.Index<Text> }
 
 pub VarietyIndexes is store.Indexes<Text, Variety> {
   // Two entries for one variety would each keep a reserve and a standard of their own.
   fn add_keys(edit self, _id: Text, variety: Variety) {
     @name.add_unique(unicode.name_key(variety.name))
+    @clash.add(seed.clash_key(variety.name))
   }
 }
 
@@ -383,6 +385,13 @@ pub State is saved_state.Stored {
       within_quota,
       message: "A member can have at most 10,000 loans on record.",
     )
+
+    has_own_name = varieties.all_new_values(
+      before.varieties,
+      variety => variety.name,
+      name => varieties.count_by(it => it.clash, seed.clash_key(name)) == 1,
+    )
+    tx.guard_rule("a variety's new name clashes with no other's", has_own_name)
 
     // These are about the harm itself, whatever the rules above say. They're proved, and never run.
     if not tx.skips_proof {

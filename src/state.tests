@@ -49,6 +49,19 @@ test "only a curator adds or changes a variety, and none is removed" {
   expect broken_by("cora", state => state.varieties.remove("kale")) == rule
 }
 
+test "a variety's new name clashes with no other's" {
+  rule = "a variety's new name clashes with no other's"
+  twin = Variety { ..kale, name: "Kale\u{200b}" }
+  expect broken_by("cora", state => state.varieties.put("twin", twin)) == rule
+  expect broken_by("cora", state => state.varieties.put("kale", twin)) == ""
+
+  var before = library()
+  before.varieties.put("twin", twin)
+  (amended, renamed) = (Variety { ..twin, min_plants: 1 }, Variety { ..twin, name: "Ka\u{ad}le" })
+  expect broken_by("cora", before, state => state.varieties.put("twin", amended)) == ""
+  expect broken_by("cora", before, state => state.varieties.put("twin", renamed)) == rule
+}
+
 fn days_from_now(days: Int) -> Date { today.plus_days(days) else panic("that's a date") }
 
 test "a lot's history is never changed or removed" {
