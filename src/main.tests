@@ -1861,8 +1861,6 @@ table Event                 | ends_code: Bool {
   restarted                 | false
 }
 
-type Events = List<Event> where it.size <= 4
-
 // Cora is a curator again afterward, with her usual password.
 fn Event.happen(self, head: TestClient) {
   (cora, cora_id, usual) = (log_in("cora"), member_id(head, "cora"), "cora password")
@@ -1892,9 +1890,9 @@ fn Event.happen(self, head: TestClient) {
   }
 }
 
-test "a curator's codes end just if they get a new password or are suspended" (events: Events)
-    with scenarios {
+test "a curator's codes end just if they get a new password or are suspended" with scenarios {
   set_time_limit(5m)
+  events = [each(Event.all), each(Event.all)]
   with_cast((Cast { head, cora, .. }) => {
     _ = sign_up("di")
     (anns, dis, _) = (code_for(cora, "ann"), code_for(cora, "di"), code_for(cora, "bo"))
