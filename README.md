@@ -216,8 +216,9 @@ the right account and today's date, is only tested.
 - That a start with a new name leaves one head curator, even through a crash.
 - Who may suspend whom, and that a suspended member can change nothing, even by a request that was
   already under way.
-- That data from before germination tests opens, and that a page of grow-outs comes within a second
-  with 2,000 varieties and 20,000 each of lots and loans.
+- That a curator can void any test that isn't void yet, and replace any count of 0.
+- That data from before germination tests opens, and so does data from before voiding, with its twins.
+- That a page of grow-outs comes within a second with 2,000 varieties and 20,000 each of lots and loans.
 - That the whole service agrees with a plain model of two varieties, two members and a curator, through
   loans, releases, returns, counts, write-offs, germination tests, voidings, suspensions, reset codes,
   changed standards, passing days and restarts.

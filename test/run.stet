@@ -126,6 +126,28 @@ fn check_reset(head: web.Client) {
   if post(stranger, "/login", new_login).status != 200 { panic("the new password was lost") }
 }
 
+// A lot has 2,000 failed tests. Each is voided twice at once, the latest first, so that every
+// voiding has to look past all of those before it.
+fn check_voiding(head: web.Client, variety: Str) {
+  lot = add_lot(head, variety, 1)
+  failure = json.object()
+    .put("tested_on", time.date(Clock.now()))
+    .put("sown", 1)
+    .put("sprouted", 0)
+    .finish()
+  ids = tasks.map_index(2_000, 64, _ => text_in(post(head, "/lots/{lot}/tests", failure), "id"))
+  latest_first = ids.sorted().reversed()
+  statuses = tasks.map_index(
+    ids.size * 2,
+    64,
+    i => post(head, "/lots/{lot}/tests/{latest_first[i / 2]}/void", "").status,
+  )
+  if statuses.count(status => status == 200) != ids.size
+      or statuses.count(status => status == 409) != ids.size {
+    panic("a test wasn't voided just once")
+  }
+}
+
 fn main() {
   var server = start()
   (head, ann) = (sign_in("/login", "head"), sign_in("/join", "ann"))
@@ -165,7 +187,13 @@ fn main() {
   if verdicts.any(verdict => verdict != "awaiting_count") { panic("a good return was rejected") }
   expect_viable(ann, variety, reserve)
 
-  // Each is counted twice at once.
+  // Half are first counted as 0, and then each is counted twice at once.
+  zeros = tasks.map_index(
+    quota / 2,
+    64,
+    i => post(head, "/loans/{loans[i]}/count", `{"packets":0}`).status,
+  )
+  if zeros.any(status => status != 200) { panic("a count of 0 was refused") }
   counts = tasks.map_index(
     quota * 2,
     64,
@@ -181,10 +209,11 @@ fn main() {
 
   check_grow_outs(head, gardeners)
   check_reset(head)
+  check_voiding(head, variety)
 
-  // It's all really on the disk.
+  // It's all really on the disk. The packet whose tests were voided makes up for the last loan.
   _ = exec.stop(server, :kill, 0s)
   server = start()
-  expect_viable(ann, variety, reserve + quota * 1_000_000 - 1)
+  expect_viable(ann, variety, reserve + quota * 1_000_000)
   if exec.stop(server, :term, 10s) is not :exited(0) { panic("the server didn't stop cleanly") }
 }
