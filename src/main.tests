@@ -2703,3 +2703,106 @@ test "each route keeps members apart" with scenarios {
 test "no sequence of requests breaks a rule" (seed: request_search.Seed) with scenarios {
   request_search.run(with_server, seed, set_up_customer)
 }
+
+test "a list has 50 items to a page, unless it's asked for 1 to 200" with scenarios {
+  with_aging_lot((Cast { head, ann, .. }, _) => {
+    for i in 0..50 { _ = add_variety(head, 5, "Bean {i}") }
+    first = ann.get("/varieties")
+    last = ann.get("/varieties?from={first.text_at("next")}")
+    expect first.int_at("items.size") == 50
+    expect last.int_at("items.size") == 1 and last.json_at("next") == "null"
+    expect ann.get("/varieties?limit=200").int_at("items.size") == 51
+    for limit in [0, 201] { expect ann.get("/varieties?limit={limit}").status() == 400 }
+  })
+}
+
+test "an idempotency key repeats one member's loan, and serves for no other request"
+    with scenarios {
+  with_aging_lot((Cast { head, ann, bo, kale, .. }, _) => {
+    repeater = ann.with_header("idempotency-key", "once")
+    (anns, repeat) = (borrow(repeater, kale, 1), borrow(repeater, kale, 1))
+    expect anns.status() == 201 and repeat.status() == 201 and repeat.body == anns.body
+    expect is_refused(borrow(repeater, kale, 2), 409, "key_reused")
+
+    bos = borrow(bo.with_header("idempotency-key", "once"), kale, 1)
+    expect bos.status() == 201 and bos.text_at("member") == member_id(head, "bo")
+    expect ann.get(kale).int_at("viable_packets") == 6
+  })
+}
+
+test "a distance is never rounded up to the minimum" with scenarios {
+  with_aging_lot((Cast { ann, kale, .. }, _) => {
+    loan = new_loan(ann, kale)
+    too_exact = `{"packets":4,"harvested_on":"2027-03-01","plants":20,"isolation_meters":249.999}`
+    expect ann.post("{loan}/return", too_exact).status() == 400
+    expect ann.get(loan).text_at("status") == "out"
+
+    too_near = `{"packets":4,"harvested_on":"2027-03-01","plants":20,"isolation_meters":249.99}`
+    returned = ann.post("{loan}/return", too_near)
+    expect returned.status() == 200 and returned.text_at("status") == "rejected"
+    expect returned.int_at("returned.reasons.size") == 1
+    expect returned.text_at("returned.reasons.0.code") == "too_little_isolation"
+  })
+}
+
+test "a name or a source has 1 to 200 characters, however many bytes they take" with scenarios {
+  with_aging_lot((Cast { head, kale, .. }, _) => {
+    for (name, status) in [("🌱".repeat(201), 400), ("🌱".repeat(200), 201)] {
+      expect head.post("/varieties", variety_json(name, 5)).status() == status
+    }
+
+    for (source, status) in [("\u{e9}".repeat(201), 400), (" ", 400), ("\u{e9}".repeat(200), 201)] {
+      lot = json.object().put("packets", 1).put("harvested_on", date_of(0)).put("source", source)
+      expect head.post("{kale}/lots", lot.finish()).status() == status
+    }
+  })
+}
+
+test "a release is refused for its member, its variety, a suspension and the stock, in that order"
+    with scenarios {
+  with_aging_lot((Cast { head, kale, .. }, _) => {
+    (ann_id, bo_id) = (member_id(head, "ann"), member_id(head, "bo"))
+    _ = suspend(head, bo_id)
+    expect is_refused(release(head, "/varieties/missing", "missing", 9), 400, "unknown_member")
+    expect release(head, "/varieties/missing", bo_id, 9).status() == 404
+    expect is_refused(release(head, kale, bo_id, 9), 409, "suspended")
+    expect is_refused(release(head, kale, ann_id, 9), 409, "not_enough_seed")
+  })
+}
+
+test "a member keeps 20 tokens, so another login ends the first" with scenarios {
+  with_server(() => {
+    joined = sign_up("ann")
+    logins = List.filled_by(20, _ => log_in("ann"))
+    expect joined.get("/loans").status() == 401
+    for client in logins { expect client.get("/loans").status() == 200 }
+  })
+}
+
+test "a login and the list of members each show just their own fields" with scenarios {
+  with_aging_lot((Cast { head, .. }, _) => {
+    (login, id) = (send_login("ann", "ann password"), member_id(head, "ann"))
+    expect login.body
+      == json.object()
+        .put("id", id)
+        .put("name", "ann")
+        .put("role", 0)
+        .put("disabled", false)
+        .put("invited", false)
+        .put("guest", false)
+        .put("unconfirmed", false)
+        .put("suspended", false)
+        .put("token", login.text_at("token"))
+        .finish()
+
+    listed = head.get("/members")
+    at = ids_in(listed).find(id) else panic("Ann is a member")
+    expect listed.json_at("items.{at}")
+      == json.object()
+        .put("id", id)
+        .put("name", "ann")
+        .put("role", "member")
+        .put("suspended", false)
+        .finish()
+  })
+}
