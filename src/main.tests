@@ -15,9 +15,17 @@ fn with_server(scene: fn()) {
   scenarios.run(main, settings: ["CURATOR_NAME=head", "CURATOR_PASSWORD=head password"], scene)
 }
 
-fn sign_up(name: Str) -> TestClient {
-  as_user(name).with_login(anonymous().post("/join", "name={name}&password={name}+password", :form))
+// The server has no chance to tidy up, so it keeps only what it had saved.
+fn kill_and_restart() {
+  kill()
+  start([])
 }
+
+fn send_join(name: Str, password: Str) -> Reply {
+  anonymous().post("/join", json.object().put("name", name).put("password", password).finish())
+}
+
+fn sign_up(name: Str) -> TestClient { as_user(name).with_login(send_join(name, "{name} password")) }
 
 fn send_login(name: Str, password: Str) -> Reply {
   anonymous().post("/login", "name={name}&password={password.percent_encode()}", :form)
@@ -637,8 +645,7 @@ test "a return that two curators count at once makes one lot" with scenarios {
     expect replies.count(reply => is_refused(reply, 409, "not_awaiting_count")) == 1
     expect has_stock(ann, kale, lots: 2, viable: 12)
 
-    kill()
-    start([])
+    kill_and_restart()
     expect has_stock(ann, kale, lots: 2, viable: 12)
   })
 }
@@ -808,7 +815,7 @@ test "a lot's tests are paged from the latest, and on a tie the last recorded" w
       record_test(cora, a, sprouted, day: day).body
     })
 
-    pages = all_pages(ann, "/lots/{a}/tests?limit=2")
+    pages = all_pages(ann, "/lots/{a}/tests", 2)
     expect pages.map(page => page.json_at("items"))
       == ["[{recorded[4]},{recorded[1]}]", "[{recorded[2]},{recorded[0]}]", "[{recorded[3]}]"]
 
@@ -868,8 +875,7 @@ test "a lot that fails isn't lent or counted, until it passes" with scenarios {
     for _ in 0..2 {
       expect expires(ann, a, 900) and has_packets(ann, kale, viable: 11, expired: 0)
       expect ann.get("/lots/{a}/tests").json_at("items") == "[{passed.body},{failed.body}]"
-      kill()
-      start([])
+      kill_and_restart()
     }
   })
 }
@@ -1001,8 +1007,7 @@ test "voiding a pass that was recorded on the wrong lot brings back the true dat
       expect expires(ann, lot, 10) and lists(cora.get("/grow-outs?within=30"), [("Kale", 10, 10)])
       expect is_refused(void_test(cora, lot, id), 409, "already_void")
       expect ann.get("/lots/{lot}/tests").json_at("items") == "[{voided.body}]"
-      kill()
-      start([])
+      kill_and_restart()
     }
   })
 }
@@ -1116,7 +1121,7 @@ test "a curator lists the varieties that will be short, the most urgent first" w
       expect lists(cora.get("/grow-outs?within={days}"), [okra, leek])
     }
 
-    expect all_pages(cora, "/grow-outs?within=1000000&limit=1").map(page => names_in(page))
+    expect all_pages(cora, "/grow-outs?within=1000000", 1).map(page => names_in(page))
       == [["Okra"], ["Leek"], ["Bean"], ["Kale"]]
 
     _ = record_test(cora, a, 69)
@@ -1201,12 +1206,17 @@ test "a curator who restocks each page of grow-outs before the next misses none"
 
 // The last version without germination tests wrote these files. They have the head curator, Kale
 // with lots A and B, and a loan of one packet from B.
-const old_files = embed "../test/before_germination/"
+const before_germination = embed "../test/before_germination/"
+
+// Runs the scene on a data folder that an older version wrote.
+fn with_data(saved: [(Str, [u8])], scene: fn()) {
+  files = saved.map(((name, bytes)) => ("data/{name}", bytes))
+  scenarios.run(main, files: files.map(((path, bytes)) => (path[..], bytes)), scene)
+}
 
 test "data from before germination tests opens with the defaults, and expires as it did"
     with scenarios {
-  files = old_files.map(((name, bytes)) => ("data/{name}", bytes))
-  scenarios.run(main, files: files.map(((path, bytes)) => (path[..], bytes)), () => {
+  with_data(before_germination, () => {
     restart_with_head("warden")  // A simulation can't check a password that was really hashed.
     head = log_in("warden")
     shown = head.get("/varieties")
@@ -1228,29 +1238,22 @@ test "data from before germination tests opens with the defaults, and expires as
 // does. Kale's lot has a pass dated day 0, and Ann's good return was counted as 0. "Red Kale" and
 // "Red  Kale" have no lots. Cora made a code for Ann, and the curator Di made one for Bo and was
 // then suspended.
-const files_before_voiding = embed "../test/before_voiding/"
-
-// The scene is given Cora, and Kale's lot.
-fn with_data_before_voiding(scene: fn(TestClient, Str)) {
-  files = files_before_voiding.map(((name, bytes)) => ("data/{name}", bytes))
-  scenarios.run(main, files: files.map(((path, bytes)) => (path[..], bytes)), () => {
-    cora = log_in("cora")
-    scene(cora, cora.get("/loans").text_at("items.0.lot"))
-  })
-}
+const before_voiding = embed "../test/before_voiding/"
 
 test "a test from before voiding has a lasting id, and can be voided" with scenarios {
-  with_data_before_voiding((cora, lot) => {
+  with_data(before_voiding, () => {
+    cora = log_in("cora")
+    lot = cora.get("/loans").text_at("items.0.lot")
     id = cora.get("/lots/{lot}/tests").text_at("items.0.id")
-    kill()
-    start([])
+    kill_and_restart()
     expect expires(cora, lot, 365)
     expect void_test(cora, lot, id).text_at("id") == id and expires(cora, lot, 10)
   })
 }
 
 test "a return that an older version counted as 0 can be counted again" with scenarios {
-  with_data_before_voiding((cora, _) => {
+  with_data(before_voiding, () => {
+    cora = log_in("cora")
     [loan] = loans_in(cora.get("/loans?status=rejected")) else panic("Ann has one loan")
     expect count(cora, loan, 4).text_at("status") == "accepted"
   })
@@ -1258,7 +1261,8 @@ test "a return that an older version counted as 0 can be counted again" with sce
 
 test "twins in older data stay in every list, and each may keep its name or take a free one"
     with scenarios {
-  with_data_before_voiding((cora, _) => {
+  with_data(before_voiding, () => {
+    cora = log_in("cora")
     catalog = cora.get("/varieties")
     (ids, names) = (ids_in(catalog), names_in(catalog))
     expect names == ["Kale", "Red  Kale", "Red Kale"]
@@ -1279,14 +1283,25 @@ test "twins in older data stay in every list, and each may keep its name or take
   })
 }
 
-// `path` has a query already.
-fn all_pages(client: TestClient, path: Str) -> List<Reply> {
-  var pages: List<Reply> = [client.get(path)]
-  while pages.last() is some(page) and page.json_at("next") != "null" {
-    pages.push(client.get("{path}&from={page.text_at("next")}"))
+// Follows a list from its first page to its last, and expects every page but that to be full.
+fn all_pages(client: TestClient, path: Str, limit: Int) -> List<Reply> {
+  query = "{if path.has('?') { "&" } else { "?" }}limit={limit}"
+  var pages = List<Reply>(), from = ""
+  loop {
+    page = client.get("{path}{query}&from={from}")
+    pages.push(page)
+    expect page.int_at("items.size") <= limit
+    if page.json_at("next") == "null" { return pages }
+    expect page.int_at("items.size") == limit
+    from = page.text_at("next")
   }
+}
 
-  pages
+// The ids on all of a list's pages, of which none may come twice.
+fn all_ids(client: TestClient, path: Str, limit: Int) -> List<Text> {
+  ids = all_pages(client, path, limit).flat_map(page => ids_in(page))
+  expect Set.of(ids).size == ids.size
+  ids
 }
 
 fn suspend(curator: TestClient, member: Str, suspended: Bool = true) -> Reply {
@@ -1303,8 +1318,7 @@ test "a suspended member is shut out and lent nothing, and their tokens never wo
     for _ in 0..2 {
       expect ann.get(loan).status() == 401 and borrow(spare, kale, 1).status() == 401
       expect send_login("ann", "ann password").status() == 403
-      kill()
-      start([])
+      kill_and_restart()
     }
 
     expect is_refused(release(cora, kale, ann_id, 1), 409, "suspended")
@@ -1348,9 +1362,15 @@ test "only a higher role suspends or lifts, and gets 200 even if nothing changes
   })
 }
 
-test "joining and logging in show the member too" with scenarios {
+test "joining, by JSON or by a form, and logging in show the member too" with scenarios {
+  is_form = each(false, true)
   with_server(() => {
-    joined = anonymous().post("/join", `{"name":"ann","password":"ann password"}`)
+    joined = if is_form {
+      anonymous().post("/join", "name=ann&password=ann+password", :form)
+    } else {
+      send_join("ann", "ann password")
+    }
+
     logged_in = send_login("ann", "ann password")
     expect joined.status() == 200 and logged_in.status() == 200
     for reply in [joined, logged_in] {
@@ -1397,10 +1417,6 @@ test "a login that races a suspension leaves no token that works" with scenarios
   })
 }
 
-fn join_with(name: Str, password: Str) -> Reply {
-  anonymous().post("/join", json.object().put("name", name).put("password", password).finish())
-}
-
 fn change_password(member: TestClient, old_password: Str, new_password: Str) -> Reply {
   member.post(
     "/password",
@@ -1428,8 +1444,7 @@ test "a new password ends every earlier token, and only it logs the member in" w
       expect ann.get("/loans").status() == 401 and spare.get("/loans").status() == 401
       expect send_login("ann", "ann password").status() == 401
       expect send_login("ann", "a better one").status() == 200
-      kill()
-      start([])
+      kill_and_restart()
     }
   })
 }
@@ -1446,7 +1461,7 @@ test "a new password is refused just if joining would refuse it" with scenarios 
     ("kale".repeat(1_024), true),
   )
   with_server(() => {
-    joined = join_with("bo", password)
+    joined = send_join("bo", password)
     changed = change_password(sign_up("ann"), "ann password", password)
     expect (joined.status(), changed.status()) == if is_allowed { (200, 200) } else { (400, 400) }
   })
@@ -1479,11 +1494,11 @@ test "joining and changing a password agree on any password, for the same name" 
   name = each("gardener", "Jardinière", "Straßenkohl")
   password = spelling.of(name)
   with_server(() => {
-    joined = join_with(name, password)
+    joined = send_join(name, password)
     if joined.status() == 200 {
       expect change_password(as_user("ann").with_login(joined), password, password).status() == 200
     } else {
-      member = as_user("ann").with_login(join_with(name, "a good one"))
+      member = as_user("ann").with_login(send_join(name, "a good one"))
       expect joined.status() == 400
         and change_password(member, "a good one", password).status() == 400
     }
@@ -1792,8 +1807,7 @@ test "an account's newest code outlasts a restart, and no code is logged or list
     since = scenarios.checkpoint()
     (first, second, bos) = (code_for(cora, "ann"), code_for(cora, "ann"), code_for(cora, "bo"))
     listed = cora.get("/members")
-    kill()
-    start([])
+    kill_and_restart()
     expect is_bad_code(reset("ann", first)) and reset("ann", second, "short").status() == 400
     expect anonymous().post("/reset", "\{\"code\":\"{second}\",\"name\":").status() == 400
     expect reset("ann", second).status() == 200 and reset("bo", bos).status() == 200
@@ -1837,8 +1851,7 @@ test "a code that was made with a stolen token ends with the curator's password"
   with_cast((Cast { head, cora, .. }) => {
     (anns, bos) = (code_for(cora, "ann"), code_for(head, "bo"))
     renewed = as_user("cora").with_login(change_password(cora, "cora password", "a better one"))
-    kill()
-    start([])
+    kill_and_restart()
     expect is_bad_code(reset("ann", anns)) and can_log_in("ann", "ann password")
     expect reset("bo", bos).status() == 200
     expect reset("ann", code_for(renewed, "ann")).status() == 200
@@ -1883,10 +1896,7 @@ fn Event.happen(self, head: TestClient) {
     :ann_suspended_for_a_while => for it in [true, false] {
       _ = suspend(head, member_id(head, "ann"), it)
     }
-    :restarted => {
-      kill()
-      start([])
-    }
+    :restarted => kill_and_restart()
   }
 }
 
@@ -1930,7 +1940,8 @@ test "a code that races its maker's new password or suspension doesn't outlast i
 test "codes from older data end with their maker's password or suspension too" with scenarios {
   is_changed = each(false, true)
   (by_cora, by_di) = ("a59b933d6872461efdb2850edbd9bc45", "bf49f8234eea0694be9de842122279b1")
-  with_data_before_voiding((cora, _) => {
+  with_data(before_voiding, () => {
+    cora = log_in("cora")
     expect suspend(log_in("head"), member_id(cora, "di"), false).status() == 200
     expect is_bad_code(reset("bo", by_di))
     if is_changed { _ = change_password(cora, "cora password", "a better one") }
@@ -1989,9 +2000,9 @@ test "a reset takes a name as a login does, and a password as joining does" (spe
   name = each("gardener", "Jardinière", "Straßenkohl", "ann@example.com")
   typed = spelling.of(name)
   var is_allowed = false
-  with_server(() => { is_allowed = join_with(name, typed).status() == 200 })
+  with_server(() => { is_allowed = send_join(name, typed).status() == 200 })
   with_server(() => {
-    (head, id) = (log_in("head"), join_with(name, "a good one").text_at("id"))
+    (head, id) = (log_in("head"), send_join(name, "a good one").text_at("id"))
     login = json.object().put("name", typed).put("password", "a good one").finish()
     logged_in = anonymous().post("/login", login)
     is_theirs = logged_in.status() == 200 and logged_in.text_at("id") == id
@@ -2153,8 +2164,7 @@ test "whatever fails, a code is spent just if the password and the old tokens ha
 }
 
 test "an account from before reset codes can be given back" with scenarios {
-  files = old_files.map(((name, bytes)) => ("data/{name}", bytes))
-  scenarios.run(main, files: files.map(((path, bytes)) => (path[..], bytes)), () => {
+  with_data(before_germination, () => {
     restart_with_head("warden")
     expect reset("head", code_for(log_in("warden"), "head")).status() == 200
   })
@@ -2386,8 +2396,7 @@ fn Library.apply(edit self, model: Model, step: Step) -> Outcome {
       return :done
     }
     :restart => {
-      kill()
-      start([])
+      kill_and_restart()
       return :done
     }
   }
@@ -2494,21 +2503,6 @@ fn ids_in(page: Reply) -> List<Text> {
   List.filled_by(page.int_at("items.size"), at => page.text_at("items.{at}.id"))
 }
 
-// Follows a list from its first page to its last.
-fn all_ids(client: TestClient, path: Str, limit: Int, status: Str? = none) -> List<Text> {
-  filter = if status is some(name) { "&status={name}" } else { "" }
-  var ids = List<Text>(), from = ""
-  loop {
-    page = client.get("{path}?limit={limit}&from={from}{filter}")
-    found = ids_in(page)
-    expect found.size <= limit and not found.any(id => ids.has(id))
-    ids.extend(found)
-    if page.json_at("next") == "null" { return ids }
-    expect found.size == limit
-    from = page.text_at("next")
-  }
-}
-
 fn Library.expect_loans(self, model: Model) {
   for person in Person.all {
     var visible = List<Text>()
@@ -2519,7 +2513,7 @@ fn Library.expect_loans(self, model: Model) {
     expect ids_in(@client(person).get("/loans?limit=200")) == visible
     expect all_ids(@client(person), "/loans", 3) == visible
     for status in ["out", "awaiting_count", "accepted", "rejected"] {
-      expect all_ids(@client(person), "/loans", 3, status) == visible.filter(id => {
+      expect all_ids(@client(person), "/loans?status={status}", 3) == visible.filter(id => {
         @loans.find(id) is some(at) and model.loans[at].status == status
       })
     }
