@@ -48,12 +48,12 @@ fn is_refused(reply: Reply, status: Int, code: Str) -> Bool {
   reply.status() == status and reply.text_at("error") == code
 }
 
-// A variety that needs 20 plants and 50 meters, and whose seed lasts 365 days.
+// A variety that needs 20 plants and 250 meters, and whose seed lasts 365 days.
 fn variety_json(name: Str, reserve: Int) -> Text {
   json.object()
     .put("name", name)
     .put("min_plants", 20)
-    .put("min_isolation_meters", 50)
+    .put("min_isolation_meters", 250)
     .put("viable_days", 365)
     .put("reserve_packets", reserve)
     .finish()
@@ -102,11 +102,20 @@ fn count(curator: TestClient, loan: Str, packets: Int) -> Reply {
   curator.post("{loan}/count", json.object().put("packets", packets).finish())
 }
 
-const well_grown = `{"packets":4,"harvested_on":"2027-03-01","plants":20,"isolation_meters":50}`
+// What a member says of a return. The defaults just meet the minimums, and a none is left out.
+data Report { packets: Int = 4, harvested: Int = 0, plants: Int? = 20, meters: F64? = 250.0 }
+
+fn bring_back(member: TestClient, loan: Str, report: Report = Report {}) -> Reply {
+  var fields =
+    json.object().put("packets", report.packets).put("harvested_on", date_of(report.harvested))
+  if report.plants is some(plants) { fields = fields.put("plants", plants) }
+  if report.meters is some(meters) { fields = fields.put("isolation_meters", meters) }
+  member.post("{loan}/return", fields.finish())
+}
 
 // Returns the loan well grown, and has its 4 packets counted. The result is the new lot's id.
 fn grow(member: TestClient, curator: TestClient, loan: Str) -> Text {
-  _ = member.post("{loan}/return", well_grown)
+  _ = bring_back(member, loan)
   count(curator, loan, 4).text_at("returned.new_lot")
 }
 
@@ -128,7 +137,7 @@ test "a variety needs every standard, each within its range" with scenarios {
     for (good, bad) in [
       ("Kale", " "),
       (":20", ":0"),
-      (":50", ":-1"),
+      (":250", ":-1"),
       (":365", ":0"),
       (":5}", ":-1}"),
       (`,"reserve_packets":5`, ""),
@@ -449,12 +458,10 @@ fn with_loan(scene: fn(TestClient, TestClient, Str, Str)) {
 
 test "an accepted return becomes a new lot, which names its parent" with scenarios {
   with_loan((head, ann, kale, loan) => {
-    for other in [sign_up("bo"), head] {
-      expect other.post("{loan}/return", well_grown).status() == 404
-    }
+    for other in [sign_up("bo"), head] { expect bring_back(other, loan).status() == 404 }
 
     move_clock(48h)
-    _ = ann.post("{loan}/return", well_grown)
+    _ = bring_back(ann, loan)
     returned = count(head, loan, 4)
     expect returned.text_at("status") == "accepted" and ann.get(loan).body == returned.body
 
@@ -467,47 +474,39 @@ test "an accepted return becomes a new lot, which names its parent" with scenari
 
 test "a rejected return says why, adds nothing and can't be sent again" with scenarios {
   with_loan((_, ann, kale, loan) => {
-    returned = ann.post("{loan}/return", `{"packets":4,"harvested_on":"2027-03-01","plants":19}`)
+    returned = bring_back(ann, loan, Report { plants: 19, meters: none })
     expect returned.status() == 200 and returned.text_at("status") == "rejected"
     expect returned.int_at("returned.reasons.size") == 2
     expect returned.text_at("returned.reasons.0.message").contains("at least 20 parent plants")
     expect returned.text_at("returned.reasons.1.code") == "isolation_not_recorded"
 
-    expect is_refused(ann.post("{loan}/return", well_grown), 409, "already_returned")
+    expect is_refused(bring_back(ann, loan), 409, "already_returned")
     expect ann.get(loan).body == returned.body and ann.get("{kale}/lots").int_at("items.size") == 1
   })
 }
 
 test "a return is judged by the minimums in force on its day" with scenarios {
   with_loan((head, ann, kale, loan) => {
-    _ = head.patch(kale, `{"min_isolation_meters":50.5}`)
-    expect ann.post("{loan}/return", well_grown)
-      .text_at("returned.reasons.0.message")
-      .contains("50.5 m")
+    _ = head.patch(kale, `{"min_isolation_meters":250.5}`)
+    expect bring_back(ann, loan).text_at("returned.reasons.0.message").contains("250.5 m")
   })
 }
 
 test "a mistyped return leaves the loan open" with scenarios {
   with_loan((_, ann, _, loan) => {
-    for (good, bad) in [
-      ("03-01", "03-02"),
-      ("03-01", "02-28"),
-      ("plants", "plant"),
-      (":20", ":-20"),
-    ] {
-      expect ann.post("{loan}/return", well_grown.replace(good, bad)).status() == 400
+    for bad in [Report { harvested: 1 }, Report { harvested: -1 }, Report { plants: -20 }] {
+      expect bring_back(ann, loan, bad).status() == 400
     }
 
+    misspelled = `{"packets":4,"harvested_on":"2027-03-01","plant":20,"isolation_meters":250}`
+    expect ann.post("{loan}/return", misspelled).status() == 400
     expect ann.get(loan).text_at("status") == "out"
   })
 }
 
 test "a return that's sent twice at once makes one lot" with scenarios {
   with_loan((head, ann, kale, loan) => {
-    statuses = simulate(
-      only: [],
-      () => tasks.map_index(2, _ => ann.post("{loan}/return", well_grown).status()),
-    )
+    statuses = simulate(only: [], () => tasks.map_index(2, _ => bring_back(ann, loan).status()))
     expect statuses.sorted() == [200, 409] and count(head, loan, 4).status() == 200
     expect ann.get(kale).int_at("viable_packets") == 12
   })
@@ -572,16 +571,14 @@ fn gather_cast(viable_days: Int) -> Cast {
   (head, cora, ann, bo) = (log_in("head"), sign_up("cora"), sign_up("ann"), sign_up("bo"))
   _ = head.put("/members/{member_id(head, "cora")}/role", `{"role":"curator"}`)
   kale = add_variety(head, 5)
-  _ = head.patch(kale, "\{\"min_isolation_meters\":250,\"viable_days\":{viable_days}}")
+  _ = head.patch(kale, "\{\"viable_days\":{viable_days}}")
   Cast { head, cora, ann, bo, kale }
 }
-
-const good_return = `{"packets":5,"harvested_on":"2027-03-01","plants":20,"isolation_meters":250}`
 
 // Borrows one packet, sends a good return, and gives the loan's path.
 fn waiting_loan(member: TestClient, variety: Str) -> Text {
   loan = new_loan(member, variety)
-  expect member.post("{loan}/return", good_return).text_at("status") == "awaiting_count"
+  expect bring_back(member, loan).text_at("status") == "awaiting_count"
   loan
 }
 
@@ -593,14 +590,14 @@ fn has_stock(client: TestClient, variety: Str, lots: Int, viable: Int) -> Bool {
 test "a member can't borrow the reserve by reporting packets that don't exist" with scenarios {
   with_cast((Cast { cora, ann, kale, .. }) => {
     loan = new_loan(ann, kale)
-    returned = ann.post("{loan}/return", good_return)
+    returned = bring_back(ann, loan, Report { packets: 5 })
     expect returned.status() == 200 and returned.text_at("status") == "awaiting_count"
     expect not returned.contains("new_lot") and has_stock(ann, kale, lots: 1, viable: 5)
     for packets in [5, 1] {
       expect is_refused(borrow(ann, kale, packets), 409, "reserve")
     }
 
-    expect is_refused(ann.post("{loan}/return", good_return), 409, "already_returned")
+    expect is_refused(bring_back(ann, loan), 409, "already_returned")
     expect count(ann, loan, 5).status() == 403
 
     counted = count(cora, loan, 0)
@@ -619,7 +616,7 @@ test "the counted packets join the stock, even if a minimum has since risen" wit
     move_clock(48h)
     counted = count(cora, loan, 3)
     expect counted.text_at("status") == "accepted"
-      and counted.int_at("returned.report.packets") == 5
+      and counted.int_at("returned.report.packets") == 4
     expect counted.text_at("returned.on") == "2027-03-01"
     expect counted.int_at("returned.count.packets") == 3
     expect counted.text_at("returned.count.on") == "2027-03-03"
@@ -639,7 +636,7 @@ test "a return that two curators count at once makes one lot" with scenarios {
   with_cast((Cast { head, cora, ann, kale, .. }) => {
     loan = new_loan(ann, kale)
     expect is_refused(count(cora, loan, 7), 409, "not_awaiting_count")
-    _ = ann.post("{loan}/return", good_return)
+    _ = bring_back(ann, loan)
     replies = simulate(only: [], () => tasks.map([head, cora], curator => count(curator, loan, 7)))
     expect replies.count(reply => reply.status() == 200) == 1
     expect replies.count(reply => is_refused(reply, 409, "not_awaiting_count")) == 1
@@ -676,7 +673,7 @@ test "a count is 0 to 1,000,000, and a mistyped one leaves the return waiting" w
 test "a return that was counted as 0 is counted again, once, and keeps its parent" with scenarios {
   with_aging_lot((Cast { head, cora, ann, bo, kale }, lot) => {
     loan = new_loan(ann, kale)
-    _ = ann.post("{loan}/return", good_return.replace(":5,", ":40,"))
+    _ = bring_back(ann, loan, Report { packets: 40 })
     expect count(cora, loan, 0).text_at("returned.reasons.0.code") == "no_seed_received"
     expect is_refused(count(cora, loan, 0), 409, "not_awaiting_count")
     expect count(ann, loan, 40).status() == 403
@@ -693,8 +690,7 @@ test "a return that was counted as 0 is counted again, once, and keeps its paren
     expect ann.get("/lots/{counted.text_at("returned.new_lot")}").text_at("origin.parent") == lot
 
     bos = new_loan(bo, kale)
-    unrecorded = well_grown.replace(`,"isolation_meters":50`, "")
-    expect bo.post("{bos}/return", unrecorded).text_at("status") == "rejected"
+    expect bring_back(bo, bos, Report { meters: none }).text_at("status") == "rejected"
     expect is_refused(count(cora, bos, 4), 409, "not_awaiting_count")
   })
 }
@@ -702,12 +698,12 @@ test "a return that was counted as 0 is counted again, once, and keeps its paren
 test "only a well grown return joins the stock, at its first count above 0" with scenarios {
   set_time_limit(5m)
   counts = [each(0, 1), each(0, 2), each(0, 3)]
-  report = each(good_return, good_return.replace(":20,", ":19,"), good_return.replace(":5,", ":0,"))
+  report = each(Report {}, Report { plants: 19 }, Report { packets: 0 })
   with_cast((Cast { cora, ann, kale, .. }) => {
     loan = new_loan(ann, kale)
-    _ = ann.post("{loan}/return", report)
+    _ = bring_back(ann, loan, report)
     _ = cora.patch(kale, `{"min_plants":1,"min_isolation_meters":900}`)  // It isn't judged again.
-    joins_at = if report == good_return { counts.find_where(packets => packets > 0) } else { none }
+    joins_at = if report == (Report {}) { counts.find_where(packets => packets > 0) } else { none }
     for day, packets in counts {
       counted = count(cora, loan, packets)
       if day == joins_at { expect counted.text_at("returned.count.on") == date_of(day) }
@@ -728,10 +724,9 @@ test "loans are listed by status, and a member still sees only their own" with s
     _ = cora.patch(kale, `{"reserve_packets":0}`)
     (first, second, third) = (new_loan(ann, kale), new_loan(ann, kale), new_loan(ann, kale))
     bos = new_loan(bo, kale)
-    _ = ann.post("{first}/return", good_return)
-    sparse = good_return.replace(":20", ":19")
-    expect ann.post("{second}/return", sparse).text_at("status") == "rejected"
-    _ = bo.post("{bos}/return", good_return)
+    _ = bring_back(ann, first)
+    expect bring_back(ann, second, Report { plants: 19 }).text_at("status") == "rejected"
+    _ = bring_back(bo, bos)
 
     waiting = "/loans?status=awaiting_count"
     page = cora.get("{waiting}&limit=1")
@@ -931,7 +926,7 @@ test "a loan from a lot that has since failed becomes an untested lot" with scen
   with_two_lots((Cast { cora, ann, kale, .. }, _, b) => {
     loan = new_loan(ann, kale)
     expect ann.get(loan).text_at("lot") == b and record_test(cora, b, 69).status() == 201
-    _ = ann.post("{loan}/return", good_return.replace(":5,", ":4,"))
+    _ = bring_back(ann, loan)
     counted = count(cora, loan, 4)
     expect counted.text_at("status") == "accepted"
 
@@ -1028,7 +1023,7 @@ test "the first test that isn't void decides, and a void one keeps its place" wi
     // A test isn't judged again, and a loan stands even if its seed turns out to have expired.
     _ = cora.patch(kale, `{"min_germination_percent":100,"viable_days":1}`)
     expect void_test(cora, lot, between).json_at("passed") == "true" and expires(ann, lot, -89)
-    expect ann.post("{loan}/return", good_return).text_at("status") == "awaiting_count"
+    expect bring_back(ann, loan).text_at("status") == "awaiting_count"
   })
 }
 
@@ -1154,7 +1149,7 @@ test "a variety stays on the grow-out list until its returned seed is counted" w
       == "[{cora.get(leek).body.trim_suffix("}")},\"loans_out\":2,\"returns_waiting\":0}]"
     expect lists(cora.get("/grow-outs"), [("Leek", 0, 0)])
 
-    _ = ann.post("/loans/{loans[0]}/return", good_return)
+    _ = bring_back(ann, "/loans/{loans[0]}")
     expect has_open_loans(cora.get("/grow-outs"), 0, out: 1, waiting: 1)
 
     _ = count(cora, "/loans/{loans[0]}", 5)
@@ -1389,7 +1384,7 @@ test "a request that's under way when its member is suspended changes nothing" w
     _ = add_lot(cora, kale, 9)
     statuses = tasks.map_index(3, i => match i {
       0 => borrow(slow, kale, 1).status()
-      1 => slow.post("{loan}/return", good_return).status()
+      1 => bring_back(slow, loan).status()
       else => {
         wait(1s)
         suspend(cora, ann_id).status()
@@ -1746,8 +1741,7 @@ test "a member who resets their password keeps their loan, and loses their old t
     login = send_login("ann", fresh_password)
     expect login.body.replace(login.text_at("token"), reply.text_at("token")) == reply.body
 
-    returned =
-      as_user("ann").with_login(reply).post("{loan}/return", good_return.replace(":5", ":4"))
+    returned = bring_back(as_user("ann").with_login(reply), loan)
     expect returned.text_at("status") == "awaiting_count" and bo.get("/loans").status() == 200
   })
 }
@@ -2193,7 +2187,7 @@ test "whatever fails, what was acknowledged is kept, and a retry does nothing tw
 test "whatever fails, a count and its lot are saved together, and just once" with scenarios {
   set_time_limit(5m)
   with_loan((head, ann, kale, loan) => {
-    _ = ann.post("{loan}/return", well_grown)
+    _ = bring_back(ann, loan)
     repeater = head.with_header("idempotency-key", "once")
     reply = simulate(() => count(repeater, loan, 3))
     saved = ann.get(loan)
@@ -2235,7 +2229,7 @@ test "whatever fails, a voiding and its effect on the lot are saved together" wi
 
 fn borrow_or_return(member: TestClient, variety: Str, loan: Str, i: Int) -> Reply {
   client = member.with_header("idempotency-key", "key-{i}")
-  if i == 0 { client.post("{loan}/return", well_grown) } else { borrow(client, variety, 1) }
+  if i == 0 { bring_back(client, loan) } else { borrow(client, variety, 1) }
 }
 
 fn date_of(day: Int) -> Text {
@@ -2293,7 +2287,7 @@ fn Library.renew(edit self, model: Model, person: Person, take reply: Reply) -> 
 }
 
 // A record that's short misses its minimum by as little as it can.
-fn report_json(model: Model, loan: plain.Loan, growing: Growing) -> Text {
+fn model_report_json(model: Model, loan: plain.Loan, growing: Growing) -> Text {
   standards = model.standards_of(model.lots[loan.lot].crop)
   plants = match growing.plants {
     :enough => "{standards.plants}"
@@ -2347,13 +2341,13 @@ fn Library.apply(edit self, model: Model, step: Step) -> Outcome {
     :bring_back(back, growing) => {
       at = pick(back, @loans.size)
       loan = model.loans[at]
-      report = report_json(model, loan, growing)
+      report = model_report_json(model, loan, growing)
       returned = @client(loan.borrower).post("/loans/{@loans[at]}/return", report)
       if returned.status() == 200 { expect_recorded(returned, report, model.today) }
       returned
     }
-    :bring_back_for_another(back) => @client(model.sender(step))
-      .post("/loans/{@loans[pick(back, @loans.size)]}/return", well_grown)
+    :bring_back_for_another(back) =>
+      bring_back(@client(model.sender(step)), "/loans/{@loans[pick(back, @loans.size)]}")
     :count(by, back, packets) => {
       counted = count(@client(by), "/loans/{@loans[pick(back, @loans.size)]}", packets)
       if counted.status() == 200 {
@@ -2593,7 +2587,7 @@ test "Bo can't tell who has borrowed" with scenarios {
       () => borrow(ann, kale, 1),
       () => release(head, kale, member_id(head, "cy"), 1),
     )
-    _ = bo.post("/loans/{loan.text_at("id")}/return", well_grown)
+    _ = bring_back(bo, "/loans/{loan.text_at("id")}")
     worlds.also_get(["/loans?limit=1", "/loans?status=out&limit=1"])
   })
 }
@@ -2609,9 +2603,9 @@ test "Bo can't tell that Ann's return was rejected" with scenarios {
     _ = worlds.secretly(
       owner: ann,
       outsiders: [bo, anonymous()],
-      () => ann.post("{loan}/return", well_grown.replace(":20", ":19")),
+      () => bring_back(ann, loan, Report { plants: 19 }),
     )
-    _ = bo.post("{loan}/return", well_grown)
+    _ = bring_back(bo, loan)
     worlds.also_get(["/loans?status=rejected", "/loans?status=out&limit=1"])
   })
 }
@@ -2628,8 +2622,8 @@ test "Bo can't tell how Ann grew an accepted return" with scenarios {
     _ = worlds.secretly_either(
       owner: ann,
       outsiders: [bo, anonymous()],
-      () => ann.post("{loan}/return", well_grown),
-      () => ann.post("{loan}/return", well_grown.replace(":20", ":30").replace(":50", ":70")),
+      () => bring_back(ann, loan),
+      () => bring_back(ann, loan, Report { plants: 30, meters: 270.0 }),
     )
     _ = count(head, loan, 4)
   })
@@ -2647,7 +2641,7 @@ fn set_up_customer(name: Str) -> Customer {
   _ = record_test(head, lot, 70)
   _ = void_test(head, lot, new_test(head, lot, 0))
   _ = grow(member, head, new_loan(member, variety))
-  _ = member.post("{new_loan(member, variety)}/return", well_grown)
+  _ = bring_back(member, new_loan(member, variety))
   _ = new_loan(member, variety)
   _ = release(head, variety, member_id(head, name), 1)
   Customer {
@@ -2727,12 +2721,10 @@ test "an idempotency key repeats one member's loan, and serves for no other requ
 test "a distance is never rounded up to the minimum" with scenarios {
   with_aging_lot((Cast { ann, kale, .. }, _) => {
     loan = new_loan(ann, kale)
-    too_exact = `{"packets":4,"harvested_on":"2027-03-01","plants":20,"isolation_meters":249.999}`
-    expect ann.post("{loan}/return", too_exact).status() == 400
+    expect bring_back(ann, loan, Report { meters: 249.999 }).status() == 400
     expect ann.get(loan).text_at("status") == "out"
 
-    too_near = `{"packets":4,"harvested_on":"2027-03-01","plants":20,"isolation_meters":249.99}`
-    returned = ann.post("{loan}/return", too_near)
+    returned = bring_back(ann, loan, Report { meters: 249.99 })
     expect returned.status() == 200 and returned.text_at("status") == "rejected"
     expect returned.int_at("returned.reasons.size") == 1
     expect returned.text_at("returned.reasons.0.code") == "too_little_isolation"

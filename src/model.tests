@@ -51,7 +51,7 @@ pub type Outcome =
 
 pub data Standards {
   plants: Int = 20,
-  meters: Int = 50,
+  meters: Int = 250,
   viable_days: Int = 10,
   reserve: Int = 3,
   min_tenths: Int = 7,
