@@ -1,6 +1,6 @@
 // These tests run the real server on a simulated network, disk and clock. Each starts on
 // 2027-03-01, just after 09:00 UTC.
-import json
+import json { Json }
 import random
 import tasks
 import time
@@ -48,38 +48,45 @@ fn is_refused(reply: Reply, status: Int, code: Str) -> Bool {
   reply.status() == status and reply.text_at("error") == code
 }
 
-// A variety that needs 20 plants and 250 meters, and whose seed lasts 365 days.
-fn variety_json(name: Str, reserve: Int) -> Text {
-  json.object()
-    .put("name", name)
-    .put("min_plants", 20)
-    .put("min_isolation_meters", 250)
-    .put("viable_days", 365)
-    .put("reserve_packets", reserve)
-    .finish()
+// The defaults are the Kale that every scene uses, unless it says otherwise. A none is left out.
+data Variety {
+  name: Text = "Kale",
+  min_plants: Int = 20,
+  min_isolation_meters: Int = 250,
+  viable_days: Int = 100,
+  reserve_packets: Int = 5,
+  min_germination_percent: Int? = none,
+  retest_days: Int? = none,
+}
+
+Variety is Json
+
+fn send_variety(curator: TestClient, variety: Variety = Variety {}) -> Reply {
+  curator.post("/varieties", json.encode(variety))
 }
 
 // Returns the variety's path.
-fn add_variety(curator: TestClient, reserve: Int, name: Str = "Kale") -> Text {
-  "/varieties/{curator.post("/varieties", variety_json(name, reserve)).text_at("id")}"
+fn add_variety(curator: TestClient, variety: Variety = Variety {}) -> Text {
+  "/varieties/{send_variety(curator, variety).text_at("id")}"
 }
 
-fn lot_json(packets: Int, harvested_on: Str) -> Text {
-  json.object()
-    .put("packets", packets)
-    .put("harvested_on", harvested_on)
-    .put("source", "a gift")
-    .finish()
-}
-
-// Returns the lot's id.
-fn add_lot(
+fn send_lot(
   curator: TestClient,
   variety: Str,
   packets: Int,
-  harvested_on: Str = "2026-09-01",
-) -> Text {
-  curator.post("{variety}/lots", lot_json(packets, harvested_on)).text_at("id")
+  harvested_on: Str,
+  source: Str = "a gift",
+) -> Reply {
+  lot = json.object()
+    .put("packets", packets)
+    .put("harvested_on", harvested_on)
+    .put("source", source)
+  curator.post("{variety}/lots", lot.finish())
+}
+
+// Returns the lot's id. Kale that was harvested on day -90 expires on day 10.
+fn add_lot(curator: TestClient, variety: Str, packets: Int, harvested: Int = -90) -> Text {
+  send_lot(curator, variety, packets, date_of(harvested)).text_at("id")
 }
 
 fn borrow(member: TestClient, variety: Str, packets: Int) -> Reply {
@@ -121,36 +128,38 @@ fn grow(member: TestClient, curator: TestClient, loan: Str) -> Text {
 
 test "only a curator adds a variety, under a name of its own" with scenarios {
   with_server(() => {
-    (head, kale) = (log_in("head"), variety_json("Kale", 5))
-    expect anonymous().post("/varieties", kale).status() == 401
-    expect sign_up("ann").post("/varieties", kale).status() == 403
+    head = log_in("head")
+    expect send_variety(anonymous()).status() == 401
+    expect send_variety(sign_up("ann")).status() == 403
 
-    added = head.post("/varieties", kale)
+    added = send_variety(head)
     expect added.status() == 201 and added.int_at("reserve_packets") == 5
-    expect is_refused(head.post("/varieties", variety_json(" KALE", 1)), 409, "name_taken")
+    expect is_name_taken(send_variety(head, Variety { name: " KALE", reserve_packets: 1 }))
   })
 }
 
 test "a variety needs every standard, each within its range" with scenarios {
   with_server(() => {
-    (head, kale) = (log_in("head"), variety_json("Kale", 5))
-    for (good, bad) in [
-      ("Kale", " "),
-      (":20", ":0"),
-      (":250", ":-1"),
-      (":365", ":0"),
-      (":5}", ":-1}"),
-      (`,"reserve_packets":5`, ""),
+    head = log_in("head")
+    for bad in [
+      Variety { name: " " },
+      Variety { min_plants: 0 },
+      Variety { min_isolation_meters: -1 },
+      Variety { viable_days: 0 },
+      Variety { reserve_packets: -1 },
     ] {
-      expect head.post("/varieties", kale.replace(good, bad)).status() == 400
+      expect send_variety(head, bad).status() == 400
     }
+
+    no_reserve = `{"name":"Kale","min_plants":20,"min_isolation_meters":250,"viable_days":100}`
+    expect head.post("/varieties", no_reserve).status() == 400
   })
 }
 
 test "a variety's standards for germination have defaults, and ranges" with scenarios {
   with_server(() => {
     head = log_in("head")
-    kale = add_variety(head, 5)
+    kale = add_variety(head)
     for (field, usual, most) in [
       ("min_germination_percent", 70, 100),
       ("retest_days", 365, 1_000_000),
@@ -158,8 +167,14 @@ test "a variety's standards for germination have defaults, and ranges" with scen
       expect head.get(kale).int_at(field) == usual
       for (value, is_allowed) in [(0, false), (most + 1, false), (1, true), (most, true)] {
         amended = head.patch(kale, json.object().put(field, value).finish())
-        new = variety_json("{field} {value}", 5).replace("}", ",\"{field}\":{value}}")
-        for reply in [amended, head.post("/varieties", new)] {
+        var new = Variety { name: "{field} {value}" }
+        if field == "retest_days" {
+          new.retest_days = value
+        } else {
+          new.min_germination_percent = value
+        }
+
+        for reply in [amended, send_variety(head, new)] {
           expect if is_allowed { reply.int_at(field) == value } else { reply.status() == 400 }
         }
       }
@@ -173,7 +188,7 @@ test "a variety's standards for germination have defaults, and ranges" with scen
 test "members page through the varieties by name" with scenarios {
   with_server(() => {
     (head, ann) = (log_in("head"), sign_up("ann"))
-    for name in ["Leek", "bean", "Kale"] { _ = add_variety(head, 5, name) }
+    for name in ["Leek", "bean", "Kale"] { _ = add_variety(head, Variety { name }) }
     first = ann.get("/varieties?limit=2")
     expect first.text_at("items.0.name") == "bean" and first.text_at("items.1.name") == "Kale"
     last = ann.get("/varieties?limit=2&from={first.text_at("next")}")
@@ -186,7 +201,7 @@ test "members page through the varieties by name" with scenarios {
 test "a curator changes some standards, and the rest stay" with scenarios {
   with_server(() => {
     (head, ann) = (log_in("head"), sign_up("ann"))
-    (kale, leek) = (add_variety(head, 5), add_variety(head, 5, "Leek"))
+    (kale, leek) = (add_variety(head), add_variety(head, Variety { name: "Leek" }))
     expect ann.patch(kale, `{"reserve_packets":0}`).status() == 403
     expect head.patch(kale, `{"min_plants":0}`).status() == 400
     expect is_refused(head.patch(leek, `{"name":"kale"}`), 409, "name_taken")
@@ -207,7 +222,7 @@ fn is_name_taken(reply: Reply) -> Bool { is_refused(reply, 409, "name_taken") }
 test "extra spaces and invisible characters don't make a second variety" with scenarios {
   with_server(() => {
     head = log_in("head")
-    (kale, red) = (add_variety(head, 5), add_variety(head, 5, "Red Kale"))
+    (kale, red) = (add_variety(head), add_variety(head, Variety { name: "Red Kale" }))
     for name in [
       "Red  Kale",
       "red\u{a0}kale",
@@ -215,12 +230,12 @@ test "extra spaces and invisible characters don't make a second variety" with sc
       "\u{feff} Red Kale",
       "Red Ka\u{ad}le",
     ] {
-      expect is_name_taken(head.post("/varieties", variety_json(name, 5)))
+      expect is_name_taken(send_variety(head, Variety { name }))
       expect is_name_taken(rename(head, kale, name))
     }
 
     for name in ["RedKale", "Red K\u{430}le", "Red Ka\u{200d}le", "\u{ad}"] {
-      expect head.post("/varieties", variety_json(name, 5)).status() == 201
+      expect send_variety(head, Variety { name }).status() == 201
     }
 
     expect rename(head, red, "Red  Kale").text_at("name") == "Red  Kale"
@@ -275,7 +290,7 @@ test "however a name is typed, it's taken just if another variety has it" with s
       renamed = ids.get(rng.below(4))
       reply = match renamed {
         some(id) => rename(head, "/varieties/{id}", typed)
-        none => head.post("/varieties", variety_json(typed, 5))
+        none => send_variety(head, Variety { name: typed })
       }
 
       if held.any((id, other) => other == name and renamed != id) {
@@ -300,11 +315,11 @@ test "curators appoint curators, and only the head curator dismisses one" with s
     expect head.put(ann_role, `{"role":"curator"}`).text_at("role") == "curator"
     expect ann.put(bo_role, `{"role":"head_curator"}`).status() == 400
     expect ann.put(bo_role, `{"role":"curator"}`).status() == 200
-    expect bo.post("/varieties", variety_json("Kale", 5)).status() == 201
+    expect send_variety(bo).status() == 201
 
     expect ann.put(bo_role, `{"role":"member"}`).status() == 403
     expect head.put(bo_role, `{"role":"member"}`).status() == 200
-    expect bo.post("/varieties", variety_json("Leek", 5)).status() == 403
+    expect send_variety(bo, Variety { name: "Leek" }).status() == 403
   })
 }
 
@@ -330,26 +345,26 @@ test "a token lasts 30 days, even if it's in use" with scenarios {
 test "only a curator brings in a lot, and not from a future harvest" with scenarios {
   with_server(() => {
     (head, ann) = (log_in("head"), sign_up("ann"))
-    lots = "{add_variety(head, 5)}/lots"
-    expect ann.post(lots, lot_json(8, "2027-03-01")).status() == 403
-    expect head.post(lots, lot_json(0, "2027-03-01")).status() == 400
-    expect is_refused(head.post(lots, lot_json(8, "2027-03-02")), 400, "bad_harvest_date")
-    expect head.post("/varieties/missing/lots", lot_json(8, "2027-03-01")).status() == 404
+    kale = add_variety(head, Variety { viable_days: 365 })
+    expect send_lot(ann, kale, 8, "2027-03-01").status() == 403
+    expect send_lot(head, kale, 0, "2027-03-01").status() == 400
+    expect is_refused(send_lot(head, kale, 8, "2027-03-02"), 400, "bad_harvest_date")
+    expect send_lot(head, "/varieties/missing", 8, "2027-03-01").status() == 404
 
-    added = head.post(lots, lot_json(8, "2027-03-01"))
+    added = send_lot(head, kale, 8, "2027-03-01")
     expect added.status() == 201 and added.text_at("expires_on") == "2028-02-29"
     expect added.json_at("origin") == `{"type":"outside","source":"a gift"}`
     expect ann.get("/lots/{added.text_at("id")}").body == added.body
-    expect ann.get(lots).json_at("items") == "[{added.body}]"
+    expect ann.get("{kale}/lots").json_at("items") == "[{added.body}]"
   })
 }
 
 test "a lot expires at midnight, by the variety's current viability" with scenarios {
   with_server(() => {
     head = log_in("head")
-    kale = add_variety(head, 5)
-    lot = add_lot(head, kale, 8, "2026-03-02")
-    _ = add_lot(head, add_variety(head, 5, "Leek"), 100)
+    kale = add_variety(head)
+    lot = add_lot(head, kale, 8, -99)
+    _ = add_lot(head, add_variety(head, Variety { name: "Leek" }), 100)
     move_clock(14h + 58m)
     expect head.get(kale).int_at("viable_packets") == 8
 
@@ -357,16 +372,16 @@ test "a lot expires at midnight, by the variety's current viability" with scenar
     expect head.get(kale).int_at("viable_packets") == 0
       and head.get(kale).int_at("expired_packets") == 8
     expect head.get("/lots/{lot}").json_at("is_viable") == "false"
-    expect head.patch(kale, `{"viable_days":366}`).int_at("viable_packets") == 8
+    expect head.patch(kale, `{"viable_days":101}`).int_at("viable_packets") == 8
   })
 }
 
 test "a member borrows the oldest viable seed, down to the reserve" with scenarios {
   with_server(() => {
     (head, ann) = (log_in("head"), sign_up("ann"))
-    kale = add_variety(head, 5)
-    _ = add_lot(head, kale, 100, "2026-03-01")  // It expired today.
-    (fresh, older) = (add_lot(head, kale, 7, "2026-10-01"), add_lot(head, kale, 2, "2026-08-01"))
+    kale = add_variety(head)
+    _ = add_lot(head, kale, 100, -100)  // It expired today.
+    (fresh, older) = (add_lot(head, kale, 7, -30), add_lot(head, kale, 2, -90))
     expect borrow(ann, kale, 0).status() == 400
       and borrow(ann, "/varieties/missing", 1).status() == 404
     expect is_refused(borrow(ann, kale, 10), 409, "not_enough_seed")
@@ -386,7 +401,7 @@ test "members who borrow at the same moment can't dip into the reserve between t
     with scenarios {
   with_server(() => {
     head = log_in("head")
-    kale = add_variety(head, 5)
+    kale = add_variety(head)
     for packets in [2, 8] { _ = add_lot(head, kale, packets) }
     gardeners = ["ann", "bo", "cy", "di"].map(name => sign_up(name))
     replies = simulate(only: [], () => tasks.map_index(4, i => borrow(gardeners[i], kale, 2)))
@@ -399,7 +414,7 @@ test "members who borrow at the same moment can't dip into the reserve between t
 test "a loan is shown to its borrower and to curators, and to nobody else" with scenarios {
   with_server(() => {
     (head, ann, bo) = (log_in("head"), sign_up("ann"), sign_up("bo"))
-    kale = add_variety(head, 5)
+    kale = add_variety(head)
     _ = add_lot(head, kale, 9)
     (anns, bos) = (borrow(ann, kale, 1), borrow(bo, kale, 2))
     path = "/loans/{anns.text_at("id")}"
@@ -413,8 +428,8 @@ test "a loan is shown to its borrower and to curators, and to nobody else" with 
 test "only a curator releases the reserve, and the loan says who did" with scenarios {
   with_server(() => {
     (head, ann) = (log_in("head"), sign_up("ann"))
-    (kale, ann_id) = (add_variety(head, 5), member_id(head, "ann"))
-    _ = add_lot(head, kale, 100, "2026-03-01")
+    (kale, ann_id) = (add_variety(head), member_id(head, "ann"))
+    _ = add_lot(head, kale, 100, -100)
     for packets in [4, 1] { _ = add_lot(head, kale, packets) }
     expect release(ann, kale, ann_id, 1).status() == 403
     expect is_refused(release(head, kale, "missing", 1), 400, "unknown_member")
@@ -431,7 +446,7 @@ test "a dismissed curator can't release the reserve, or see a release again by r
     with scenarios {
   with_server(() => {
     (head, bo, _) = (log_in("head"), sign_up("bo"), sign_up("ann"))
-    (kale, ann_id) = (add_variety(head, 5), member_id(head, "ann"))
+    (kale, ann_id) = (add_variety(head), member_id(head, "ann"))
     _ = add_lot(head, kale, 5)
     bo_role = "/members/{member_id(head, "bo")}/role"
     _ = head.put(bo_role, `{"role":"curator"}`)
@@ -445,20 +460,10 @@ test "a dismissed curator can't release the reserve, or see a release again by r
   })
 }
 
-// Runs the scene with the head curator, Ann, a variety that has 9 packets and a reserve of 5, and
-// Ann's loan of one of them.
-fn with_loan(scene: fn(TestClient, TestClient, Str, Str)) {
-  with_server(() => {
-    (head, ann) = (log_in("head"), sign_up("ann"))
-    kale = add_variety(head, 5)
-    _ = add_lot(head, kale, 9)
-    scene(head, ann, kale, new_loan(ann, kale))
-  })
-}
-
 test "an accepted return becomes a new lot, which names its parent" with scenarios {
-  with_loan((head, ann, kale, loan) => {
-    for other in [sign_up("bo"), head] { expect bring_back(other, loan).status() == 404 }
+  with_cast(packets: 9, (Cast { head, ann, bo, kale, .. }) => {
+    loan = new_loan(ann, kale)
+    for other in [bo, head] { expect bring_back(other, loan).status() == 404 }
 
     move_clock(48h)
     _ = bring_back(ann, loan)
@@ -473,7 +478,8 @@ test "an accepted return becomes a new lot, which names its parent" with scenari
 }
 
 test "a rejected return says why, adds nothing and can't be sent again" with scenarios {
-  with_loan((_, ann, kale, loan) => {
+  with_cast(packets: 9, (Cast { ann, kale, .. }) => {
+    loan = new_loan(ann, kale)
     returned = bring_back(ann, loan, Report { plants: 19, meters: none })
     expect returned.status() == 200 and returned.text_at("status") == "rejected"
     expect returned.int_at("returned.reasons.size") == 2
@@ -486,14 +492,16 @@ test "a rejected return says why, adds nothing and can't be sent again" with sce
 }
 
 test "a return is judged by the minimums in force on its day" with scenarios {
-  with_loan((head, ann, kale, loan) => {
+  with_cast(packets: 9, (Cast { head, ann, kale, .. }) => {
+    loan = new_loan(ann, kale)
     _ = head.patch(kale, `{"min_isolation_meters":250.5}`)
     expect bring_back(ann, loan).text_at("returned.reasons.0.message").contains("250.5 m")
   })
 }
 
 test "a mistyped return leaves the loan open" with scenarios {
-  with_loan((_, ann, _, loan) => {
+  with_cast(packets: 9, (Cast { ann, kale, .. }) => {
+    loan = new_loan(ann, kale)
     for bad in [Report { harvested: 1 }, Report { harvested: -1 }, Report { plants: -20 }] {
       expect bring_back(ann, loan, bad).status() == 400
     }
@@ -505,7 +513,8 @@ test "a mistyped return leaves the loan open" with scenarios {
 }
 
 test "a return that's sent twice at once makes one lot" with scenarios {
-  with_loan((head, ann, kale, loan) => {
+  with_cast(packets: 9, (Cast { head, ann, kale, .. }) => {
+    loan = new_loan(ann, kale)
     statuses = simulate(only: [], () => tasks.map_index(2, _ => bring_back(ann, loan).status()))
     expect statuses.sorted() == [200, 409] and count(head, loan, 4).status() == 200
     expect ann.get(kale).int_at("viable_packets") == 12
@@ -513,7 +522,8 @@ test "a return that's sent twice at once makes one lot" with scenarios {
 }
 
 test "a lot is traced back through each generation to its source" with scenarios {
-  with_loan((head, ann, kale, loan) => {
+  with_cast(packets: 9, (Cast { head, ann, kale, .. }) => {
+    loan = new_loan(ann, kale)
     child = grow(ann, head, loan)
     _ = borrow(ann, kale, 7)
     _ = release(head, kale, member_id(head, "ann"), 1)  // That's the last of the first lot.
@@ -532,10 +542,11 @@ test "a lot is traced back through each generation to its source" with scenarios
 }
 
 test "a lot's lineage never shows a lot that isn't its ancestor" with scenarios {
-  with_loan((head, ann, kale, loan) => {
+  with_cast(packets: 9, (Cast { head, ann, kale, .. }) => {
+    loan = new_loan(ann, kale)
     (parent, child) = (ann.get(loan).text_at("lot"), grow(ann, head, loan))
     sibling = grow(ann, head, new_loan(ann, kale))
-    leeks = add_lot(head, add_variety(head, 5, "Leek"), 9)
+    leeks = add_lot(head, add_variety(head, Variety { name: "Leek" }), 9)
     for (lot, from) in [(child, leeks), (child, sibling), (parent, child)] {
       expect ann.get("/lots/{lot}/lineage?from={from}").status() == 404
     }
@@ -545,7 +556,8 @@ test "a lot's lineage never shows a lot that isn't its ancestor" with scenarios 
 }
 
 test "packets that a curator writes off stop counting toward the reserve" with scenarios {
-  with_loan((head, ann, kale, loan) => {
+  with_cast(packets: 9, (Cast { head, ann, kale, .. }) => {
+    loan = new_loan(ann, kale)
     write_offs = "/lots/{ann.get(loan).text_at("lot")}/write-offs"
     expect ann.post(write_offs, `{"packets":1}`).status() == 403
     expect is_refused(head.post(write_offs, `{"packets":9}`), 409, "not_enough_seed")
@@ -555,24 +567,29 @@ test "packets that a curator writes off stop counting toward the reserve" with s
   })
 }
 
-// The head curator, the curator Cora, and two members. Kale needs 20 plants and 250 meters, lasts
-// 1,460 days and has a reserve of 5. Its one lot has 6 packets, which were harvested 100 days ago.
-data Cast { head: TestClient, cora: TestClient, ann: TestClient, bo: TestClient, kale: Text }
-
-fn with_cast(scene: fn(Cast)) {
-  with_server(() => {
-    cast = gather_cast(viable_days: 1_460)
-    _ = add_lot(cast.head, cast.kale, 6, date_of(-100))
-    scene(cast)
-  })
+// The head curator, the curator Cora and two members, with Kale's path and the id of its one lot.
+data Cast {
+  head: TestClient,
+  cora: TestClient,
+  ann: TestClient,
+  bo: TestClient,
+  kale: Text,
+  lot: Text,
 }
 
-fn gather_cast(viable_days: Int) -> Cast {
-  (head, cora, ann, bo) = (log_in("head"), sign_up("cora"), sign_up("ann"), sign_up("bo"))
-  _ = head.put("/members/{member_id(head, "cora")}/role", `{"role":"curator"}`)
-  kale = add_variety(head, 5)
-  _ = head.patch(kale, "\{\"viable_days\":{viable_days}}")
-  Cast { head, cora, ann, bo, kale }
+// Unless the scene says otherwise, the lot has 8 packets that expire on day 10, so 3 can be lent.
+fn with_cast(
+  variety: Variety = Variety {},
+  packets: Int = 8,
+  harvested: Int = -90,
+  scene: fn(Cast),
+) {
+  with_server(() => {
+    (head, cora, ann, bo) = (log_in("head"), sign_up("cora"), sign_up("ann"), sign_up("bo"))
+    _ = set_role(head, member_id(head, "cora"), "curator")
+    kale = add_variety(head, variety)
+    scene(Cast { head, cora, ann, bo, kale, lot: add_lot(head, kale, packets, harvested) })
+  })
 }
 
 // Borrows one packet, sends a good return, and gives the loan's path.
@@ -588,7 +605,7 @@ fn has_stock(client: TestClient, variety: Str, lots: Int, viable: Int) -> Bool {
 }
 
 test "a member can't borrow the reserve by reporting packets that don't exist" with scenarios {
-  with_cast((Cast { cora, ann, kale, .. }) => {
+  with_cast(packets: 6, (Cast { cora, ann, kale, .. }) => {
     loan = new_loan(ann, kale)
     returned = bring_back(ann, loan, Report { packets: 5 })
     expect returned.status() == 200 and returned.text_at("status") == "awaiting_count"
@@ -610,7 +627,7 @@ test "a member can't borrow the reserve by reporting packets that don't exist" w
 }
 
 test "the counted packets join the stock, even if a minimum has since risen" with scenarios {
-  with_cast((Cast { cora, ann, bo, kale, .. }) => {
+  with_cast(packets: 6, (Cast { cora, ann, bo, kale, .. }) => {
     loan = waiting_loan(ann, kale)
     _ = cora.patch(kale, `{"min_plants":30}`)
     move_clock(48h)
@@ -633,7 +650,7 @@ test "the counted packets join the stock, even if a minimum has since risen" wit
 }
 
 test "a return that two curators count at once makes one lot" with scenarios {
-  with_cast((Cast { head, cora, ann, kale, .. }) => {
+  with_cast(packets: 6, (Cast { head, cora, ann, kale, .. }) => {
     loan = new_loan(ann, kale)
     expect is_refused(count(cora, loan, 7), 409, "not_awaiting_count")
     _ = bring_back(ann, loan)
@@ -648,7 +665,7 @@ test "a return that two curators count at once makes one lot" with scenarios {
 }
 
 test "seed that expires while it waits still becomes a lot" with scenarios {
-  with_cast((Cast { cora, ann, kale, .. }) => {
+  with_cast(packets: 6, (Cast { cora, ann, kale, .. }) => {
     loan = waiting_loan(ann, kale)
     _ = cora.patch(kale, `{"viable_days":1}`)
     move_clock(24h)
@@ -660,7 +677,7 @@ test "seed that expires while it waits still becomes a lot" with scenarios {
 }
 
 test "a count is 0 to 1,000,000, and a mistyped one leaves the return waiting" with scenarios {
-  with_cast((Cast { cora, ann, kale, .. }) => {
+  with_cast(packets: 6, (Cast { cora, ann, kale, .. }) => {
     loan = waiting_loan(ann, kale)
     for packets in [-1, 1_000_001] { expect count(cora, loan, packets).status() == 400 }
     expect cora.post("{loan}/count", `{}`).status() == 400
@@ -671,7 +688,7 @@ test "a count is 0 to 1,000,000, and a mistyped one leaves the return waiting" w
 }
 
 test "a return that was counted as 0 is counted again, once, and keeps its parent" with scenarios {
-  with_aging_lot((Cast { head, cora, ann, bo, kale }, lot) => {
+  with_cast((Cast { head, cora, ann, bo, kale, lot }) => {
     loan = new_loan(ann, kale)
     _ = bring_back(ann, loan, Report { packets: 40 })
     expect count(cora, loan, 0).text_at("returned.reasons.0.code") == "no_seed_received"
@@ -699,7 +716,7 @@ test "only a well grown return joins the stock, at its first count above 0" with
   set_time_limit(5m)
   counts = [each(0, 1), each(0, 2), each(0, 3)]
   report = each(Report {}, Report { plants: 19 }, Report { packets: 0 })
-  with_cast((Cast { cora, ann, kale, .. }) => {
+  with_cast(packets: 6, (Cast { cora, ann, kale, .. }) => {
     loan = new_loan(ann, kale)
     _ = bring_back(ann, loan, report)
     _ = cora.patch(kale, `{"min_plants":1,"min_isolation_meters":900}`)  // It isn't judged again.
@@ -745,13 +762,11 @@ test "loans are listed by status, and a member still sees only their own" with s
   })
 }
 
-// The same people. Every variety lasts 1,000 days, and has a reserve of 5. Kale's lot A came first,
-// with 6 packets that expire on day 900, and its lot B has 10 that expire on day 100.
+// Here Kale lasts 1,000 days. Its lot A came first, with 6 packets that expire on day 900, and its
+// lot B has 10 that expire on day 100.
 fn with_two_lots(scene: fn(Cast, Str, Str)) {
-  with_cast(cast => {
-    _ = cast.cora.patch(cast.kale, `{"viable_days":1000}`)
-    a = cast.cora.get("{cast.kale}/lots").text_at("items.0.id")
-    scene(cast, a, add_lot(cast.cora, cast.kale, 10, date_of(-900)))
+  with_cast(Variety { viable_days: 1_000 }, packets: 6, harvested: -100, cast => {
+    scene(cast, cast.lot, add_lot(cast.cora, cast.kale, 10, -900))
   })
 }
 
@@ -839,7 +854,7 @@ fn runs_out(client: TestClient, variety: Str, short: Int, lost: Int) -> Bool {
 test "a variety is shown with its last days in every reply, however far off they are"
     with scenarios {
   with_two_lots((Cast { cora, ann, kale, .. }, a, _) => {
-    okra = cora.post("/varieties", variety_json("Okra", 5))
+    okra = send_variety(cora, Variety { name: "Okra" })
     expect okra.text_at("short_on") == date_of(0) and okra.text_at("lost_on") == date_of(0)
 
     unreserved = cora.patch(kale, `{"reserve_packets":0}`)
@@ -848,7 +863,7 @@ test "a variety is shown with its last days in every reply, however far off they
     expect cora.patch(kale, `{"lost_on":"2040-01-01"}`).status() == 400
 
     _ = cora.patch(kale, `{"reserve_packets":7,"viable_days":1000000,"retest_days":1000000}`)
-    _ = (record_test(cora, a, 70), add_lot(cora, kale, 9, "0001-01-01"))
+    _ = (record_test(cora, a, 70), send_lot(cora, kale, 9, "0001-01-01").text_at("id"))
     expect runs_out(ann, kale, short: 999_100, lost: 1_000_000)
   })
 }
@@ -877,7 +892,7 @@ test "a lot that fails isn't lent or counted, until it passes" with scenarios {
 
 test "expired seed that passes is viable for the retest period" with scenarios {
   with_two_lots((Cast { cora, ann, kale, .. }, _, b) => {
-    c = add_lot(cora, kale, 8, date_of(-1_200))
+    c = add_lot(cora, kale, 8, -1_200)
     expect record_test(cora, c, 70, day: -365).status() == 201 and expires(ann, c, 0)
     expect record_test(cora, c, 70, day: -364).status() == 201 and expires(ann, c, 1)
     expect has_packets(ann, kale, viable: 24, expired: 0)
@@ -965,14 +980,6 @@ test "of two tests that race with a loan, the one that's listed first decides" w
   })
 }
 
-// The same people. Kale lasts 100 days, and its one lot has 8 packets that expire on day 10.
-fn with_aging_lot(scene: fn(Cast, Str)) {
-  with_server(() => {
-    cast = gather_cast(viable_days: 100)
-    scene(cast, add_lot(cast.head, cast.kale, 8, date_of(-90)))
-  })
-}
-
 // Records that so many of 10 seeds sprouted, and returns the test's id.
 fn new_test(curator: TestClient, lot: Str, sprouted: Int, day: Int = 0) -> Text {
   record_test(curator, lot, sprouted, 10, day).text_at("id")
@@ -983,8 +990,8 @@ fn void_test(curator: TestClient, lot: Str, id: Str) -> Reply {
 }
 
 test "voiding a pass that was recorded on the wrong lot brings back the true date" with scenarios {
-  with_aging_lot((Cast { head, cora, ann, .. }, lot) => {
-    leeks = add_lot(cora, add_variety(cora, 0, "Leek"), 1)
+  with_cast((Cast { head, cora, ann, lot, .. }) => {
+    leeks = add_lot(cora, add_variety(cora, Variety { name: "Leek", reserve_packets: 0 }), 1)
     recorded = record_test(cora, lot, 9, 10)
     expect expires(ann, lot, 365) and lists(cora.get("/grow-outs?within=30"), [])
 
@@ -1008,7 +1015,7 @@ test "voiding a pass that was recorded on the wrong lot brings back the true dat
 }
 
 test "the first test that isn't void decides, and a void one keeps its place" with scenarios {
-  with_aging_lot((Cast { cora, ann, kale, .. }, lot) => {
+  with_cast((Cast { cora, ann, kale, lot, .. }) => {
     (oldest, failure, newest) =
       (new_test(cora, lot, 9, -5), new_test(cora, lot, 0, -2), new_test(cora, lot, 9))
     expect void_test(cora, lot, newest).status() == 200 and expires(ann, lot, -2)
@@ -1028,7 +1035,7 @@ test "the first test that isn't void decides, and a void one keeps its place" wi
 }
 
 test "a pass that was recorded while the clock was fast can be voided" with scenarios {
-  with_aging_lot((Cast { kale, .. }, lot) => {
+  with_cast((Cast { kale, lot, .. }) => {
     move_clock(24h * 365)
     early = new_test(log_in("cora"), lot, 9, 365)
     move_clock(-24h * 365)
@@ -1041,7 +1048,7 @@ test "a pass that was recorded while the clock was fast can be voided" with scen
 }
 
 test "a test that two curators void at once is voided once, as another is recorded" with scenarios {
-  with_aging_lot((Cast { head, cora, .. }, lot) => {
+  with_cast((Cast { head, cora, lot, .. }) => {
     id = new_test(cora, lot, 9)
     replies = simulate(only: [], () => tasks.map_index(3, i => match i {
       0 => void_test(head, lot, id)
@@ -1064,8 +1071,8 @@ test "once its mistaken tests are void, a lot is as if they'd never been recorde
   entries: Entries,
 ) with scenarios {
   set_time_limit(5m)
-  with_aging_lot((Cast { cora, kale, .. }, lot) => {
-    control = add_lot(cora, kale, 8, date_of(-90))
+  with_cast((Cast { cora, kale, lot, .. }) => {
+    control = add_lot(cora, kale, 8, -90)
     var mistakes = List<Text>()
     for Entry { passed, days_ago, is_mistake } in entries {
       sprouted = if passed { 9 } else { 0 }
@@ -1078,11 +1085,11 @@ test "once its mistaken tests are void, a lot is as if they'd never been recorde
   })
 }
 
-// Each lot is its packets and the day of its harvest. Returns the variety's path.
+// Adds a variety that lasts 1,000 days, and returns its path. Each lot is its packets and the day
+// of its harvest.
 fn stock_variety(curator: TestClient, name: Str, lots: [(Int, Int)], reserve: Int = 5) -> Text {
-  variety = add_variety(curator, reserve, name)
-  _ = curator.patch(variety, `{"viable_days":1000}`)
-  for (packets, day) in lots { _ = add_lot(curator, variety, packets, date_of(day)) }
+  variety = add_variety(curator, Variety { name, viable_days: 1_000, reserve_packets: reserve })
+  for (packets, day) in lots { _ = add_lot(curator, variety, packets, day) }
   variety
 }
 
@@ -1175,7 +1182,7 @@ test "grow-outs that tie are in the catalog's order, whatever their names" with 
       "🌱".repeat(200),
       "🌻",
     ] {
-      _ = add_variety(head, 5, name)
+      _ = add_variety(head, Variety { name })
     }
 
     expect all_ids(head, "/grow-outs", each(1, 2, 9)) == ids_in(head.get("/varieties"))
@@ -1229,7 +1236,7 @@ test "data from before germination tests opens with the defaults, and expires as
   })
 }
 
-// The last version without voiding wrote these files, in a scene that began as `with_aging_lot`
+// The last version without voiding wrote these files, in a scene that began as `with_cast`
 // does. Kale's lot has a pass dated day 0, and Ann's good return was counted as 0. "Red Kale" and
 // "Red  Kale" have no lots. Cora made a code for Ann, and the curator Di made one for Bo and was
 // then suspended.
@@ -1305,7 +1312,7 @@ fn suspend(curator: TestClient, member: Str, suspended: Bool = true) -> Reply {
 
 test "a suspended member is shut out and lent nothing, and their tokens never work again"
     with scenarios {
-  with_cast((Cast { cora, ann, kale, .. }) => {
+  with_cast(packets: 6, (Cast { cora, ann, kale, .. }) => {
     (loan, ann_id, spare) = (waiting_loan(ann, kale), member_id(cora, "ann"), log_in("ann"))
     suspended = suspend(cora, ann_id)
     expect suspended.status() == 200 and suspended.json_at("suspended") == "true"
@@ -1827,8 +1834,11 @@ test "a code is no good from the very second that it expires" with scenarios {
   })
 }
 
+// `move_clock` drops any fraction of a millisecond, which could leave the clock just short.
 fn set_clock(to: Str) {
-  move_clock((time.parse(to) else panic("that's a time")) - Clock.now())
+  moment = time.parse(to) else panic("that's a time")
+  move_clock(moment - Clock.now().round_down(1ms))
+  expect moment <= Clock.now() < moment + 1ms
 }
 
 test "a change of password ends the member's code, unless it's refused" with scenarios {
@@ -2169,7 +2179,8 @@ test "an account from before reset codes can be given back" with scenarios {
 test "whatever fails, what was acknowledged is kept, and a retry does nothing twice"
     with scenarios {
   set_time_limit(5m)
-  with_loan((head, ann, kale, loan) => {
+  with_cast(packets: 9, (Cast { head, ann, kale, .. }) => {
+    loan = new_loan(ann, kale)
     replies = simulate(() => tasks.map_index(3, i => borrow_or_return(ann, kale, loan, i)))
     saved = ann.get("/loans")
     for reply in replies {
@@ -2186,7 +2197,8 @@ test "whatever fails, what was acknowledged is kept, and a retry does nothing tw
 
 test "whatever fails, a count and its lot are saved together, and just once" with scenarios {
   set_time_limit(5m)
-  with_loan((head, ann, kale, loan) => {
+  with_cast(packets: 9, (Cast { head, ann, kale, .. }) => {
+    loan = new_loan(ann, kale)
     _ = bring_back(ann, loan)
     repeater = head.with_header("idempotency-key", "once")
     reply = simulate(() => count(repeater, loan, 3))
@@ -2217,7 +2229,7 @@ test "whatever fails, a test and its effect on the lot are saved together, and j
 
 test "whatever fails, a voiding and its effect on the lot are saved together" with scenarios {
   set_time_limit(5m)
-  with_aging_lot((Cast { cora, ann, .. }, lot) => {
+  with_cast((Cast { cora, ann, lot, .. }) => {
     (repeater, id) = (cora.with_header("idempotency-key", "once"), new_test(cora, lot, 9))
     reply = simulate(() => void_test(repeater, lot, id))
     is_void = ann.get("/lots/{lot}/tests").contains("voided")
@@ -2249,10 +2261,14 @@ data Library {
 
 fn open_library() -> Library {
   (ann, bo, head) = (sign_up("ann"), sign_up("bo"), log_in("head"))
-  varieties = Crop.all.map(crop => add_variety(head, 3, crop.name))
-  for variety in varieties {
-    _ = head.patch(variety, `{"viable_days":10,"retest_days":8}`)
-  }
+  varieties = Crop.all.map(crop => {
+    add_variety(head, Variety {
+      name: crop.name,
+      viable_days: 10,
+      reserve_packets: 3,
+      retest_days: 8,
+    })
+  })
 
   members = Person.all.map(person => member_id(head, person.name))
   Library { clients: [ann, bo, head], members, varieties }
@@ -2319,7 +2335,7 @@ fn Library.apply(edit self, model: Model, step: Step) -> Outcome {
   head = @client(:head)
   reply = match step {
     :bring_in(crop, packets, age) => {
-      @lots.push(add_lot(head, @varieties[Int(crop)], packets, date_of(model.today - age)))
+      @lots.push(add_lot(head, @varieties[Int(crop)], packets, model.today - age))
       return :done
     }
     :write_off(back, packets) => head.post(
@@ -2578,7 +2594,7 @@ test "Bo can't tell who has borrowed" with scenarios {
   set_time_limit(5m)
   two_worlds.run(with_server, worlds => {
     (head, ann, bo, _) = (log_in("head"), sign_up("ann"), sign_up("bo"), sign_up("cy"))
-    kale = add_variety(head, 5)
+    kale = add_variety(head)
     _ = add_lot(head, kale, 20)
     _ = new_loan(bo, kale)
     loan = worlds.secretly_either(
@@ -2596,7 +2612,7 @@ test "Bo can't tell that Ann's return was rejected" with scenarios {
   set_time_limit(5m)
   two_worlds.run(with_server, worlds => {
     (head, ann, bo) = (log_in("head"), sign_up("ann"), sign_up("bo"))
-    kale = add_variety(head, 5)
+    kale = add_variety(head)
     _ = add_lot(head, kale, 20)
     _ = new_loan(bo, kale)
     loan = new_loan(ann, kale)
@@ -2615,7 +2631,7 @@ test "Bo can't tell how Ann grew an accepted return" with scenarios {
   set_time_limit(5m)
   two_worlds.run(with_server, worlds => {
     (head, ann, bo) = (log_in("head"), sign_up("ann"), sign_up("bo"))
-    kale = add_variety(head, 5)
+    kale = add_variety(head)
     _ = add_lot(head, kale, 20)
     _ = new_loan(bo, kale)
     loan = new_loan(ann, kale)
@@ -2634,9 +2650,10 @@ fn set_up_customer(name: Str) -> Customer {
   _ = change_password(sign_up(name), "{name} password", "{name} password")
   _ = reset(name, code_for(log_in("head"), name), "{name} password")
   (member, spare, head) = (log_in(name), log_in(name), log_in("head"))
+  number = access_test.names.find(name) else panic("unknown customer")
   variety =
-    add_variety(head, 1, "Kale {access_test.names.find(name) else panic("unknown customer")}")
-  lot = add_lot(head, variety, 8)
+    add_variety(head, Variety { name: "Kale {number}", viable_days: 365, reserve_packets: 1 })
+  lot = add_lot(head, variety, 8, -181)
   _ = head.post("/lots/{lot}/write-offs", `{"packets":1}`)
   _ = record_test(head, lot, 70)
   _ = void_test(head, lot, new_test(head, lot, 0))
@@ -2693,8 +2710,8 @@ test "no sequence of requests breaks a rule" (seed: request_search.Seed) with sc
 }
 
 test "a list has 50 items to a page, unless it's asked for 1 to 200" with scenarios {
-  with_aging_lot((Cast { head, ann, .. }, _) => {
-    for i in 0..50 { _ = add_variety(head, 5, "Bean {i}") }
+  with_cast((Cast { head, ann, .. }) => {
+    for i in 0..50 { _ = add_variety(head, Variety { name: "Bean {i}" }) }
     first = ann.get("/varieties")
     last = ann.get("/varieties?from={first.text_at("next")}")
     expect first.int_at("items.size") == 50
@@ -2706,7 +2723,7 @@ test "a list has 50 items to a page, unless it's asked for 1 to 200" with scenar
 
 test "an idempotency key repeats one member's loan, and serves for no other request"
     with scenarios {
-  with_aging_lot((Cast { head, ann, bo, kale, .. }, _) => {
+  with_cast((Cast { head, ann, bo, kale, .. }) => {
     repeater = ann.with_header("idempotency-key", "once")
     (anns, repeat) = (borrow(repeater, kale, 1), borrow(repeater, kale, 1))
     expect anns.status() == 201 and repeat.status() == 201 and repeat.body == anns.body
@@ -2719,7 +2736,7 @@ test "an idempotency key repeats one member's loan, and serves for no other requ
 }
 
 test "a distance is never rounded up to the minimum" with scenarios {
-  with_aging_lot((Cast { ann, kale, .. }, _) => {
+  with_cast((Cast { ann, kale, .. }) => {
     loan = new_loan(ann, kale)
     expect bring_back(ann, loan, Report { meters: 249.999 }).status() == 400
     expect ann.get(loan).text_at("status") == "out"
@@ -2732,21 +2749,20 @@ test "a distance is never rounded up to the minimum" with scenarios {
 }
 
 test "a name or a source has 1 to 200 characters, however many bytes they take" with scenarios {
-  with_aging_lot((Cast { head, kale, .. }, _) => {
+  with_cast((Cast { head, kale, .. }) => {
     for (name, status) in [("🌱".repeat(201), 400), ("🌱".repeat(200), 201)] {
-      expect head.post("/varieties", variety_json(name, 5)).status() == status
+      expect send_variety(head, Variety { name }).status() == status
     }
 
     for (source, status) in [("\u{e9}".repeat(201), 400), (" ", 400), ("\u{e9}".repeat(200), 201)] {
-      lot = json.object().put("packets", 1).put("harvested_on", date_of(0)).put("source", source)
-      expect head.post("{kale}/lots", lot.finish()).status() == status
+      expect send_lot(head, kale, 1, date_of(0), source).status() == status
     }
   })
 }
 
 test "a release is refused for its member, its variety, a suspension and the stock, in that order"
     with scenarios {
-  with_aging_lot((Cast { head, kale, .. }, _) => {
+  with_cast((Cast { head, kale, .. }) => {
     (ann_id, bo_id) = (member_id(head, "ann"), member_id(head, "bo"))
     _ = suspend(head, bo_id)
     expect is_refused(release(head, "/varieties/missing", "missing", 9), 400, "unknown_member")
@@ -2766,7 +2782,7 @@ test "a member keeps 20 tokens, so another login ends the first" with scenarios 
 }
 
 test "a login and the list of members each show just their own fields" with scenarios {
-  with_aging_lot((Cast { head, .. }, _) => {
+  with_cast((Cast { head, .. }) => {
     (login, id) = (send_login("ann", "ann password"), member_id(head, "ann"))
     expect login.body
       == json.object()
