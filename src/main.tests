@@ -2276,8 +2276,10 @@ fn open_library() -> Library {
 
 fn Library.client(self, person: Person) -> TestClient { @clients[Int(person)] }
 
-fn Library.amend(self, crop: Crop, fields: Str) -> Reply {
-  @client(:head).patch(@varieties[Int(crop)], "\{{fields}}")
+fn Library.loan_path(self, back: Int) -> Text { "/loans/{@loans[pick(back, @loans.size)]}" }
+
+fn Library.amend(self, crop: Crop, fields: Str) -> Outcome {
+  refusal_in(@client(:head).patch(@varieties[Int(crop)], "\{{fields}}"), 200) else :done
 }
 
 // A member whose suspension is lifted has to log in again.
@@ -2292,18 +2294,16 @@ fn Library.set_suspension(edit self, model: Model, member: Person, suspended: Bo
 }
 
 // If the reply has a new token for them, their old one has ended, and otherwise it hasn't.
-fn Library.renew(edit self, model: Model, person: Person, take reply: Reply) -> Reply {
+fn Library.renew(edit self, model: Model, person: Person, reply: Reply) {
   has_ended = reply.status() == 200 or model.suspended.has(person)
   expect @client(person).get("/loans").status() == if has_ended { 401 } else { 200 }
   if reply.status() == 200 {
     @clients[Int(person)] = as_user(person.name).with_login(reply)
   }
-
-  reply
 }
 
 // A record that's short misses its minimum by as little as it can.
-fn model_report_json(model: Model, loan: plain.Loan, growing: Growing) -> Text {
+fn report_json(model: Model, loan: plain.Loan, growing: Growing) -> Text {
   standards = model.standards_of(model.lots[loan.lot].crop)
   plants = match growing.plants {
     :enough => "{standards.plants}"
@@ -2330,66 +2330,108 @@ fn expect_recorded(returned: Reply, report: Str, day: Int) {
   }
 }
 
-// `model` is as it was before the step.
+// Returns none if the request worked, and then expects it to have had this status.
+fn refusal_in(reply: Reply, success: Int) -> Outcome? {
+  if reply.status() >= 400 { return :refused(reply.status(), reply.text_at("error")) }
+  expect reply.status() == success
+  none
+}
+
+// Each of these three reads the reply to a step that worked, and keeps the id of anything new.
+fn Library.read_test(edit self, recorded: Reply) -> Outcome {
+  @tests.push(recorded.text_at("id"))
+  :tested(recorded.json_at("passed") == "true")
+}
+
+fn Library.read_loan(edit self, lent: Reply) -> Outcome {
+  @loans.push(lent.text_at("id"))
+  :lent(@lots.find(lent.text_at("lot")) else panic("an unknown lot was lent"))
+}
+
+fn Library.read_verdict(edit self, loan: Reply) -> Outcome {
+  if loan.text_at("status") == "awaiting_count" { return :awaiting_count }
+  if loan.text_at("status") == "accepted" {
+    @lots.push(loan.text_at("returned.new_lot"))
+    return :accepted
+  }
+
+  reasons = loan.int_at("returned.reasons.size")
+  :rejected(List.filled_by(reasons, at => loan.text_at("returned.reasons.{at}.code")))
+}
+
+// Takes the step on the server. `model` is as it was before the step.
 fn Library.apply(edit self, model: Model, step: Step) -> Outcome {
   head = @client(:head)
-  reply = match step {
+  match step {
     :bring_in(crop, packets, age) => {
       @lots.push(add_lot(head, @varieties[Int(crop)], packets, model.today - age))
-      return :done
+      :done
     }
-    :write_off(back, packets) => head.post(
-      "/lots/{@lots[pick(back, @lots.size)]}/write-offs",
-      json.object().put("packets", packets).finish(),
-    )
-    :sow(by, back, sprouted, days_ago) =>
-      record_test(@client(by), @lots[pick(back, @lots.size)], sprouted, 10, model.today - days_ago)
+    :write_off(back, packets) => {
+      lost = json.object().put("packets", packets).finish()
+      reply = head.post("/lots/{@lots[pick(back, @lots.size)]}/write-offs", lost)
+      refusal_in(reply, 200) else :done
+    }
+    :sow(by, back, sprouted, days_ago) => {
+      lot = @lots[pick(back, @lots.size)]
+      reply = record_test(@client(by), lot, sprouted, 10, model.today - days_ago)
+      refusal_in(reply, 201) else @read_test(reply)
+    }
     :void(by, back) => {
       at = pick(back, @tests.size)
-      void_test(@client(by), @lots[model.tested_lots[at]], @tests[at])
+      reply = void_test(@client(by), @lots[model.tested_lots[at]], @tests[at])
+      refusal_in(reply, 200) else :voided
     }
     :void_under_another_lot(back) => {
       at = pick(back, @tests.size)
-      void_test(head, @lots[(model.tested_lots[at] + 1) % @lots.size], @tests[at])
+      reply = void_test(head, @lots[(model.tested_lots[at] + 1) % @lots.size], @tests[at])
+      refusal_in(reply, 200) else :voided
     }
-    :borrow(by, crop, packets) => borrow(@client(by), @varieties[Int(crop)], packets)
-    :release(to, crop, packets) => release(head, @varieties[Int(crop)], @members[Int(to)], packets)
+    :borrow(by, crop, packets) => {
+      reply = borrow(@client(by), @varieties[Int(crop)], packets)
+      refusal_in(reply, 201) else @read_loan(reply)
+    }
+    :release(to, crop, packets) => {
+      reply = release(head, @varieties[Int(crop)], @members[Int(to)], packets)
+      refusal_in(reply, 201) else @read_loan(reply)
+    }
     :bring_back(back, growing) => {
-      at = pick(back, @loans.size)
-      loan = model.loans[at]
-      report = model_report_json(model, loan, growing)
-      returned = @client(loan.borrower).post("/loans/{@loans[at]}/return", report)
-      if returned.status() == 200 { expect_recorded(returned, report, model.today) }
-      returned
+      loan = model.loans[pick(back, @loans.size)]
+      report = report_json(model, loan, growing)
+      reply = @client(loan.borrower).post("{@loan_path(back)}/return", report)
+      if refusal_in(reply, 200) is some(refusal) { return refusal }
+      expect_recorded(reply, report, model.today)
+      @read_verdict(reply)
     }
-    :bring_back_for_another(back) =>
-      bring_back(@client(model.sender(step)), "/loans/{@loans[pick(back, @loans.size)]}")
+    :bring_back_for_another(back) => {
+      reply = bring_back(@client(model.sender(step)), @loan_path(back))
+      refusal_in(reply, 200) else @read_verdict(reply)
+    }
     :count(by, back, packets) => {
-      counted = count(@client(by), "/loans/{@loans[pick(back, @loans.size)]}", packets)
-      if counted.status() == 200 {
-        expect counted.int_at("returned.count.packets") == packets
-        expect counted.text_at("returned.count.on") == date_of(model.today)
-      }
-
-      counted
+      reply = count(@client(by), @loan_path(back), packets)
+      if refusal_in(reply, 200) is some(refusal) { return refusal }
+      expect reply.int_at("returned.count.packets") == packets
+      expect reply.text_at("returned.count.on") == date_of(model.today)
+      @read_verdict(reply)
     }
-    :set_suspension(member, suspended) => @set_suspension(model, member, suspended)
+    :set_suspension(member, suspended) =>
+      refusal_in(@set_suspension(model, member, suspended), 200) else :done
     :make_code(by, to) => {
-      made = ask_for_code(@client(by), @members[Int(to)])
-      if made.status() == 201 {
-        @codes.push(made.text_at("code"))
-        return :done
-      }
-
-      made
+      reply = ask_for_code(@client(by), @members[Int(to)])
+      if refusal_in(reply, 201) is some(refusal) { return refusal }
+      @codes.push(reply.text_at("code"))
+      :done
     }
     :reset(member, back) => {
-      code = @codes[pick(back, @codes.size)]
-      @renew(model, member, reset(member.name, code, "{member.name} password"))
+      reply = reset(member.name, @codes[pick(back, @codes.size)], "{member.name} password")
+      @renew(model, member, reply)
+      refusal_in(reply, 200) else :given_back
     }
     :change_password(member) => {
       password = "{member.name} password"
-      @renew(model, member, change_password(@client(member), password, password))
+      reply = change_password(@client(member), password, password)
+      @renew(model, member, reply)
+      refusal_in(reply, 200) else :done
     }
     :set_reserve(crop, packets) => @amend(crop, "\"reserve_packets\":{packets}")
     :set_viability(crop, days) => @amend(crop, "\"viable_days\":{days}")
@@ -2403,40 +2445,13 @@ fn Library.apply(edit self, model: Model, step: Step) -> Outcome {
         if not model.suspended.has(person) { @clients[at] = log_in(person.name) }
       }
 
-      return :done
+      :done
     }
     :restart => {
       kill_and_restart()
-      return :done
+      :done
     }
   }
-
-  if reply.status() >= 400 { return :refused(reply.status(), reply.text_at("error")) }
-  if step is :reset(_, _) { return :given_back }
-  if step is :void(_, _) { return :voided }
-  if step is :sow(_, _, _, _) {
-    @tests.push(reply.text_at("id"))
-    return :tested(reply.json_at("passed") == "true")
-  }
-
-  if reply.status() == 201 {
-    @loans.push(reply.text_at("id"))
-    return :lent(@lots.find(reply.text_at("lot")) else panic("an unknown lot was lent"))
-  }
-
-  if step is not :bring_back(_, _) | :count(_, _, _) { return :done }
-  if reply.text_at("status") == "awaiting_count" { return :awaiting_count }
-  if reply.text_at("status") == "accepted" {
-    @lots.push(reply.text_at("returned.new_lot"))
-    return :accepted
-  }
-
-  :rejected(
-    List.filled_by(
-      reply.int_at("returned.reasons.size"),
-      at => reply.text_at("returned.reasons.{at}.code"),
-    )
-  )
 }
 
 fn Library.expect_stock(self, model: Model) {
