@@ -1,129 +1,38 @@
 // These tests run the real server on a simulated network, disk and clock. Each starts on
 // 2027-03-01, just after 09:00 UTC.
-import json { Json }
+import json
 import random
 import tasks
 import time
 import unicode
 import server/access_test { Customer }
 import server/request_search
-import server/scenarios { Reply, TestClient, anonymous, as_user, kill, move_clock, start, wait }
+import server/scenarios { Reply, TestClient, anonymous, as_user, move_clock, start, wait }
 import server/two_worlds
 import ./model as plain { Crop, Growing, Model, Outcome, Person, Step, pick }
+import ./scenes/helpers/replies {
+  all_ids, all_pages, expires, has_no_tests, has_open_loans, has_packets, has_stock, ids_in,
+  is_bad_code, is_name_taken, is_refused, lists, loans_in, names_in, names_with, runs_out,
+}
+import ./scenes/helpers/requests {
+  Report, Variety, add_lot, add_variety, ask_for_code, borrow, bring_back, can_log_in,
+  change_password, code_for, count, date_of, fresh_password, grow, log_in, member_id, new_loan,
+  new_test, record_test, release, rename, reset, reset_json, send_join, send_login, send_lot,
+  send_variety, set_role, sign_up, suspend, void_test, waiting_loan,
+}
+import ./scenes/helpers/set_up {
+  Cast, kill_and_restart, restart_with_head, with_cast, with_two_lots,
+}
+import ./scenes/helpers/spelling { Spelling }
 
-fn with_server(scene: fn()) {
+pub fn with_server(scene: fn()) {
   scenarios.run(main, settings: ["CURATOR_NAME=head", "CURATOR_PASSWORD=head password"], scene)
 }
 
-// The server has no chance to tidy up, so it keeps only what it had saved.
-fn kill_and_restart() {
-  kill()
-  start([])
-}
-
-fn send_join(name: Str, password: Str) -> Reply {
-  anonymous().post("/join", json.object().put("name", name).put("password", password).finish())
-}
-
-fn sign_up(name: Str) -> TestClient { as_user(name).with_login(send_join(name, "{name} password")) }
-
-fn send_login(name: Str, password: Str) -> Reply {
-  anonymous().post("/login", "name={name}&password={password.percent_encode()}", :form)
-}
-
-fn log_in(name: Str) -> TestClient {
-  as_user(name).with_login(send_login(name, "{name} password"))
-}
-
-fn member_id(curator: TestClient, name: Str) -> Text {
-  list = curator.get("/members")
-  for at in 0..list.int_at("items.size") {
-    if list.text_at("items.{at}.name") == name { return list.text_at("items.{at}.id") }
-  }
-
-  panic("nobody has that name")
-}
-
-fn is_refused(reply: Reply, status: Int, code: Str) -> Bool {
-  reply.status() == status and reply.text_at("error") == code
-}
-
-// The defaults are the Kale that every scene uses, unless it says otherwise. A none is left out.
-data Variety {
-  name: Text = "Kale",
-  min_plants: Int = 20,
-  min_isolation_meters: Int = 250,
-  viable_days: Int = 100,
-  reserve_packets: Int = 5,
-  min_germination_percent: Int? = none,
-  retest_days: Int? = none,
-}
-
-Variety is Json
-
-fn send_variety(curator: TestClient, variety: Variety = Variety {}) -> Reply {
-  curator.post("/varieties", json.encode(variety))
-}
-
-// Returns the variety's path.
-fn add_variety(curator: TestClient, variety: Variety = Variety {}) -> Text {
-  "/varieties/{send_variety(curator, variety).text_at("id")}"
-}
-
-fn send_lot(
-  curator: TestClient,
-  variety: Str,
-  packets: Int,
-  harvested_on: Str,
-  source: Str = "a gift",
-) -> Reply {
-  lot = json.object()
-    .put("packets", packets)
-    .put("harvested_on", harvested_on)
-    .put("source", source)
-  curator.post("{variety}/lots", lot.finish())
-}
-
-// Returns the lot's id. Kale that was harvested on day -90 expires on day 10.
-fn add_lot(curator: TestClient, variety: Str, packets: Int, harvested: Int = -90) -> Text {
-  send_lot(curator, variety, packets, date_of(harvested)).text_at("id")
-}
-
-fn borrow(member: TestClient, variety: Str, packets: Int) -> Reply {
-  member.post("{variety}/loans", json.object().put("packets", packets).finish())
-}
-
-fn release(curator: TestClient, variety: Str, member: Str, packets: Int) -> Reply {
-  curator.post(
-    "{variety}/releases",
-    json.object().put("member", member).put("packets", packets).finish(),
-  )
-}
-
-// Borrows one packet, and returns the loan's path.
-fn new_loan(member: TestClient, variety: Str) -> Text {
-  "/loans/{borrow(member, variety, 1).text_at("id")}"
-}
-
-fn count(curator: TestClient, loan: Str, packets: Int) -> Reply {
-  curator.post("{loan}/count", json.object().put("packets", packets).finish())
-}
-
-// What a member says of a return. The defaults just meet the minimums, and a none is left out.
-data Report { packets: Int = 4, harvested: Int = 0, plants: Int? = 20, meters: F64? = 250.0 }
-
-fn bring_back(member: TestClient, loan: Str, report: Report = Report {}) -> Reply {
-  var fields =
-    json.object().put("packets", report.packets).put("harvested_on", date_of(report.harvested))
-  if report.plants is some(plants) { fields = fields.put("plants", plants) }
-  if report.meters is some(meters) { fields = fields.put("isolation_meters", meters) }
-  member.post("{loan}/return", fields.finish())
-}
-
-// Returns the loan well grown, and has its 4 packets counted. The result is the new lot's id.
-fn grow(member: TestClient, curator: TestClient, loan: Str) -> Text {
-  _ = bring_back(member, loan)
-  count(curator, loan, 4).text_at("returned.new_lot")
+// Runs the scene on a data folder that an older version wrote.
+pub fn with_data(saved: [(Str, [u8])], scene: fn()) {
+  files = saved.map(((name, bytes)) => ("data/{name}", bytes))
+  scenarios.run(main, files: files.map(((path, bytes)) => (path[..], bytes)), scene)
 }
 
 test "only a curator adds a variety, under a name of its own" with scenarios {
@@ -212,12 +121,6 @@ test "a curator changes some standards, and the rest stay" with scenarios {
     expect shown.int_at("min_plants") == 20 and shown.int_at("reserve_packets") == 5
   })
 }
-
-fn rename(curator: TestClient, variety: Str, name: Str) -> Reply {
-  curator.patch(variety, json.object().put("name", name).finish())
-}
-
-fn is_name_taken(reply: Reply) -> Bool { is_refused(reply, 409, "name_taken") }
 
 test "extra spaces and invisible characters don't make a second variety" with scenarios {
   with_server(() => {
@@ -567,43 +470,6 @@ test "packets that a curator writes off stop counting toward the reserve" with s
   })
 }
 
-// The head curator, the curator Cora and two members, with Kale's path and the id of its one lot.
-data Cast {
-  head: TestClient,
-  cora: TestClient,
-  ann: TestClient,
-  bo: TestClient,
-  kale: Text,
-  lot: Text,
-}
-
-// Unless the scene says otherwise, the lot has 8 packets that expire on day 10, so 3 can be lent.
-fn with_cast(
-  variety: Variety = Variety {},
-  packets: Int = 8,
-  harvested: Int = -90,
-  scene: fn(Cast),
-) {
-  with_server(() => {
-    (head, cora, ann, bo) = (log_in("head"), sign_up("cora"), sign_up("ann"), sign_up("bo"))
-    _ = set_role(head, member_id(head, "cora"), "curator")
-    kale = add_variety(head, variety)
-    scene(Cast { head, cora, ann, bo, kale, lot: add_lot(head, kale, packets, harvested) })
-  })
-}
-
-// Borrows one packet, sends a good return, and gives the loan's path.
-fn waiting_loan(member: TestClient, variety: Str) -> Text {
-  loan = new_loan(member, variety)
-  expect bring_back(member, loan).text_at("status") == "awaiting_count"
-  loan
-}
-
-fn has_stock(client: TestClient, variety: Str, lots: Int, viable: Int) -> Bool {
-  client.get("{variety}/lots").int_at("items.size") == lots
-    and client.get(variety).int_at("viable_packets") == viable
-}
-
 test "a member can't borrow the reserve by reporting packets that don't exist" with scenarios {
   with_cast(packets: 6, (Cast { cora, ann, kale, .. }) => {
     loan = new_loan(ann, kale)
@@ -734,8 +600,6 @@ test "only a well grown return joins the stock, at its first count above 0" with
   })
 }
 
-fn loans_in(page: Reply) -> List<Text> { ids_in(page).map(id => "/loans/{id}") }
-
 test "loans are listed by status, and a member still sees only their own" with scenarios {
   with_cast((Cast { cora, ann, bo, kale, .. }) => {
     _ = cora.patch(kale, `{"reserve_packets":0}`)
@@ -760,29 +624,6 @@ test "loans are listed by status, and a member still sees only their own" with s
     _ = count(cora, bos, 5)
     expect loans_in(cora.get(next)) == [first]
   })
-}
-
-// Here Kale lasts 1,000 days. Its lot A came first, with 6 packets that expire on day 900, and its
-// lot B has 10 that expire on day 100.
-fn with_two_lots(scene: fn(Cast, Str, Str)) {
-  with_cast(Variety { viable_days: 1_000 }, packets: 6, harvested: -100, cast => {
-    scene(cast, cast.lot, add_lot(cast.cora, cast.kale, 10, -900))
-  })
-}
-
-fn record_test(
-  curator: TestClient,
-  lot: Str,
-  sprouted: Int,
-  sown: Int = 100,
-  day: Int = 0,
-) -> Reply {
-  fields = json.object().put("tested_on", date_of(day)).put("sown", sown).put("sprouted", sprouted)
-  curator.post("/lots/{lot}/tests", fields.finish())
-}
-
-fn has_no_tests(client: TestClient, lot: Str) -> Bool {
-  client.get("/lots/{lot}/tests").json_at("items") == "[]"
 }
 
 test "only a curator records a test, with a possible date and count" with scenarios {
@@ -833,22 +674,6 @@ test "a lot's tests are paged from the latest, and on a tie the last recorded" w
       expect ann.get("/lots/{a}/tests?limit=2&from={from}").body == pages[0].body
     }
   })
-}
-
-// Whether the lot expires on that day, and is viable just if that's after today.
-fn expires(client: TestClient, lot: Str, day: Int, today: Int = 0) -> Bool {
-  shown = client.get("/lots/{lot}")
-  shown.text_at("expires_on") == date_of(day) and shown.json_at("is_viable") == "{today < day}"
-}
-
-fn has_packets(client: TestClient, variety: Str, viable: Int, expired: Int) -> Bool {
-  shown = client.get(variety)
-  shown.int_at("viable_packets") == viable and shown.int_at("expired_packets") == expired
-}
-
-fn runs_out(client: TestClient, variety: Str, short: Int, lost: Int) -> Bool {
-  shown = client.get(variety)
-  shown.text_at("short_on") == date_of(short) and shown.text_at("lost_on") == date_of(lost)
 }
 
 test "a variety is shown with its last days in every reply, however far off they are"
@@ -980,15 +805,6 @@ test "of two tests that race with a loan, the one that's listed first decides" w
   })
 }
 
-// Records that so many of 10 seeds sprouted, and returns the test's id.
-fn new_test(curator: TestClient, lot: Str, sprouted: Int, day: Int = 0) -> Text {
-  record_test(curator, lot, sprouted, 10, day).text_at("id")
-}
-
-fn void_test(curator: TestClient, lot: Str, id: Str) -> Reply {
-  curator.post("/lots/{lot}/tests/{id}/void", "")
-}
-
 test "voiding a pass that was recorded on the wrong lot brings back the true date" with scenarios {
   with_cast((Cast { head, cora, ann, lot, .. }) => {
     leeks = add_lot(cora, add_variety(cora, Variety { name: "Leek", reserve_packets: 0 }), 1)
@@ -1093,19 +909,6 @@ fn stock_variety(curator: TestClient, name: Str, lots: [(Int, Int)], reserve: In
   variety
 }
 
-fn names_in(page: Reply) -> List<Text> {
-  List.filled_by(page.int_at("items.size"), at => page.text_at("items.{at}.name"))
-}
-
-// Each item is a variety's name, and the days when it's short and lost.
-fn lists(page: Reply, items: [(Str, Int, Int)]) -> Bool {
-  page.int_at("items.size") == items.size and every at, (name, short, lost) in items {
-    page.text_at("items.{at}.name") == name
-      and page.text_at("items.{at}.short_on") == date_of(short)
-      and page.text_at("items.{at}.lost_on") == date_of(lost)
-  }
-}
-
 test "a curator lists the varieties that will be short, the most urgent first" with scenarios {
   with_two_lots((Cast { cora, ann, .. }, a, _) => {
     _ = stock_variety(cora, "Bean", [(4, -100), (3, -700)])
@@ -1141,11 +944,6 @@ test "the grow-out list looks 365 days ahead, unless it's asked otherwise" with 
     _ = (stock_variety(head, "Bean", [(5, -635)]), stock_variety(head, "Leek", [(5, -634)]))
     expect lists(head.get("/grow-outs"), [("Bean", 365, 365)])
   })
-}
-
-fn has_open_loans(page: Reply, at: Int, out: Int, waiting: Int) -> Bool {
-  page.int_at("items.{at}.loans_out") == out
-    and page.int_at("items.{at}.returns_waiting") == waiting
 }
 
 test "a variety stays on the grow-out list until its returned seed is counted" with scenarios {
@@ -1209,12 +1007,6 @@ test "a curator who restocks each page of grow-outs before the next misses none"
 // The last version without germination tests wrote these files. They have the head curator, Kale
 // with lots A and B, and a loan of one packet from B.
 const before_germination = embed "../test/before_germination/"
-
-// Runs the scene on a data folder that an older version wrote.
-fn with_data(saved: [(Str, [u8])], scene: fn()) {
-  files = saved.map(((name, bytes)) => ("data/{name}", bytes))
-  scenarios.run(main, files: files.map(((path, bytes)) => (path[..], bytes)), scene)
-}
 
 test "data from before germination tests opens with the defaults, and expires as it did"
     with scenarios {
@@ -1283,31 +1075,6 @@ test "twins in older data stay in every list, and each may keep its name or take
     expect rename(cora, "/varieties/{ids[1]}", "Red Russian").status() == 200
     expect is_name_taken(rename(cora, "/varieties/{ids[1]}", names[1]))
   })
-}
-
-// Follows a list from its first page to its last, and expects every page but that to be full.
-fn all_pages(client: TestClient, path: Str, limit: Int) -> List<Reply> {
-  query = "{if path.has('?') { "&" } else { "?" }}limit={limit}"
-  var pages = List<Reply>(), from = ""
-  loop {
-    page = client.get("{path}{query}&from={from}")
-    pages.push(page)
-    expect page.int_at("items.size") <= limit
-    if page.json_at("next") == "null" { return pages }
-    expect page.int_at("items.size") == limit
-    from = page.text_at("next")
-  }
-}
-
-// The ids on all of a list's pages, of which none may come twice.
-fn all_ids(client: TestClient, path: Str, limit: Int) -> List<Text> {
-  ids = all_pages(client, path, limit).flat_map(page => ids_in(page))
-  expect Set.of(ids).size == ids.size
-  ids
-}
-
-fn suspend(curator: TestClient, member: Str, suspended: Bool = true) -> Reply {
-  curator.put("/members/{member}/suspension", json.object().put("suspended", suspended).finish())
 }
 
 test "a suspended member is shut out and lent nothing, and their tokens never work again"
@@ -1419,13 +1186,6 @@ test "a login that races a suspension leaves no token that works" with scenarios
   })
 }
 
-fn change_password(member: TestClient, old_password: Str, new_password: Str) -> Reply {
-  member.post(
-    "/password",
-    json.object().put("old_password", old_password).put("new_password", new_password).finish(),
-  )
-}
-
 test "a new password ends every earlier token, and only it logs the member in" with scenarios {
   with_cast((Cast { ann, bo, .. }) => {
     spare = log_in("ann")
@@ -1475,19 +1235,6 @@ test "a member's name can't be their password" with scenarios {
     expect anonymous().post("/join", "name=gardener&password={name}", :form).status() == 400
     expect change_password(sign_up("gardener"), "gardener password", name).status() == 400
   })
-}
-
-type Spelling = same | capitals | padded | split_accents | followed_by(Text) | other(Text)
-
-fn Spelling.of(self, name: Str) -> Text {
-  match self {
-    :same => name
-    :capitals => unicode.upper(name)
-    :padded => " {name} "
-    :split_accents => unicode.nfd(name)
-    :followed_by(more) => name + more
-    :other(text) => text
-  }
 }
 
 test "joining and changing a password agree on any password, for the same name" (spelling: Spelling)
@@ -1558,25 +1305,6 @@ test "a change of password that races a suspension leaves no token that works" w
       expect replies[0].status() == 401 and send_login("ann", "ann password").status() == 200
     }
   })
-}
-
-fn set_role(curator: TestClient, member: Str, role: Str) -> Reply {
-  curator.put("/members/{member}/role", json.object().put("role", role).finish())
-}
-
-fn restart_with_head(name: Str) {
-  start(["CURATOR_NAME={name}", "CURATOR_PASSWORD={name} password"])
-}
-
-// The names of those who have this role, in the order that they joined.
-fn names_with(curator: TestClient, role: Str) -> List<Text> {
-  list = json.parse(curator.get("/members").body)
-  var names = List<Text>()
-  for member in list.at("items").items() {
-    if member.at("role").text() == role { names.push(member.at("name").text()) }
-  }
-
-  names
 }
 
 test "the head curator can't appoint another, or be dismissed" with scenarios {
@@ -1681,10 +1409,6 @@ fn client_of(name: Name) -> TestClient? {
   if reply.status() == 200 { as_user(name.name).with_login(reply) } else { none }
 }
 
-fn ask_for_code(curator: TestClient, member: Str) -> Reply {
-  curator.post("/members/{member}/reset-code", "")
-}
-
 test "a curator makes a code for a lower role, which shuts nobody out" with scenarios {
   with_cast((Cast { head, cora, ann, bo, .. }) => {
     _ = sign_up("di")
@@ -1714,24 +1438,6 @@ test "a code is shown once, and is never stored" with scenarios {
     expect scenarios.count_writes_containing(made.text_at("code")) == 0
   })
 }
-
-fn code_for(curator: TestClient, name: Str) -> Text {
-  ask_for_code(curator, member_id(curator, name)).text_at("code")
-}
-
-const fresh_password = "a fresh password"
-
-fn reset_json(name: Str, code: Str, password: Str = fresh_password) -> Text {
-  json.object().put("name", name).put("code", code).put("new_password", password).finish()
-}
-
-fn reset(name: Str, code: Str, password: Str = fresh_password) -> Reply {
-  anonymous().post("/reset", reset_json(name, code, password))
-}
-
-fn is_bad_code(reply: Reply) -> Bool { is_refused(reply, 403, "bad_code") }
-
-fn can_log_in(name: Str, password: Str) -> Bool { send_login(name, password).status() == 200 }
 
 test "a member who resets their password keeps their loan, and loses their old tokens"
     with scenarios {
@@ -2244,10 +1950,6 @@ fn borrow_or_return(member: TestClient, variety: Str, loan: Str, i: Int) -> Repl
   if i == 0 { bring_back(client, loan) } else { borrow(client, variety, 1) }
 }
 
-fn date_of(day: Int) -> Text {
-  "{time.Date.of(2027, 3, 1)?.plus_days(day) else panic("that's a date")}"
-}
-
 // The server's side of a comparison with the model. Each list is in the model's order.
 data Library {
   clients: List<TestClient>,
@@ -2522,10 +2224,6 @@ fn Library.expect_lots(self, model: Model) {
     expect ids_in(lineage) == ancestors
     expect all_ids(@client(:bo), "/lots/{@lots[at]}/lineage", 1) == ancestors
   }
-}
-
-fn ids_in(page: Reply) -> List<Text> {
-  List.filled_by(page.int_at("items.size"), at => page.text_at("items.{at}.id"))
 }
 
 fn Library.expect_loans(self, model: Model) {
