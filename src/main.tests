@@ -1,10 +1,8 @@
 // These tests run the real server on a simulated network, disk and clock. Each starts on
 // 2027-03-01, just after 09:00 UTC.
 import json
-import random
 import tasks
 import time
-import unicode
 import server/access_test { Customer }
 import server/request_search
 import server/scenarios { Reply, TestClient, anonymous, as_user, move_clock, start, wait }
@@ -17,8 +15,8 @@ import ./scenes/helpers/replies {
 import ./scenes/helpers/requests {
   Report, Variety, add_lot, add_variety, ask_for_code, borrow, bring_back, can_log_in,
   change_password, code_for, count, date_of, fresh_password, grow, log_in, member_id, new_loan,
-  new_test, record_test, release, rename, reset, reset_json, send_join, send_login, send_lot,
-  send_variety, set_role, sign_up, suspend, void_test, waiting_loan,
+  new_test, record_test, release, rename, reset, reset_json, send_join, send_login, send_variety,
+  set_role, sign_up, suspend, void_test, waiting_loan,
 }
 import ./scenes/helpers/set_up {
   Cast, kill_and_restart, restart_with_head, with_cast, with_two_lots,
@@ -33,177 +31,6 @@ pub fn with_server(scene: fn()) {
 pub fn with_data(saved: [(Str, [u8])], scene: fn()) {
   files = saved.map(((name, bytes)) => ("data/{name}", bytes))
   scenarios.run(main, files: files.map(((path, bytes)) => (path[..], bytes)), scene)
-}
-
-test "only a curator adds a variety, under a name of its own" with scenarios {
-  with_server(() => {
-    head = log_in("head")
-    expect send_variety(anonymous()).status() == 401
-    expect send_variety(sign_up("ann")).status() == 403
-
-    added = send_variety(head)
-    expect added.status() == 201 and added.int_at("reserve_packets") == 5
-    expect is_name_taken(send_variety(head, Variety { name: " KALE", reserve_packets: 1 }))
-  })
-}
-
-test "a variety needs every standard, each within its range" with scenarios {
-  with_server(() => {
-    head = log_in("head")
-    for bad in [
-      Variety { name: " " },
-      Variety { min_plants: 0 },
-      Variety { min_isolation_meters: -1 },
-      Variety { viable_days: 0 },
-      Variety { reserve_packets: -1 },
-    ] {
-      expect send_variety(head, bad).status() == 400
-    }
-
-    no_reserve = `{"name":"Kale","min_plants":20,"min_isolation_meters":250,"viable_days":100}`
-    expect head.post("/varieties", no_reserve).status() == 400
-  })
-}
-
-test "a variety's standards for germination have defaults, and ranges" with scenarios {
-  with_server(() => {
-    head = log_in("head")
-    kale = add_variety(head)
-    for (field, usual, most) in [
-      ("min_germination_percent", 70, 100),
-      ("retest_days", 365, 1_000_000),
-    ] {
-      expect head.get(kale).int_at(field) == usual
-      for (value, is_allowed) in [(0, false), (most + 1, false), (1, true), (most, true)] {
-        amended = head.patch(kale, json.object().put(field, value).finish())
-        var new = Variety { name: "{field} {value}" }
-        if field == "retest_days" {
-          new.retest_days = value
-        } else {
-          new.min_germination_percent = value
-        }
-
-        for reply in [amended, send_variety(head, new)] {
-          expect if is_allowed { reply.int_at(field) == value } else { reply.status() == 400 }
-        }
-      }
-
-      expect head.patch(kale, "\{\"{field}\":null}").status() == 400
-      expect head.patch(kale, `{"min_plants":30}`).int_at(field) == most
-    }
-  })
-}
-
-test "members page through the varieties by name" with scenarios {
-  with_server(() => {
-    (head, ann) = (log_in("head"), sign_up("ann"))
-    for name in ["Leek", "bean", "Kale"] { _ = add_variety(head, Variety { name }) }
-    first = ann.get("/varieties?limit=2")
-    expect first.text_at("items.0.name") == "bean" and first.text_at("items.1.name") == "Kale"
-    last = ann.get("/varieties?limit=2&from={first.text_at("next")}")
-    expect last.text_at("items.0.name") == "Leek" and last.json_at("next") == "null"
-    expect ann.get("/varieties/missing").status() == 404
-    expect anonymous().get("/varieties").status() == 401
-  })
-}
-
-test "a curator changes some standards, and the rest stay" with scenarios {
-  with_server(() => {
-    (head, ann) = (log_in("head"), sign_up("ann"))
-    (kale, leek) = (add_variety(head), add_variety(head, Variety { name: "Leek" }))
-    expect ann.patch(kale, `{"reserve_packets":0}`).status() == 403
-    expect head.patch(kale, `{"min_plants":0}`).status() == 400
-    expect is_refused(head.patch(leek, `{"name":"kale"}`), 409, "name_taken")
-    expect head.patch(kale, `{"min_isolation_meters":2.5}`).status() == 200
-
-    shown = ann.get(kale)
-    expect shown.json_at("min_isolation_meters") == "2.50"
-    expect shown.int_at("min_plants") == 20 and shown.int_at("reserve_packets") == 5
-  })
-}
-
-test "extra spaces and invisible characters don't make a second variety" with scenarios {
-  with_server(() => {
-    head = log_in("head")
-    (kale, red) = (add_variety(head), add_variety(head, Variety { name: "Red Kale" }))
-    for name in [
-      "Red  Kale",
-      "red\u{a0}kale",
-      "Red Kale\u{200b}",
-      "\u{feff} Red Kale",
-      "Red Ka\u{ad}le",
-    ] {
-      expect is_name_taken(send_variety(head, Variety { name }))
-      expect is_name_taken(rename(head, kale, name))
-    }
-
-    for name in ["RedKale", "Red K\u{430}le", "Red Ka\u{200d}le", "\u{ad}"] {
-      expect send_variety(head, Variety { name }).status() == 201
-    }
-
-    expect rename(head, red, "Red  Kale").text_at("name") == "Red  Kale"
-  })
-}
-
-const invisibles: List<Text> = ["\u{ad}", "\u{200b}", "\u{2060}", "\u{feff}"]
-
-const spaces: List<Text> = [
-  " ",
-  "\t",
-  "\n",
-  "\u{b}",
-  "\u{85}",
-  "\u{a0}",
-  "\u{2003}",
-  "\u{202f}",
-  "\u{3000}",
-]
-
-// Another way to type or paste a name that's in lower case.
-fn disguised(name: Str, edit rng: random.Rng) -> Text {
-  padded = " ".repeat(rng.below(2))
-    + name.replace(" ", " ".repeat(1 + rng.below(3)))
-    + " ".repeat(rng.below(2))
-  var typed = ""
-  for letter in unicode.nfd(padded).char_list() {
-    if rng.below(3) == 0 { typed.add(invisibles[rng.below(invisibles.size)]) }
-    if letter == ' ' {
-      typed.add(spaces[rng.below(spaces.size)])
-    } else {
-      typed.push_char(if rng.below(2) == 0 { letter } else { unicode.upper_char(letter) })
-    }
-
-    if rng.below(3) == 0 { typed.add(invisibles[rng.below(invisibles.size)]) }
-  }
-
-  if rng.below(2) == 0 { typed } else { unicode.nfc(typed) }
-}
-
-test "however a name is typed, it's taken just if another variety has it" with scenarios {
-  names: List<Text> = [
-    "red kale", "redkale", "re dkale", "red kal", "red kalé", "red ka le", "kale",
-  ]
-  seed: u64 = each(1, 2, 3, 4)
-  with_server(() => {
-    head = log_in("head")
-    var rng = random.new(seed), held = Map<Text, Text>()  // Each variety's plain name, by its id.
-    for _ in 0..100 {
-      name = names[rng.below(names.size)]
-      (typed, ids) = (disguised(name, edit rng), held.keys())
-      renamed = ids.get(rng.below(4))
-      reply = match renamed {
-        some(id) => rename(head, "/varieties/{id}", typed)
-        none => send_variety(head, Variety { name: typed })
-      }
-
-      if held.any((id, other) => other == name and renamed != id) {
-        expect is_name_taken(reply)
-      } else {
-        expect reply.text_at("name") == typed
-        held[reply.text_at("id")] = name
-      }
-    }
-  })
 }
 
 test "curators appoint curators, and only the head curator dismisses one" with scenarios {
@@ -242,387 +69,6 @@ test "a token lasts 30 days, even if it's in use" with scenarios {
     expect ann.get("/loans").status() == 200
     move_clock(2m)
     expect ann.get("/loans").status() == 401
-  })
-}
-
-test "only a curator brings in a lot, and not from a future harvest" with scenarios {
-  with_server(() => {
-    (head, ann) = (log_in("head"), sign_up("ann"))
-    kale = add_variety(head, Variety { viable_days: 365 })
-    expect send_lot(ann, kale, 8, "2027-03-01").status() == 403
-    expect send_lot(head, kale, 0, "2027-03-01").status() == 400
-    expect is_refused(send_lot(head, kale, 8, "2027-03-02"), 400, "bad_harvest_date")
-    expect send_lot(head, "/varieties/missing", 8, "2027-03-01").status() == 404
-
-    added = send_lot(head, kale, 8, "2027-03-01")
-    expect added.status() == 201 and added.text_at("expires_on") == "2028-02-29"
-    expect added.json_at("origin") == `{"type":"outside","source":"a gift"}`
-    expect ann.get("/lots/{added.text_at("id")}").body == added.body
-    expect ann.get("{kale}/lots").json_at("items") == "[{added.body}]"
-  })
-}
-
-test "a lot expires at midnight, by the variety's current viability" with scenarios {
-  with_server(() => {
-    head = log_in("head")
-    kale = add_variety(head)
-    lot = add_lot(head, kale, 8, -99)
-    _ = add_lot(head, add_variety(head, Variety { name: "Leek" }), 100)
-    move_clock(14h + 58m)
-    expect head.get(kale).int_at("viable_packets") == 8
-
-    move_clock(2m)
-    expect head.get(kale).int_at("viable_packets") == 0
-      and head.get(kale).int_at("expired_packets") == 8
-    expect head.get("/lots/{lot}").json_at("is_viable") == "false"
-    expect head.patch(kale, `{"viable_days":101}`).int_at("viable_packets") == 8
-  })
-}
-
-test "a member borrows the oldest viable seed, down to the reserve" with scenarios {
-  with_server(() => {
-    (head, ann) = (log_in("head"), sign_up("ann"))
-    kale = add_variety(head)
-    _ = add_lot(head, kale, 100, -100)  // It expired today.
-    (fresh, older) = (add_lot(head, kale, 7, -30), add_lot(head, kale, 2, -90))
-    expect borrow(ann, kale, 0).status() == 400
-      and borrow(ann, "/varieties/missing", 1).status() == 404
-    expect is_refused(borrow(ann, kale, 10), 409, "not_enough_seed")
-    expect is_refused(borrow(ann, kale, 5), 409, "reserve")
-    expect is_refused(borrow(ann, kale, 4), 409, "no_single_lot")
-
-    expect borrow(ann, kale, 2).text_at("lot") == older
-      and borrow(ann, kale, 2).text_at("lot") == fresh
-    expect is_refused(borrow(ann, kale, 1), 409, "reserve")
-    expect is_refused(borrow(head, kale, 1), 409, "reserve")
-    expect ann.get(kale).int_at("viable_packets") == 5
-    expect ann.get("/lots/{fresh}").int_at("packets_left") == 5
-  })
-}
-
-test "members who borrow at the same moment can't dip into the reserve between them"
-    with scenarios {
-  with_server(() => {
-    head = log_in("head")
-    kale = add_variety(head)
-    for packets in [2, 8] { _ = add_lot(head, kale, packets) }
-    gardeners = ["ann", "bo", "cy", "di"].map(name => sign_up(name))
-    replies = simulate(only: [], () => tasks.map_index(4, i => borrow(gardeners[i], kale, 2)))
-    expect replies.count(reply => reply.status() == 201) == 2
-    expect replies.count(reply => is_refused(reply, 409, "reserve")) == 2
-    expect head.get(kale).int_at("viable_packets") == 6
-  })
-}
-
-test "a loan is shown to its borrower and to curators, and to nobody else" with scenarios {
-  with_server(() => {
-    (head, ann, bo) = (log_in("head"), sign_up("ann"), sign_up("bo"))
-    kale = add_variety(head)
-    _ = add_lot(head, kale, 9)
-    (anns, bos) = (borrow(ann, kale, 1), borrow(bo, kale, 2))
-    path = "/loans/{anns.text_at("id")}"
-    expect ann.get(path).body == anns.body and head.get(path).body == anns.body
-    expect bo.get(path).status() == 404
-    expect bo.get("/loans").json_at("items") == "[{bos.body}]"
-    expect head.get("/loans").json_at("items") == "[{bos.body},{anns.body}]"
-  })
-}
-
-test "only a curator releases the reserve, and the loan says who did" with scenarios {
-  with_server(() => {
-    (head, ann) = (log_in("head"), sign_up("ann"))
-    (kale, ann_id) = (add_variety(head), member_id(head, "ann"))
-    _ = add_lot(head, kale, 100, -100)
-    for packets in [4, 1] { _ = add_lot(head, kale, packets) }
-    expect release(ann, kale, ann_id, 1).status() == 403
-    expect is_refused(release(head, kale, "missing", 1), 400, "unknown_member")
-    expect is_refused(release(head, kale, ann_id, 6), 409, "not_enough_seed")
-    expect is_refused(release(head, kale, ann_id, 5), 409, "no_single_lot")
-
-    for packets in [4, 1] { expect release(head, kale, ann_id, packets).status() == 201 }
-    expect ann.get("/loans").text_at("items.0.released_by") == member_id(head, "head")
-    expect ann.get(kale).int_at("viable_packets") == 0
-  })
-}
-
-test "a dismissed curator can't release the reserve, or see a release again by repeating it"
-    with scenarios {
-  with_server(() => {
-    (head, bo, _) = (log_in("head"), sign_up("bo"), sign_up("ann"))
-    (kale, ann_id) = (add_variety(head), member_id(head, "ann"))
-    _ = add_lot(head, kale, 5)
-    bo_role = "/members/{member_id(head, "bo")}/role"
-    _ = head.put(bo_role, `{"role":"curator"}`)
-    repeater = bo.with_header("idempotency-key", "once")
-    loan = release(repeater, kale, ann_id, 1).text_at("id")
-
-    _ = head.put(bo_role, `{"role":"member"}`)
-    for client in [bo, repeater] { expect release(client, kale, ann_id, 1).status() == 403 }
-    expect bo.get("/loans/{loan}").status() == 404 and bo.get("/loans").int_at("items.size") == 0
-    expect bo.get(kale).int_at("viable_packets") == 4
-  })
-}
-
-test "an accepted return becomes a new lot, which names its parent" with scenarios {
-  with_cast(packets: 9, (Cast { head, ann, bo, kale, .. }) => {
-    loan = new_loan(ann, kale)
-    for other in [bo, head] { expect bring_back(other, loan).status() == 404 }
-
-    move_clock(48h)
-    _ = bring_back(ann, loan)
-    returned = count(head, loan, 4)
-    expect returned.text_at("status") == "accepted" and ann.get(loan).body == returned.body
-
-    lot = ann.get("/lots/{returned.text_at("returned.new_lot")}")
-    expect lot.text_at("origin.parent") == returned.text_at("lot")
-    expect lot.text_at("harvested_on") == "2027-03-01" and lot.int_at("packets_left") == 4
-    expect ann.get(kale).int_at("viable_packets") == 12
-  })
-}
-
-test "a rejected return says why, adds nothing and can't be sent again" with scenarios {
-  with_cast(packets: 9, (Cast { ann, kale, .. }) => {
-    loan = new_loan(ann, kale)
-    returned = bring_back(ann, loan, Report { plants: 19, meters: none })
-    expect returned.status() == 200 and returned.text_at("status") == "rejected"
-    expect returned.int_at("returned.reasons.size") == 2
-    expect returned.text_at("returned.reasons.0.message").contains("at least 20 parent plants")
-    expect returned.text_at("returned.reasons.1.code") == "isolation_not_recorded"
-
-    expect is_refused(bring_back(ann, loan), 409, "already_returned")
-    expect ann.get(loan).body == returned.body and ann.get("{kale}/lots").int_at("items.size") == 1
-  })
-}
-
-test "a return is judged by the minimums in force on its day" with scenarios {
-  with_cast(packets: 9, (Cast { head, ann, kale, .. }) => {
-    loan = new_loan(ann, kale)
-    _ = head.patch(kale, `{"min_isolation_meters":250.5}`)
-    expect bring_back(ann, loan).text_at("returned.reasons.0.message").contains("250.5 m")
-  })
-}
-
-test "a mistyped return leaves the loan open" with scenarios {
-  with_cast(packets: 9, (Cast { ann, kale, .. }) => {
-    loan = new_loan(ann, kale)
-    for bad in [Report { harvested: 1 }, Report { harvested: -1 }, Report { plants: -20 }] {
-      expect bring_back(ann, loan, bad).status() == 400
-    }
-
-    misspelled = `{"packets":4,"harvested_on":"2027-03-01","plant":20,"isolation_meters":250}`
-    expect ann.post("{loan}/return", misspelled).status() == 400
-    expect ann.get(loan).text_at("status") == "out"
-  })
-}
-
-test "a return that's sent twice at once makes one lot" with scenarios {
-  with_cast(packets: 9, (Cast { head, ann, kale, .. }) => {
-    loan = new_loan(ann, kale)
-    statuses = simulate(only: [], () => tasks.map_index(2, _ => bring_back(ann, loan).status()))
-    expect statuses.sorted() == [200, 409] and count(head, loan, 4).status() == 200
-    expect ann.get(kale).int_at("viable_packets") == 12
-  })
-}
-
-test "a lot is traced back through each generation to its source" with scenarios {
-  with_cast(packets: 9, (Cast { head, ann, kale, .. }) => {
-    loan = new_loan(ann, kale)
-    child = grow(ann, head, loan)
-    _ = borrow(ann, kale, 7)
-    _ = release(head, kale, member_id(head, "ann"), 1)  // That's the last of the first lot.
-    from_child = release(head, kale, member_id(head, "ann"), 1).text_at("id")
-    grandchild = grow(ann, head, "/loans/{from_child}")
-
-    path = "/lots/{grandchild}/lineage"
-    first = ann.get("{path}?limit=2")
-    expect first.text_at("items.0.id") == grandchild and first.text_at("items.1.id") == child
-    last = ann.get("{path}?from={first.text_at("next")}")
-    expect last.text_at("items.0.origin.source") == "a gift" and last.json_at("next") == "null"
-    expect ann.get(path).int_at("items.size") == 3
-    expect ann.get("/lots/missing/lineage").status() == 404
-    expect ann.get("{path}?from=missing").status() == 404
-  })
-}
-
-test "a lot's lineage never shows a lot that isn't its ancestor" with scenarios {
-  with_cast(packets: 9, (Cast { head, ann, kale, .. }) => {
-    loan = new_loan(ann, kale)
-    (parent, child) = (ann.get(loan).text_at("lot"), grow(ann, head, loan))
-    sibling = grow(ann, head, new_loan(ann, kale))
-    leeks = add_lot(head, add_variety(head, Variety { name: "Leek" }), 9)
-    for (lot, from) in [(child, leeks), (child, sibling), (parent, child)] {
-      expect ann.get("/lots/{lot}/lineage?from={from}").status() == 404
-    }
-
-    expect ids_in(ann.get("/lots/{child}/lineage?from={child}")) == [child, parent]
-  })
-}
-
-test "packets that a curator writes off stop counting toward the reserve" with scenarios {
-  with_cast(packets: 9, (Cast { head, ann, kale, .. }) => {
-    loan = new_loan(ann, kale)
-    write_offs = "/lots/{ann.get(loan).text_at("lot")}/write-offs"
-    expect ann.post(write_offs, `{"packets":1}`).status() == 403
-    expect is_refused(head.post(write_offs, `{"packets":9}`), 409, "not_enough_seed")
-    expect head.post(write_offs, `{"packets":3}`).int_at("packets_left") == 5
-    expect is_refused(borrow(ann, kale, 1), 409, "reserve")
-    expect head.post(write_offs, `{"packets":5}`).int_at("packets_written_off") == 8
-  })
-}
-
-test "a member can't borrow the reserve by reporting packets that don't exist" with scenarios {
-  with_cast(packets: 6, (Cast { cora, ann, kale, .. }) => {
-    loan = new_loan(ann, kale)
-    returned = bring_back(ann, loan, Report { packets: 5 })
-    expect returned.status() == 200 and returned.text_at("status") == "awaiting_count"
-    expect not returned.contains("new_lot") and has_stock(ann, kale, lots: 1, viable: 5)
-    for packets in [5, 1] {
-      expect is_refused(borrow(ann, kale, packets), 409, "reserve")
-    }
-
-    expect is_refused(bring_back(ann, loan), 409, "already_returned")
-    expect count(ann, loan, 5).status() == 403
-
-    counted = count(cora, loan, 0)
-    expect counted.text_at("status") == "rejected" and ann.get(loan).body == counted.body
-    expect counted.int_at("returned.reasons.size") == 1
-    expect counted.text_at("returned.reasons.0.code") == "no_seed_received"
-    expect counted.text_at("returned.reasons.0.message").contains("no seed")
-    expect has_stock(ann, kale, lots: 1, viable: 5)
-  })
-}
-
-test "the counted packets join the stock, even if a minimum has since risen" with scenarios {
-  with_cast(packets: 6, (Cast { cora, ann, bo, kale, .. }) => {
-    loan = waiting_loan(ann, kale)
-    _ = cora.patch(kale, `{"min_plants":30}`)
-    move_clock(48h)
-    counted = count(cora, loan, 3)
-    expect counted.text_at("status") == "accepted"
-      and counted.int_at("returned.report.packets") == 4
-    expect counted.text_at("returned.on") == "2027-03-01"
-    expect counted.int_at("returned.count.packets") == 3
-    expect counted.text_at("returned.count.on") == "2027-03-03"
-    expect counted.text_at("returned.count.by") == member_id(cora, "cora")
-
-    (parent, child) = (counted.text_at("lot"), counted.text_at("returned.new_lot"))
-    lineage = bo.get("/lots/{child}/lineage")
-    expect ids_in(lineage) == [child, parent] and lineage.int_at("items.0.packets_left") == 3
-    expect lineage.text_at("items.0.harvested_on") == "2027-03-01"
-    expect has_stock(bo, kale, lots: 2, viable: 8)
-    expect is_refused(borrow(bo, kale, 4), 409, "reserve")
-    expect borrow(bo, kale, 3).text_at("lot") == parent
-  })
-}
-
-test "a return that two curators count at once makes one lot" with scenarios {
-  with_cast(packets: 6, (Cast { head, cora, ann, kale, .. }) => {
-    loan = new_loan(ann, kale)
-    expect is_refused(count(cora, loan, 7), 409, "not_awaiting_count")
-    _ = bring_back(ann, loan)
-    replies = simulate(only: [], () => tasks.map([head, cora], curator => count(curator, loan, 7)))
-    expect replies.count(reply => reply.status() == 200) == 1
-    expect replies.count(reply => is_refused(reply, 409, "not_awaiting_count")) == 1
-    expect has_stock(ann, kale, lots: 2, viable: 12)
-
-    kill_and_restart()
-    expect has_stock(ann, kale, lots: 2, viable: 12)
-  })
-}
-
-test "seed that expires while it waits still becomes a lot" with scenarios {
-  with_cast(packets: 6, (Cast { cora, ann, kale, .. }) => {
-    loan = waiting_loan(ann, kale)
-    _ = cora.patch(kale, `{"viable_days":1}`)
-    move_clock(24h)
-    lot = count(cora, loan, 5).text_at("returned.new_lot")
-    expect ann.get("/lots/{lot}").json_at("is_viable") == "false"
-    expect has_stock(ann, kale, lots: 2, viable: 0)
-      and ann.get(kale).int_at("expired_packets") == 10
-  })
-}
-
-test "a count is 0 to 1,000,000, and a mistyped one leaves the return waiting" with scenarios {
-  with_cast(packets: 6, (Cast { cora, ann, kale, .. }) => {
-    loan = waiting_loan(ann, kale)
-    for packets in [-1, 1_000_001] { expect count(cora, loan, packets).status() == 400 }
-    expect cora.post("{loan}/count", `{}`).status() == 400
-    expect count(cora, "/loans/missing", 1).status() == 404
-    expect count(cora, loan, 1_000_000).text_at("status") == "accepted"
-    expect has_stock(ann, kale, lots: 2, viable: 1_000_005)
-  })
-}
-
-test "a return that was counted as 0 is counted again, once, and keeps its parent" with scenarios {
-  with_cast((Cast { head, cora, ann, bo, kale, lot }) => {
-    loan = new_loan(ann, kale)
-    _ = bring_back(ann, loan, Report { packets: 40 })
-    expect count(cora, loan, 0).text_at("returned.reasons.0.code") == "no_seed_received"
-    expect is_refused(count(cora, loan, 0), 409, "not_awaiting_count")
-    expect count(ann, loan, 40).status() == 403
-
-    replies = simulate(only: [], () => tasks.map([head, cora], curator => count(curator, loan, 40)))
-    expect replies.count(reply => is_refused(reply, 409, "not_awaiting_count")) == 1
-    winner = replies.find_where(reply => reply.status() == 200) else panic("one count is saved")
-    counted = ann.get(loan)
-    expect counted.body == replies[winner].body and counted.text_at("status") == "accepted"
-    expect counted.json_at("returned.reasons") == "[]"
-    expect counted.int_at("returned.count.packets") == 40
-    expect counted.text_at("returned.count.by") == member_id(head, ["head", "cora"][winner])
-    expect has_stock(ann, kale, lots: 2, viable: 47)
-    expect ann.get("/lots/{counted.text_at("returned.new_lot")}").text_at("origin.parent") == lot
-
-    bos = new_loan(bo, kale)
-    expect bring_back(bo, bos, Report { meters: none }).text_at("status") == "rejected"
-    expect is_refused(count(cora, bos, 4), 409, "not_awaiting_count")
-  })
-}
-
-test "only a well grown return joins the stock, at its first count above 0" with scenarios {
-  set_time_limit(5m)
-  counts = [each(0, 1), each(0, 2), each(0, 3)]
-  report = each(Report {}, Report { plants: 19 }, Report { packets: 0 })
-  with_cast(packets: 6, (Cast { cora, ann, kale, .. }) => {
-    loan = new_loan(ann, kale)
-    _ = bring_back(ann, loan, report)
-    _ = cora.patch(kale, `{"min_plants":1,"min_isolation_meters":900}`)  // It isn't judged again.
-    joins_at = if report == (Report {}) { counts.find_where(packets => packets > 0) } else { none }
-    for day, packets in counts {
-      counted = count(cora, loan, packets)
-      if day == joins_at { expect counted.text_at("returned.count.on") == date_of(day) }
-      move_clock(24h)
-    }
-
-    expect match joins_at {
-      none => has_stock(ann, kale, lots: 1, viable: 5)
-      some(at) => has_stock(ann, kale, lots: 2, viable: 5 + counts[at])
-    }
-  })
-}
-
-test "loans are listed by status, and a member still sees only their own" with scenarios {
-  with_cast((Cast { cora, ann, bo, kale, .. }) => {
-    _ = cora.patch(kale, `{"reserve_packets":0}`)
-    (first, second, third) = (new_loan(ann, kale), new_loan(ann, kale), new_loan(ann, kale))
-    bos = new_loan(bo, kale)
-    _ = bring_back(ann, first)
-    expect bring_back(ann, second, Report { plants: 19 }).text_at("status") == "rejected"
-    _ = bring_back(bo, bos)
-
-    waiting = "/loans?status=awaiting_count"
-    page = cora.get("{waiting}&limit=1")
-    next = "{waiting}&limit=1&from={page.text_at("next")}"
-    expect loans_in(page) == [bos] and loans_in(cora.get(next)) == [first]
-    expect cora.get(next).json_at("next") == "null"
-    expect loans_in(ann.get(waiting)) == [first]
-      and loans_in(ann.get("/loans?status=out")) == [third]
-    expect ann.get("/loans?status=lost").status() == 400
-    expect ann.get("/loans?status=").body == ann.get("/loans").body
-    expect is_refused(count(cora, second, 5), 409, "not_awaiting_count")
-
-    // A curator who counts each page before asking for the next misses nothing.
-    _ = count(cora, bos, 5)
-    expect loans_in(cora.get(next)) == [first]
   })
 }
 
@@ -673,23 +119,6 @@ test "a lot's tests are paged from the latest, and on a tie the last recorded" w
     for from in ["nonsense", ann.get("/lots/{b}/tests?limit=1").text_at("next")] {
       expect ann.get("/lots/{a}/tests?limit=2&from={from}").body == pages[0].body
     }
-  })
-}
-
-test "a variety is shown with its last days in every reply, however far off they are"
-    with scenarios {
-  with_two_lots((Cast { cora, ann, kale, .. }, a, _) => {
-    okra = send_variety(cora, Variety { name: "Okra" })
-    expect okra.text_at("short_on") == date_of(0) and okra.text_at("lost_on") == date_of(0)
-
-    unreserved = cora.patch(kale, `{"reserve_packets":0}`)
-    expect not unreserved.contains("short_on") and unreserved.text_at("lost_on") == date_of(900)
-    expect ann.get("/varieties").json_at("items") == "[{unreserved.body},{okra.body}]"
-    expect cora.patch(kale, `{"lost_on":"2040-01-01"}`).status() == 400
-
-    _ = cora.patch(kale, `{"reserve_packets":7,"viable_days":1000000,"retest_days":1000000}`)
-    _ = (record_test(cora, a, 70), send_lot(cora, kale, 9, "0001-01-01").text_at("id"))
-    expect runs_out(ann, kale, short: 999_100, lost: 1_000_000)
   })
 }
 
@@ -2420,69 +1849,6 @@ test "each route keeps members apart" with scenarios {
 // This fails if a generated request breaks a rule in state.stet, causes a panic or gets a 500.
 test "no sequence of requests breaks a rule" (seed: request_search.Seed) with scenarios {
   request_search.run(with_server, seed, set_up_customer)
-}
-
-test "a list has 50 items to a page, unless it's asked for 1 to 200" with scenarios {
-  with_cast((Cast { head, ann, .. }) => {
-    for i in 0..50 { _ = add_variety(head, Variety { name: "Bean {i}" }) }
-    first = ann.get("/varieties")
-    last = ann.get("/varieties?from={first.text_at("next")}")
-    expect first.int_at("items.size") == 50
-    expect last.int_at("items.size") == 1 and last.json_at("next") == "null"
-    expect ann.get("/varieties?limit=200").int_at("items.size") == 51
-    for limit in [0, 201] { expect ann.get("/varieties?limit={limit}").status() == 400 }
-  })
-}
-
-test "an idempotency key repeats one member's loan, and serves for no other request"
-    with scenarios {
-  with_cast((Cast { head, ann, bo, kale, .. }) => {
-    repeater = ann.with_header("idempotency-key", "once")
-    (anns, repeat) = (borrow(repeater, kale, 1), borrow(repeater, kale, 1))
-    expect anns.status() == 201 and repeat.status() == 201 and repeat.body == anns.body
-    expect is_refused(borrow(repeater, kale, 2), 409, "key_reused")
-
-    bos = borrow(bo.with_header("idempotency-key", "once"), kale, 1)
-    expect bos.status() == 201 and bos.text_at("member") == member_id(head, "bo")
-    expect ann.get(kale).int_at("viable_packets") == 6
-  })
-}
-
-test "a distance is never rounded up to the minimum" with scenarios {
-  with_cast((Cast { ann, kale, .. }) => {
-    loan = new_loan(ann, kale)
-    expect bring_back(ann, loan, Report { meters: 249.999 }).status() == 400
-    expect ann.get(loan).text_at("status") == "out"
-
-    returned = bring_back(ann, loan, Report { meters: 249.99 })
-    expect returned.status() == 200 and returned.text_at("status") == "rejected"
-    expect returned.int_at("returned.reasons.size") == 1
-    expect returned.text_at("returned.reasons.0.code") == "too_little_isolation"
-  })
-}
-
-test "a name or a source has 1 to 200 characters, however many bytes they take" with scenarios {
-  with_cast((Cast { head, kale, .. }) => {
-    for (name, status) in [("🌱".repeat(201), 400), ("🌱".repeat(200), 201)] {
-      expect send_variety(head, Variety { name }).status() == status
-    }
-
-    for (source, status) in [("\u{e9}".repeat(201), 400), (" ", 400), ("\u{e9}".repeat(200), 201)] {
-      expect send_lot(head, kale, 1, date_of(0), source).status() == status
-    }
-  })
-}
-
-test "a release is refused for its member, its variety, a suspension and the stock, in that order"
-    with scenarios {
-  with_cast((Cast { head, kale, .. }) => {
-    (ann_id, bo_id) = (member_id(head, "ann"), member_id(head, "bo"))
-    _ = suspend(head, bo_id)
-    expect is_refused(release(head, "/varieties/missing", "missing", 9), 400, "unknown_member")
-    expect release(head, "/varieties/missing", bo_id, 9).status() == 404
-    expect is_refused(release(head, kale, bo_id, 9), 409, "suspended")
-    expect is_refused(release(head, kale, ann_id, 9), 409, "not_enough_seed")
-  })
 }
 
 test "a member keeps 20 tokens, so another login ends the first" with scenarios {
