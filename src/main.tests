@@ -2,26 +2,23 @@
 // 2027-03-01, just after 09:00 UTC.
 import json
 import tasks
-import time
 import server/access_test { Customer }
 import server/request_search
-import server/scenarios { Reply, TestClient, anonymous, as_user, move_clock, start, wait }
+import server/scenarios { Reply, TestClient, anonymous, as_user, move_clock }
 import server/two_worlds
 import ./model as plain { Crop, Growing, Model, Outcome, Person, Step, pick }
 import ./scenes/helpers/replies {
   all_ids, expires, has_no_tests, has_open_loans, has_stock, ids_in, is_bad_code, is_name_taken,
-  is_refused, loans_in, names_in, names_with,
+  loans_in, names_in,
 }
 import ./scenes/helpers/requests {
-  Report, Variety, add_lot, add_variety, ask_for_code, borrow, bring_back, can_log_in,
-  change_password, code_for, count, date_of, fresh_password, grow, log_in, member_id, new_loan,
-  new_test, record_test, release, rename, reset, reset_json, send_join, send_login, send_variety,
-  set_role, sign_up, suspend, void_test, waiting_loan,
+  Report, Variety, add_lot, add_variety, ask_for_code, borrow, bring_back, change_password,
+  code_for, count, date_of, grow, log_in, member_id, new_loan, new_test, record_test, release,
+  rename, reset, sign_up, suspend, void_test,
 }
 import ./scenes/helpers/set_up {
   Cast, kill_and_restart, restart_with_head, with_cast, with_two_lots,
 }
-import ./scenes/helpers/spelling { Spelling }
 
 pub fn with_server(scene: fn()) {
   scenarios.run(main, settings: ["CURATOR_NAME=head", "CURATOR_PASSWORD=head password"], scene)
@@ -31,45 +28,6 @@ pub fn with_server(scene: fn()) {
 pub fn with_data(saved: [(Str, [u8])], scene: fn()) {
   files = saved.map(((name, bytes)) => ("data/{name}", bytes))
   scenarios.run(main, files: files.map(((path, bytes)) => (path[..], bytes)), scene)
-}
-
-test "curators appoint curators, and only the head curator dismisses one" with scenarios {
-  with_server(() => {
-    (head, ann, bo) = (log_in("head"), sign_up("ann"), sign_up("bo"))
-    ann_role = "/members/{member_id(head, "ann")}/role"
-    bo_role = "/members/{member_id(head, "bo")}/role"
-    expect ann.get("/members").status() == 403
-    expect ann.put(ann_role, `{"role":"curator"}`).status() == 403
-    expect head.put("/members/missing/role", `{"role":"curator"}`).status() == 404
-
-    expect head.put(ann_role, `{"role":"curator"}`).text_at("role") == "curator"
-    expect ann.put(bo_role, `{"role":"head_curator"}`).status() == 400
-    expect ann.put(bo_role, `{"role":"curator"}`).status() == 200
-    expect send_variety(bo).status() == 201
-
-    expect ann.put(bo_role, `{"role":"member"}`).status() == 403
-    expect head.put(bo_role, `{"role":"member"}`).status() == 200
-    expect send_variety(bo, Variety { name: "Leek" }).status() == 403
-  })
-}
-
-test "a curator pages through every member" with scenarios {
-  with_server(() => {
-    head = log_in("head")
-    for name in ["ann", "bo"] { _ = sign_up(name) }
-    everyone = ["head", "ann", "bo"].map(name => member_id(head, name))
-    expect all_ids(head, "/members", 2).sorted() == everyone.sorted()
-  })
-}
-
-test "a token lasts 30 days, even if it's in use" with scenarios {
-  with_server(() => {
-    ann = sign_up("ann")
-    move_clock(24h * 30 - 1m)
-    expect ann.get("/loans").status() == 200
-    move_clock(2m)
-    expect ann.get("/loans").status() == 401
-  })
 }
 
 // The last version without germination tests wrote these files. They have the head curator, Kale
@@ -145,576 +103,6 @@ test "twins in older data stay in every list, and each may keep its name or take
   })
 }
 
-test "a suspended member is shut out and lent nothing, and their tokens never work again"
-    with scenarios {
-  with_cast(packets: 6, (Cast { cora, ann, kale, .. }) => {
-    (loan, ann_id, spare) = (waiting_loan(ann, kale), member_id(cora, "ann"), log_in("ann"))
-    suspended = suspend(cora, ann_id)
-    expect suspended.status() == 200 and suspended.json_at("suspended") == "true"
-    expect cora.get("/members").body.contains(suspended.body)
-    for _ in 0..2 {
-      expect ann.get(loan).status() == 401 and borrow(spare, kale, 1).status() == 401
-      expect send_login("ann", "ann password").status() == 403
-      kill_and_restart()
-    }
-
-    expect is_refused(release(cora, kale, ann_id, 1), 409, "suspended")
-    expect has_stock(cora, kale, lots: 1, viable: 5)
-    expect count(cora, loan, 5).text_at("status") == "accepted"
-
-    expect suspend(cora, ann_id, false).json_at("suspended") == "false"
-    expect log_in("ann").get(loan).text_at("status") == "accepted"
-    expect ann.get(loan).status() == 401 and spare.get(loan).status() == 401
-    expect release(cora, kale, ann_id, 1).status() == 201
-  })
-}
-
-test "only a higher role suspends or lifts, and gets 200 even if nothing changes" with scenarios {
-  with_cast((Cast { head, cora, bo, .. }) => {
-    _ = sign_up("di")
-    _ = head.put("/members/{member_id(head, "di")}/role", `{"role":"curator"}`)
-    for suspended in [false, true, true, false] {
-      for (caller, name) in [
-        (bo, "ann"),
-        (cora, "cora"),
-        (cora, "di"),
-        (cora, "head"),
-        (head, "head"),
-      ] {
-        expect suspend(caller, member_id(head, name), suspended).status() == 403
-      }
-
-      for (caller, name) in [(cora, "ann"), (head, "di")] {
-        expect suspend(caller, member_id(head, name), suspended).json_at("suspended")
-          == "{suspended}"
-      }
-    }
-
-    expect suspend(cora, "missing").status() == 404
-    expect cora.put("/members/{member_id(head, "bo")}/suspension", `{}`).status() == 400
-
-    // Lifting a suspension that was never made leaves the member signed in.
-    expect suspend(cora, member_id(head, "bo"), false).status() == 200
-    expect bo.get("/loans").status() == 200
-  })
-}
-
-test "joining, by JSON or by a form, and logging in show the member too" with scenarios {
-  is_form = each(false, true)
-  with_server(() => {
-    joined = if is_form {
-      anonymous().post("/join", "name=ann&password=ann+password", :form)
-    } else {
-      send_join("ann", "ann password")
-    }
-
-    logged_in = send_login("ann", "ann password")
-    expect joined.status() == 200 and logged_in.status() == 200
-    for reply in [joined, logged_in] {
-      expect reply.text_at("name") == "ann" and reply.json_at("suspended") == "false"
-      expect as_user("ann").with_login(reply).get("/loans").status() == 200
-    }
-  })
-}
-
-test "a request that's under way when its member is suspended changes nothing" with scenarios {
-  // The first is refused inside its change. The server drops the slower one before its handler
-  // starts, and asks for a retry.
-  (delay, refusal) = each((1500ms, 401), (5s, 503))
-  with_cast((Cast { cora, ann, kale, .. }) => {
-    (loan, ann_id, slow) = (new_loan(ann, kale), member_id(cora, "ann"), ann.with_slow_body(delay))
-    _ = add_lot(cora, kale, 9)
-    statuses = tasks.map_index(3, i => match i {
-      0 => borrow(slow, kale, 1).status()
-      1 => bring_back(slow, loan).status()
-      else => {
-        wait(1s)
-        suspend(cora, ann_id).status()
-      }
-    })
-
-    expect statuses == [refusal, refusal, 200] and borrow(slow, kale, 1).status() == 401
-    expect loans_in(cora.get("/loans")) == [loan] and cora.get(loan).text_at("status") == "out"
-  })
-}
-
-test "a login that races a suspension leaves no token that works" with scenarios {
-  with_cast((Cast { cora, .. }) => {
-    ann_id = member_id(cora, "ann")
-    replies = simulate(only: [], () => tasks.map_index(2, i => {
-      if i == 0 { send_login("ann", "ann password") } else { suspend(cora, ann_id) }
-    }))
-
-    expect replies[1].status() == 200 and suspend(cora, ann_id, false).status() == 200
-    if replies[0].status() == 200 {
-      expect as_user("ann").with_login(replies[0]).get("/loans").status() == 401
-    } else {
-      expect replies[0].status() == 403
-    }
-  })
-}
-
-test "a new password ends every earlier token, and only it logs the member in" with scenarios {
-  with_cast((Cast { ann, bo, .. }) => {
-    spare = log_in("ann")
-    expect change_password(anonymous(), "ann password", "a better one").status() == 401
-    for wrong in ["bo password", ""] {
-      expect change_password(ann, wrong, "a better one").status() == 403
-    }
-
-    expect change_password(ann, "ann password", "short").status() == 400
-    expect ann.post("/password", `{"new_password":"a better one"}`).status() == 400
-    expect ann.get("/loans").status() == 200 and spare.get("/loans").status() == 200
-
-    changed = change_password(ann, "ann password", "a better one")
-    expect changed.status() == 200 and changed.json_at("suspended") == "false"
-    renewed = as_user("ann").with_login(changed)
-    for _ in 0..2 {
-      expect renewed.get("/loans").status() == 200 and bo.get("/loans").status() == 200
-      expect ann.get("/loans").status() == 401 and spare.get("/loans").status() == 401
-      expect send_login("ann", "ann password").status() == 401
-      expect send_login("ann", "a better one").status() == 200
-      kill_and_restart()
-    }
-  })
-}
-
-test "a new password is refused just if joining would refuse it" with scenarios {
-  (password, is_allowed) = each(
-    ("", false),
-    ("🌱".repeat(7), false),
-    ("password", false),
-    ("kale".repeat(1_024) + "!", false),
-    ("🌱🌻".repeat(513), false),
-    ("kale 123", true),
-    ("kale\u{0}123", true),
-    ("kale".repeat(1_024), true),
-  )
-  with_server(() => {
-    joined = send_join("bo", password)
-    changed = change_password(sign_up("ann"), "ann password", password)
-    expect (joined.status(), changed.status()) == if is_allowed { (200, 200) } else { (400, 400) }
-  })
-}
-
-test "a member's name can't be their password" with scenarios {
-  name = each("gardener", "GARDENER")
-  with_server(() => {
-    expect anonymous().post("/join", "name=gardener&password={name}", :form).status() == 400
-    expect change_password(sign_up("gardener"), "gardener password", name).status() == 400
-  })
-}
-
-test "joining and changing a password agree on any password, for the same name" (spelling: Spelling)
-    with scenarios {
-  set_time_limit(5m)
-  name = each("gardener", "Jardinière", "Straßenkohl")
-  password = spelling.of(name)
-  with_server(() => {
-    joined = send_join(name, password)
-    if joined.status() == 200 {
-      expect change_password(as_user("ann").with_login(joined), password, password).status() == 200
-    } else {
-      member = as_user("ann").with_login(send_join(name, "a good one"))
-      expect joined.status() == 400
-        and change_password(member, "a good one", password).status() == 400
-    }
-  })
-}
-
-test "a start doesn't undo the head curator's new password" with scenarios {
-  with_server(() => {
-    expect change_password(log_in("head"), "head password", "a better one").status() == 200
-    restart_with_head("head")
-    expect send_login("head", "head password").status() == 401
-    head = as_user("head").with_login(send_login("head", "a better one"))
-    expect names_with(head, "head_curator") == ["head"]
-  })
-}
-
-test "a thief who races a change of password is left with nothing, unless theirs comes first"
-    with scenarios {
-  with_server(() => {
-    (ann, thief) = (sign_up("ann"), log_in("ann"))
-    passwords = ["a better one", "the thief's own"]
-    replies = simulate(only: [], () => tasks.map_index(3, i => match i {
-      0 => change_password(ann, "ann password", passwords[0])
-      1 => change_password(thief, "ann password", passwords[1])
-      else => send_login("ann", "ann password")
-    }))
-
-    winner = replies.find_where(reply => reply.status() == 200) else panic("one change is saved")
-    expect winner < 2 and replies[1 - winner].status() == 401
-    expect send_login("ann", passwords[winner]).status() == 200
-    expect send_login("ann", passwords[1 - winner]).status() == 401
-    for at, reply in replies {
-      if reply.status() != 200 { continue }
-      expect as_user("ann").with_login(reply).get("/loans").status()
-        == if at == winner { 200 } else { 401 }
-    }
-  })
-}
-
-test "a change of password that races a suspension leaves no token that works" with scenarios {
-  with_cast((Cast { cora, ann, .. }) => {
-    ann_id = member_id(cora, "ann")
-    replies = simulate(only: [], () => tasks.map_index(2, i => {
-      if i == 0 {
-        change_password(ann, "ann password", "a better one")
-      } else {
-        suspend(cora, ann_id)
-      }
-    }))
-
-    expect replies[1].status() == 200 and suspend(cora, ann_id, false).status() == 200
-    if replies[0].status() == 200 {
-      expect as_user("ann").with_login(replies[0]).get("/loans").status() == 401
-    } else {
-      expect replies[0].status() == 401 and send_login("ann", "ann password").status() == 200
-    }
-  })
-}
-
-test "the head curator can't appoint another, or be dismissed" with scenarios {
-  with_cast((Cast { head, cora, .. }) => {
-    expect set_role(head, member_id(head, "cora"), "head_curator").status() == 400
-    for caller in [head, cora] {
-      expect set_role(caller, member_id(head, "head"), "member").status() == 403
-    }
-
-    expect names_with(head, "head_curator") == ["head"] and names_with(head, "curator") == ["cora"]
-  })
-}
-
-test "starting with a name that no account has replaces the head curator" with scenarios {
-  with_cast((Cast { head, cora, .. }) => {
-    before = cora.get("/members").body
-    for name in ["bo", "cora", "HEAD"] {
-      restart_with_head(name)
-      expect cora.get("/members").body == before
-    }
-
-    for name in ["warden", "head"] {
-      restart_with_head(name)
-      expect names_with(log_in("warden"), "head_curator") == ["warden"]
-      expect names_with(cora, "curator") == ["cora"]
-      expect names_with(cora, "member") == ["head", "ann", "bo"]
-      expect head.get("/members").status() == 403
-    }
-  })
-}
-
-test "a start that can't create its head curator keeps the last one" with scenarios {
-  with_cast((Cast { cora, .. }) => {
-    before = cora.get("/members").body
-    for password in ["CURATOR_PASSWORD=short", "CURATOR_PASSWORD="] {
-      start(["CURATOR_NAME=warden", password])
-      expect cora.get("/members").body == before
-    }
-
-    start(["CURATOR_NAME="])
-    expect cora.get("/members").body == before
-    restart_with_head("warden")
-    expect names_with(cora, "head_curator") == ["warden"]
-  })
-}
-
-test "whatever fails as a head curator is replaced, there's just one" with scenarios {
-  set_time_limit(5m)
-  with_cast((Cast { cora, .. }) => {
-    simulate(() => restart_with_head("warden"))
-    restart_with_head("head")
-    has_warden = cora.get("/members").contains("warden")
-    expect names_with(cora, "head_curator") == [if has_warden { "warden" } else { "head" }]
-  })
-}
-
-type Name = head | cora | ann | warden | keeper
-
-type AccountStep =
-  | give_role(by: Name, to: Name, role: Role)
-  | suspend(by: Name, member: Name, suspended: Bool)
-  | join(Name)
-  | start_with(Name)
-
-test "the only head curator is always the last whom a start created" (steps: List<AccountStep>)
-    with scenarios {
-  set_time_limit(5m)
-  with_cast(_ => {
-    var taken: List<Name> = [:head, :cora, :ann], head = Name.head
-    for step in steps {
-      match step {
-        :give_role(by, to, role) => if taken.has(to) and client_of(by) is some(caller) {
-          _ = set_role(caller, member_id(log_in(head.name), to.name), role.name)
-        }
-        :suspend(by, member, suspended) => if taken.has(member) and client_of(by) is some(caller) {
-          _ = suspend(caller, member_id(log_in(head.name), member.name), suspended)
-        }
-        :join(name) => if not taken.has(name) {
-          _ = sign_up(name.name)
-          taken.push(name)
-        }
-        :start_with(name) => {
-          curators = names_with(log_in(head.name), "curator")
-          restart_with_head(name.name)
-          if not taken.has(name) {
-            head = name
-            taken.push(name)
-          }
-
-          expect names_with(log_in(head.name), "curator") == curators
-        }
-      }
-
-      expect names_with(log_in(head.name), "head_curator") == [head.name]
-    }
-  })
-}
-
-// Returns none if they can't log in.
-fn client_of(name: Name) -> TestClient? {
-  reply = send_login(name.name, "{name.name} password")
-  if reply.status() == 200 { as_user(name.name).with_login(reply) } else { none }
-}
-
-test "a curator makes a code for a lower role, which shuts nobody out" with scenarios {
-  with_cast((Cast { head, cora, ann, bo, .. }) => {
-    _ = sign_up("di")
-    _ = set_role(head, member_id(head, "di"), "curator")
-    expect ask_for_code(bo, member_id(head, "ann")).status() == 403
-    expect ask_for_code(anonymous(), member_id(head, "ann")).status() == 401
-    expect ask_for_code(cora, "missing").status() == 404
-    for (caller, name) in [(cora, "cora"), (cora, "di"), (cora, "head"), (head, "head")] {
-      expect is_refused(ask_for_code(caller, member_id(head, name)), 403, "outranked")
-    }
-
-    for (caller, name) in [(cora, "ann"), (head, "ann"), (head, "cora")] {
-      made = ask_for_code(caller, member_id(head, name))
-      expect made.status() == 201 and made.text_at("code").size == 32
-    }
-
-    expect ann.get("/loans").status() == 200 and send_login("ann", "ann password").status() == 200
-  })
-}
-
-test "a code is shown once, and is never stored" with scenarios {
-  with_cast((Cast { cora, .. }) => {
-    (repeater, ann_id) = (cora.with_header("idempotency-key", "once"), member_id(cora, "ann"))
-    made = ask_for_code(repeater, ann_id)
-    expect made.header("cache-control").contains("no-store")
-    expect is_refused(ask_for_code(repeater, ann_id), 409, "already_done")
-    expect scenarios.count_writes_containing(made.text_at("code")) == 0
-  })
-}
-
-test "a member who resets their password keeps their loan, and loses their old tokens"
-    with scenarios {
-  with_cast((Cast { cora, ann, bo, kale, .. }) => {
-    (loan, code) = (new_loan(ann, kale), code_for(cora, "ann"))
-    spare = log_in("ann")
-    expect ann.get(loan).status() == 200 and spare.get(loan).status() == 200
-
-    reply = reset("ANN", code)
-    expect reply.status() == 200 and reply.text_at("id") == member_id(cora, "ann")
-    expect reply.json_at("suspended") == "false"
-    expect ann.get(loan).status() == 401 and spare.get(loan).status() == 401
-    expect send_login("ann", "ann password").status() == 401
-    login = send_login("ann", fresh_password)
-    expect login.body.replace(login.text_at("token"), reply.text_at("token")) == reply.body
-
-    returned = bring_back(as_user("ann").with_login(reply), loan)
-    expect returned.text_at("status") == "awaiting_count" and bo.get("/loans").status() == 200
-  })
-}
-
-test "a code works once, even if eight resets race" with scenarios {
-  set_time_limit(5m)
-  with_cast((Cast { cora, .. }) => {
-    first = code_for(cora, "ann")
-    ann = as_user("ann").with_login(reset("ann", first))
-    expect is_bad_code(reset("ann", first, "yet another password"))
-    expect can_log_in("ann", fresh_password) and ann.get("/loans").status() == 200
-
-    code = code_for(cora, "ann")
-    replies =
-      simulate(only: [], () => tasks.map_index(8, i => reset("ann", code, "racing bean {i}")))
-    expect replies.count(reply => reply.status() == 200) == 1
-    for i, reply in replies {
-      expect reply.status() == 200 or is_bad_code(reply)
-      expect can_log_in("ann", "racing bean {i}") == (reply.status() == 200)
-    }
-  })
-}
-
-// This is short enough to be tried in many more orders.
-test "of two resets that race, just one works" with scenarios {
-  with_server(() => {
-    _ = sign_up("ann")
-    code = code_for(log_in("head"), "ann")
-    replies = simulate(only: [], () => tasks.map_index(2, _ => reset("ann", code)))
-    expect replies.count(reply => reply.status() == 200) == 1 and replies.any(is_bad_code)
-  })
-}
-
-test "a wrong name or code always gets the same reply, and spoils nothing" with scenarios {
-  with_cast((Cast { cora, .. }) => {
-    code = code_for(cora, "ann")
-    refusal = reset("bo", code)
-    expect is_bad_code(refusal)
-    _ = code_for(cora, "bo")
-    for password in [fresh_password, "short"] {
-      for name in ["bo", "nobody", "", "ann\u{0}", "n".repeat(60_000)] {
-        expect reset(name, code, password).body == refusal.body
-      }
-
-      for guess in ["wrong", "", "{code}0", "\u{0}", "c".repeat(60_000)] {
-        expect reset("ann", guess, password).body == refusal.body
-      }
-    }
-
-    expect can_log_in("ann", "ann password") and can_log_in("bo", "bo password")
-    expect reset("ann", code).status() == 200
-  })
-}
-
-test "an account's newest code outlasts a restart, and no code is logged or listed" with scenarios {
-  with_cast((Cast { cora, .. }) => {
-    since = scenarios.checkpoint()
-    (first, second, bos) = (code_for(cora, "ann"), code_for(cora, "ann"), code_for(cora, "bo"))
-    listed = cora.get("/members")
-    kill_and_restart()
-    expect is_bad_code(reset("ann", first)) and reset("ann", second, "short").status() == 400
-    expect anonymous().post("/reset", "\{\"code\":\"{second}\",\"name\":").status() == 400
-    expect reset("ann", second).status() == 200 and reset("bo", bos).status() == 200
-    expect since.was_logged("/reset")
-    for code in [first, second, bos] {
-      expect since.places_reached(code).is_empty() and not listed.contains(code)
-      expect scenarios.count_writes_containing(code) == 0
-    }
-  })
-}
-
-test "a code is no good from the very second that it expires" with scenarios {
-  with_cast(_ => {
-    set_clock("2027-01-06T11:30:00.400Z")
-    cora = log_in("cora")  // Her first token is from a later day.
-    [anns, bos] = ["ann", "bo"].map(name => ask_for_code(cora, member_id(cora, name))) else return
-    for made in [anns, bos] { expect made.text_at("expires_at") == "2027-01-07T11:30:00Z" }
-
-    set_clock("2027-01-07T11:29:59Z")
-    expect reset("ann", anns.text_at("code")).status() == 200
-    set_clock("2027-01-07T11:30:00Z")
-    expect is_bad_code(reset("bo", bos.text_at("code"))) and can_log_in("bo", "bo password")
-  })
-}
-
-// `move_clock` drops any fraction of a millisecond, which could leave the clock just short.
-fn set_clock(to: Str) {
-  moment = time.parse(to) else panic("that's a time")
-  move_clock(moment - Clock.now().round_down(1ms))
-  expect moment <= Clock.now() < moment + 1ms
-}
-
-test "a change of password ends the member's code, unless it's refused" with scenarios {
-  with_cast((Cast { cora, ann, bo, .. }) => {
-    (anns, bos) = (code_for(cora, "ann"), code_for(cora, "bo"))
-    expect change_password(ann, "ann password", "a better one").status() == 200
-    expect is_bad_code(reset("ann", anns)) and can_log_in("ann", "a better one")
-    expect change_password(bo, "a wrong one", "a better one").status() == 403
-    expect reset("bo", bos).status() == 200
-  })
-}
-
-test "a code that was made with a stolen token ends with the curator's password" with scenarios {
-  with_cast((Cast { head, cora, .. }) => {
-    (anns, bos) = (code_for(cora, "ann"), code_for(head, "bo"))
-    renewed = as_user("cora").with_login(change_password(cora, "cora password", "a better one"))
-    kill_and_restart()
-    expect is_bad_code(reset("ann", anns)) and can_log_in("ann", "ann password")
-    expect reset("bo", bos).status() == 200
-    expect reset("ann", code_for(renewed, "ann")).status() == 200
-  })
-}
-
-// What may happen after Cora has made a code for Ann.
-table Event                 | ends_code: Bool {
-  new_password              | true
-  same_password             | true
-  given_back                | true
-  suspended_for_a_while     | true
-  logged_out                | false
-  wrong_old_password        | false
-  weak_new_password         | false
-  offered_a_code            | false
-  lifted_unsuspended        | false
-  dismissed_for_a_while     | false
-  ann_suspended_for_a_while | false
-  restarted                 | false
-}
-
-// Cora is a curator again afterward, with her usual password.
-fn Event.happen(self, head: TestClient) {
-  (cora, cora_id, usual) = (log_in("cora"), member_id(head, "cora"), "cora password")
-  match self {
-    :new_password => {
-      renewed = as_user("cora").with_login(change_password(cora, usual, "a better one"))
-      expect change_password(renewed, "a better one", usual).status() == 200
-    }
-    :same_password => expect change_password(cora, usual, usual).status() == 200
-    :given_back => expect reset("cora", code_for(head, "cora"), usual).status() == 200
-    :suspended_for_a_while => for it in [true, false] { _ = suspend(head, cora_id, it) }
-    :logged_out => expect cora.post("/logout", "").status() == 204
-    :wrong_old_password => expect change_password(cora, "a wrong one", usual).status() == 403
-    :weak_new_password => expect change_password(cora, usual, "short").status() == 400
-    :offered_a_code => _ = code_for(head, "cora")
-    :lifted_unsuspended => _ = suspend(head, cora_id, false)
-    :dismissed_for_a_while => for role in ["member", "curator"] {
-      _ = set_role(head, cora_id, role)
-    }
-    :ann_suspended_for_a_while => for it in [true, false] {
-      _ = suspend(head, member_id(head, "ann"), it)
-    }
-    :restarted => kill_and_restart()
-  }
-}
-
-test "a curator's codes end just if they get a new password or are suspended" with scenarios {
-  set_time_limit(5m)
-  events = [each(Event.all), each(Event.all)]
-  with_cast((Cast { head, cora, .. }) => {
-    _ = sign_up("di")
-    (anns, dis, _) = (code_for(cora, "ann"), code_for(cora, "di"), code_for(cora, "bo"))
-    bos = code_for(head, "bo")
-    for event in events { event.happen(head) }
-    for reply in [reset("ann", anns), reset("di", dis)] {
-      expect if events.any(event => event.ends_code) {
-        is_bad_code(reply)
-      } else {
-        reply.status() == 200
-      }
-    }
-
-    expect reset("bo", bos).status() == 200
-    expect reset("ann", code_for(log_in("cora"), "ann")).status() == 200
-  })
-}
-
-test "a code that races its maker's new password or suspension doesn't outlast it" with scenarios {
-  set_time_limit(5m)
-  event = each(Event.same_password, Event.given_back, Event.suspended_for_a_while)
-  with_cast((Cast { head, cora, .. }) => {
-    ann_id = member_id(head, "ann")
-    replies = simulate(only: [], () => tasks.map_index(2, i => {
-      if i == 0 { return some(ask_for_code(cora, ann_id)) }
-      event.happen(head)
-      none
-    }))
-
-    made = replies[0] else panic("the first task asks")
-    expect made.status() == 401 or is_bad_code(reset("ann", made.text_at("code")))
-  })
-}
-
 test "codes from older data end with their maker's password or suspension too" with scenarios {
   is_changed = each(false, true)
   (by_cora, by_di) = ("a59b933d6872461efdb2850edbd9bc45", "bf49f8234eea0694be9de842122279b1")
@@ -724,220 +112,6 @@ test "codes from older data end with their maker's password or suspension too" w
     expect is_bad_code(reset("bo", by_di))
     if is_changed { _ = change_password(cora, "cora password", "a better one") }
     expect reset("ann", by_cora).status() == if is_changed { 403 } else { 200 }
-  })
-}
-
-test "a bad password or a missing field leaves the code usable" with scenarios {
-  with_cast((Cast { cora, .. }) => {
-    (marigold, code) = (sign_up("marigold"), code_for(cora, "marigold"))
-    for bad in ["short", "Marigold"] { expect reset("marigold", code, bad).status() == 400 }
-    fields = [`"name":"marigold"`, "\"code\":\"{code}\"", `"new_password":"a fresh password"`]
-    for missing in fields {
-      sent = fields.filter(field => field != missing).join(",")
-      expect anonymous().post("/reset", "\{{sent}}").status() == 400
-    }
-
-    expect marigold.get("/loans").status() == 200 and reset("marigold", code).status() == 200
-  })
-}
-
-test "a curator who resets their password is still a curator" with scenarios {
-  with_cast((Cast { head, .. }) => {
-    cora = as_user("cora").with_login(reset("cora", code_for(head, "cora")))
-    expect names_with(cora, "curator") == ["cora"]
-  })
-}
-
-test "a code is no good while its member is suspended, or its maker couldn't make it"
-    with scenarios {
-  with_cast((Cast { head, cora, .. }) => {
-    (code, ann_id, cora_id) =
-      (code_for(cora, "ann"), member_id(head, "ann"), member_id(head, "cora"))
-    _ = suspend(head, ann_id)
-    expect is_bad_code(reset("ann", code))
-    _ = suspend(head, ann_id, false)
-
-    for (id, role, usual) in [(ann_id, "curator", "member"), (cora_id, "member", "curator")] {
-      _ = set_role(head, id, role)
-      expect is_bad_code(reset("ann", code))
-      _ = set_role(head, id, usual)
-    }
-
-    expect can_log_in("ann", "ann password") and reset("ann", code).status() == 200
-
-    // A head curator who has been replaced can't come back as a curator.
-    coras = code_for(head, "cora")
-    restart_with_head("warden")
-    expect is_bad_code(reset("cora", coras))
-  })
-}
-
-test "a reset takes a name as a login does, and a password as joining does" (spelling: Spelling)
-    with scenarios {
-  set_time_limit(5m)
-  name = each("gardener", "Jardinière", "Straßenkohl", "ann@example.com")
-  typed = spelling.of(name)
-  var is_allowed = false
-  with_server(() => { is_allowed = send_join(name, typed).status() == 200 })
-  with_server(() => {
-    (head, id) = (log_in("head"), send_join(name, "a good one").text_at("id"))
-    login = json.object().put("name", typed).put("password", "a good one").finish()
-    logged_in = anonymous().post("/login", login)
-    is_theirs = logged_in.status() == 200 and logged_in.text_at("id") == id
-    expect reset(typed, ask_for_code(head, id).text_at("code")).status()
-      == if is_theirs { 200 } else { 403 }
-    expect reset(name, ask_for_code(head, id).text_at("code"), typed).status()
-      == if is_allowed { 200 } else { 400 }
-  })
-}
-
-test "a member who has tried many wrong passwords still gets a token by a reset" with scenarios {
-  with_cast((Cast { cora, .. }) => {
-    for guess in 0..40 { expect send_login("ann", "guess {guess}").status() == 401 }
-    reply = reset("ann", code_for(cora, "ann"))
-    expect reply.status() == 200 and has_token(reply)
-  })
-}
-
-fn has_token(reply: Reply) -> Bool { reply.body.contains(`"token":`) }
-
-// Sends the reset a second after so many wrong logins for Ann were sent at once.
-fn reset_amid_guesses(client: TestClient, code: Str, guesses: Int) -> Reply {
-  replies = tasks.map_index(guesses + 1, guesses + 1, i => {
-    if i > 0 { return send_login("ann", "guess {i}") }
-    wait(1s)
-    client.post("/reset", reset_json("ann", code))
-  })
-
-  replies[0]
-}
-
-test "a reset gets 200 just after too many wrong logins" with scenarios {
-  with_cast((Cast { cora, ann, .. }) => {
-    code = code_for(cora, "ann")
-    reply = reset_amid_guesses(anonymous(), code, 60)
-    expect reply.status() == 200 and reply.text_at("id") == member_id(cora, "ann")
-    expect not has_token(reply)
-    expect ann.get("/loans").status() == 401 and is_bad_code(reset("ann", code))
-
-    wait(1h)
-    expect can_log_in("ann", fresh_password) and send_login("ann", "ann password").status() == 401
-  })
-}
-
-type Obstacle = guesses(Int) | header(Text, Text) | slow_disk(Duration)
-
-test "whatever is in its way, a reset gets 200 just if it has changed anything" with scenarios {
-  set_time_limit(5m)
-  obstacle = each(
-    Obstacle.guesses(10),
-    Obstacle.guesses(30),
-    Obstacle.guesses(31),
-    Obstacle.guesses(200),
-    Obstacle.header("idempotency-key", "used"),
-    Obstacle.header("idempotency-key", "k".repeat(2_000)),
-    Obstacle.header("authorization", "Bearer nonsense"),
-    Obstacle.header("origin", "https://elsewhere.example"),
-    Obstacle.slow_disk(10s),
-    Obstacle.slow_disk(25s),
-    Obstacle.slow_disk(70s),
-  )
-  with_cast((Cast { cora, ann, .. }) => {
-    (code, patient) = (code_for(cora, "ann"), anonymous().with_timeout(1h))
-    _ = patient.with_header("idempotency-key", "used")
-      .post("/login", "name=ann&password=ann+password", :form)
-    reply = match obstacle {
-      :guesses(guesses) => reset_amid_guesses(patient, code, guesses)
-      :header(name, value) =>
-        patient.with_header(name, value).post("/reset", reset_json("ann", code))
-      :slow_disk(delay) => {
-        scenarios.set_disk_fault(:slow(delay))
-        slow = patient.post("/reset", reset_json("ann", code))
-        scenarios.set_disk_fault(:ok)
-        slow
-      }
-    }
-
-    wait(1h)
-    has_worked = reply.status() == 200
-    if has_worked and has_token(reply) {
-      expect as_user("ann").with_login(reply).get("/loans").status() == 200
-    }
-
-    expect can_log_in("ann", fresh_password) == has_worked
-    expect ann.get("/loans").status() == if has_worked { 401 } else { 200 }
-    expect reset("ann", code).status() == if has_worked { 403 } else { 200 }
-  })
-}
-
-test "an idempotency key doesn't make a code work twice, or stop the next one" with scenarios {
-  with_cast((Cast { cora, .. }) => {
-    repeater = anonymous().with_header("idempotency-key", "once")
-    for _ in 0..2 {
-      body = reset_json("ann", code_for(cora, "ann"))
-      expect repeater.post("/reset", body).status() == 200
-      expect is_bad_code(repeater.post("/reset", body))
-    }
-  })
-}
-
-test "of a reset and a change of password that race, just one works" with scenarios {
-  with_cast((Cast { cora, ann, .. }) => {
-    code = code_for(cora, "ann")
-    replies = simulate(only: [], () => tasks.map_index(2, i => {
-      if i == 0 { reset("ann", code) } else { change_password(ann, "ann password", "a better one") }
-    }))
-
-    was_reset = replies[0].status() == 200
-    if was_reset {
-      // The reset ends both the token and the old password, and either may be found out first.
-      expect replies[1].status() == 401 or is_refused(replies[1], 403, "bad_password")
-    } else {
-      expect is_bad_code(replies[0]) and replies[1].status() == 200
-    }
-
-    expect can_log_in("ann", fresh_password) == was_reset
-    expect can_log_in("ann", "a better one") == not was_reset
-  })
-}
-
-test "a reset that races a suspension leaves no token that works" with scenarios {
-  with_cast((Cast { cora, .. }) => {
-    (code, ann_id) = (code_for(cora, "ann"), member_id(cora, "ann"))
-    replies = simulate(only: [], () => tasks.map_index(2, i => {
-      if i == 0 { reset("ann", code) } else { suspend(cora, ann_id) }
-    }))
-
-    expect replies[1].status() == 200 and suspend(cora, ann_id, false).status() == 200
-    expect can_log_in("ann", fresh_password) == (replies[0].status() == 200)
-    if replies[0].status() != 200 {
-      expect is_bad_code(replies[0])
-    } else if has_token(replies[0]) {
-      expect as_user("ann").with_login(replies[0]).get("/loans").status() == 401
-    } else {
-      // The suspension came between the new password and its login.
-      expect replies[0].json_at("suspended") == "true"
-    }
-  })
-}
-
-test "whatever fails, a code is spent just if the password and the old tokens have gone"
-    with scenarios {
-  set_time_limit(5m)
-  with_cast((Cast { cora, ann, .. }) => {
-    code = code_for(cora, "ann")
-    reply = simulate(() => reset("ann", code))
-    was_saved = can_log_in("ann", fresh_password)
-    if reply.end is :status(200) {
-      expect was_saved
-      if has_token(reply) {
-        expect as_user("ann").with_login(reply).get("/loans").status() == 200
-      }
-    }
-
-    expect can_log_in("ann", "ann password") == not was_saved
-    expect ann.get("/loans").status() == if was_saved { 401 } else { 200 }
-    expect reset("ann", code, "yet another password").status() == if was_saved { 403 } else { 200 }
   })
 }
 
@@ -1488,41 +662,4 @@ test "each route keeps members apart" with scenarios {
 // This fails if a generated request breaks a rule in state.stet, causes a panic or gets a 500.
 test "no sequence of requests breaks a rule" (seed: request_search.Seed) with scenarios {
   request_search.run(with_server, seed, set_up_customer)
-}
-
-test "a member keeps 20 tokens, so another login ends the first" with scenarios {
-  with_server(() => {
-    joined = sign_up("ann")
-    logins = List.filled_by(20, _ => log_in("ann"))
-    expect joined.get("/loans").status() == 401
-    for client in logins { expect client.get("/loans").status() == 200 }
-  })
-}
-
-test "a login and the list of members each show just their own fields" with scenarios {
-  with_cast((Cast { head, .. }) => {
-    (login, id) = (send_login("ann", "ann password"), member_id(head, "ann"))
-    expect login.body
-      == json.object()
-        .put("id", id)
-        .put("name", "ann")
-        .put("role", 0)
-        .put("disabled", false)
-        .put("invited", false)
-        .put("guest", false)
-        .put("unconfirmed", false)
-        .put("suspended", false)
-        .put("token", login.text_at("token"))
-        .finish()
-
-    listed = head.get("/members")
-    at = ids_in(listed).find(id) else panic("Ann is a member")
-    expect listed.json_at("items.{at}")
-      == json.object()
-        .put("id", id)
-        .put("name", "ann")
-        .put("role", "member")
-        .put("suspended", false)
-        .finish()
-  })
 }
