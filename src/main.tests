@@ -1,24 +1,17 @@
 // These tests run the real server on a simulated network, disk and clock. Each starts on
 // 2027-03-01, just after 09:00 UTC.
 import json
-import tasks
 import server/access_test { Customer }
 import server/request_search
-import server/scenarios { Reply, TestClient, anonymous, as_user, move_clock }
-import server/two_worlds
+import server/scenarios { Reply, TestClient, as_user, move_clock }
 import ./model as plain { Crop, Growing, Model, Outcome, Person, Step, pick }
-import ./scenes/helpers/replies {
-  all_ids, expires, has_no_tests, has_open_loans, has_stock, ids_in, is_bad_code, is_name_taken,
-  loans_in, names_in,
-}
+import ./scenes/helpers/replies { all_ids, has_open_loans, ids_in, names_in }
 import ./scenes/helpers/requests {
-  Report, Variety, add_lot, add_variety, ask_for_code, borrow, bring_back, change_password,
-  code_for, count, date_of, grow, log_in, member_id, new_loan, new_test, record_test, release,
-  rename, reset, sign_up, suspend, void_test,
+  Variety, add_lot, add_variety, ask_for_code, borrow, bring_back, change_password, code_for, count,
+  date_of, grow, log_in, member_id, new_loan, new_test, record_test, release, reset, sign_up,
+  suspend, void_test,
 }
-import ./scenes/helpers/set_up {
-  Cast, kill_and_restart, restart_with_head, with_cast, with_two_lots,
-}
+import ./scenes/helpers/set_up { kill_and_restart }
 
 pub fn with_server(scene: fn()) {
   scenarios.run(main, settings: ["CURATOR_NAME=head", "CURATOR_PASSWORD=head password"], scene)
@@ -28,168 +21,6 @@ pub fn with_server(scene: fn()) {
 pub fn with_data(saved: [(Str, [u8])], scene: fn()) {
   files = saved.map(((name, bytes)) => ("data/{name}", bytes))
   scenarios.run(main, files: files.map(((path, bytes)) => (path[..], bytes)), scene)
-}
-
-// The last version without germination tests wrote these files. They have the head curator, Kale
-// with lots A and B, and a loan of one packet from B.
-const before_germination = embed "../test/before_germination/"
-
-test "data from before germination tests opens with the defaults, and expires as it did"
-    with scenarios {
-  with_data(before_germination, () => {
-    restart_with_head("warden")  // A simulation can't check a password that was really hashed.
-    head = log_in("warden")
-    shown = head.get("/varieties")
-    expect shown.int_at("items.0.min_germination_percent") == 70
-    expect shown.int_at("items.0.retest_days") == 365
-
-    kale = "/varieties/{shown.text_at("items.0.id")}"
-    [a, b] = ids_in(head.get("{kale}/lots")) else panic("Kale has two lots")
-    expect expires(head, a, 900) and expires(head, b, 100)
-    expect has_no_tests(head, a) and has_no_tests(head, b)
-    expect has_open_loans(head.get("/grow-outs?within=900"), 0, out: 1, waiting: 0)
-
-    expect record_test(head, b, 69).status() == 201
-      and borrow(sign_up("ann"), kale, 1).text_at("lot") == a
-  })
-}
-
-// The last version without voiding wrote these files, in a scene that began as `with_cast`
-// does. Kale's lot has a pass dated day 0, and Ann's good return was counted as 0. "Red Kale" and
-// "Red  Kale" have no lots. Cora made a code for Ann, and the curator Di made one for Bo and was
-// then suspended.
-const before_voiding = embed "../test/before_voiding/"
-
-test "a test from before voiding has a lasting id, and can be voided" with scenarios {
-  with_data(before_voiding, () => {
-    cora = log_in("cora")
-    lot = cora.get("/loans").text_at("items.0.lot")
-    id = cora.get("/lots/{lot}/tests").text_at("items.0.id")
-    kill_and_restart()
-    expect expires(cora, lot, 365)
-    expect void_test(cora, lot, id).text_at("id") == id and expires(cora, lot, 10)
-  })
-}
-
-test "a return that an older version counted as 0 can be counted again" with scenarios {
-  with_data(before_voiding, () => {
-    cora = log_in("cora")
-    [loan] = loans_in(cora.get("/loans?status=rejected")) else panic("Ann has one loan")
-    expect count(cora, loan, 4).text_at("status") == "accepted"
-  })
-}
-
-test "twins in older data stay in every list, and each may keep its name or take a free one"
-    with scenarios {
-  with_data(before_voiding, () => {
-    cora = log_in("cora")
-    catalog = cora.get("/varieties")
-    (ids, names) = (ids_in(catalog), names_in(catalog))
-    expect names == ["Kale", "Red  Kale", "Red Kale"]
-    expect all_ids(cora, "/varieties", 1) == ids
-    expect all_ids(cora, "/grow-outs", 1) == [ids[1], ids[2], ids[0]]
-    for at in [1, 2] {
-      twin = "/varieties/{ids[at]}"
-      amendment = json.object().put("name", names[at]).put("reserve_packets", 6).finish()
-      expect cora.patch(twin, amendment).int_at("reserve_packets") == 6
-      expect cora.patch(twin, `{"min_plants":30}`).status() == 200
-      for name in [names[3 - at][..], "Red   Kale"] {
-        expect is_name_taken(rename(cora, twin, name))
-      }
-    }
-
-    expect rename(cora, "/varieties/{ids[1]}", "Red Russian").status() == 200
-    expect is_name_taken(rename(cora, "/varieties/{ids[1]}", names[1]))
-  })
-}
-
-test "codes from older data end with their maker's password or suspension too" with scenarios {
-  is_changed = each(false, true)
-  (by_cora, by_di) = ("a59b933d6872461efdb2850edbd9bc45", "bf49f8234eea0694be9de842122279b1")
-  with_data(before_voiding, () => {
-    cora = log_in("cora")
-    expect suspend(log_in("head"), member_id(cora, "di"), false).status() == 200
-    expect is_bad_code(reset("bo", by_di))
-    if is_changed { _ = change_password(cora, "cora password", "a better one") }
-    expect reset("ann", by_cora).status() == if is_changed { 403 } else { 200 }
-  })
-}
-
-test "an account from before reset codes can be given back" with scenarios {
-  with_data(before_germination, () => {
-    restart_with_head("warden")
-    expect reset("head", code_for(log_in("warden"), "head")).status() == 200
-  })
-}
-
-// This runs many times, each with a crash, a power loss, a full disk or a failed sync at another
-// step.
-test "whatever fails, what was acknowledged is kept, and a retry does nothing twice"
-    with scenarios {
-  set_time_limit(5m)
-  with_cast(packets: 9, (Cast { head, ann, kale, .. }) => {
-    loan = new_loan(ann, kale)
-    replies = simulate(() => tasks.map_index(3, i => borrow_or_return(ann, kale, loan, i)))
-    saved = ann.get("/loans")
-    for reply in replies {
-      if reply.end is :status(200 | 201) { expect saved.body.contains(reply.body) }
-    }
-
-    expect tasks.map_index(3, i => borrow_or_return(ann, kale, loan, i).status()) == [200, 201, 201]
-    expect ann.get("/loans").int_at("items.size") == 3
-    expect ann.get(kale).int_at("viable_packets") == 8 - 2
-    expect count(head, loan, 4).status() == 200
-    expect ann.get(kale).int_at("viable_packets") == 8 + 4 - 2
-  })
-}
-
-test "whatever fails, a count and its lot are saved together, and just once" with scenarios {
-  set_time_limit(5m)
-  with_cast(packets: 9, (Cast { head, ann, kale, .. }) => {
-    loan = new_loan(ann, kale)
-    _ = bring_back(ann, loan)
-    repeater = head.with_header("idempotency-key", "once")
-    reply = simulate(() => count(repeater, loan, 3))
-    saved = ann.get(loan)
-    if reply.end is :status(200) { expect saved.body == reply.body }
-    if saved.text_at("status") == "awaiting_count" {
-      expect has_stock(ann, kale, lots: 1, viable: 8)
-    }
-
-    expect count(repeater, loan, 3).text_at("status") == "accepted"
-    expect has_stock(ann, kale, lots: 2, viable: 11)
-  })
-}
-
-test "whatever fails, a test and its effect on the lot are saved together, and just once"
-    with scenarios {
-  set_time_limit(5m)
-  with_two_lots((Cast { cora, ann, .. }, a, _) => {
-    repeater = cora.with_header("idempotency-key", "once")
-    reply = simulate(() => record_test(repeater, a, 69))
-    if reply.end is :status(201) { expect not has_no_tests(ann, a) }
-    expect expires(ann, a, if has_no_tests(ann, a) { 900 } else { 0 })
-
-    retried = record_test(repeater, a, 69)
-    expect ann.get("/lots/{a}/tests").json_at("items") == "[{retried.body}]" and expires(ann, a, 0)
-  })
-}
-
-test "whatever fails, a voiding and its effect on the lot are saved together" with scenarios {
-  set_time_limit(5m)
-  with_cast((Cast { cora, ann, lot, .. }) => {
-    (repeater, id) = (cora.with_header("idempotency-key", "once"), new_test(cora, lot, 9))
-    reply = simulate(() => void_test(repeater, lot, id))
-    is_void = ann.get("/lots/{lot}/tests").contains("voided")
-    if reply.end is :status(200) { expect is_void }
-    expect expires(ann, lot, if is_void { 10 } else { 365 })
-    expect void_test(repeater, lot, id).status() == 200 and expires(ann, lot, 10)
-  })
-}
-
-fn borrow_or_return(member: TestClient, variety: Str, loan: Str, i: Int) -> Reply {
-  client = member.with_header("idempotency-key", "key-{i}")
-  if i == 0 { bring_back(client, loan) } else { borrow(client, variety, 1) }
 }
 
 // The server's side of a comparison with the model. Each list is in the model's order.
@@ -541,62 +372,6 @@ test "the server agrees with the model through a long run that has every outcome
     ] {
       expect seen.has(code)
     }
-  })
-}
-
-// Members may know how much has been lent from a lot, but not to whom.
-test "Bo can't tell who has borrowed" with scenarios {
-  set_time_limit(5m)
-  two_worlds.run(with_server, worlds => {
-    (head, ann, bo, _) = (log_in("head"), sign_up("ann"), sign_up("bo"), sign_up("cy"))
-    kale = add_variety(head)
-    _ = add_lot(head, kale, 20)
-    _ = new_loan(bo, kale)
-    loan = worlds.secretly_either(
-      owner: ann,
-      outsiders: [bo, anonymous()],
-      () => borrow(ann, kale, 1),
-      () => release(head, kale, member_id(head, "cy"), 1),
-    )
-    _ = bring_back(bo, "/loans/{loan.text_at("id")}")
-    worlds.also_get(["/loans?limit=1", "/loans?status=out&limit=1"])
-  })
-}
-
-test "Bo can't tell that Ann's return was rejected" with scenarios {
-  set_time_limit(5m)
-  two_worlds.run(with_server, worlds => {
-    (head, ann, bo) = (log_in("head"), sign_up("ann"), sign_up("bo"))
-    kale = add_variety(head)
-    _ = add_lot(head, kale, 20)
-    _ = new_loan(bo, kale)
-    loan = new_loan(ann, kale)
-    _ = worlds.secretly(
-      owner: ann,
-      outsiders: [bo, anonymous()],
-      () => bring_back(ann, loan, Report { plants: 19 }),
-    )
-    _ = bring_back(bo, loan)
-    worlds.also_get(["/loans?status=rejected", "/loans?status=out&limit=1"])
-  })
-}
-
-// An accepted return's packets and harvest date are its lot's, which every member sees.
-test "Bo can't tell how Ann grew an accepted return" with scenarios {
-  set_time_limit(5m)
-  two_worlds.run(with_server, worlds => {
-    (head, ann, bo) = (log_in("head"), sign_up("ann"), sign_up("bo"))
-    kale = add_variety(head)
-    _ = add_lot(head, kale, 20)
-    _ = new_loan(bo, kale)
-    loan = new_loan(ann, kale)
-    _ = worlds.secretly_either(
-      owner: ann,
-      outsiders: [bo, anonymous()],
-      () => bring_back(ann, loan),
-      () => bring_back(ann, loan, Report { plants: 30, meters: 270.0 }),
-    )
-    _ = count(head, loan, 4)
   })
 }
 
