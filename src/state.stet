@@ -1,4 +1,5 @@
 // The stored data, and the rules that every change to it has to pass.
+part state/varieties, state/lots
 part ancestry, counting, deciding, lineage
 
 import json { Json }
@@ -11,53 +12,6 @@ import ./access
 import ./growing { Report, Shortfall }
 import ./seed { Name, Packets, Seeds, SomePackets, SomeSeeds, Variety }
 import ./stock { Finding, Holding, Life, Shelf }
-
-// `name` is the catalog's order. `clash` can't be unique, since older data may have twins.
-pub data VarietyIndexes { name: store.Index<Text>, clash: store.Index<Text> }
-
-pub VarietyIndexes is store.Indexes<Text, Variety> {
-  // Two entries for one variety would each keep a reserve and a standard of their own.
-  fn add_keys(edit self, _id: Text, variety: Variety) {
-    @name.add_unique(unicode.name_key(variety.name))
-    @clash.add(seed.clash_key(variety.name))
-  }
-}
-
-pub type Origin = outside(Outside) | grown(Grown)
-pub data Outside { source: Name }
-pub data Grown { parent: Text, loan: Text }  // The ids of a lot, and of the loan from it.
-pub Origin is Json { tag = :member("type") }
-
-// Seed of one variety, from one harvest.
-pub data Lot {
-  variety: Text,
-  origin: Origin,
-  harvested_on: Date,
-  received: SomePackets,
-  lent: Packets = 0,
-  written_off: Packets = 0,
-  deciding_test: Finding? = none,  // The rules keep this in step with the table of tests.
-} where lent + written_off <= received
-
-pub fn Lot.left(self) -> Packets { @received - @lent - @written_off }
-
-pub fn Lot.life(self, variety: Variety) -> Life {
-  stock.life(variety, @harvested_on, @deciding_test)
-}
-
-pub fn Lot.parent(self) -> Text? {
-  if @origin is :grown(grown) { grown.parent } else { none }
-}
-
-// Both are by the variety's id. `on_shelf` leaves out the lots that are used up.
-pub data LotIndexes { variety: store.Index<Text>, on_shelf: store.Index<Text> }
-
-pub LotIndexes is store.Indexes<Text, Lot> {
-  fn add_keys(edit self, _id: Text, lot: Lot) {
-    @variety.add(lot.variety)
-    if lot.left() > 0 { @on_shelf.add(lot.variety) }
-  }
-}
 
 // The lot's id, the day of the test, and the test's id, which sorts in the order that tests were
 // recorded. So a lot's deciding test is the last one under its id that isn't void.
@@ -141,37 +95,8 @@ pub State is saved_state.Stored {
     State { varieties, lots, loans, tests, reset_codes } = after
     (by_curator, today) = (access.is_curator(tx.role), time.date(tx.now))
 
-    set_by_curator =
-      varieties.all_changes(before.varieties, (_, _, now) => by_curator and now is not none)
-    kept_standards =
-      tx.keeps_rule("only a curator adds or changes a variety, and none is removed", set_by_curator)
-    proved require kept_standards
-
-    lots_follow = lots.all_changes(before.lots, (_, was, now) => {
-      earlier = was else return true
-      now is some(lot) and lot.follows(earlier)
-    })
-
-    kept_lots = tx.keeps_rule("a lot's history is never changed or removed", lots_follow)
-    proved require kept_lots
-
-    curator_wrote_off = lots.all_changes(
-      before.lots,
-      (_, was, now) => by_curator or (now?.written_off else 0) == (was?.written_off else 0),
-    )
-    kept_write_offs = tx.keeps_rule("only a curator writes seed off", curator_wrote_off)
-    proved require kept_write_offs
-
-    is_approved = lots.all_changes(before.lots, (id, was, now) => {
-      (none, some(lot)) = (was, now) else return true
-      by_curator and match lot.origin {
-        :outside(_) => varieties.has(lot.variety) and lot.harvested_on <= today
-        :grown(grown) => after.is_as_counted(id, lot, grown)
-      }
-    })
-
-    kept_stock_pure = tx.keeps_rule("only approved seed joins the stock", is_approved)
-    proved require kept_stock_pure
+    keep_variety_rules(before, after, edit tx)
+    keep_lot_rules(before, after, edit tx)
 
     is_fair_loan = loans.all_changes(before.loans, (_, was, now) => {
       (none, some(stored)) = (was, now) else return true
@@ -386,14 +311,9 @@ pub State is saved_state.Stored {
       message: "A member can have at most 10,000 loans on record.",
     )
 
-    has_own_name = varieties.all_new_values(
-      before.varieties,
-      variety => variety.name,
-      name => varieties.count_by(it => it.clash, seed.clash_key(name)) == 1,
-    )
-    tx.guard_rule("a variety's new name clashes with no other's", has_own_name)
-
     // These are about the harm itself, whatever the rules above say. They're proved, and never run.
+    // Keep at least one of them here. The rules above are proved of each route only because this
+    // function has a `proved require` of its own, and so passes theirs on to its callers.
     if not tx.skips_proof {
       proved require by_curator or after.spares_the_reserves_of(before)
       proved require by_curator or after.has_no_more_seed_than(before)
@@ -440,17 +360,6 @@ pub spec fn State.has_no_code_by(self, maker: Str) -> Bool {
   }
 }
 
-// Whether all that has happened to the lot since `earlier` is that packets have left it, or that
-// its deciding test has changed.
-fn Lot.follows(self, earlier: Lot) -> Bool {
-  @variety == earlier.variety
-    and @origin == earlier.origin
-    and @harvested_on == earlier.harvested_on
-    and @received == earlier.received
-    and @lent >= earlier.lent
-    and @written_off >= earlier.written_off
-}
-
 // Whether all that has happened to the loan since `earlier` is that it has been returned.
 fn Loan.is_return_of(self, earlier: Loan) -> Bool {
   earlier.returned is none
@@ -467,19 +376,6 @@ fn Loan.is_count_of(self, earlier: Loan) -> Bool {
   is_recount = was.verdict is :rejected([:no_seed_received]) and packets > 0
   (was.verdict is :awaiting_count or is_recount)
     and self == Loan { ..earlier, returned: Return { ..was, verdict, count } }
-}
-
-// Whether the lot is just the packets that were counted of its loan's return.
-fn State.is_as_counted(self, id: Str, lot: Lot, grown: Grown) -> Bool {
-  loan = loan_in(@loans.get(grown.loan) else return false)
-  Return { report, verdict, count, .. } = loan.returned else return false
-  verdict is :accepted(lot_id)
-    and lot_id == id
-    and loan.lot == grown.parent
-    and loan.variety == lot.variety
-    and count is some(counted)
-    and counted.packets == lot.received
-    and report.harvested_on == lot.harvested_on
 }
 
 // Whether the report has seed and meets both minimums. This doesn't ask growing.stet, so that a
