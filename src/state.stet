@@ -1,6 +1,6 @@
 // The stored data, and the rules that every change to it has to pass.
-part state/varieties, state/lots, state/loans, state/returns
-part ancestry, counting, deciding, lineage
+part state/varieties, state/lots, state/loans, state/returns, state/germination, state/deciding
+part ancestry, counting, lineage
 
 import json { Json }
 import time { Date }
@@ -12,30 +12,6 @@ import ./access
 import ./growing { Report, Shortfall }
 import ./seed { Name, Packets, Seeds, SomePackets, SomeSeeds, Variety }
 import ./stock { Finding, Holding, Life, Shelf }
-
-// The lot's id, the day of the test, and the test's id, which sorts in the order that tests were
-// recorded. So a lot's deciding test is the last one under its id that isn't void.
-pub type TestKey = (Text, Date, Text)
-
-// `by` is the curator's id. `passed` is saved, since the minimum may change.
-pub data GerminationTest {
-  sown: SomeSeeds,
-  sprouted: Seeds,
-  by: Text,
-  passed: Bool,
-  voided: Voiding? = none,
-} where sprouted <= sown
-
-// When a test was taken back. `by` is the curator's id.
-pub data Voiding { on: Date, by: Text }
-
-pub data TestIndexes { id: store.Index<Text> }
-
-pub TestIndexes is store.Indexes<TestKey, GerminationTest> {
-  fn add_keys(edit self, key: TestKey, _stored: GerminationTest) { @id.add_unique(key.2) }
-}
-
-pub type Tests = store.Table<TestKey, GerminationTest, store.InMemory, TestIndexes>
 
 // What's kept of a code that gives an account back: its SHA-256, and never the code itself. `by` is
 // the curator's id.
@@ -67,73 +43,15 @@ pub State is saved_state.Stored {
 
   fn rules(before: State, after: State, edit tx: Tx) {
     // A new table won't compile until it's listed here.
-    State { varieties, lots, loans: _, tests, reset_codes } = after
-    (by_curator, today) = (access.is_curator(tx.role), time.date(tx.now))
+    State { varieties: _, lots: _, loans: _, tests: _, reset_codes } = after
+    by_curator = access.is_curator(tx.role)
 
     keep_variety_rules(before, after, edit tx)
     keep_lot_rules(before, after, edit tx)
     keep_loan_rules(before, after, edit tx)
     keep_return_rules(before, after, edit tx)
-
-    tested_by_curator = tests.all_changes(before.tests, (_, was, now) => {
-      stored = now else return false
-      by_curator and match was {
-        none => stored.by == tx.user_id and stored.voided is none
-        some(earlier) => earlier.voided is none
-          and stored == GerminationTest { ..earlier, voided: Voiding { on: today, by: tx.user_id } }
-      }
-    })
-
-    kept_tests = tx.keeps_rule(
-      "only a curator records or voids a test, and none is otherwise changed or removed",
-      tested_by_curator,
-    )
-    proved require kept_tests
-
-    is_fair_test = tests.all_changes(before.tests, ((lot_id, tested_on, _), was, now) => {
-      (none, some(GerminationTest { sown, sprouted, passed, .. })) = (was, now) else return true
-      lot = lots.get(lot_id) else return false
-      variety = varieties.get(lot.variety) else return false
-
-      // The minimum is a whole number, so rounding the percentage down can't change the verdict.
-      lot.harvested_on <= tested_on <= today
-        and passed == (sprouted * 100 / sown >= variety.min_germination_percent)
-    })
-
-    kept_fair_tests = tx.keeps_rule(
-      "a test is dated from the harvest to today, and judged by the variety's minimum",
-      is_fair_test,
-    )
-    proved require kept_fair_tests
-
-    decides_lot = tests.all_changes(before.tests, ((lot_id, tested_on, _), was, now) => {
-      (none, some(GerminationTest { passed, .. })) = (was, now) else return true
-      earlier = before.lots.get(lot_id)?.deciding_test
-      is_outdated = earlier is some(found) and found.tested_on > tested_on
-      lots.get(lot_id)?.deciding_test
-        == if is_outdated { earlier } else { some(Finding { tested_on, passed }) }
-    })
-
-    kept_deciding =
-      tx.keeps_rule("a new test decides its lot, unless another has a later date", decides_lot)
-    proved require kept_deciding
-
-    passes_over_void = tests.all_changes(before.tests, ((lot_id, _, _), was, _) => {
-      was is none or lots.get(lot_id)?.deciding_test == first_finding(tests, lot_id)
-    })
-
-    kept_void =
-      tx.keeps_rule("after a voiding, the first test that isn't void decides", passes_over_void)
-    proved require kept_void
-
-    follows_tests = lots.all_changes(before.lots, (id, was, now) => {
-      now?.deciding_test == was?.deciding_test
-        or tests.count_under(id) > before.tests.count_under(id)
-        or now?.deciding_test == first_finding(tests, id)
-    })
-
-    kept_findings = tx.keeps_rule("only its tests change what decides a lot", follows_tests)
-    proved require kept_findings
+    keep_germination_rules(before, after, edit tx)
+    keep_deciding_rules(before, after, edit tx)
 
     // Whoever makes a code can use it. This doesn't ask access.stet either.
     made_by_superior = reset_codes.all_changes(before.reset_codes, (id, _, now) => {
