@@ -1,5 +1,12 @@
-// The stored data, and the rules that every change to it has to pass.
-part state/varieties, state/lots, state/loans, state/returns, state/germination, state/deciding
+// The stored data, and the rules that every change to it has to pass. Each subject has a part in
+// state/, with its rows, its rules and their helpers.
+part state/varieties
+part state/lots
+part state/loans
+part state/returns
+part state/germination
+part state/deciding
+part state/reset_codes
 part ancestry, counting, lineage
 
 import json { Json }
@@ -12,19 +19,6 @@ import ./access
 import ./growing { Report, Shortfall }
 import ./seed { Name, Packets, Seeds, SomePackets, SomeSeeds, Variety }
 import ./stock { Finding, Holding, Life, Shelf }
-
-// What's kept of a code that gives an account back: its SHA-256, and never the code itself. `by` is
-// the curator's id.
-pub data ResetCode { hash: [u8; 32], expires_at: Moment, by: Text }
-
-pub data ResetCodeIndexes { maker: store.Index<Text> }
-
-pub ResetCodeIndexes is store.Indexes<Text, ResetCode> {
-  fn add_keys(edit self, _id: Text, code: ResetCode) { @maker.add(code.by) }
-}
-
-// By the member's id.
-pub type ResetCodes = store.Table<Text, ResetCode, store.InMemory, ResetCodeIndexes>
 
 pub type State {
   pub varieties: store.Table<Text, Variety, store.InMemory, VarietyIndexes> = store.Table(),
@@ -43,35 +37,21 @@ pub State is saved_state.Stored {
 
   fn rules(before: State, after: State, edit tx: Tx) {
     // A new table won't compile until it's listed here.
-    State { varieties: _, lots: _, loans: _, tests: _, reset_codes } = after
-    by_curator = access.is_curator(tx.role)
+    State { varieties: _, lots: _, loans: _, tests: _, reset_codes: _ } = after
 
+    // A change is refused for the first rule that it breaks, so state.tests relies on this order.
     keep_variety_rules(before, after, edit tx)
     keep_lot_rules(before, after, edit tx)
     keep_loan_rules(before, after, edit tx)
     keep_return_rules(before, after, edit tx)
     keep_germination_rules(before, after, edit tx)
     keep_deciding_rules(before, after, edit tx)
-
-    // Whoever makes a code can use it. This doesn't ask access.stet either.
-    made_by_superior = reset_codes.all_changes(before.reset_codes, (id, _, now) => {
-      code = now else return true
-      member = tx.members.get(id) else return false
-      by_curator
-        and code.by == tx.user_id
-        and member.role < tx.role
-        and code.expires_at <= tx.now + 24h
-    })
-
-    kept_codes = tx.keeps_rule(
-      "only a curator makes a reset code, for a lower role and at most 24 hours",
-      made_by_superior,
-    )
-    proved require kept_codes
+    keep_reset_code_rules(before, after, edit tx)
 
     // These are about the harm itself, whatever the rules above say. They're proved, and never run.
     // Keep at least one of them here. The rules above are proved of each route only because this
     // function has a `proved require` of its own, and so passes theirs on to its callers.
+    by_curator = access.is_curator(tx.role)
     if not tx.skips_proof {
       proved require by_curator or after.spares_the_reserves_of(before)
       proved require by_curator or after.has_no_more_seed_than(before)
@@ -100,20 +80,5 @@ spec fn State.has_no_more_seed_than(self, before: State) -> Bool {
     if @lots.row(id) is some(lot) {
       before.lots.row(id) is some(earlier) and lot.left() <= earlier.left()
     }
-  }
-}
-
-pub fn State.end_codes_by(edit self, maker: Str) {
-  claim @has_no_code_by(maker)
-  claim every id: Text {
-    if @reset_codes.row(id) is some(code) { (old self).reset_codes.row(id) == some(code) }
-  }
-
-  for id in @reset_codes.all_with_key(it => it.maker, maker).keys() { @reset_codes.remove(id) }
-}
-
-pub spec fn State.has_no_code_by(self, maker: Str) -> Bool {
-  every id: Text {
-    if @reset_codes.row(id) is some(code) { code.by != maker }
   }
 }
