@@ -6,7 +6,7 @@ import server/http { Created, Request, Response, SignedIn, Staff }
 import server/verbs { Verbs }
 import ./paging { Page, Wanted }
 import ./seed { Seeds, SomeSeeds }
-import ./state { database, first_finding, GerminationTest, TestKey, Voiding }
+import ./state { database, first_finding, GerminationTest, State, TestKey, Voiding }
 import ./stock { Finding }
 
 pub fn add_routes(edit router: http.Router<Text>) {
@@ -46,7 +46,7 @@ data NewTest is Json { tested_on: Date, sown: SomeSeeds, sprouted: Seeds }
 fn record(caller: Staff<Text>, request: Request, id: Str, new: NewTest) -> Response {
   database.write(request, caller, (state, tx) => {
     NewTest { tested_on, sown, sprouted } = new
-    var lot = error.found(state.lots.get(id))
+    lot = error.found(state.lots.get(id))
     error.check(
       lot.harvested_on <= tested_on <= time.date(tx.now),
       "The test has to be between the harvest and today, in UTC.",
@@ -59,12 +59,7 @@ fn record(caller: Staff<Text>, request: Request, id: Str, new: NewTest) -> Respo
     recorded = GerminationTest { sown, sprouted, by: tx.user_id, passed }
     key: TestKey = (id, tested_on, tx.new_id())
     state.tests.insert(key, recorded)
-    is_outdated = lot.deciding_test is some(deciding) and tested_on < deciding.tested_on
-    if not is_outdated {
-      lot.deciding_test = Finding { tested_on, passed }
-      state.lots.put(id, lot)
-    }
-
+    decide_after_new_test(edit state, id, Finding { tested_on, passed })
     Created(view(key, recorded)).respond()
   })
 }
@@ -80,9 +75,25 @@ fn void(caller: Staff<Text>, request: Request, id: Str, test_id: Str) -> Respons
 
     voided = GerminationTest { ..stored, voided: Voiding { on: time.date(tx.now), by: tx.user_id } }
     state.tests.put(key, voided)
-    var lot = state.lots.get(id) else panic("a test's lot is never removed")
-    lot.deciding_test = first_finding(state.tests, lot_id)
-    state.lots.put(id, lot)
+    decide_after_voiding(edit state, lot_id)
     http.json_of(200, view(key, voided))
   })
+}
+
+// A lot's deciding test is the first in its list that isn't void, and these two keep the lot's copy
+// up to date. A new test can only displace the one that decides, so comparing their dates is
+// enough. Asking `first_finding` would give the same answer, but has to look past every void test
+// with a later date, and there may be thousands.
+fn decide_after_new_test(edit state: State, lot_id: Text, new: Finding) {
+  var lot = state.lots.get(lot_id) else panic("a test's lot is never removed")
+  if lot.deciding_test is some(deciding) and new.tested_on < deciding.tested_on { return }
+  lot.deciding_test = new
+  state.lots.put(lot_id, lot)
+}
+
+// The lot doesn't know which test is next in line, so here the list has to be searched.
+fn decide_after_voiding(edit state: State, lot_id: Text) {
+  var lot = state.lots.get(lot_id) else panic("a test's lot is never removed")
+  lot.deciding_test = first_finding(state.tests, lot_id)
+  state.lots.put(lot_id, lot)
 }

@@ -62,19 +62,22 @@ fn keep_deciding_rules(before: State, after: State, edit tx: Tx) {
 
 // Whether this is the key of one of the lot's tests that isn't void.
 spec fn stands(tests: Tests, lot_id: Text, key: TestKey) -> Bool {
-  key.0 == lot_id and tests.row(key) is some(stored) and stored.voided is none
+  (tested_lot, _, _) = key
+  tested_lot == lot_id and tests.row(key) is some(stored) and stored.voided is none
 }
 
 // Whether the finding is that of a test which stands, and none that stands has a later date. It's
 // none just if no test stands.
 spec fn is_latest_finding(tests: Tests, lot_id: Text, finding: Finding?) -> Bool {
   (every key: TestKey {
-    if stands(tests, lot_id, key) { finding is some(found) and key.1 <= found.tested_on }
+    (_, tested_on, _) = key
+    if stands(tests, lot_id, key) { finding is some(found) and tested_on <= found.tested_on }
   })
     and if finding is some(found) {
       any key: TestKey {
+        (_, tested_on, _) = key
         stands(tests, lot_id, key)
-          and key.1 == found.tested_on
+          and tested_on == found.tested_on
           and tests.row(key)?.passed == found.passed
       }
     }
@@ -84,7 +87,8 @@ spec fn is_latest_finding(tests: Tests, lot_id: Text, finding: Finding?) -> Bool
 // Unlike the rules, this is about all of the rows at once, and doesn't call `first_finding`.
 spec fn State.is_well_decided(self) -> Bool {
   (every key: TestKey {
-    if @tests.row(key) is not none { @lots.row(key.0) is not none }
+    (lot_id, _, _) = key
+    if @tests.row(key) is not none { @lots.row(lot_id) is not none }
   })
     and every id: Text {
       if @lots.row(id) is some(lot) { is_latest_finding(@tests, id, lot.deciding_test) }

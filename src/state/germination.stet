@@ -3,7 +3,8 @@
 part of state
 
 // The lot's id, the day of the test, and the test's id, which sorts in the order that tests were
-// recorded. So a lot's deciding test is the last one under its id that isn't void.
+// recorded. So a lot's deciding test is the last one under its id that isn't void. It's a tuple,
+// and not a record, because `under` can only take the first part of a tuple.
 pub type TestKey = (Text, Date, Text)
 
 // `by` is the curator's id. `passed` is saved, since the minimum may change.
@@ -21,7 +22,10 @@ pub data Voiding { on: Date, by: Text }
 pub data TestIndexes { id: store.Index<Text> }
 
 pub TestIndexes is store.Indexes<TestKey, GerminationTest> {
-  fn add_keys(edit self, key: TestKey, _stored: GerminationTest) { @id.add_unique(key.2) }
+  fn add_keys(edit self, key: TestKey, _stored: GerminationTest) {
+    (_, _, test_id) = key
+    @id.add_unique(test_id)
+  }
 }
 
 pub type Tests = store.Table<TestKey, GerminationTest, store.InMemory, TestIndexes>
