@@ -86,7 +86,9 @@ fn lineage_page(state: State, id: Str, wanted: Wanted, today: Date) -> Page<LotV
   claim if state.lots.has(id) and state.is_in_lineage(id, asked) { succeeds }
 
   first = if wanted.from.is_empty() { id } else { wanted.from[..] }
-  if not state.lots.has(id) or not state.has_in_lineage(id, first) { fail error.not_found() }
+  if not state.lots.has(id) or not state.is_in_lineage_by_walking(id, first) {
+    fail error.not_found()
+  }
 
   var items = List<LotView>(), next: Text? = first
   while items.size < wanted.limit {

@@ -1,15 +1,15 @@
-// A seed library's lending service. state.stet has the data and the rules on every change to it,
-// and access.stet says who may do what.
+// A seed library's lending service. state.stet and its parts in state/ have the data and the rules
+// on every change to it, and access.stet says who may do what. main.tests has a map of the tests.
 //
 // What must never happen, and what stops it:
 // - A loan that isn't a release takes from the reserve, or anyone is lent expired seed.
-//   `State.rules` refuses both, and counting.stet proves that its count misses no lot.
+//   `State.rules` refuses both, and state/viable_stock.stet proves that its count misses no lot.
 // - Packets that nobody has counted are lent, or stand in for the reserve. `State.rules` proves
 //   that no member adds seed, and gives a returned lot just the packets that a curator counted,
 //   once.
 // - Badly grown seed joins the stock, or a return joins it twice or without its parent.
-//   `State.rules` lets a return be counted only if its report met both minimums, and lineage.stet
-//   ties each stored lot to its return.
+//   `State.rules` lets a return be counted only if its report met both minimums, and
+//   state/traceability.stet ties each stored lot to its return.
 // - A lot is traced to seed that it didn't come from. The claims on `lineage_page` rule that out.
 // - A well grown return is rejected, or a grower is given the wrong reasons. `State.rules` compares
 //   each rejection with its report.
@@ -25,13 +25,14 @@
 //   `State.rules` refuses a new name that clashes.
 // - A member records or voids a germination test, or one is misjudged, otherwise changed or
 //   removed. `State.rules` refuses those.
-// - A void test decides a lot. deciding.stet ties each stored lot to its tests that aren't void.
+// - A void test decides a lot. state/deciding.stet ties each stored lot to its tests that aren't
+//   void.
 // - Seed whose deciding test failed is lent, or counts toward a reserve. `State.rules` keeps each
 //   lot's deciding test in step with its tests, and never takes a failed lot to be viable.
 // - A member brings a variety's `short_on` nearer. `State.rules` proves that they leave as much of
 //   its reserve for every day.
 // - The grow-out list misses a variety that will be short, or holds another. The claim on
-//   `grow_outs.shortages` rules that out, and main.tests follows its pages.
+//   `grow_outs.shortages` rules that out, and scenes/grow_outs.tests follows its pages.
 // - A suspended member is lent seed, or changes anything. `State.rules` refuses the loan, and
 //   server/members checks the caller's session again inside every change.
 // - A stolen token outlasts a change of password. server/members ends them all in that change.
@@ -45,7 +46,7 @@
 //   functions that can bring those about, and each proves that it ends the codes.
 // - A reset is refused after it has set the password. The claim on `resets.reset` rules that out.
 // - A reset code is seen by anyone but its maker. Only its hash is saved, its reply isn't kept for
-//   a repeat, and main.tests searches the log and the disk for it.
+//   a repeat, and scenes/reset_codes.tests searches the log and the disk for it.
 
 import cores
 import settings

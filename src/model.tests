@@ -1,6 +1,6 @@
 // A plain model of the library, written from SPEC.md, README.md and NOTES.md. It shares no code
-// with the server, and main.tests takes the same steps in both. Days count from the start of the
-// scene, and lots, tests, loans and reset codes are known by their positions.
+// with the server, and scenes/against_model.tests takes the same steps in both. Days count from the
+// start of the scene, and lots, tests, loans and reset codes are known by their positions.
 import random
 
 pub type Person = ann | bo | head

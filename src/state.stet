@@ -7,7 +7,9 @@ part state/returns
 part state/germination
 part state/deciding
 part state/reset_codes
-part ancestry, counting, lineage
+part state/lineage
+part state/traceability
+part state/viable_stock
 
 import json { Json }
 import time { Date }

@@ -109,7 +109,7 @@ test "only a release takes from the reserve, even if a curator borrows" {
   }) == reserve_rule
 }
 
-test "the reserve is the freshest seed of the loan's own variety" {
+test "the reserve is the seed of the loan's own variety that expires last" {
   var before = library()
   before.lots.put("older", Lot { ..gift, harvested_on: days_from_now(-1) })
   before.varieties.put("leek", Variety { ..kale, name: "Leek" })

@@ -136,7 +136,8 @@ pub type ReserveUse = keep | release
 
 // Of the viable lots that can fill the whole loan, so that what comes back has one parent, returns
 // the one that expires first. The reserve is the seed that expires last. If other seed could stand
-// in for it, a large loan could take the only fresh lot, and leave a reserve that expires tomorrow.
+// in for it, a large loan could take the only lasting lot, and leave a reserve that expires
+// tomorrow.
 pub fn Shelf.lot_to_lend(self, packets: SomePackets, reserve: ReserveUse) -> Holding? {
   claim if result is some(chosen) { @holdings.has(chosen) and @could_fill(chosen, packets) }
 
@@ -169,10 +170,14 @@ pub fn Shelf.lot_to_lend(self, packets: SomePackets, reserve: ReserveUse) -> Hol
   }
 
   today = @today.day_number()
-  oldest = try @holdings
+  first_to_expire = try @holdings
     .filter(held => held.packets >= packets and held.life.includes(today))
     .min_by(held => held.life.last_day)
 
-  as_fresh = @viable_on(oldest.life.last_day)
-  if reserve is :release or as_fresh - packets >= @variety.reserve_packets { oldest } else { none }
+  lasting_as_long = @viable_on(first_to_expire.life.last_day)
+  if reserve is :release or lasting_as_long - packets >= @variety.reserve_packets {
+    first_to_expire
+  } else {
+    none
+  }
 }

@@ -62,7 +62,7 @@ fn lent_from(lots: [(Int, Packets)], packets: SomePackets, reserve: ReserveUse =
   shelf(lots).lot_to_lend(packets, reserve)?.lot
 }
 
-test "the oldest viable lot that can fill the loan goes first" {
+test "of the viable lots that can fill the loan, the first to expire goes first" {
   lots: List<(Int, Packets)> = [(18, 9), (10, 9), (12, 2), (15, 4)]
   expect lent_from(lots, 2) == "12" and lent_from(lots, 3) == "15"
   expect lent_from(lots, 5) is none and lent_from([], 1, :release) is none

@@ -275,10 +275,10 @@ fn Library.expect_lots(self, model: Model) {
         == sowing.voided_on.map(day => date_of(day))
     }
 
-    var ancestors: List<Text> = [@lots[at]], oldest = at
-    while model.lots[oldest].parent is some(parent) {
+    var ancestors: List<Text> = [@lots[at]], reached = at
+    while model.lots[reached].parent is some(parent) {
       ancestors.push(@lots[parent])
-      oldest = parent
+      reached = parent
     }
 
     expect ids_in(lineage) == ancestors

@@ -206,16 +206,16 @@ test "voiding a pass that was recorded on the wrong lot brings back the true dat
 
 test "the first test that isn't void decides, and a void one keeps its place" with scenarios {
   with_cast((Cast { cora, ann, kale, lot, .. }) => {
-    (oldest, failure, newest) =
+    (earliest, failure, latest) =
       (new_test(cora, lot, 9, -5), new_test(cora, lot, 0, -2), new_test(cora, lot, 9))
-    expect void_test(cora, lot, newest).status() == 200 and expires(ann, lot, -2)
+    expect void_test(cora, lot, latest).status() == 200 and expires(ann, lot, -2)
     expect is_refused(borrow(ann, kale, 1), 409, "not_enough_seed")
     expect void_test(cora, lot, failure).status() == 200 and expires(ann, lot, 360)
 
     (loan, between) = (new_loan(ann, kale), new_test(cora, lot, 9, -3))
     expect expires(ann, lot, 362)
-    expect all_ids(ann, "/lots/{lot}/tests", 3) == [newest, failure, between, oldest]
-    expect void_test(cora, lot, oldest).status() == 200 and expires(ann, lot, 362)
+    expect all_ids(ann, "/lots/{lot}/tests", 3) == [latest, failure, between, earliest]
+    expect void_test(cora, lot, earliest).status() == 200 and expires(ann, lot, 362)
 
     // A test isn't judged again, and a loan stands even if its seed turns out to have expired.
     _ = cora.patch(kale, `{"min_germination_percent":100,"viable_days":1}`)

@@ -9,24 +9,24 @@ import ./helpers/requests {
 }
 import ./helpers/set_up { Cast, with_cast }
 
-test "a member borrows the oldest viable seed, down to the reserve" with scenarios {
+test "a member borrows the viable seed that expires first, down to the reserve" with scenarios {
   with_server(() => {
     (head, ann) = (log_in("head"), sign_up("ann"))
     kale = add_variety(head)
     _ = add_lot(head, kale, 100, -100)  // It expired today.
-    (fresh, older) = (add_lot(head, kale, 7, -30), add_lot(head, kale, 2, -90))
+    (later, sooner) = (add_lot(head, kale, 7, -30), add_lot(head, kale, 2, -90))
     expect borrow(ann, kale, 0).status() == 400
       and borrow(ann, "/varieties/missing", 1).status() == 404
     expect is_refused(borrow(ann, kale, 10), 409, "not_enough_seed")
     expect is_refused(borrow(ann, kale, 5), 409, "reserve")
     expect is_refused(borrow(ann, kale, 4), 409, "no_single_lot")
 
-    expect borrow(ann, kale, 2).text_at("lot") == older
-      and borrow(ann, kale, 2).text_at("lot") == fresh
+    expect borrow(ann, kale, 2).text_at("lot") == sooner
+      and borrow(ann, kale, 2).text_at("lot") == later
     expect is_refused(borrow(ann, kale, 1), 409, "reserve")
     expect is_refused(borrow(head, kale, 1), 409, "reserve")
     expect ann.get(kale).int_at("viable_packets") == 5
-    expect ann.get("/lots/{fresh}").int_at("packets_left") == 5
+    expect ann.get("/lots/{later}").int_at("packets_left") == 5
   })
 }
 

@@ -1,5 +1,5 @@
 // Which of a lot's germination tests decides it. The lot keeps a copy of what that test found, so
-// that counting seed never has to read the tests, and the rules here keep the copy right.
+// that adding up the stock never has to read the tests, and the rules here keep the copy right.
 part of state
 
 // What the first test in the lot's list that isn't void found.

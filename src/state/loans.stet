@@ -40,13 +40,14 @@ fn keep_loan_rules(before: State, after: State, edit tx: Tx) {
   )
   proved require kept_viable_and_allowed
 
-  // The reserve is the freshest seed, so all of it has to be left in lots that expire no sooner.
+  // The reserve is the seed that expires last, so all of it has to be left in lots that expire no
+  // sooner than the one that was lent.
   reserve_left = loans.all_changes(before.loans, (_, was, now) => {
     (none, some(stored)) = (was, now) else return true
     loan = loan_in(stored)
     if loan.released_by is not none { return true }
     lot = lots.get(loan.lot) else return false
-    after.has_reserve_as_fresh_as(lot, varieties.get(lot.variety) else return false)
+    after.has_reserve_lasting_as_long_as(lot, varieties.get(lot.variety) else return false)
   })
 
   kept_reserve_left = tx.keeps_rule("only a release takes from the reserve", reserve_left)

@@ -1,5 +1,5 @@
-// Counting a variety's seed. The code finds its lots by an index, and the claims add up the whole
-// table, so a lot that's missed or counted twice fails the proof.
+// How much of a variety's seed is viable on a day. The code finds its lots by an index, and the
+// claims add up the whole table, so a lot that's missed or added twice fails the proof.
 part of state
 
 // The stored packets of a variety that will sprout on `day`.
@@ -59,7 +59,7 @@ pub fn State.shelf(self, variety_id: Str, variety: Variety, today: Date) -> Shel
 
 // Whether the lot's variety has a full reserve of seed that expires no sooner than the lot. It's
 // for the rules, so it doesn't use the shelf that the routes lend from.
-fn State.has_reserve_as_fresh_as(self, lot: Lot, variety: Variety) -> Bool {
+fn State.has_reserve_lasting_as_long_as(self, lot: Lot, variety: Variety) -> Bool {
   claim result
     == (@alive_on(lot.variety, variety, lot.last_day(variety)) >= variety.reserve_packets)
 

@@ -1,5 +1,6 @@
-// What's true of every stored lot and loan, and not just of those that a change touches. A new
-// library starts out this way, and `State.rules` proves that each change keeps it so.
+// How lots and loans are tied to each other. This is true of all that are stored, and not just of
+// those that a change touches. A new library starts out this way, and `State.rules` proves that
+// each change keeps it so.
 part of state
 
 spec fn State.is_traceable(self) -> Bool {

@@ -33,8 +33,9 @@ pub proof fn State.lineage_has_parent(self, id: Str, other: Str) {
   }
 }
 
-// Walks back from a stored lot until it meets `other`.
-pub fn State.has_in_lineage(self, id: Str, other: Str) -> Bool {
+// `is_in_lineage` can't be run, so this is how the code asks it. It walks back from a stored lot
+// until it meets `other`.
+pub fn State.is_in_lineage_by_walking(self, id: Str, other: Str) -> Bool {
   claim result == @is_in_lineage(id, other)
 
   var reached: Text = id
