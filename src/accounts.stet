@@ -8,6 +8,7 @@ import server/members
 import server/verbs { Verbs }
 import ./access { Role }
 import ./paging { Page, Wanted }
+import ./reset_codes
 import ./state { database }
 
 pub fn add_routes(edit router: http.Router<Text>) {
@@ -74,10 +75,9 @@ fn change_password(caller: SignedIn<Text>, request: Request, change: PasswordCha
     Password(change.new_password),
     database,
     (draft, member) => {
-      claim if succeeds { draft.state.has_no_code_by(member.id) }
+      claim if succeeds { reset_codes.has_none_by(draft.state, member.id) }
 
-      draft.state.reset_codes.remove(member.id)
-      draft.state.end_codes_by(member.id)
+      reset_codes.end_at_new_password(edit draft.state, member.id)
       welcome(member)
     },
   )
@@ -160,13 +160,13 @@ data Suspension is Json { suspended: Bool }
 // `disable` ends the member's tokens, and fails any write of theirs that's under way.
 fn set_suspension(caller: Staff<Text>, request: Request, id: Str, new: Suspension) -> Response {
   database.write(request, caller, (state, tx) => {
-    claim if succeeds and new.suspended { state.has_no_code_by(id) }
+    claim if succeeds and new.suspended { reset_codes.has_none_by(state, id) }
 
-    // An older version kept a suspended curator's codes, and lifting mustn't bring those back.
-    if new.suspended or access.is_suspended(tx, id) { state.end_codes_by(id) }
     if new.suspended {
+      reset_codes.end_at_suspension(edit state, id)
       members.disable(edit tx, id, members.as_staff(caller), database)
     } else {
+      reset_codes.end_before_lifting(edit state, tx, id)
       members.enable(edit tx, id, members.as_staff(caller), database)
     }
 

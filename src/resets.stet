@@ -1,18 +1,19 @@
-// Giving an account back to someone who has forgotten their password, by a code from a curator.
-import codec
+// The routes for giving an account back to someone who has forgotten their password, by a code from
+// a curator. reset_codes.stet says how long a code is good for.
 import error
 import json { Json }
 import sha256
 import time
 import server/account { Password }
 import server/http { Anyone, Created, NoLimit, Request, Response, Staff }
-import server/members { Members, PasswordHash }
+import server/members { PasswordHash }
 import server/rules
 import server/saved_state { Tx }
 import server/verbs { Verbs }
 import ./access
 import ./accounts
-import ./state { database, ResetCode, State }
+import ./reset_codes
+import ./state { database, State }
 
 pub fn add_routes(edit router: http.Router<Text>) {
   router.write("POST /members/:id/reset-code", make_code)
@@ -21,7 +22,6 @@ pub fn add_routes(edit router: http.Router<Text>) {
 
 data CodeView is Json { code: Text, expires_at: time.Timestamp }
 
-// An account has one row, so a new code ends the one before.
 fn make_code(caller: Staff<Text>, request: Request, id: Str) -> Response {
   database.write(request, caller, (state, tx) => {
     member = error.found(tx.members.get(id))
@@ -32,9 +32,7 @@ fn make_code(caller: Staff<Text>, request: Request, id: Str) -> Response {
       )
     }
 
-    code = codec.hex(Random.bytes(16))
-    expires_at = (tx.now + 24h).round_down(1s)
-    state.reset_codes.put(id, ResetCode { hash: sha256.sha256(code), expires_at, by: tx.user_id })
+    (code, expires_at) = reset_codes.make(edit state, tx, id)
     tx.mark_response_secret()
     Created(CodeView { code, expires_at: time.Timestamp.of(expires_at) }).respond()
   })
@@ -51,7 +49,13 @@ fn reset(_: Anyone<NoLimit>, request: Request, sent: Reset) -> Response {
   // Unlike `by_name`, this finds a name that looks like an email address, as a login does.
   member = database.members().any_by_name(sent.name) else fail bad_code()
   code_hash = sha256.sha256(sent.code)
-  if not is_good_code(database.state(), database.members(), member.id, code_hash, Clock.now()) {
+  if not reset_codes.is_good(
+    database.state(),
+    database.members(),
+    member.id,
+    code_hash,
+    Clock.now(),
+  ) {
     fail bad_code()
   }
 
@@ -88,24 +92,6 @@ fn bad_code() -> error.Error {
   error.forbidden("That code can't be used. Ask a curator for a new one.", code: "bad_code")
 }
 
-// A code is only as good as its maker's right to make it now.
-fn is_good_code(
-  state: State,
-  everyone: Members,
-  id: Str,
-  code_hash: [u8; 32],
-  now: Moment,
-) -> Bool {
-  code = state.reset_codes.get(id) else return false
-  member = everyone.get(id) else return false
-  maker = everyone.get(code.by) else return false
-  code.hash == code_hash
-    and now < code.expires_at
-    and not member.disabled
-    and not maker.disabled
-    and access.may_give_back(maker.role, member.role)
-}
-
 // Spends the code, sets the password and ends the member's tokens and the codes that they made. The
 // code is checked again here, since anything may have happened to it while the password was hashed.
 pub fn redeem(
@@ -136,10 +122,9 @@ pub fn redeem(
       and member.role < maker.role
   }
 
-  claim if succeeds { state.has_no_code_by(id) }
+  claim if succeeds { reset_codes.has_none_by(state, id) }
 
-  if not is_good_code(state, tx.members, id, code_hash, tx.now) { fail bad_code() }
-  state.reset_codes.remove(id)
-  state.end_codes_by(id)
+  if not reset_codes.is_good(state, tx.members, id, code_hash, tx.now) { fail bad_code() }
+  reset_codes.end_at_new_password(edit state, id)
   members.set_password(edit tx, id, password, members.allowed_by_app(), database)
 }

@@ -1,4 +1,4 @@
-// The stored reset codes, and the rule on making one.
+// The stored reset codes, and the rule on making one. What ends one is in src/reset_codes.stet.
 part of state
 
 // What's kept of a code that gives an account back: its SHA-256, and never the code itself. `by` is
@@ -33,19 +33,4 @@ fn keep_reset_code_rules(before: State, after: State, edit tx: Tx) {
     made_by_superior,
   )
   proved require kept_made_by_superior
-}
-
-pub fn State.end_codes_by(edit self, maker: Str) {
-  claim @has_no_code_by(maker)
-  claim every id: Text {
-    if @reset_codes.row(id) is some(code) { (old self).reset_codes.row(id) == some(code) }
-  }
-
-  for id in @reset_codes.all_with_key(it => it.maker, maker).keys() { @reset_codes.remove(id) }
-}
-
-pub spec fn State.has_no_code_by(self, maker: Str) -> Bool {
-  every id: Text {
-    if @reset_codes.row(id) is some(code) { code.by != maker }
-  }
 }
