@@ -53,12 +53,20 @@ pub fn install_head_curator() {
 // server/members limits these two itself.
 fn join(_: Anyone<NoLimit>, request: Request) -> Response {
   login = members.login_in(request, "name")
-  members.sign_up_and_log_in(request, login, database, (_, new) => welcome(new.to_member()))
+  members.sign_up_and_log_in(request, login, database, (_, new) => login_reply(new.to_member()))
 }
 
 fn log_in(_: Anyone<NoLimit>, request: Request) -> Response {
-  login = members.login_in(request, "name")
-  members.log_in(request, login, database, (_, member) => welcome(member))
+  begin_session(request, members.login_in(request, "name"))
+}
+
+pub fn begin_session(request: Request, login: members.Login) -> Response {
+  members.log_in(request, login, database, (_, member) => login_reply(member))
+}
+
+// For an id that's known to have been an account's.
+pub fn stored_member(id: Str) -> members.Member {
+  database.members().get(id) else panic("an account is never removed")
 }
 
 data PasswordChange is Json { old_password: Password, new_password: Text }
@@ -66,8 +74,7 @@ data PasswordChange is Json { old_password: Password, new_password: Text }
 // This ends all of the caller's tokens, and any reset code for or by them. It replies with a new
 // token.
 fn change_password(caller: SignedIn<Text>, request: Request, change: PasswordChange) -> Response {
-  name = database.members().get(caller.id)?.name else panic("an account is never removed")
-  check_is_not_name(change.new_password, name)
+  check_is_not_name(change.new_password, stored_member(caller.id).name)
   members.new_password(
     request,
     caller,
@@ -78,7 +85,7 @@ fn change_password(caller: SignedIn<Text>, request: Request, change: PasswordCha
       claim if succeeds { reset_codes.has_none_by(draft.state, member.id) }
 
       reset_codes.end_at_new_password(edit draft.state, member.id)
-      welcome(member)
+      login_reply(member)
     },
   )
 }
@@ -92,8 +99,9 @@ pub fn check_is_not_name(password: Str, name: Str) {
   )
 }
 
-// The fields that server/members shows of an account, and `suspended`, which it calls `disabled`.
-data AccountView is Json {
+// An account as its holder sees it on signing in. It has the fields that server/members shows, with
+// `role` as a rank, and `suspended`, which that calls `disabled`.
+data LoginView is Json {
   id: Text,
   name: Text,
   role: Int,
@@ -105,9 +113,9 @@ data AccountView is Json {
 }
 
 // The reply that begins a session. server/members adds its `token`.
-pub fn welcome(member: members.Member) -> Response {
+pub fn login_reply(member: members.Member) -> Response {
   members.Member { id, name, role, disabled, invited, guest, unconfirmed } = member
-  http.json_of(200, AccountView {
+  http.json_of(200, LoginView {
     id,
     name,
     role,
@@ -123,10 +131,11 @@ fn log_out(caller: SignedIn<Text>, request: Request) -> Response {
   members.log_out(request, caller, database)
 }
 
-data MemberView is Json { id: Text, name: Text, role: Role, suspended: Bool }
+// An account as a curator sees it in the list of members, and on changing its role or suspension.
+data RosterView is Json { id: Text, name: Text, role: Role, suspended: Bool }
 
-fn view(member: members.Member) -> MemberView {
-  MemberView {
+fn roster_view(member: members.Member) -> RosterView {
+  RosterView {
     id: member.id,
     name: member.name,
     role: Role.of_rank(member.role),
@@ -134,9 +143,9 @@ fn view(member: members.Member) -> MemberView {
   }
 }
 
-fn list(_: Staff<Text>, wanted: Wanted) -> Page<MemberView> {
+fn list(_: Staff<Text>, wanted: Wanted) -> Page<RosterView> {
   page = database.members().list(wanted.from, wanted.limit)
-  Page { items: page.items.map(member => view(member)), next: page.next }
+  Page { items: page.items.map(member => roster_view(member)), next: page.next }
 }
 
 // The roles that a request can give. Only the server's settings name a head curator.
@@ -151,7 +160,7 @@ data NewRole is Json { role: GivenRole }
 fn set_role(caller: Staff<Text>, request: Request, id: Str, new: NewRole) -> Response {
   database.write(request, caller, (_, tx) => {
     members.set_role(edit tx, id, new.role.rank, members.as_staff(caller), database)
-    http.json_of(200, view(error.found(tx.members.get(id))))
+    http.json_of(200, roster_view(error.found(tx.members.get(id))))
   })
 }
 
@@ -170,6 +179,6 @@ fn set_suspension(caller: Staff<Text>, request: Request, id: Str, new: Suspensio
       members.enable(edit tx, id, members.as_staff(caller), database)
     }
 
-    http.json_of(200, view(error.found(tx.members.get(id))))
+    http.json_of(200, roster_view(error.found(tx.members.get(id))))
   })
 }

@@ -66,27 +66,22 @@ fn reset(_: Anyone<NoLimit>, request: Request, sent: Reset) -> Response {
     (state, tx) => redeem(edit state, edit tx, member.id, code_hash, password),
   )
 
-  try_log_in(request, member.name, sent.new_password) else accounts.welcome(
-    database.members().get(member.id) else panic("an account is never removed")
-  )
+  reply_to_reset(request, member, sent.new_password)
 }
 
-// server/members only begins a session at a login. That's a change of its own, and may be refused,
-// as after too many wrong passwords.
-fn try_log_in(request: Request, name: Str, password: Str) -> Response? {
-  login = members.Login(name, Password(password))
-  reply = members.log_in(
-    request,
-    login,
-    database,
-    (_, member) => accounts.welcome(member),
-  ) catch e {
+// Always a 200, with a token if the member can be logged in. server/members only begins a session
+// at a login, which is a change of its own and may be refused, as after too many wrong passwords.
+fn reply_to_reset(request: Request, member: members.Member, password: Str) -> Response {
+  reply = accounts.begin_session(request, members.Login(member.name, Password(password))) catch e {
     Log.line("a reset couldn't sign its member in: {e}")
-    return none
+    return reply_without_token(member.id)
   }
 
-  if reply.status == 200 { reply } else { none }
+  if reply.status == 200 { reply } else { reply_without_token(member.id) }
 }
+
+// The account is read again, since a suspension may be what stopped the login.
+fn reply_without_token(id: Str) -> Response { accounts.login_reply(accounts.stored_member(id)) }
 
 fn bad_code() -> error.Error {
   error.forbidden("That code can't be used. Ask a curator for a new one.", code: "bad_code")
