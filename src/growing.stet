@@ -1,9 +1,11 @@
 // Whether a returned generation was grown well enough to join the stock.
+import json { Json }
 import time { Date }
 import ./seed { Meters, Packets, Plants, Variety }
 
 // What a member says of the seed that they bring back. None means that they kept no record.
 pub data Report { packets: Packets, harvested_on: Date, plants: Plants?, isolation_meters: Meters? }
+pub Report is Json
 
 // A minimum is kept with its shortfall, since a curator may change it later.
 pub type Shortfall =

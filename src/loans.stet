@@ -5,6 +5,7 @@ import time { Date }
 import server/http { Created, Request, Response, SignedIn, Staff }
 import server/private_rows { Private }
 import server/saved_state { Tx }
+import server/store
 import server/verbs { Verbs }
 import ./access
 import ./growing { Report }
@@ -113,16 +114,24 @@ fn page_for(
     every loan in result.items { loan.status == asked }
   }
 
-  page = if access.is_curator(caller.role) {
-    state.loans.all()
-      .reversed()
-      .page(wanted.from, wanted.limit, (id, stored) => view_for(caller, id, stored, status))
+  if access.is_curator(caller.role) {
+    newest_of(state.loans.all(), caller, wanted, status)
   } else {
-    own = state.loans.all_with_key(it => it.member, caller.id)
-    own.reversed()
-      .page(wanted.from, wanted.limit, (id, stored) => view_for(caller, id, stored, status))
+    newest_of(state.loans.all_with_key(it => it.member, caller.id), caller, wanted, status)
   }
+}
 
+// A walk over a whole table and a walk over an index have different types, so this is generic.
+fn newest_of<Order: store.Order<Text, Private<Loan>, store.InMemory>>(
+  take walk: store.Iter<Text, Private<Loan>, store.InMemory, Order>,
+  caller: SignedIn<Text>,
+  wanted: Wanted,
+  status: Status?,
+) -> Page<LoanView> {
+  require not walk.has_started
+
+  page = walk.reversed()
+    .page(wanted.from, wanted.limit, (id, stored) => view_for(caller, id, stored, status))
   Page { items: page.items, next: page.next }
 }
 
@@ -215,10 +224,6 @@ fn choose_lot(
   }
 
   // A full reserve is left on the lot's last day, and on each day before it.
-  claim if succeeds and reserve is :keep {
-    state.alive_on(variety_id, variety, result.life.last_day) - packets >= variety.reserve_packets
-  }
-
   claim if succeeds and reserve is :keep {
     every day: Int {
       if day <= result.life.last_day {

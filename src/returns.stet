@@ -1,7 +1,7 @@
 // The routes for bringing back the next generation, and for counting it.
 import error
 import json { Json }
-import time { Date }
+import time
 import server/http { Request, Response, SignedIn, Staff }
 import server/private_rows { Private }
 import server/saved_state { Tx }
@@ -9,7 +9,7 @@ import server/verbs { Verbs }
 import ./access
 import ./growing { Report }
 import ./loans
-import ./seed { Meters, Packets, Plants, SomePackets }
+import ./seed { Packets, SomePackets }
 import ./state { database, Count, Grown, Loan, Lot, Return, State, Verdict }
 
 pub fn add_routes(edit router: http.Router<Text>) {
@@ -18,29 +18,19 @@ pub fn add_routes(edit router: http.Router<Text>) {
 }
 
 // A return without the growing record is still read, so that it's judged and the member is told
-// why.
-data NewReturn is Json {
-  packets: Packets,
-  harvested_on: Date,
-  plants: Plants?,
-  isolation_meters: Meters?,
-}
-
-// A rejection gets 200 too, because it's saved, and closes the loan.
-fn bring_back(caller: SignedIn<Text>, request: Request, id: Str, new: NewReturn) -> Response {
+// why. A rejection gets 200 too, because it's saved, and closes the loan.
+fn bring_back(caller: SignedIn<Text>, request: Request, id: Str, report: Report) -> Response {
   database.write(request, caller, (state, tx) => {
     var loan = loan_to_return(state, tx, id)
 
     // A later date would keep the seed counting toward the reserve after it had died.
     today = time.date(tx.now)
     error.check(
-      loan.lent_on <= new.harvested_on <= today,
+      loan.lent_on <= report.harvested_on <= today,
       "The harvest has to be between the day of the loan and today, in UTC.",
       code: "bad_harvest_date",
     )
 
-    NewReturn { packets, harvested_on, plants, isolation_meters } = new
-    report = Report { packets, harvested_on, plants, isolation_meters }
     loan.returned = Return { on: today, report, verdict: judge(state, loan, report) }
     state.loans.put(id, Private(tx.user_id, loan))
     http.json_of(200, loans.view(id, tx.user_id, loan))
