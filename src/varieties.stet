@@ -78,6 +78,10 @@ fn amend(caller: Staff<Text>, request: Request, id: Str, patch: http.Patch<Varie
 // A twin in older data may keep the very name that it has.
 fn check_name_is_free(state: State, id: Str, variety: Variety) {
   if state.varieties.get(id)?.name == variety.name { return }
+
+  // The `clash` index finds nearly every name that the unique `name` index would refuse. But taking
+  // an invisible character from between two accents can change their order, so two names may have
+  // one `name_key` and still not clash. `has_conflict` gives those the same refusal.
   clashing = state.varieties.all_with_key(it => it.clash, seed.clash_key(variety.name)).keys()
   if clashing.any(other => other != id) or state.varieties.has_conflict(id, variety) {
     fail error.conflict("Another variety has that name.", code: "name_taken")

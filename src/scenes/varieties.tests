@@ -161,6 +161,16 @@ test "extra spaces and invisible characters don't make a second variety" with sc
   })
 }
 
+// These have different keys in the `clash` index, and the same one in `name`.
+test "a name is taken if it differs only in case, even around an invisible character"
+    with scenarios {
+  with_server(() => {
+    head = log_in("head")
+    _ = add_variety(head, Variety { name: "α\u{345}\u{ad}\u{301}" })
+    expect is_name_taken(send_variety(head, Variety { name: "αι\u{ad}\u{301}" }))
+  })
+}
+
 const invisibles: List<Text> = ["\u{ad}", "\u{200b}", "\u{2060}", "\u{feff}"]
 
 const spaces: List<Text> = [
