@@ -1,8 +1,8 @@
-// A check of the built server, for what a simulation can't show: real sockets, files and cores, and
+// A check of the built server, for what a simulation can't show: real sockets, files and cores,
 // the most that one member can store, and the speed of a large grow-out list. It's given the
 // program in PROGRAM, and its address in URL.
 import exec
-import json
+import json { Json }
 import settings
 import tasks
 import time
@@ -10,6 +10,10 @@ import web
 
 const reserve = 1_000_000
 const quota = 10_000
+
+// The largest variety's viable packets, once every return is counted and once one more is lent.
+const packets_after_counts = reserve + quota * 1_000_000
+const packets_after_quota = packets_after_counts - 1
 
 // Starts the server, and waits until it says that it's ready.
 fn start() -> exec.Child {
@@ -46,6 +50,18 @@ fn sign_in(path: Url, name: Str) -> web.Client {
   client
 }
 
+data Standards is Json {
+  name: Text,
+  min_plants: Int = 1,
+  min_isolation_meters: Int = 0,
+  viable_days: Int = 1_000_000,
+  reserve_packets: Int = 5,
+}
+
+fn add_variety(curator: web.Client, standards: Standards) -> Text {
+  text_in(post(curator, "/varieties", json.encode(standards)), "id")
+}
+
 fn add_lot(curator: web.Client, variety: Str, packets: Int) -> Text {
   lot = json.object()
     .put("packets", packets)
@@ -65,17 +81,70 @@ fn expect_viable(client: web.Client, variety: Str, packets: Int) {
   if found != packets { panic("{found} packets are viable, and not {packets}") }
 }
 
+// 400 requests race for the 50 packets above the reserve.
+fn check_race(head: web.Client, members: [web.Client], variety: Str) {
+  for packets in [reserve, 50] { _ = add_lot(head, variety, packets) }
+  statuses = tasks.map_index(400, 64, i => borrow(members[i % members.size], variety).status)
+  if statuses.count(status => status == 201) != 50
+      or statuses.count(status => status == 409) != 350 {
+    panic("the race didn't end with just 50 loans")
+  }
+
+  expect_viable(members[0], variety, reserve)
+}
+
+// The member takes as many loans as they may, and returns each one. The result is the loans' ids.
+fn check_returns(head: web.Client, member: web.Client, variety: Str) -> List<Text> {
+  _ = add_lot(head, variety, quota)
+  loans = tasks.map_index(quota, 64, _ => text_in(borrow(member, variety), "id"))
+  report = json.object()
+    .put("packets", 1_000_000)
+    .put("harvested_on", time.date(Clock.now()))
+    .put("plants", 1_000_000)
+    .put("isolation_meters", 1_000_000)
+    .finish()
+  verdicts = tasks.map_index(
+    quota,
+    64,
+    i => text_in(post(member, "/loans/{loans[i]}/return", report), "status"),
+  )
+  if verdicts.any(verdict => verdict != "awaiting_count") { panic("a good return was rejected") }
+  expect_viable(member, variety, reserve)
+  loans
+}
+
+// Half of the returns are first counted as 0, and then each is counted twice at once.
+fn check_counts(head: web.Client, variety: Str, loans: [Text]) {
+  zeros = tasks.map_index(
+    quota / 2,
+    64,
+    i => post(head, "/loans/{loans[i]}/count", `{"packets":0}`).status,
+  )
+  if zeros.any(status => status != 200) { panic("a count of 0 was refused") }
+  counts = tasks.map_index(
+    quota * 2,
+    64,
+    i => post(head, "/loans/{loans[i / 2]}/count", `{"packets":1000000}`).status,
+  )
+  if counts.count(status => status == 200) != quota
+      or counts.count(status => status == 409) != quota {
+    panic("a return wasn't counted just once")
+  }
+
+  expect_viable(head, variety, packets_after_counts)
+}
+
+fn check_quota(at_quota: web.Client, other: web.Client, variety: Str) {
+  if borrow(at_quota, variety).status != 409 { panic("the quota wasn't kept") }
+  if borrow(other, variety).status != 201 { panic("a full shelf wasn't lent from") }
+  expect_viable(other, variety, packets_after_quota)
+}
+
 // Brings the library to 2,000 varieties, and just over 20,000 each of lots and loans. Each new
 // variety will be short a day sooner than the one before.
 fn check_grow_outs(head: web.Client, members: [web.Client]) {
   varieties = tasks.map_index(1_999, 64, i => {
-    standards = json.object()
-      .put("name", "Bean {i}")
-      .put("min_plants", 1)
-      .put("min_isolation_meters", 0)
-      .put("viable_days", 1_000_000 - i)
-      .put("reserve_packets", 5)
-    variety = text_in(post(head, "/varieties", standards.finish()), "id")
+    variety = add_variety(head, Standards { name: "Bean {i}", viable_days: 1_000_000 - i })
     failure = json.object()
       .put("tested_on", time.date(Clock.now()))
       .put("sown", 1_000_000)
@@ -146,74 +215,41 @@ fn check_voiding(head: web.Client, variety: Str) {
       or statuses.count(status => status == 409) != ids.size {
     panic("a test wasn't voided just once")
   }
+
+  expect_viable(head, variety, 1)
+}
+
+// Stops the server as a crash would, and starts it again. Each variety is given with the viable
+// packets that it has to have afterward.
+fn check_restart(take server: exec.Child, member: web.Client, stock: [(Str, Int)]) {
+  _ = exec.stop(server, :kill, 0s)
+  restarted = start()
+  for (variety, packets) in stock { expect_viable(member, variety, packets) }
+  if exec.stop(restarted, :term, 10s) is not :exited(0) { panic("the server didn't stop cleanly") }
 }
 
 fn main() {
-  var server = start()
+  server = start()
   (head, ann) = (sign_in("/login", "head"), sign_in("/join", "ann"))
-  standards = json.object()
-    .put("name", "🌱".repeat(200))
-    .put("min_plants", 1_000_000)
-    .put("min_isolation_meters", 1_000_000)
-    .put("viable_days", 1_000_000)
-    .put("reserve_packets", reserve)
-  variety = text_in(post(head, "/varieties", standards.finish()), "id")
-  for packets in [reserve, 50] { _ = add_lot(head, variety, packets) }
-
-  // 400 requests race for the 50 packets above the reserve.
   gardeners = ["bo", "cy", "di", "ed"].map(name => sign_in("/join", name))
-  statuses = tasks.map_index(400, 64, i => borrow(gardeners[i % 4], variety).status)
-  if statuses.count(status => status == 201) != 50
-      or statuses.count(status => status == 409) != 350 {
-    panic("the race didn't end with just 50 loans")
-  }
 
-  expect_viable(ann, variety, reserve)
+  // These four take turns with one variety, each from where the last left it.
+  largest = add_variety(head, Standards {
+    name: "🌱".repeat(200),
+    min_plants: 1_000_000,
+    min_isolation_meters: 1_000_000,
+    reserve_packets: reserve,
+  })
 
-  // Ann takes as many loans as she may, and each comes back as a lot of its own.
-  _ = add_lot(head, variety, quota)
-  loans = tasks.map_index(quota, 64, _ => text_in(borrow(ann, variety), "id"))
-  report = json.object()
-    .put("packets", 1_000_000)
-    .put("harvested_on", time.date(Clock.now()))
-    .put("plants", 1_000_000)
-    .put("isolation_meters", 1_000_000)
-    .finish()
-  verdicts = tasks.map_index(
-    quota,
-    64,
-    i => text_in(post(ann, "/loans/{loans[i]}/return", report), "status"),
-  )
-  if verdicts.any(verdict => verdict != "awaiting_count") { panic("a good return was rejected") }
-  expect_viable(ann, variety, reserve)
-
-  // Half are first counted as 0, and then each is counted twice at once.
-  zeros = tasks.map_index(
-    quota / 2,
-    64,
-    i => post(head, "/loans/{loans[i]}/count", `{"packets":0}`).status,
-  )
-  if zeros.any(status => status != 200) { panic("a count of 0 was refused") }
-  counts = tasks.map_index(
-    quota * 2,
-    64,
-    i => post(head, "/loans/{loans[i / 2]}/count", `{"packets":1000000}`).status,
-  )
-  if counts.count(status => status == 200) != quota
-      or counts.count(status => status == 409) != quota {
-    panic("a return wasn't counted just once")
-  }
-
-  if borrow(ann, variety).status != 409 { panic("the quota wasn't kept") }
-  if borrow(gardeners[0], variety).status != 201 { panic("a full shelf wasn't lent from") }
+  check_race(head, gardeners, largest)
+  loans = check_returns(head, ann, largest)
+  check_counts(head, largest, loans)
+  check_quota(ann, gardeners[0], largest)
 
   check_grow_outs(head, gardeners)
   check_reset(head)
-  check_voiding(head, variety)
 
-  // It's all really on the disk. The packet whose tests were voided makes up for the last loan.
-  _ = exec.stop(server, :kill, 0s)
-  server = start()
-  expect_viable(ann, variety, reserve + quota * 1_000_000)
-  if exec.stop(server, :term, 10s) is not :exited(0) { panic("the server didn't stop cleanly") }
+  retested = add_variety(head, Standards { name: "Leek" })
+  check_voiding(head, retested)
+  check_restart(server, ann, [(largest, packets_after_quota), (retested, 1)])
 }
