@@ -24,9 +24,9 @@ There are no open questions about the spec.
 12. A reset code works at most once, even if two requests race, and only for the account that it was
     made for.
 13. A reset code is shown only to the curator who made it, and is never written to the log.
-14. No reset code outlasts its maker's password. The exception is a code in older data, which doesn't
-    say whether its maker had a new password, or a suspension that was lifted, before the upgrade. Such
-    a code is kept, and can last out its 24 hours.
+14. No reset code outlasts its maker's password, with one exception. Older data doesn't say whether a
+    maker had a new password, or a suspension that was lifted, before the upgrade. Its codes are kept, so
+    such a code can last out its 24 hours.
 15. A reset that sets the password gets 200, unless the server crashes or its disk fails. One that gets
     a 4xx has changed nothing.
 
@@ -74,7 +74,6 @@ These are the ones that neither SPEC.md nor README.md gives.
 ### Accounts
 
 - Any curator can appoint a curator, but only a head curator can dismiss one.
-- A token lasts 30 days.
 - `CURATOR_NAME` is compared with the accounts' names ignoring case. If it's new but joining would
   refuse it, or its password is missing or weak, no role changes. The server logs a warning and
   serves, unless it has no accounts yet.
