@@ -43,7 +43,8 @@
 // - A reset code works twice, or for another account. `resets.redeem` checks and removes it in the
 //   change that sets the password, as its claims prove.
 // - A reset code outlasts its maker's password, or their suspension. The claims below leave three
-//   functions that can bring those about, and each proves that it ends the codes.
+//   functions that can bring those about, and each proves that it ends the codes. NOTES.md has an
+//   exception for older data.
 // - A reset is refused after it has set the password. The claim on `resets.reset` rules that out.
 // - A reset code is seen by anyone but its maker. Only its hash is saved, its reply isn't kept for
 //   a repeat, and scenes/reset_codes.tests searches the log and the disk for it.

@@ -49,15 +49,9 @@ fn reset(_: Anyone<NoLimit>, request: Request, sent: Reset) -> Response {
   // Unlike `by_name`, this finds a name that looks like an email address, as a login does.
   member = database.members().any_by_name(sent.name) else fail bad_code()
   code_hash = sha256.sha256(sent.code)
-  if not reset_codes.is_good(
-    database.state(),
-    database.members(),
-    member.id,
-    code_hash,
-    Clock.now(),
-  ) {
-    fail bad_code()
-  }
+  is_good =
+    reset_codes.is_good(database.state(), database.members(), member.id, code_hash, Clock.now())
+  if not is_good { fail bad_code() }
 
   accounts.check_is_not_name(sent.new_password, member.name)
   password = members.hash_password(sent.new_password, database)
